@@ -1,0 +1,62 @@
+fn after(moves: [Move]) -> Sale {
+  var sale = Sale()
+  for move in moves { sale.play(move) }
+  sale
+}
+
+fn Sale.wait_until(edit self, minute: Minute) {
+  while @minute < minute { @play(:wait) }
+}
+
+test "a story earns trust, and raises the price of just the things that share its memory" {
+  sale = after([:ask(:trunk)])
+  expect sale.minute == 20 and sale.trust == 3
+  raised = Thing.all.filter(thing => sale.price(thing).on_for_memories > 0)
+  expect raised == [:bed, :stool, :trunk, :lamp, :pot, :percolator]
+  expect sale.refusal(:ask(:trunk)) == :already_done
+}
+
+test "a use can be named once, and moves his trust" {
+  expect after([:tell(:bed, :fond)]).trust == 4
+  expect after([:tell(:bed, :plain)]).trust == 2
+  expect after([:tell(:bed, :sore)]).trust == 0
+  expect after([:tell(:bed, :sore)]).refusal(:tell(:bed, :fond)) == :already_done
+}
+
+test "buying takes the price from the purse" {
+  sale = after([:buy(:lantern)])
+  expect sale.purse() == 180 - 38 and sale.ledger.tin == 38
+  expect sale.things_in(:home(:you)) == [:lantern]
+  expect sale.refusal(:buy(:lantern)) == :gone
+  expect sale.refusal(:buy(:bed)) == :too_poor
+  expect sale.refusal(:ask(:lantern)) is none
+}
+
+test "what is too dear takes both a fond use and enough trust" {
+  var sale = after([:ask(:rocker), :ask(:stool)])
+  expect sale.refusal(:buy(:moon)) == :too_dear
+  for thing in [Thing.moon, Thing.stool] { sale.play(:tell(thing, :fond)) }
+  sale.play(:ask(:lantern))
+  expect sale.trust == 9 and sale.refusal(:buy(:moon)) == :too_dear
+  sale.play(:ask(:trunk))
+  expect sale.refusal(:buy(:moon)) is none
+  expect sale.refusal(:buy(:rocker)) == :too_dear
+}
+
+test "at sundown there is time to pay, but not to talk" {
+  var sale = after([:tell(:bed, :plain)])
+  expect sale.refusal(:say_goodbye) == :too_early
+  sale.wait_until(sundown)
+  expect sale.refusal(:ask(:pot)) == :too_late and sale.refusal(:wait) == :too_late
+  expect sale.refusal(:buy(:pot)) is none
+}
+
+test "he keeps what is too dear, and the rest goes to the curb" {
+  var sale = after([:ask(:rocker), :ask(:stool), :buy(:pot)])
+  sale.wait_until(sundown)
+  sale.play(:say_goodbye)
+  expect sale.things_in(:home(:amos)) == [:quilt, :rocker, :moon]
+  expect sale.things_in(:home(:you)) == [:pot]
+  expect sale.things_in(:curb).size == 14
+  expect sale.refusal(:buy(:cot)) == :closed
+}
