@@ -1,4 +1,5 @@
 // How things stand with one thing in the sale.
+import ./haggling { Offer }
 import ./people { Person }
 
 pub type Place = lawn | home(Person) | curb
@@ -10,7 +11,7 @@ pub table Use | trust: Int {
   sore        | -3
 }
 
-pub data Lot { place: Place = :lawn, use: Use? = none }
+pub data Lot { place: Place = :lawn, use: Use? = none, bids: Size = 0, offer: Offer? = none }
 
 // What the player has bought stays by the gate until sundown, so it can still be talked about.
 pub fn Lot.is_at_hand(self) -> Bool { @place is :lawn | :home(:you) }

@@ -1,9 +1,10 @@
 // One afternoon's sale. `play` is the only way to change it.
 import ./clock { Minute, sundown }
+import ./haggling { Bid, Offer, Reply, bids_per_thing, minutes_held }
 import ./ledger { Ledger, Payment }
 import ./lot { Lot, Place, Use }
 import ./money { Coins }
-import ./moves { Move, Refusal, minutes_for }
+import ./moves { Move, Refusal, minutes_for, minutes_to_bid }
 import ./price { Price, Trust, full_trust }
 import ./things { Thing, thing_count }
 
@@ -24,6 +25,11 @@ pub type Sale {
   // Nothing is on the curb until the sale is over, and nothing is left on the lawn afterward.
   claim every thing: Thing {
     @lots[Int(thing)].place != if @is_over { Place.lawn } else { Place.curb }
+  }
+  // No deadline is later than a new offer's would be, so a second bid can't shorten the first
+  // offer.
+  claim every thing: Thing {
+    if @lots[Int(thing)].offer is some(offer) { offer.until <= deadline(@minute) }
   }
   // Whatever has been paid for has a home, and nothing is paid for twice.
   claim every payment in @ledger.payments { @lots[Int(payment.thing)].place is :home(_) }
@@ -67,8 +73,24 @@ pub fn Sale.will_part_with(self, thing: Thing) -> Bool {
   not @is_dear(thing) or (@lot(thing).use == :fond and @trust >= trust_to_let_go)
 }
 
-// What the player would pay for this right now.
-pub fn Sale.cost(self, thing: Thing) -> Coins { @price(thing).total }
+// His offer on this thing, if it's unsold and the deadline hasn't passed.
+pub fn Sale.offer(self, thing: Thing) -> Offer? {
+  offer = try @lot(thing).offer
+  if @place(thing) == :lawn and @minute <= offer.until { offer } else { none }
+}
+
+// What the player would pay for this right now, which is the lower of his price and his offer.
+pub fn Sale.cost(self, thing: Thing) -> Coins {
+  asking = @price(thing).total
+  if @offer(thing) is some(offer) { min(offer.coins, asking) } else { asking }
+}
+
+// What he would say to a bid. He never goes back up from an offer that still stands.
+pub fn Sale.reply(self, thing: Thing, bid: Bid) -> Reply {
+  reply = haggling.reply(@price(thing).total, @lot(thing).use, bid)
+  if bid >= @cost(thing) { return Reply { answer: :accepted, coins: @cost(thing) } }
+  Reply { ..reply, coins: min(reply.coins, @cost(thing)) }
+}
 
 // Why this move can't be made, or none if it can.
 pub fn Sale.refusal(self, move: Move) -> Refusal? {
@@ -79,8 +101,11 @@ pub fn Sale.refusal(self, move: Move) -> Refusal? {
     :ask(thing) | :tell(thing, _) if not @lot(thing).is_at_hand() => :gone
     :ask(thing) if @told.has(thing) => :already_done
     :tell(thing, _) if @lot(thing).use is not none => :already_done
-    :buy(thing) if @place(thing) != :lawn => :gone
-    :buy(thing) if not @will_part_with(thing) => :too_dear
+    :bid(thing, _) | :buy(thing) if @place(thing) != :lawn => :gone
+    :bid(thing, _) if not @will_part_with(thing) => :too_dear
+    :bid(thing, _) if @lot(thing).bids >= bids_per_thing => :already_done
+    :bid(_, bid) if bid > @purse() => :too_poor
+    :buy(thing) if @offer(thing) is none and not @will_part_with(thing) => :too_dear
     :buy(thing) if @cost(thing) > @purse() => :too_poor
     :say_goodbye if @minute < sundown => :too_early
     else => none
@@ -95,6 +120,7 @@ pub fn Sale.play(edit self, move: Move) {
   match move {
     :ask(thing) => @hear_story(thing)
     :tell(thing, use) => @name_use(thing, use)
+    :bid(thing, bid) => @haggle(thing, bid)
     :buy(thing) => @sell(Payment { payer: :you, thing, coins: @cost(thing), minute: @minute })
     :wait => {}
     :say_goodbye => @clear_lawn()
@@ -114,6 +140,16 @@ fn Sale.name_use(edit self, thing: Thing, use: Use) {
   @lots[Int(thing)].use = use
   @change_trust(use.trust)
 }
+
+fn Sale.haggle(edit self, thing: Thing, bid: Bid) {
+  reply = @reply(thing, bid)
+  @lots[Int(thing)].offer = Offer { coins: reply.coins, until: deadline(@minute) }
+  @lots[Int(thing)].bids += 1
+  @change_trust(reply.answer.trust)
+}
+
+// The time that he holds a thing for is counted from the end of the haggling.
+fn deadline(bid_at: Minute) -> Minute { clock.after(bid_at, minutes_to_bid + minutes_held) }
 
 fn Sale.sell(edit self, payment: Payment) {
   proved require @place(payment.thing) == :lawn and payment.coins <= @ledger.purse(payment.payer)

@@ -60,3 +60,39 @@ test "he keeps what is too dear, and the rest goes to the curb" {
   expect sale.things_in(:curb).size == 14
   expect sale.refusal(:buy(:cot)) == :closed
 }
+
+test "an offer is good at its deadline, and not after it" {
+  var sale = after([:bid(:lamp, 60)])
+  expect sale.offer(:lamp) == Offer { coins: 60, until: 50 }
+  sale.wait_until(50)
+  expect sale.minute == 50 and sale.cost(:lamp) == 60
+  sale.play(:tell(:bed, :plain))
+  expect sale.offer(:lamp) is none and sale.cost(:lamp) == 62
+}
+
+test "he honors an offer on a thing that has since become too dear" {
+  var sale = after([:bid(:rocker, 80), :ask(:rocker), :ask(:stool)])
+  expect sale.is_dear(:rocker) and sale.price(:rocker).total > 100
+  expect sale.refusal(:bid(:rocker, 70)) == :too_dear
+  sale.play(:buy(:rocker))
+  expect sale.purse() == 100
+}
+
+test "a second bid can't spoil the first offer, and there is no third" {
+  sale = after([:bid(:lamp, 60), :bid(:lamp, 1)])
+  expect sale.trust == 0
+  expect sale.offer(:lamp) == Offer { coins: 60, until: 60 }
+  expect sale.refusal(:bid(:lamp, 55)) == :already_done
+}
+
+test "the player pays the tag if that has fallen below the offer" {
+  var sale = after([:bid(:lamp, 69), :wait])
+  expect sale.offer(:lamp)?.coins == 69
+  sale.play(:buy(:lamp))
+  expect sale.purse() == 180 - 65
+}
+
+test "nobody can bid more than they have" {
+  expect Sale().refusal(:bid(:bed, 181)) == :too_poor
+  expect Sale().refusal(:bid(:bed, 180)) is none
+}
