@@ -7,6 +7,7 @@ import ./money { Coins }
 import ./moves { Move, Refusal, minutes_for, minutes_to_bid }
 import ./price { Price, Trust, full_trust }
 import ./things { Thing, thing_count }
+import ./visits { Visit }
 
 const first_trust = 2
 const trust_for_asking = 1
@@ -19,6 +20,7 @@ pub type Sale {
   pub readonly trust: Trust,
   pub readonly told: List<Thing>,  // These are the things whose stories he has told, in order.
   pub readonly ledger: Ledger,
+  pub readonly visits: List<Visit>,
   pub readonly is_over: Bool,
   lots: List<Lot>,  // There is one for each thing, in the order of Thing's cases.
 } where lots.size == thing_count
@@ -39,12 +41,13 @@ pub type Sale {
     }
   }
 
-pub fn Sale.new() -> Sale {
+pub fn Sale.new(take visits: List<Visit>) -> Sale {
   Sale {
     minute: 0,
     trust: first_trust,
     told: [],
     ledger: Ledger(),
+    visits,
     is_over: false,
     lots: List.filled(thing_count, Lot {}),
   }
@@ -92,6 +95,20 @@ pub fn Sale.reply(self, thing: Thing, bid: Bid) -> Reply {
   Reply { ..reply, coins: min(reply.coins, @cost(thing)) }
 }
 
+// What another buyer finds when they come to pay.
+pub type Verdict = for_sale(Coins) | gone | held | too_dear | too_costly
+
+// The other buyers are strangers, so they get the hour and the memories but none of his trust.
+pub fn Sale.verdict(self, visit: Visit) -> Verdict {
+  thing = visit.thing
+  if @place(thing) != :lawn { return :gone }
+  if @lot(thing).offer is some(offer) and visit.decides <= offer.until { return :held }
+  if @is_dear(thing) { return :too_dear }
+
+  coins = price.price(thing.tag, visit.decides, 0, thing.feeling(@told)).total
+  if coins <= @ledger.purse(visit.buyer) { :for_sale(coins) } else { :too_costly }
+}
+
 // Why this move can't be made, or none if it can.
 pub fn Sale.refusal(self, move: Move) -> Refusal? {
   if @is_over { return :closed }
@@ -126,7 +143,42 @@ pub fn Sale.play(edit self, move: Move) {
     :say_goodbye => @clear_lawn()
   }
 
-  @minute = clock.after(@minute, minutes_for(move))
+  @pass_time(clock.after(@minute, minutes_for(move)))
+}
+
+// All that can happen while time passes is that other buyers take things from the lawn, and then
+// only those that are neither too dear nor still held for the player.
+spec fn only_others_bought(before: Sale, now: Sale, end: Minute) -> Bool {
+  now.trust == before.trust
+    and now.told == before.told
+    and now.is_over == before.is_over
+    and now.purse() == before.purse()
+    and every thing: Thing {
+      now.lot(thing) == before.lot(thing)
+        or (before.minute < end
+          and could_lose(before, thing, end)
+          and now.place(thing) is :home(:dealer | :nurse | :boy))
+    }
+}
+
+spec fn could_lose(sale: Sale, thing: Thing, end: Minute) -> Bool {
+  is_held = sale.lot(thing).offer is some(offer) and end <= offer.until
+  sale.place(thing) == :lawn and not sale.is_dear(thing) and not is_held
+}
+
+fn Sale.pass_time(edit self, end: Minute) {
+  proved require @minute <= end
+  claim @minute == end and only_others_bought(old self, self, end)
+
+  for visit in copy @visits {
+    invariant @minute == old @minute and only_others_bought(old self, self, end)
+
+    if visit.ends_between(@minute, end) and @verdict(visit) is :for_sale(coins) {
+      @sell(Payment { payer: visit.buyer, thing: visit.thing, coins, minute: visit.decides })
+    }
+  }
+
+  @minute = end
 }
 
 fn Sale.change_trust(edit self, change: Int) { @trust = (@trust + change).clamp(0, full_trust) }

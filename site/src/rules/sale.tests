@@ -1,5 +1,5 @@
-fn after(moves: [Move]) -> Sale {
-  var sale = Sale()
+fn after(moves: [Move], visits: List<Visit> = []) -> Sale {
+  var sale = Sale(visits)
   for move in moves { sale.play(move) }
   sale
 }
@@ -93,6 +93,35 @@ test "the player pays the tag if that has fallen below the offer" {
 }
 
 test "nobody can bid more than they have" {
-  expect Sale().refusal(:bid(:bed, 181)) == :too_poor
-  expect Sale().refusal(:bid(:bed, 180)) is none
+  expect Sale([]).refusal(:bid(:bed, 181)) == :too_poor
+  expect Sale([]).refusal(:bid(:bed, 180)) is none
+}
+
+const dealer_at_quilt = Visit { buyer: :dealer, thing: :quilt, arrives: 0, decides: 50 }
+
+test "another buyer pays the price at the minute that they decide, with nothing off for trust" {
+  var sale = after([:tell(:bed, :fond), :ask(:lamp), :wait], visits: [dealer_at_quilt])
+  expect sale.place(:quilt) == :lawn
+  sale.play(:wait)
+  expect sale.place(:quilt) == :home(:dealer)
+  expect sale.ledger.payments == [Payment { payer: :dealer, thing: :quilt, coins: 96, minute: 50 }]
+  expect sale.refusal(:ask(:quilt)) == :gone
+}
+
+test "another buyer can't have what is held for the player, even in the offer's last minute" {
+  sale = after([:bid(:quilt, 75), :wait, :wait, :wait], visits: [dealer_at_quilt])
+  expect sale.place(:quilt) == :lawn and sale.verdict(dealer_at_quilt) == :held
+}
+
+test "another buyer can have it once the offer has lapsed" {
+  late = Visit { ..dealer_at_quilt, decides: 55 }
+  expect after([:bid(:quilt, 75), :wait, :wait, :wait], visits: [late]).place(:quilt)
+    == :home(:dealer)
+}
+
+test "another buyer can't have what is too dear, or what they can't afford" {
+  boy_at_bed = Visit { buyer: :boy, thing: :bed, arrives: 0, decides: 50 }
+  sale = after([:ask(:lamp), :ask(:records), :wait], visits: [dealer_at_quilt, boy_at_bed])
+  expect sale.ledger.payments.is_empty()
+  expect sale.verdict(dealer_at_quilt) == :too_dear and sale.verdict(boy_at_bed) == :too_costly
 }
