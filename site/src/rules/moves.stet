@@ -3,9 +3,24 @@ import ./haggling { Bid }
 import ./lot { Use }
 import ./things { Thing }
 
-pub type Move = ask(Thing) | tell(Thing, Use) | bid(Thing, Bid) | buy(Thing) | wait | say_goodbye
+pub type Move =
+  | ask(Thing)
+  | tell(Thing, Use)
+  | bid(Thing, Bid)
+  | buy(Thing)
+  | give_back(Thing)
+  | wait
+  | say_goodbye
 
-pub type Refusal = closed | too_late | too_early | gone | already_done | too_dear | too_poor
+pub type Refusal =
+  | closed
+  | too_late
+  | too_early
+  | gone
+  | already_done
+  | too_dear
+  | too_poor
+  | unheard
 
 pub const minutes_to_ask = 20
 pub const minutes_to_tell = 5
@@ -14,9 +29,9 @@ pub const minutes_to_wait = 20
 
 // Paying takes no time, so the price that the player sees is the price that they pay.
 pub table minutes_for(move: Move) -> Size {
-  :ask(_)                 => minutes_to_ask
-  :tell(_, _)             => minutes_to_tell
-  :bid(_, _)              => minutes_to_bid
-  :wait                   => minutes_to_wait
-  :buy(_) or :say_goodbye => 0
+  :ask(_)                                  => minutes_to_ask
+  :tell(_, _)                              => minutes_to_tell
+  :bid(_, _)                               => minutes_to_bid
+  :wait                                    => minutes_to_wait
+  :buy(_) or :give_back(_) or :say_goodbye => 0
 }

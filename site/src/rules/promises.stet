@@ -1,6 +1,8 @@
 // What the player can count on. Each of these is proved for every sale and every move.
 import ./haggling { Bid }
 import ./moves { Move }
+import ./people { Person }
+import ./price { price }
 import ./sale { Sale }
 import ./things { Thing }
 
@@ -33,4 +35,50 @@ pub proof fn an_offer_is_honored(sale: Sale, thing: Thing) {
   claim if sale.offer(thing) is some(offer) and offer.coins <= sale.purse() {
     next.place(thing) == :home(:you) and sale.purse() - next.purse() <= offer.coins
   }
+}
+
+// Only a question stirs a memory, and it touches just the things that have a part in that memory.
+pub proof fn only_questions_stir(sale: Sale, move: Move, thing: Thing) {
+  spec is_stirred = sale.refusal(move) is none
+    and move is :ask(asked)
+    and (asked.memory == thing.memory or asked.memory == thing.echo)
+  claim thing.feeling(played(sale, move).told)
+    == thing.feeling(sale.told) + if is_stirred { 1 } else { 0 }
+}
+
+// Without an offer, the player pays the price for this hour, this trust and these memories.
+pub proof fn the_tag_is_the_price(sale: Sale, thing: Thing) {
+  require sale.refusal(:buy(thing)) is none and sale.offer(thing) is none
+
+  spec asking = price(thing.tag, sale.minute, sale.trust, thing.feeling(sale.told)).total
+  claim played(sale, :buy(thing)).purse() == sale.purse() - asking
+  claim played(sale, :buy(thing)).place(thing) == :home(:you)
+}
+
+// The player loses no money except by buying, and no thing except by giving it back.
+pub proof fn nothing_is_taken_from_you(sale: Sale, move: Move, thing: Thing) {
+  claim move is :buy(_) or played(sale, move).purse() == sale.purse()
+  claim if sale.place(thing) == :home(:you) and move != :give_back(thing) {
+    played(sale, move).place(thing) == :home(:you)
+  }
+}
+
+// What has become too dear never goes to a stranger or to the curb.
+pub proof fn what_is_dear_is_safe(sale: Sale, move: Move, thing: Thing) {
+  require sale.place(thing) == :lawn and sale.is_dear(thing)
+  claim played(sale, move).place(thing) is :lawn | :home(:amos | :you)
+}
+
+// The day can always be finished.
+pub proof fn the_day_can_end(sale: Sale) {
+  require not sale.is_over
+  claim played(sale, :wait).minute > sale.minute or played(sale, :say_goodbye).is_over
+}
+
+// Once it is, each thing is in one home or on the curb, and nowhere else.
+pub proof fn everything_goes(sale: Sale, thing: Thing) {
+  require sale.is_over
+
+  spec homes = Person.all.count(person => sale.things_in(:home(person)).has(thing))
+  claim homes == if sale.things_in(:curb).has(thing) { 0 } else { 1 }
 }

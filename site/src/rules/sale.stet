@@ -11,9 +11,13 @@ import ./visits { Visit }
 
 const first_trust = 2
 const trust_for_asking = 1
+const trust_for_giving_back = 3
 
 // With this much trust, he sells even what is too dear, if he likes what it will be used for.
 pub const trust_to_let_go = 10
+
+// With this much, he makes the player a present of something when they say goodbye.
+pub const trust_for_a_present = 17
 
 pub type Sale {
   pub readonly minute: Minute,
@@ -33,8 +37,12 @@ pub type Sale {
   claim every thing: Thing {
     if @lots[Int(thing)].offer is some(offer) { offer.until <= deadline(@minute) }
   }
-  // Whatever has been paid for has a home, and nothing is paid for twice.
-  claim every payment in @ledger.payments { @lots[Int(payment.thing)].place is :home(_) }
+  // Whatever has been paid for is with its buyer, unless the player gave it back.
+  claim every payment in @ledger.payments {
+    @lots[Int(payment.thing)].place == :home(payment.payer)
+      or (payment.payer == :you and @lots[Int(payment.thing)].place == :home(:amos))
+  }
+  // Nothing is paid for twice.
   claim every later in 0..@ledger.payments.size {
     every earlier in 0..later {
       @ledger.payments[earlier].thing != @ledger.payments[later].thing
@@ -124,6 +132,8 @@ pub fn Sale.refusal(self, move: Move) -> Refusal? {
     :bid(_, bid) if bid > @purse() => :too_poor
     :buy(thing) if @offer(thing) is none and not @will_part_with(thing) => :too_dear
     :buy(thing) if @cost(thing) > @purse() => :too_poor
+    :give_back(thing) if @place(thing) != :home(:you) => :gone
+    :give_back(thing) if not @told.has(thing) => :unheard
     :say_goodbye if @minute < sundown => :too_early
     else => none
   }
@@ -139,6 +149,7 @@ pub fn Sale.play(edit self, move: Move) {
     :tell(thing, use) => @name_use(thing, use)
     :bid(thing, bid) => @haggle(thing, bid)
     :buy(thing) => @sell(Payment { payer: :you, thing, coins: @cost(thing), minute: @minute })
+    :give_back(thing) => @take_back(thing)
     :wait => {}
     :say_goodbye => @clear_lawn()
   }
@@ -184,6 +195,8 @@ fn Sale.pass_time(edit self, end: Minute) {
 fn Sale.change_trust(edit self, change: Int) { @trust = (@trust + change).clamp(0, full_trust) }
 
 fn Sale.hear_story(edit self, thing: Thing) {
+  claim every other: Thing { other.feeling(@told) >= other.feeling(old @told) }
+
   @told.push(thing)
   @change_trust(trust_for_asking)
 }
@@ -210,13 +223,33 @@ fn Sale.sell(edit self, payment: Payment) {
   @ledger.pay(payment)
 }
 
-// He keeps what has become too dear, and the rest goes to the curb.
-fn Sale.last_place(self, thing: Thing) -> Place {
+// It's a gift, so the player's money stays in the tin.
+fn Sale.take_back(edit self, thing: Thing) {
+  proved require @place(thing) == :home(:you)
+
+  @lots[Int(thing)].place = :home(:amos)
+  @change_trust(trust_for_giving_back)
+}
+
+// His present is the best of the unsold things that the player has a fond use for.
+fn Sale.present(self) -> Thing? {
+  claim if result is some(thing) { @lot(thing).use == :fond }
+
+  if @trust < trust_for_a_present { return none }
+  @things_in(:lawn).filter(thing => @lot(thing).use == :fond).max_by(thing => thing.tag)
+}
+
+// Apart from his present, he keeps what has become too dear, and the rest goes to the curb.
+fn Sale.last_place(self, thing: Thing, present: Thing?) -> Place {
   if @place(thing) != :lawn { return @place(thing) }
+  if present == thing { return :home(:you) }
   if @is_dear(thing) { :home(:amos) } else { :curb }
 }
 
 fn Sale.clear_lawn(edit self) {
-  @lots = Thing.all.map(thing => Lot { ..@lot(thing), place: @last_place(thing) })
+  claim every thing: Thing { @place(thing) == old @last_place(thing, old @present()) }
+
+  present = @present()
+  @lots = Thing.all.map(thing => Lot { ..@lot(thing), place: @last_place(thing, present) })
   @is_over = true
 }

@@ -125,3 +125,24 @@ test "another buyer can't have what is too dear, or what they can't afford" {
   expect sale.ledger.payments.is_empty()
   expect sale.verdict(dealer_at_quilt) == :too_dear and sale.verdict(boy_at_bed) == :too_costly
 }
+
+test "a thing can be given back once its story is known, and there is no refund" {
+  var sale = after([:buy(:moon)])
+  expect sale.refusal(:give_back(:moon)) == :unheard
+  sale.play(:ask(:moon))
+  sale.play(:give_back(:moon))
+  expect sale.place(:moon) == :home(:amos) and sale.trust == 6 and sale.purse() == 150
+  expect sale.refusal(:give_back(:moon)) == :gone
+}
+
+test "a friend gets the best unsold thing that they have a fond use for" (is_friend: Bool) {
+  var sale = after([:tell(:bed, :plain), :tell(:lamp, :fond), :buy(:lamp)])
+  for thing in [Thing.stool, Thing.trunk, Thing.pot, Thing.lantern, Thing.moon, Thing.lemon] {
+    sale.play(:tell(thing, :fond))
+  }
+
+  if is_friend { sale.play(:ask(:bed)) }
+  sale.wait_until(sundown)
+  sale.play(:say_goodbye)
+  expect sale.things_in(:home(:you)) == if is_friend { [:trunk, :lamp] } else { [:lamp] }
+}
