@@ -58,7 +58,7 @@ pub proof fn balances_to_the_coin(ledger: Ledger) {
 test "a payment goes from one purse to the tin" {
   var ledger = Ledger()
   ledger.pay(Payment { payer: :boy, thing: :moon, coins: 21, minute: 90 })
-  expect Person.all.map(person => ledger.purse(person)) == [180, 0, 320, 240, 35]
+  expect Person.all.map(person => ledger.purse(person)) == [120, 0, 320, 240, 35]
   expect ledger.tin == 21
   expect ledger.payment_for(:moon)?.minute == 90
   expect ledger.payment_for(:bed) is none

@@ -25,7 +25,7 @@ test "a use can be named once, and moves his trust" {
 
 test "buying takes the price from the purse" {
   sale = after([:buy(:lantern)])
-  expect sale.purse() == 180 - 38 and sale.ledger.tin == 38
+  expect sale.purse() == 120 - 38 and sale.ledger.tin == 38
   expect sale.things_in(:home(:you)) == [:lantern]
   expect sale.refusal(:buy(:lantern)) == :gone
   expect sale.refusal(:buy(:bed)) == :too_poor
@@ -75,7 +75,7 @@ test "he honors an offer on a thing that has since become too dear" {
   expect sale.is_dear(:rocker) and sale.price(:rocker).total > 100
   expect sale.refusal(:bid(:rocker, 70)) == :too_dear
   sale.play(:buy(:rocker))
-  expect sale.purse() == 100
+  expect sale.purse() == 40
 }
 
 test "a second bid can't spoil the first offer, and there is no third" {
@@ -89,12 +89,12 @@ test "the player pays the tag if that has fallen below the offer" {
   var sale = after([:bid(:lamp, 69), :wait])
   expect sale.offer(:lamp)?.coins == 69
   sale.play(:buy(:lamp))
-  expect sale.purse() == 180 - 65
+  expect sale.purse() == 120 - 65
 }
 
 test "nobody can bid more than they have" {
-  expect Sale([]).refusal(:bid(:bed, 181)) == :too_poor
-  expect Sale([]).refusal(:bid(:bed, 180)) is none
+  expect Sale([]).refusal(:bid(:bed, 121)) == :too_poor
+  expect Sale([]).refusal(:bid(:bed, 120)) is none
 }
 
 const dealer_at_quilt = Visit { buyer: :dealer, thing: :quilt, arrives: 0, decides: 50 }
@@ -131,7 +131,7 @@ test "a thing can be given back once its story is known, and there is no refund"
   expect sale.refusal(:give_back(:moon)) == :unheard
   sale.play(:ask(:moon))
   sale.play(:give_back(:moon))
-  expect sale.place(:moon) == :home(:amos) and sale.trust == 6 and sale.purse() == 150
+  expect sale.place(:moon) == :home(:amos) and sale.trust == 6 and sale.purse() == 90
   expect sale.refusal(:give_back(:moon)) == :gone
 }
 
