@@ -1,5 +1,25 @@
 import test_tabs { css, open_tab }
 
-test "every thing has a drawing" with test_tabs {
-  expect open_tab("/").count(css(".drawing:has(.shape)")) == 18
+with test_tabs
+
+test "the day opens at one, with everything on the lawn" {
+  tab = open_tab("/")
+  expect tab.texts(css("#time, #purse, #trust")) == ["1:00 pm", "$30", "2 of 20"]
+  expect tab.count(css(".stall .drawing:has(.shape)")) == 18
+  expect tab.texts(css("#tag-bed, #tag-percolator")) == ["$46", "$5.75"]
+}
+
+test "the sun goes down as the player waits, and the tags with it" {
+  tab = open_tab("/")
+  expect tab.attribute(css(".sun"), "transform") == "translate(520 34)"
+  for _ in 0..9 { tab.click("Wait 20 minutes") }
+  expect tab.attribute(css(".sun"), "transform") == "translate(720 65)"
+  expect tab.texts(css("#time, #tag-bed")) == ["4:00 pm", "$32"]
+}
+
+test "the day outlasts a reload" {
+  tab = open_tab("/")
+  tab.click("Wait 20 minutes")
+  tab.reload()
+  expect tab.texts(css("#time")) == ["1:20 pm"]
 }

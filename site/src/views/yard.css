@@ -1,0 +1,55 @@
+.yard {
+  container-type: inline-size;
+  overflow: hidden;
+  border: 2px solid var(--ink);
+  border-radius: 14px;
+  transition: --dusk 1.2s;
+}
+
+.lawn {
+  position: relative;
+  aspect-ratio: 100 / 44;
+  margin-top: -1px;
+  background:
+    radial-gradient(ellipse 60% 90% at 92% 0, rgb(255 170 80 / calc(var(--dusk) * 0.5)), transparent),
+    repeating-linear-gradient(100deg, rgb(255 255 255 / 0.06) 0 7%, transparent 7% 14%),
+    color-mix(in oklab, #b2c97e, #6d7b58 calc(var(--dusk) * 100%));
+}
+
+.stall {
+  position: absolute;
+  width: 12.6%;
+  padding: 0;
+  border-radius: 12px;
+  background: none;
+  translate: -50% -94%;
+  cursor: pointer;
+}
+
+.stall :global(svg) { display: block; width: 100%; overflow: visible; transition: scale 0.15s, filter 0.15s; transform-origin: bottom }
+.stall:hover :global(svg) { scale: 1.06 }
+.stall[aria-pressed="true"] :global(svg) { scale: 1.1; filter: drop-shadow(0 0 2px #fff) drop-shadow(0 0 7px #fff8d0) }
+
+.tag {
+  position: absolute;
+  top: 90%;
+  left: 50%;
+  padding: 0.05em 0.5em;
+  border: 1.5px solid var(--ink);
+  border-radius: 3px 9px 9px 3px;
+  background: var(--paper);
+  color: var(--ink);
+  font: 700 clamp(0.66rem, 1.55cqw, 1rem) / 1.35 var(--font-sans);
+  white-space: nowrap;
+  translate: -50% 0;
+  rotate: -3deg;
+}
+
+.stall:nth-of-type(odd) .tag { rotate: 2deg }
+.stall[aria-pressed="true"] .tag { box-shadow: 0 0 0 3px #fff }
+
+@container (width < 560px) {
+  .lawn { aspect-ratio: 100 / 66 }
+  .stall { width: 15.4% }
+  .tag { padding-inline: 0.25em }
+}
