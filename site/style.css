@@ -16,9 +16,33 @@
 
 html, body { background: #f5ead3 }
 
-.page { display: grid; gap: 0.75rem; max-width: 86rem; margin: 0 auto; padding: 0.75rem 1.25rem 2rem; background: none; color: var(--ink) }
+/* The width follows the window's height, so that the yard and what Amos says are both in view. */
+.page {
+  display: grid;
+  gap: 0.75rem;
+  max-width: clamp(64rem, (100dvh - 16.5rem) / 0.64 + 26.5rem, 100rem);
+  margin: 0 auto;
+  padding: 0.75rem 1.25rem 2rem;
+  background: none;
+  color: var(--ink);
+}
 
 .sale { display: grid; grid-template-columns: minmax(0, 1fr) 23rem; gap: 0.75rem 1rem; align-items: start; padding: 0 }
+
+.column { display: grid; gap: 0.75rem; min-width: 0 }
+.panel { padding: 0.75rem 1rem; border: 2px solid var(--ink); border-radius: 14px; background: var(--paper) }
+
+h2, p { margin: 0 }
+h2 { font-family: var(--font-heading); font-size: 1.35rem; line-height: 1.15 }
+
+button:not(.plain, .ghost, table *) { border: 1.5px solid var(--ink); font-weight: 600 }
+button:not(.plain, .ghost, .primary, .danger, table *) { background: #fbeecb; color: var(--ink) }
+button:not(.plain, .ghost, .primary, .danger, table *, :disabled):hover { background: #f7dd9c }
+button small { color: inherit; font-weight: 400; opacity: 0.8 }
+
+.portrait { width: 100%; border: 2px solid var(--ink); border-radius: 50%; background: #cfe0d2 }
+
+@keyframes appear { from { opacity: 0; translate: 0 0.25rem } }
 
 @media (width < 960px) {
   .page { padding-inline: 0.5rem }

@@ -1,3 +1,6 @@
+import ./game
+import ./views/card { Card }
+import ./views/talk { Talk }
 import ./views/top_bar { TopBar }
 import ./views/yard { Yard }
 
@@ -5,7 +8,10 @@ view Page() {
   <div class="page light">
     <TopBar/>
     <main class="sale">
-      <Yard/>
+      <div class="column"><Yard/><Talk/></div>
+      <div class="column">
+        if game.chosen is some(thing) { <Card thing={thing} key={thing.name}/> }
+      </div>
     </main>
   </div>
 }

@@ -3,16 +3,30 @@ import storage
 import ./rules/day { Record }
 import ./rules/moves { Move }
 import ./rules/things { Thing }
+import ./words/scenes
 
 live saved = storage.slot("sundown", Record {})
 
 pub live day = @saved.value.replay()
 pub live sale = @day.sale
+pub live scene = if @day.turns.last() is some(turn) { scenes.scene(turn) } else { scenes.opening }
 
 pub var chosen: Thing? = none
 
-pub fn choose(thing: Thing?) { @chosen = thing }
+pub fn choose(thing: Thing) {
+  @chosen = thing
+  Window.focus("card")
+  Window.scroll_into_view("card")
+}
+
+pub fn put_down() {
+  if @chosen is some(thing) { Window.focus("stall-{thing.name}") }
+  @chosen = none
+}
 
 pub fn can(move: Move) -> Bool { @sale.refusal(move) is none }
 
-pub fn play(move: Move) { @saved.change(record => record.add(move)) }
+pub fn play(move: Move) {
+  @saved.change(record => record.add(move))
+  Window.scroll_into_view("talk")
+}

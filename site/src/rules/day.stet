@@ -8,16 +8,20 @@ import ./visits
 pub data Record { saturday: u32 = 1, moves: List<Move> = [] }
 pub Record is Json
 
-pub data Day { sale: Sale }
+pub data Turn { before: Sale, move: Move, after: Sale }
+pub data Day { sale: Sale, turns: List<Turn> }
 
 // A move that's refused is skipped. Only a record that was edited by hand has one.
 pub fn Record.replay(self) -> Day {
   var sale = Sale(visits.plan(@saturday))
+  var turns = List<Turn>()
   for move in @moves {
+    before = copy sale
     sale.play(move) catch _ { continue }
+    turns.push(Turn { before, move, after: sale })
   }
 
-  Day { sale }
+  Day { sale, turns }
 }
 
 // Adds the move if the rules allow it.

@@ -12,7 +12,7 @@ pub view Yard() {
 
   // Squaring it keeps the sky blue for most of the afternoon.
   <section class="yard" aria-label="The sale" style.--dusk={@gone * @gone}>
-    <Backdrop minute={game.sale.minute} mood={:easy}/>
+    <Backdrop minute={game.sale.minute} mood={game.scene.mood}/>
     <div class="lawn">
       for thing in layout {
         <Stall thing={thing}/>

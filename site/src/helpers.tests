@@ -1,0 +1,17 @@
+import test_tabs { BrowserTab, css }
+
+pub fn ask(tab: BrowserTab, name: Str) {
+  tab.click(name)
+  tab.click(css("#ask"))
+}
+
+pub fn buy(tab: BrowserTab, name: Str) {
+  tab.click(name)
+  tab.click(css("#buy"))
+}
+
+pub fn wait_turns(tab: BrowserTab, turns: Int) {
+  for _ in 0..turns { tab.click("Wait 20 minutes") }
+}
+
+pub fn news(tab: BrowserTab) -> List<Text> { tab.texts(css("#talk .news li")) }

@@ -1,0 +1,77 @@
+// Everything about the thing that the player has picked, and what they can do about it.
+import icons { Icon }
+import ../art/pictures { Thumbnail }
+import ../game
+import ../rules/money { dollars }
+import ../rules/moves { minutes_to_ask }
+import ../rules/things { Thing }
+import ../words/stories
+import ./move_button { MoveButton }
+
+pub view Card(thing: Thing) {
+  <section
+    class="panel card-of-thing"
+    id="card"
+    tabindex="-1"
+    aria-labelledby="card-title"
+    on.keydown.escape={game.put_down()}
+  >
+    <header>
+      <Thumbnail thing={thing}/>
+      <hgroup>
+        <h2 id="card-title">"The {thing.noun}"</h2>
+        <p>{thing.need.title}</p>
+      </hgroup>
+      <button class="ghost icon" aria-label="Put it down" on.click={game.put_down()}>
+        <Icon name={icons.x}/>
+      </button>
+    </header>
+    <p class="look">{stories.look(thing)}</p>
+    if game.sale.place(thing) == :lawn {
+      <Working thing={thing}/>
+    }
+    <Asking thing={thing}/>
+    if game.sale.place(thing) == :lawn {
+      <Buying thing={thing}/>
+    }
+  </section>
+}
+
+view Working(thing: Thing) {
+  live price = game.sale.price(thing)
+
+  <dl class="working">
+    <div><dt>"Tag"</dt><dd>{dollars(@price.morning)}</dd></div>
+    <div><dt>"Hour"</dt><dd>"−{dollars(@price.off_for_hour)}"</dd></div>
+    <div><dt>"Trust"</dt><dd>"−{dollars(@price.off_for_trust)}"</dd></div>
+    <div class.stirred={@price.on_for_memories > 0}>
+      <dt>"Memories"</dt><dd>"+{dollars(@price.on_for_memories)}"</dd>
+    </div>
+    <div class="total"><dt>"He asks"</dt><dd>{dollars(@price.total)}</dd></div>
+  </dl>
+}
+
+view Asking(thing: Thing) {
+  if game.sale.told.has(thing) {
+    <details>
+      <summary>"What he told you"</summary>
+      <p class="story">"“{stories.story(thing)}”"</p>
+    </details>
+  } else if game.sale.lot(thing).is_at_hand() {
+    <MoveButton move={:ask(thing)} id="ask">
+      "Ask about it" <small>"{minutes_to_ask} min"</small>
+    </MoveButton>
+  }
+}
+
+view Buying(thing: Thing) {
+  live cost = game.sale.cost(thing)
+
+  <MoveButton move={:buy(thing)} id="buy" class="primary">
+    match game.sale.refusal(:buy(thing)) {
+      some(:too_dear) => "He won't sell it"
+      some(:too_poor) => "You're {dollars(@cost - game.sale.purse())} short"
+      else => "Buy for {dollars(@cost)}"
+    }
+  </MoveButton>
+}

@@ -1,0 +1,47 @@
+import test_tabs { css, open_tab }
+import ../helpers { ask, buy, news }
+
+with test_tabs
+
+test "asking gets a story, and the card shows what that did to the price" {
+  tab = open_tab("/")
+  ask(tab, "The steamer trunk")
+  expect tab.has_text(css("#talk .speech"), "Lisbon by Tuesday")
+  expect news(tab) == [
+    "Trust +1.",
+    "You've stirred “Over the bakery”, which adds to the price of the brass bed, step stool, "
+      + "steamer trunk, floor lamp, soup pot and percolator.",
+  ]
+
+  // At 1:20 it's 3% off 72 quarters, then 6% off the 69 that are left, and then a fifth on 64.
+  expect tab.texts(css(".working dd")) == ["$18", "−$0.75", "−$1.25", "+$3", "$19"]
+  expect tab.texts(css("#tag-trunk, #tag-cot")) == ["$19", "$16"]
+  expect tab.count(css("#ask")) == 0 and tab.is_visible("What he told you")
+}
+
+test "buying takes what the button says, and then the purse runs short" {
+  tab = open_tab("/")
+  tab.click("The armchair")
+  tab.click("Buy for $26.75")
+  expect tab.texts(css("#time, #purse")) == ["1:00 pm", "$3.25"]
+  expect tab.texts(css("#talk .deed")) == ["You pay $26.75 for the armchair."]
+  tab.click("The percolator")
+  expect tab.is_disabled("You're $2.50 short")
+}
+
+test "a second story makes related things too dear, but not one that's already bought" {
+  tab = open_tab("/")
+  buy(tab, "The moon lamp")
+  ask(tab, "The step stool")
+  ask(tab, "The rocking chair")
+  expect news(tab).has("Now too dear to part with: the quilt and rocking chair.")
+  expect tab.is_disabled("He won't sell it")
+}
+
+test "picking a thing moves the focus to its card, and Escape brings it back" {
+  tab = open_tab("/")
+  tab.click("The quilt")
+  expect tab.is_focused(css("#card"))
+  tab.press("escape")
+  expect tab.count(css("#card")) == 0 and tab.is_focused("The quilt")
+}

@@ -1,0 +1,75 @@
+// Puts a turn into words: what the player did, what Amos said, and what came of it.
+import ../art/figures { Mood }
+import ../rules/day { Turn }
+import ../rules/money { dollars }
+import ../rules/sale { Sale }
+import ../rules/things { Thing }
+import ./news
+import ./phrases { the }
+import ./stories
+
+pub data Scene { deed: Text, speech: Text, mood: Mood, news: List<Text> = [] }
+
+pub const opening = Scene {
+  deed: "Amos Tolliver looks up from his cash tin.",
+  speech: "Everything goes by sundown. My daughter's coming with the van, and there's only the one room "
+    + "where I'm headed. It was my wife who knew what things cost. Look all you like. It's only furniture.",
+  mood: :guarded,
+}
+
+pub fn scene(turn: Turn) -> Scene {
+  exchange = match turn.move {
+    :ask(thing) => Scene {
+      deed: "You ask about {the(thing)}.",
+      speech: stories.story(thing),
+      mood: :wistful,
+    }
+    :buy(thing) => purchase(turn.before, thing)
+    else => small_talk(turn.after)
+  }
+
+  Scene { ..exchange, news: news.of(turn) }
+}
+
+fn purchase(sale: Sale, thing: Thing) -> Scene {
+  deed = "You pay {dollars(sale.cost(thing))} for {the(thing)}."
+  (speech, mood): (Str, Mood) = if sale.is_dear(thing) {
+    ("I didn't think I could. Take it quick, now, while I'm looking at the tree.", :wistful)
+  } else if sale.told.has(thing) {
+    (
+      "Well, you know what it is now. That's more than most would. Leave it there till you go.",
+      :easy,
+    )
+  } else {
+    ("Sold. It was just a thing we had. You can leave it there till you go.", :guarded)
+  }
+
+  Scene { deed, speech, mood }
+}
+
+fn small_talk(sale: Sale) -> Scene {
+  Scene { deed: "You wander among the crates.", speech: remarks[sale.minute / 20], mood: :easy }
+}
+
+// There's one for each twenty minutes of the day, so waiting never gets the same remark twice.
+const remarks: List<Text> = [
+  "Take your time. It's the one thing here that isn't marked.",
+  "I knock a little off as the day goes. I'd sooner carry coins than chairs.",
+  "That woman in the hat was here before I'd got my teeth in.",
+  "It all looks smaller out of doors, doesn't it?",
+  "First apartment? I can tell. You keep measuring things with your arms.",
+  "You can ask, you know. I don't bite. I only go on a bit.",
+  "There are squares on the wallpaper in there, where the sun never got.",
+  "Ida would have had sandwiches out by now.",
+  "I keep going in to put the kettle on, and then I remember it's out here.",
+  "That's half the day gone. I thought it would feel longer.",
+  "They've a piano at the new place. Nobody's allowed to play it.",
+  "The people who bought the house seem nice. They're going to take out the hedge.",
+  "There's the shade got to the steps. She used to shell peas there about now.",
+  "I never knew we had so many things with legs.",
+  "Josie rang. She's past the county line.",
+  "An hour or so. Whatever's left goes to the curb, and I shan't watch.",
+  "Look at that light. It always did flatter the place.",
+  "Nearly there. If you've had your eye on something, now's the time.",
+  "Well. There she goes, behind the Hendersons' hill.",
+]
