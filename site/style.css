@@ -35,7 +35,10 @@ html, body { background: #f5ead3 }
 h2, p { margin: 0 }
 h2 { font-family: var(--font-heading); font-size: 1.35rem; line-height: 1.15 }
 
-button:not(.plain, .ghost, table *) { border: 1.5px solid var(--ink); font-weight: 600 }
+h3 { margin: 0; font-size: 0.88rem }
+h3 small { color: var(--faded); font-size: 0.78rem; font-weight: 400 }
+
+button:where(:not(.plain, .ghost, table *)) { border: 1.5px solid var(--ink); font-weight: 600 }
 button:not(.plain, .ghost, .primary, .danger, table *) { background: #fbeecb; color: var(--ink) }
 button:not(.plain, .ghost, .primary, .danger, table *, :disabled):hover { background: #f7dd9c }
 button small { color: inherit; font-weight: 400; opacity: 0.8 }

@@ -7,6 +7,7 @@ import ./words/scenes
 
 live saved = storage.slot("sundown", Record {})
 
+pub live saturday = @saved.value.saturday
 pub live day = @saved.value.replay()
 pub live sale = @day.sale
 pub live scene = if @day.turns.last() is some(turn) { scenes.scene(turn) } else { scenes.opening }

@@ -16,3 +16,7 @@ hgroup p { color: var(--faded); font-size: 0.82rem }
 
 details { margin: 0; padding: 0; border: 0 }
 summary { padding: 0.35rem 0; font-size: 0.9rem }
+
+.said { font-size: 0.9rem; line-height: 1.35 }
+.uses { display: grid; gap: 0.3rem }
+.uses :global(button) { justify-content: start; font: italic 1rem var(--font-heading) }

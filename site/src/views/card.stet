@@ -2,10 +2,12 @@
 import icons { Icon }
 import ../art/pictures { Thumbnail }
 import ../game
+import ../rules/lot { Use }
 import ../rules/money { dollars }
-import ../rules/moves { minutes_to_ask }
+import ../rules/moves { minutes_to_ask, minutes_to_tell }
 import ../rules/things { Thing }
 import ../words/stories
+import ../words/uses
 import ./move_button { MoveButton }
 
 pub view Card(thing: Thing) {
@@ -31,6 +33,9 @@ pub view Card(thing: Thing) {
       <Working thing={thing}/>
     }
     <Asking thing={thing}/>
+    if game.sale.lot(thing).is_at_hand() {
+      <Telling thing={thing}/>
+    }
     if game.sale.place(thing) == :lawn {
       <Buying thing={thing}/>
     }
@@ -61,6 +66,27 @@ view Asking(thing: Thing) {
     <MoveButton move={:ask(thing)} id="ask">
       "Ask about it" <small>"{minutes_to_ask} min"</small>
     </MoveButton>
+  }
+}
+
+table how_he_took(use: Use) -> Str {
+  :fond  => "That moved him, so he'll bend further on the price."
+  :plain => "He didn't mind either way."
+  :sore  => "That stung, so he won't bend on the price."
+}
+
+view Telling(thing: Thing) {
+  if game.sale.lot(thing).use is some(use) {
+    <p class="said">"You said: “{uses.wording(thing, use).said}.” {how_he_took(use)}"</p>
+  } else {
+    <div class="uses" role="group" aria-labelledby="uses-title">
+      <h3 id="uses-title">
+        "Say what it's for " <small>"{minutes_to_tell} min, and only once"</small>
+      </h3>
+      for use in uses.choices(thing, game.saturday) {
+        <MoveButton move={:tell(thing, use)}>{uses.wording(thing, use).said}</MoveButton>
+      }
+    </div>
   }
 }
 

@@ -45,3 +45,21 @@ test "picking a thing moves the focus to its card, and Escape brings it back" {
   tab.press("escape")
   expect tab.count(css("#card")) == 0 and tab.is_focused("The quilt")
 }
+
+test "he likes the use that his story points to, and it can't be taken back" {
+  tab = open_tab("/")
+  tab.click("The good china")
+  expect tab.count(css(".uses button")) == 3
+  tab.click("Toast")
+  expect tab.texts(css("#time, #trust")) == ["1:05 pm", "4 of 20"]
+  expect tab.has_text(css("#talk .speech"), "Don't wait for good bread")
+  expect tab.has_text(css(".said"), "That moved him") and tab.count(css(".uses button")) == 0
+}
+
+test "a use that stings costs trust, and shows in his face" {
+  tab = open_tab("/")
+  ask(tab, "The good china")
+  tab.click("Special occasions")
+  expect news(tab) == ["Trust −3."]
+  expect tab.attribute(css("#talk .portrait"), "data-mood") == "hurt"
+}

@@ -1,12 +1,14 @@
 // Puts a turn into words: what the player did, what Amos said, and what came of it.
 import ../art/figures { Mood }
 import ../rules/day { Turn }
+import ../rules/lot { Use }
 import ../rules/money { dollars }
 import ../rules/sale { Sale }
 import ../rules/things { Thing }
 import ./news
 import ./phrases { the }
 import ./stories
+import ./uses
 
 pub data Scene { deed: Text, speech: Text, mood: Mood, news: List<Text> = [] }
 
@@ -24,11 +26,27 @@ pub fn scene(turn: Turn) -> Scene {
       speech: stories.story(thing),
       mood: :wistful,
     }
+    :tell(thing, use) => confiding(thing, use)
     :buy(thing) => purchase(turn.before, thing)
     else => small_talk(turn.after)
   }
 
   Scene { ..exchange, news: news.of(turn) }
+}
+
+table mood_for(use: Use) -> Mood {
+  :fond  => :easy
+  :plain => :guarded
+  :sore  => :hurt
+}
+
+fn confiding(thing: Thing, use: Use) -> Scene {
+  wording = uses.wording(thing, use)
+  Scene {
+    deed: "You say what {the(thing)} is for: “{wording.said}.”",
+    speech: wording.reply,
+    mood: mood_for(use),
+  }
 }
 
 fn purchase(sale: Sale, thing: Thing) -> Scene {
