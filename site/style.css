@@ -43,6 +43,11 @@ button:not(.plain, .ghost, .primary, .danger, table *) { background: #fbeecb; co
 button:not(.plain, .ghost, .primary, .danger, table *, :disabled):hover { background: #f7dd9c }
 button small { color: inherit; font-weight: 400; opacity: 0.8 }
 
+.note { padding: 0.3rem 0.6rem; border-radius: 8px; background: #f4e6c6; font-size: 0.86rem; line-height: 1.3 }
+.held { --tint: #d3ebe2 }
+.dear { --tint: #f9d6d0 }
+.note:is(.held, .dear) { background: var(--tint) }
+
 .portrait { width: 100%; border: 2px solid var(--ink); border-radius: 50%; background: #cfe0d2 }
 
 @keyframes appear { from { opacity: 0; translate: 0 0.25rem } }

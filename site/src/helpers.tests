@@ -10,6 +10,12 @@ pub fn buy(tab: BrowserTab, name: Str) {
   tab.click(css("#buy"))
 }
 
+pub fn bid(tab: BrowserTab, name: Str, quarters: Int) {
+  tab.click(name)
+  tab.type("Your bid", "{quarters}")
+  tab.click(css("#bid"))
+}
+
 pub fn wait_turns(tab: BrowserTab, turns: Int) {
   for _ in 0..turns { tab.click("Wait 20 minutes") }
 }

@@ -8,6 +8,7 @@ import ../rules/moves { minutes_to_ask, minutes_to_tell }
 import ../rules/things { Thing }
 import ../words/stories
 import ../words/uses
+import ./bargain { Bargain }
 import ./move_button { MoveButton }
 
 pub view Card(thing: Thing) {
@@ -37,7 +38,7 @@ pub view Card(thing: Thing) {
       <Telling thing={thing}/>
     }
     if game.sale.place(thing) == :lawn {
-      <Buying thing={thing}/>
+      <Bargain thing={thing}/>
     }
   </section>
 }
@@ -88,16 +89,4 @@ view Telling(thing: Thing) {
       }
     </div>
   }
-}
-
-view Buying(thing: Thing) {
-  live cost = game.sale.cost(thing)
-
-  <MoveButton move={:buy(thing)} id="buy" class="primary">
-    match game.sale.refusal(:buy(thing)) {
-      some(:too_dear) => "He won't sell it"
-      some(:too_poor) => "You're {dollars(@cost - game.sale.purse())} short"
-      else => "Buy for {dollars(@cost)}"
-    }
-  </MoveButton>
 }

@@ -1,9 +1,12 @@
 // What changed in a turn, found by comparing the sale before it with the sale after.
+import ../rules/clock { time_of_day }
 import ../rules/day { Turn }
 import ../rules/things { Thing }
-import ./phrases { the_list }
+import ./phrases { the, the_list }
 
-pub fn of(turn: Turn) -> List<Text> { trust(turn) + memories(turn) + too_dear(turn) }
+pub fn of(turn: Turn) -> List<Text> {
+  trust(turn) + memories(turn) + too_dear(turn) + lapsed_offers(turn)
+}
 
 fn trust(turn: Turn) -> List<Text> {
   change = turn.after.trust - turn.before.trust
@@ -25,4 +28,12 @@ fn too_dear(turn: Turn) -> List<Text> {
   things = turn.after.things_in(:lawn)
     .filter(thing => turn.after.is_dear(thing) and not turn.before.is_dear(thing))
   if things.is_empty() { [] } else { ["Now too dear to part with: {the_list(things)}."] }
+}
+
+fn lapsed_offers(turn: Turn) -> List<Text> {
+  Thing.all.filter_map(thing => {
+    offer = try turn.before.offer(thing)
+    if turn.after.minute <= offer.until or turn.after.offer(thing) is not none { return none }
+    "His offer on {the(thing)} lapsed at {time_of_day(offer.until)}."
+  })
 }

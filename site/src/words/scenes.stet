@@ -1,6 +1,8 @@
 // Puts a turn into words: what the player did, what Amos said, and what came of it.
 import ../art/figures { Mood }
+import ../rules/clock { time_of_day }
 import ../rules/day { Turn }
+import ../rules/haggling { Bid }
 import ../rules/lot { Use }
 import ../rules/money { dollars }
 import ../rules/sale { Sale }
@@ -27,6 +29,7 @@ pub fn scene(turn: Turn) -> Scene {
       mood: :wistful,
     }
     :tell(thing, use) => confiding(thing, use)
+    :bid(thing, bid) => haggle(turn, thing, bid)
     :buy(thing) => purchase(turn.before, thing)
     else => small_talk(turn.after)
   }
@@ -49,9 +52,29 @@ fn confiding(thing: Thing, use: Use) -> Scene {
   }
 }
 
+// The price and the deadline that he states are read from the offer itself.
+fn haggle(turn: Turn, thing: Thing, bid: Bid) -> Scene {
+  offer = turn.after.offer(thing) else panic("a bid always gets an offer")
+  amount = dollars(offer.coins)
+  (answer, mood): (Text, Mood) = match turn.before.reply(thing, bid).answer {
+    :accepted => ("Oh, go on, then. {amount}.", :easy)
+    :countered => ("I can't go that low. Call it {amount}.", :guarded)
+    :insulted => ("I'm moving, not dead. It's {amount}.", :hurt)
+  }
+
+  Scene {
+    deed: "You bid {dollars(bid)} for {the(thing)}.",
+    speech: "{answer} I'll hold it for you until {time_of_day(offer.until)}.",
+    mood,
+  }
+}
+
 fn purchase(sale: Sale, thing: Thing) -> Scene {
-  deed = "You pay {dollars(sale.cost(thing))} for {the(thing)}."
-  (speech, mood): (Str, Mood) = if sale.is_dear(thing) {
+  amount = dollars(sale.cost(thing))
+  deed = "You pay {amount} for {the(thing)}."
+  (speech, mood): (Text, Mood) = if not sale.will_part_with(thing) {
+    ("I wish I hadn't promised. But I gave you my word, and {amount} it is.", :wistful)
+  } else if sale.is_dear(thing) {
     ("I didn't think I could. Take it quick, now, while I'm looking at the tree.", :wistful)
   } else if sale.told.has(thing) {
     (

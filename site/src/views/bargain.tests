@@ -1,0 +1,75 @@
+import test_tabs { BrowserTab, css, open_tab }
+import ../helpers { ask, bid, news, wait_turns }
+
+with test_tabs
+
+test "a fair bid is held until the time that he states, and then lapses" {
+  tab = open_tab("/")
+  bid(tab, "The soup pot", 40)
+  expect tab.texts(css("#talk .speech"))
+    == ["“Oh, go on, then. $10. I'll hold it for you until 1:50.”"]
+  wait_turns(tab, 2)
+  expect tab.texts(css("#time, #offer"))
+    == ["1:50 pm", "He'll hold it for you at $10 until 1:50, whatever happens."]
+  expect tab.is_visible("Buy for $10")
+  tab.click("Boiling spaghetti")
+  expect news(tab).has("His offer on the soup pot lapsed at 1:50.")
+  expect tab.count(css("#offer")) == 0 and tab.is_visible("Buy for $10.25")
+}
+
+test "a low bid is countered, and there are only two bids" {
+  tab = open_tab("/")
+  bid(tab, "The soup pot", 30)
+  expect tab.has_text(css("#talk .speech"), "Call it $10.75.")
+  expect tab.has_text(css(".haggling h3"), "1 bid left")
+  bid(tab, "The soup pot", 39)
+  expect tab.is_visible("Buy for $9.75") and tab.count(css(".haggling")) == 0
+}
+
+test "the player is warned before a bid offends him" {
+  tab = open_tab("/")
+  tab.click("The soup pot")
+  tab.type("Your bid", "23")
+  expect tab.count(css(".caution")) == 0
+  tab.type("Your bid", "22")
+  expect tab.count(css(".caution")) == 1
+  tab.click("Bid $5.50")
+  expect news(tab) == ["Trust −2."]
+}
+
+test "the slider stops at what the player has" {
+  tab = open_tab("/")
+  tab.click("The brass bed")
+  expect tab.attribute("Your bid", "max") == "120" and tab.is_visible("Bid $30")
+}
+
+test "he keeps his word on a thing that has since become too dear" {
+  tab = open_tab("/")
+  bid(tab, "The moon lamp", 26)
+  ask(tab, "The step stool")
+  ask(tab, "The moon lamp")
+  tab.click("Buy for $6.50")
+  expect tab.has_text(css("#talk .speech"), "I gave you my word, and $6.50 it is")
+  expect tab.texts(css("#purse")) == ["$23.50"]
+}
+
+test "a double click spends only one bid" {
+  tab = open_tab("/")
+  tab.click("The soup pot")
+  tab.double_click(css("#bid"))
+  expect tab.texts(css("#time")) == ["1:10 pm"]
+}
+
+test "the card says what it would take to buy a thing that's too dear" {
+  tab = open_tab("/")
+  ask(tab, "The step stool")
+  tab.click("Reaching what I shouldn't")
+  ask(tab, "The moon lamp")
+  expect tab.has_text(css("#dear"), "unless its use moves him and his trust is 10 or more")
+  tab.click("Me. I don't like the dark")
+  expect tab.has_text(css("#dear"), "until his trust is 10") and tab.is_disabled(css("#buy"))
+  tab.click("The good china")
+  tab.click("Toast")
+  tab.click("The moon lamp")
+  expect tab.has_text(css("#dear"), "anyone but you") and not tab.is_disabled(css("#buy"))
+}
