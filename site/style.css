@@ -44,9 +44,9 @@ button:not(.plain, .ghost, .primary, .danger, table *, :disabled):hover { backgr
 button small { color: inherit; font-weight: 400; opacity: 0.8 }
 
 .note { padding: 0.3rem 0.6rem; border-radius: 8px; background: #f4e6c6; font-size: 0.86rem; line-height: 1.3 }
-.held { --tint: #d3ebe2 }
-.dear { --tint: #f9d6d0 }
-.note:is(.held, .dear) { background: var(--tint) }
+.note.held { background: #d3ebe2 }
+.note.dear { background: #f9d6d0 }
+.note.rival { background: #ead9ea }
 
 .portrait { width: 100%; border: 2px solid var(--ink); border-radius: 50%; background: #cfe0d2 }
 

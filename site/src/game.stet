@@ -10,7 +10,16 @@ live saved = storage.slot("sundown", Record {})
 pub live saturday = @saved.value.saturday
 pub live day = @saved.value.replay()
 pub live sale = @day.sale
-pub live scene = if @day.turns.last() is some(turn) { scenes.scene(turn) } else { scenes.opening }
+
+pub live visitors = @sale.visits.filter(visit => {
+  visit.is_under_way(@sale.minute) and @sale.place(visit.thing) == :lawn
+})
+
+pub live scene = if @day.turns.last() is some(turn) {
+  scenes.scene(turn)
+} else {
+  scenes.opening(@sale)
+}
 
 pub var chosen: Thing? = none
 

@@ -2,6 +2,7 @@
 import icons { Icon }
 import ../art/pictures { Thumbnail }
 import ../game
+import ../rules/clock { time_of_day }
 import ../rules/lot { Use }
 import ../rules/money { dollars }
 import ../rules/moves { minutes_to_ask, minutes_to_tell }
@@ -32,6 +33,13 @@ pub view Card(thing: Thing) {
     <p class="look">{stories.look(thing)}</p>
     if game.sale.place(thing) == :lawn {
       <Working thing={thing}/>
+    } else {
+      <p class="note" id="whereabouts">{whereabouts(thing)}</p>
+    }
+    for visit in game.visitors.filter(visit => visit.thing == thing) key visit.arrives {
+      <p class="note rival">
+        "{visit.buyer.title} will try to buy it at {time_of_day(visit.decides)}."
+      </p>
     }
     <Asking thing={thing}/>
     if game.sale.lot(thing).is_at_hand() {
@@ -41,6 +49,11 @@ pub view Card(thing: Thing) {
       <Bargain thing={thing}/>
     }
   </section>
+}
+
+fn whereabouts(thing: Thing) -> Text {
+  payment = game.sale.ledger.payment_for(thing) else return ""
+  "{payment.payer.title} bought it for {dollars(payment.coins)} at {time_of_day(payment.minute)}."
 }
 
 view Working(thing: Thing) {

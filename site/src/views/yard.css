@@ -48,8 +48,37 @@
 .stall:nth-of-type(odd) .tag { rotate: 2deg }
 .stall[aria-pressed="true"] .tag { box-shadow: 0 0 0 3px #fff }
 
+.tag small { color: inherit; font-size: 0.78em; font-weight: 400 }
+.is-held .tag { background: #bfe6d6 }
+.is-dear .tag { background: #f6c4bd }
+.is-yours .tag { background: #3c5578; color: #fff }
+.is-gone .tag { border-color: transparent; background: rgb(255 250 238 / 0.6); font-weight: 400 }
+.is-gone :global(svg) { opacity: 0.2; filter: grayscale(1) }
+
+.visitor { position: absolute; width: 5.2%; translate: -50% -96%; pointer-events: none; animation: arrive 0.9s }
+.visitor svg { display: block; width: 100%; overflow: visible; transform-origin: bottom; animation: sway 3s ease-in-out infinite alternate }
+
+.thought {
+  position: absolute;
+  top: 98%;
+  left: 50%;
+  padding: 0 0.45em;
+  border-radius: 1em;
+  background: #5d3358;
+  color: #fff;
+  font: 700 clamp(0.58rem, 1.35cqw, 0.9rem) / 1.5 var(--font-sans);
+  white-space: nowrap;
+  translate: -50% 0;
+}
+
+@keyframes arrive { from { opacity: 0; transform: translateX(120%) } }
+@keyframes sway { from { rotate: -1.5deg } to { rotate: 1.5deg } }
+
 @container (width < 560px) {
   .lawn { aspect-ratio: 100 / 66 }
   .stall { width: 15.4% }
   .tag { padding-inline: 0.25em }
+  .tag small { display: none }
+  .visitor { width: 6.4% }
+  .thought { top: auto; bottom: 100% }
 }

@@ -1,10 +1,12 @@
 // The picture of the sale, in which each thing is a button.
+import ../art/figures { Figure }
 import ../art/house { Backdrop }
 import ../art/pictures { OnDisplay }
 import ../game
-import ../rules/clock { sundown }
-import ../rules/money { dollars }
+import ../rules/clock { sundown, time_of_day }
 import ../rules/things { Thing }
+import ../rules/visits { Visit }
+import ./labels
 import ./spots { layout, spot_of }
 
 pub view Yard() {
@@ -17,15 +19,19 @@ pub view Yard() {
       for thing in layout {
         <Stall thing={thing}/>
       }
+      for visit in game.visitors key visit.arrives {
+        <Visitor visit={visit}/>
+      }
     </div>
   </section>
 }
 
 view Stall(thing: Thing) {
   live spot = spot_of(thing)
+  live label = labels.label(game.sale, thing)
 
   <button
-    class="plain stall"
+    class="plain stall is-{@label.kind.name}"
     id="stall-{thing.name}"
     style.left="{@spot.x}%"
     style.top="{@spot.y}%"
@@ -35,6 +41,28 @@ view Stall(thing: Thing) {
     on.click={game.choose(thing)}
   >
     <OnDisplay thing={thing}/>
-    <span class="tag" id="tag-{thing.name}">{dollars(game.sale.cost(thing))}</span>
+    <span class="tag" id="tag-{thing.name}">
+      {@label.text}
+      if game.sale.offer(thing) is some(offer) { <small>" till {time_of_day(offer.until)}"</small> }
+    </span>
   </button>
+}
+
+// Another buyer stands beside what they want, on the side that's nearer the middle of the lawn.
+view Visitor(visit: Visit) {
+  live spot = spot_of(visit.thing)
+  live deadline = time_of_day(visit.decides)
+
+  <div
+    class="visitor"
+    style.left="{@spot.x + if @spot.x < 50 { 8 } else { -8 }}%"
+    style.top="{@spot.y}%"
+    role="img"
+    aria-label="{visit.buyer.title} will decide on the {visit.thing.noun} at {@deadline}"
+  >
+    <span class="thought">
+      if @spot.x < 50 { "‹ {@deadline}" } else { "{@deadline} ›" }
+    </span>
+    <svg viewBox="-28 -116 56 120"><Figure person={visit.buyer}/></svg>
+  </div>
 }

@@ -14,11 +14,14 @@ import ./uses
 
 pub data Scene { deed: Text, speech: Text, mood: Mood, news: List<Text> = [] }
 
-pub const opening = Scene {
-  deed: "Amos Tolliver looks up from his cash tin.",
-  speech: "Everything goes by sundown. My daughter's coming with the van, and there's only the one room "
-    + "where I'm headed. It was my wife who knew what things cost. Look all you like. It's only furniture.",
-  mood: :guarded,
+pub fn opening(sale: Sale) -> Scene {
+  Scene {
+    deed: "Amos Tolliver looks up from his cash tin.",
+    speech: "Everything goes by sundown. My daughter's coming with the van, and there's only the one room "
+      + "where I'm headed. It was my wife who knew what things cost. Look all you like. It's only furniture.",
+    mood: :guarded,
+    news: sale.visits.filter(visit => visit.arrives == 0).map(news.eyeing),
+  }
 }
 
 pub fn scene(turn: Turn) -> Scene {

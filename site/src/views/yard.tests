@@ -1,0 +1,47 @@
+import test_tabs { css, open_tab, role }
+import ../helpers { ask, bid, buy, news, wait_turns }
+
+with test_tabs
+
+// On the first Saturday, Mrs. Vance is at the floor lamp until 1:50, and Mr. Ortega is at the
+// armchair from 1:35 to 2:25.
+const dealer = "Mrs. Vance will decide on the floor lamp at 1:50"
+
+test "another buyer gives warning, and then buys" {
+  tab = open_tab("/")
+  expect tab.is_visible(role(:img, dealer))
+  expect news(tab) == ["Mrs. Vance is eyeing the floor lamp, and will decide at 1:50."]
+  tab.click("The floor lamp")
+  expect tab.is_visible("Mrs. Vance will try to buy it at 1:50.")
+  wait_turns(tab, 2)
+  expect news(tab) == ["Mr. Ortega is eyeing the armchair, and will decide at 2:25."]
+  wait_turns(tab, 1)
+  expect news(tab) == ["Mrs. Vance bought the floor lamp for $16.50."]
+  expect tab.texts(css("#tag-lamp, #whereabouts"))
+    == ["Sold", "Mrs. Vance bought it for $16.50 at 1:50."]
+  expect not tab.is_visible(role(:img, dealer)) and tab.count(css("#ask, #buy, #bid")) == 0
+}
+
+test "an offer keeps another buyer off" {
+  tab = open_tab("/")
+  bid(tab, "The floor lamp", 60)
+  expect tab.texts(css("#tag-lamp")) == ["$15 till 1:50"]
+  wait_turns(tab, 2)
+  expect news(tab).has("Mrs. Vance wanted the floor lamp, but Amos had promised it to you.")
+  expect tab.is_visible("Buy for $15")
+}
+
+test "so does making a thing too dear" {
+  tab = open_tab("/")
+  for name in ["The floor lamp", "The quilt", "The soup pot"] { ask(tab, name) }
+  expect news(tab).has("Mrs. Vance wanted the floor lamp, but Amos wouldn't part with it.")
+  expect tab.texts(css("#tag-lamp")) == ["Too dear"]
+}
+
+test "a buyer leaves when the player gets there first" {
+  tab = open_tab("/")
+  buy(tab, "The floor lamp")
+  expect tab.texts(css("#tag-lamp")) == ["Yours"] and tab.count(css(".visitor")) == 0
+  wait_turns(tab, 3)
+  expect news(tab) == []
+}
