@@ -27,9 +27,10 @@ html, body { background: #f5ead3 }
   color: var(--ink);
 }
 
-.sale { display: grid; grid-template-columns: minmax(0, 1fr) 23rem; gap: 0.75rem 1rem; align-items: start; padding: 0 }
+.sale { display: grid; grid-template-columns: minmax(0, 1fr) 23rem; grid-template-rows: auto 1fr; gap: 0.75rem 1rem; align-items: start; padding: 0 }
 
 .column { display: grid; gap: 0.75rem; min-width: 0 }
+.beside { grid-row: span 2 }
 .panel { padding: 0.75rem 1rem; border: 2px solid var(--ink); border-radius: 14px; background: var(--paper) }
 
 h2, p { margin: 0 }

@@ -1,5 +1,6 @@
 import ./game
 import ./views/card { Card }
+import ./views/memories { Memories }
 import ./views/talk { Talk }
 import ./views/top_bar { TopBar }
 import ./views/yard { Yard }
@@ -9,9 +10,10 @@ view Page() {
     <TopBar/>
     <main class="sale">
       <div class="column"><Yard/><Talk/></div>
-      <div class="column">
+      <div class="column beside">
         if game.chosen is some(thing) { <Card thing={thing} key={thing.name}/> }
       </div>
+      <Memories/>
     </main>
   </div>
 }

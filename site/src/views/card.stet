@@ -10,6 +10,7 @@ import ../rules/things { Thing }
 import ../words/stories
 import ../words/uses
 import ./bargain { Bargain }
+import ./memories { Attachment }
 import ./move_button { MoveButton }
 
 pub view Card(thing: Thing) {
@@ -32,6 +33,7 @@ pub view Card(thing: Thing) {
     </header>
     <p class="look">{stories.look(thing)}</p>
     if game.sale.place(thing) == :lawn {
+      <Attachment thing={thing}/>
       <Working thing={thing}/>
     } else {
       <p class="note" id="whereabouts">{whereabouts(thing)}</p>

@@ -7,6 +7,7 @@ import ../rules/clock { sundown, time_of_day }
 import ../rules/things { Thing }
 import ../rules/visits { Visit }
 import ./labels
+import ./memories { Threads }
 import ./spots { layout, spot_of }
 
 pub view Yard() {
@@ -16,6 +17,7 @@ pub view Yard() {
   <section class="yard" aria-label="The sale" style.--dusk={@gone * @gone}>
     <Backdrop minute={game.sale.minute} mood={game.scene.mood}/>
     <div class="lawn">
+      if game.chosen is some(thing) { <Threads from={thing}/> }
       for thing in layout {
         <Stall thing={thing}/>
       }
