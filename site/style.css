@@ -49,6 +49,8 @@ button small { color: inherit; font-weight: 400; opacity: 0.8 }
 .note.dear { background: #f9d6d0 }
 .note.rival { background: #ead9ea }
 
+dialog { border: 2px solid var(--ink); background: var(--paper); color: var(--ink) }
+
 .portrait { width: 100%; border: 2px solid var(--ink); border-radius: 50%; background: #cfe0d2 }
 
 @keyframes appear { from { opacity: 0; translate: 0 0.25rem } }

@@ -1,8 +1,10 @@
 import ./game
 import ./views/card { Card }
 import ./views/memories { Memories }
+import ./views/needs { Needs }
 import ./views/talk { Talk }
 import ./views/top_bar { TopBar }
+import ./views/welcome { Welcome }
 import ./views/yard { Yard }
 
 view Page() {
@@ -11,7 +13,8 @@ view Page() {
     <main class="sale">
       <div class="column"><Yard/><Talk/></div>
       <div class="column beside">
-        if game.chosen is some(thing) { <Card thing={thing} key={thing.name}/> }
+        <Needs/>
+        if game.chosen is some(thing) { <Card thing={thing} key={thing.name}/> } else { <Welcome/> }
       </div>
       <Memories/>
     </main>

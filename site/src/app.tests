@@ -1,4 +1,5 @@
-import test_tabs { css, open_tab }
+import test_tabs { css, open_tab, role }
+import ./helpers { ask, buy }
 
 with test_tabs
 
@@ -22,4 +23,25 @@ test "the day outlasts a reload" {
   tab.click("Wait 20 minutes")
   tab.reload()
   expect tab.texts(css("#time")) == ["1:20 pm"]
+}
+
+test "two things for one need count once" {
+  tab = open_tab("/")
+  for name in ["The moon lamp", "The storm lantern", "The percolator"] { buy(tab, name) }
+  expect tab.texts(css("#needs-title")) == ["Your apartment has 2 of the 6 things it needs"]
+  expect tab.is_visible(role(:img, "Something for the kitchen: percolator"))
+  expect tab.is_visible(role(:img, "Somewhere to sleep: nothing yet"))
+}
+
+test "the diary has each turn, with the latest first" {
+  tab = open_tab("/")
+  tab.click("Diary")
+  expect tab.has_text(css("dialog"), "Nothing has happened yet")
+  tab.click("Close")
+  ask(tab, "The camp cot")
+  buy(tab, "The percolator")
+  tab.click("Diary")
+  expect tab.texts(css("dialog b")) == ["1:20", "1:00"]
+  expect tab.texts(css("dialog .deed"))
+    == ["You pay $5.25 for the percolator.", "You ask about the camp cot."]
 }

@@ -6,7 +6,7 @@ import ./lot { Lot, Place, Use }
 import ./money { Coins }
 import ./moves { Move, Refusal, minutes_for, minutes_to_bid }
 import ./price { Price, Trust, full_trust }
-import ./things { Thing, thing_count }
+import ./things { Need, Thing, thing_count }
 import ./visits { Visit }
 
 const first_trust = 2
@@ -69,6 +69,11 @@ pub fn Sale.things_in(self, place: Place) -> List<Thing> {
   claim every thing: Thing { result.has(thing) == (@place(thing) == place) }
 
   Thing.all.filter(thing => @place(thing) == place)
+}
+
+pub fn Sale.needs_met(self) -> List<Need> {
+  owned = @things_in(:home(:you))
+  Need.all.filter(need => owned.any(thing => thing.need == need))
 }
 
 pub fn Sale.purse(self) -> Coins { @ledger.purse(:you) }

@@ -8,6 +8,8 @@ dd { display: flex; align-items: center; gap: 0.5rem; margin: 0; font: 700 1.2re
 .gauge { width: 5.5rem; height: 0.65rem; overflow: hidden; border: 1.5px solid var(--ink); border-radius: 1rem; background: var(--paper) }
 .gauge span { display: block; height: 100%; background: #d9774a; transition: width 0.6s }
 
+.buttons { display: flex; gap: 0.25rem }
+
 @media (width < 560px) {
   h1 { font-size: 1.3rem }
   dl { width: 100%; justify-content: space-between; gap: 0.5rem }

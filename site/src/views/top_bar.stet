@@ -2,9 +2,14 @@
 import ../game
 import ../rules/clock { time_of_day }
 import ../rules/money { dollars }
+import ../rules/moves { minutes_to_wait }
 import ../rules/price { full_trust }
+import ./diary { Diary }
+import ./move_button { MoveButton }
 
 pub view TopBar() {
+  var is_reading = false
+
   <header>
     <h1>"Everything Goes by Sundown"</h1>
     <dl>
@@ -20,6 +25,10 @@ pub view TopBar() {
         </dd>
       </div>
     </dl>
-    <button disabled={not game.can(:wait)} on.click={game.play(:wait)}>"Wait 20 minutes"</button>
+    <div class="buttons">
+      <button class="ghost" on.click={@is_reading = true}>"Diary"</button>
+      <MoveButton move={:wait}>"Wait {minutes_to_wait} minutes"</MoveButton>
+    </div>
+    if @is_reading { <Diary on.close={@is_reading = false}/> }
   </header>
 }

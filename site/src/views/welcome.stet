@@ -1,0 +1,28 @@
+// This takes the card's place while nothing is picked.
+import ../rules/ledger { brought_by }
+import ../rules/money { dollars }
+
+pub view Welcome() {
+  <section class="panel welcome" aria-labelledby="welcome-title">
+    <h2 id="welcome-title">"You have {dollars(brought_by(:you))} and an empty room."</h2>
+    <p>
+      "Amos Tolliver has sixty years of furniture on his lawn. His wife, Ida, died in February, and he leaves tonight."
+    </p>
+    <dl>
+      <dt>"Wait, and prices fall"</dt>
+      <dd>"But other buyers are circling. The clock moves only when you do."</dd>
+      <dt>"Ask, and he'll trust you"</dt>
+      <dd>
+        "Trust brings every price down. But a story stirs a memory, and all that shares it costs more. Fill a thing's hearts, and it's too dear to sell."
+      </dd>
+      <dt>"Say what it's for"</dt>
+      <dd>"One answer will move him, and one will hurt. The clue is in his story."</dd>
+      <dt>"Haggle, and he'll hold it"</dt>
+      <dd>"His word is good until the time that he names."</dd>
+    </dl>
+    <p>
+      "At seven he keeps what he can't part with, and the rest goes to the curb. You're furnishing his room too."
+    </p>
+    <p class="start">"Pick anything on the lawn."</p>
+  </section>
+}
