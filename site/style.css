@@ -42,6 +42,7 @@ h3 small { color: var(--faded); font-size: 0.78rem; font-weight: 400 }
 button:where(:not(.plain, .ghost, table *)) { border: 1.5px solid var(--ink); font-weight: 600 }
 button:not(.plain, .ghost, .primary, .danger, table *) { background: #fbeecb; color: var(--ink) }
 button:not(.plain, .ghost, .primary, .danger, table *, :disabled):hover { background: #f7dd9c }
+button.primary:disabled { border-style: dashed; background: none; color: var(--faded); opacity: 1 }
 button small { color: inherit; font-weight: 400; opacity: 0.8 }
 
 .note { padding: 0.3rem 0.6rem; border-radius: 8px; background: #f4e6c6; font-size: 0.86rem; line-height: 1.3 }
@@ -58,6 +59,11 @@ dialog { border: 2px solid var(--ink); background: var(--paper); color: var(--in
 @media (width < 960px) {
   .page { padding-inline: 0.5rem }
   .sale { grid-template-columns: minmax(0, 1fr) }
+}
+
+/* Whatever is scrolled to has to clear the top bar. */
+@media (width < 560px) {
+  html { scroll-padding-top: 3.5rem }
 }
 
 @media (prefers-reduced-motion: reduce) {

@@ -45,3 +45,12 @@ test "the diary has each turn, with the latest first" {
   expect tab.texts(css("dialog .deed"))
     == ["You pay $5.25 for the percolator.", "You ask about the camp cot."]
 }
+
+test "the sale fits a phone, and the figures stay in view beside a thing's card" {
+  tab = open_tab("/")
+  tab.resize(360, 700)
+  ask(tab, "The record player")
+  tab.click("The quilt")
+  expect not tab.overflows_horizontally(css("html"))
+  expect tab.bounding_box(css("#purse")).y >= 0.0
+}

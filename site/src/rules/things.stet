@@ -13,7 +13,7 @@ pub table Memory | title: Str {
 pub table Need | title: Str {
   sleep        | "Somewhere to sleep"
   seat         | "Somewhere to sit"
-  surface      | "Something for a table"
+  surface      | "A table, or near enough"
   light        | "A light"
   kitchen      | "Something for the kitchen"
   joy          | "Something to love"

@@ -5,8 +5,9 @@
 .of-mill { --thread: #50485c }
 .of-winter { --thread: #6a44c0 }
 
-.threads { position: absolute; inset: 0; width: 100%; height: 100%; overflow: visible; pointer-events: none; filter: drop-shadow(0 0 2px #fff) }
+.threads { position: absolute; inset: 0; width: 100%; height: 100%; overflow: visible; pointer-events: none }
 .threads path { fill: none; stroke: var(--thread); stroke-width: 2.5; stroke-linecap: round; vector-effect: non-scaling-stroke; animation: appear 0.8s }
+.threads ellipse { fill: color-mix(in oklab, var(--thread) 30%, #fff); opacity: 0.6 }
 
 .attachment { display: flex; flex-wrap: wrap; align-items: center; gap: 0.2rem 0.35rem }
 .hearts { margin-right: 0.15rem; color: #b8332a; font: 1rem / 1 "DejaVu Sans", var(--font-sans) }

@@ -6,6 +6,9 @@ import ../rules/things { Memory, Thing }
 import ../words/phrases { the_list }
 import ./spots { Spot, spot_of }
 
+// A thread is tied this far above a thing's foot.
+const height = 11
+
 fn times_stirred(memory: Memory) -> Size { game.sale.told.count(thing => thing.memory == memory) }
 
 fn known_memories(thing: Thing) -> List<Memory> {
@@ -19,11 +22,10 @@ pub view Threads(from: Thing) {
   <svg class="threads" viewBox="0 0 100 100" preserveAspectRatio="none" aria-hidden="true">
     for memory in known_memories(from) {
       for to in holders(memory).filter(to => to != from and game.sale.place(to) == :lawn) {
-        <path
-          class="of-{memory.name}"
-          data-to={to.name}
-          d={thread(spot_of(from), spot_of(to), memory)}
-        />
+        <g class="of-{memory.name}" data-to={to.name}>
+          <ellipse cx={spot_of(to).x} cy={spot_of(to).y - height} rx="6.6" ry="14"/>
+          <path d={thread(spot_of(from), spot_of(to), memory)}/>
+        </g>
       }
     }
   </svg>
@@ -31,7 +33,6 @@ pub view Threads(from: Thing) {
 
 // Each memory's thread sags by a different amount, so that two between the same things both show.
 fn thread(from: Spot, to: Spot, memory: Memory) -> Text {
-  height = 12
   sag = 6 + Int(memory) * 2
   "M{from.x} {from.y - height}Q{(from.x + to.x) / 2 + sag / 3} {(from.y + to.y) / 2 - height + sag} {to.x} {to.y - height}"
 }

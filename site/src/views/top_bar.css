@@ -10,8 +10,14 @@ dd { display: flex; align-items: center; gap: 0.5rem; margin: 0; font: 700 1.2re
 
 .buttons { display: flex; gap: 0.25rem }
 
+/* On a phone the title scrolls away, and the figures and the clock's button stay. */
 @media (width < 560px) {
-  h1 { font-size: 1.3rem }
-  dl { width: 100%; justify-content: space-between; gap: 0.5rem }
-  .gauge { width: 3.5rem }
+  header { position: sticky; top: -2.4rem; z-index: 2; display: grid; grid-template: 2.25rem auto / 1fr auto; gap: 0.15rem 0; padding-bottom: 0.3rem; background: #f5ead3 }
+  h1 { font-size: 1.15rem; white-space: nowrap }
+  dl { grid-area: 2 / 1; gap: 0.7rem }
+  dt { font-size: 0.6rem; letter-spacing: 0.03em }
+  dd { font-size: 1rem }
+  .gauge { display: none }
+  .buttons { display: contents }
+  .buttons .ghost { justify-self: end }
 }
