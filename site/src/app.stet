@@ -1,3 +1,4 @@
+import widgets/dialog
 import ./game
 import ./views/card { Card }
 import ./views/memories { Memories }
@@ -18,5 +19,6 @@ view Page() {
       </div>
       <Memories/>
     </main>
+    <dialog.ConfirmDialog/>
   </div>
 }

@@ -1,5 +1,5 @@
 import test_tabs { css, open_tab, role }
-import ./helpers { ask, buy }
+import ./helpers { ask, buy, news, wait_turns }
 
 with test_tabs
 
@@ -53,4 +53,32 @@ test "the sale fits a phone, and the figures stay in view beside a thing's card"
   tab.click("The quilt")
   expect not tab.overflows_horizontally(css("html"))
   expect tab.bounding_box(css("#purse")).y >= 0.0
+}
+
+test "a thing can be given back once its story is known, and only after a yes" {
+  tab = open_tab("/")
+  buy(tab, "The moon lamp")
+  expect not tab.is_visible("Give it back to him")
+  tab.click(css("#ask"))
+  tab.click("Give it back to him")
+  tab.press("escape")
+  expect tab.texts(css("#tag-moon")) == ["Yours"]
+  tab.click("Give it back to him")
+  tab.click("Give it to him")
+  expect tab.texts(css("#purse, #trust, #tag-moon")) == ["$22.50", "6 of 20", "His"]
+  expect tab.is_visible("You bought it for $7.50 at 1:00, and gave it back.")
+}
+
+test "at sundown the player can still buy, even after starting to leave" {
+  tab = open_tab("/")
+  tab.click("The good china")
+  tab.click("Having plates that match")
+  wait_turns(tab, 17)
+  tab.click("Wait 15 minutes")
+  expect news(tab).any(item => item.starts_with("It's sundown."))
+  tab.click("Say goodbye")
+  tab.click("Look again")
+  expect tab.is_disabled(css("#ask")) and tab.count(css("#bid")) == 0
+  tab.click("Buy for $8.25")
+  expect tab.texts(css("#time, #purse")) == ["7:00 pm", "$21.75"]
 }

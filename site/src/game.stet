@@ -1,8 +1,11 @@
 // The page's state: the day that's being played, and what the player is looking at.
 import storage
+import widgets/dialog
 import ./rules/day { Record }
+import ./rules/money { dollars }
 import ./rules/moves { Move }
 import ./rules/things { Thing }
+import ./words/phrases { the }
 import ./words/scenes
 
 live saved = storage.slot("sundown", Record {})
@@ -39,4 +42,27 @@ pub fn can(move: Move) -> Bool { @sale.refusal(move) is none }
 pub fn play(move: Move) {
   @saved.change(record => record.add(move))
   Window.scroll_into_view("talk")
+}
+
+pub action give_back(thing: Thing) {
+  skip if running
+
+  detail = "It will go to his room in place of yours, and you won't get your money back."
+  if await dialog.confirm("Give {the(thing)} back?", detail: detail, accept: "Give it to him") {
+    play(:give_back(thing))
+  }
+}
+
+pub action say_goodbye() {
+  skip if running
+
+  detail = "You still have {dollars(@sale.purse())}, and this is the last chance to spend it."
+  if await dialog.confirm(
+    "Ready to go?",
+    detail: detail,
+    accept: "Go home",
+    decline: "Look again",
+  ) {
+    play(:say_goodbye)
+  }
 }

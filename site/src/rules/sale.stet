@@ -71,6 +71,11 @@ pub fn Sale.things_in(self, place: Place) -> List<Thing> {
   Thing.all.filter(thing => @place(thing) == place)
 }
 
+// His present is the only thing that the player can have without paying for it.
+pub fn Sale.present_given(self) -> Thing? {
+  @things_in(:home(:you)).first_where(thing => @ledger.payment_for(thing) is none)
+}
+
 pub fn Sale.needs_met(self) -> List<Need> {
   owned = @things_in(:home(:you))
   Need.all.filter(need => owned.any(thing => thing.need == need))

@@ -49,13 +49,17 @@ pub view Card(thing: Thing) {
     }
     if game.sale.place(thing) == :lawn {
       <Bargain thing={thing}/>
+    } else if game.can(:give_back(thing)) {
+      <button on.click={game.give_back(thing)}>"Give it back to him"</button>
     }
   </section>
 }
 
 fn whereabouts(thing: Thing) -> Text {
   payment = game.sale.ledger.payment_for(thing) else return ""
-  "{payment.payer.title} bought it for {dollars(payment.coins)} at {time_of_day(payment.minute)}."
+  sold =
+    "{payment.payer.title} bought it for {dollars(payment.coins)} at {time_of_day(payment.minute)}"
+  if game.sale.place(thing) == :home(:amos) { "{sold}, and gave it back." } else { "{sold}." }
 }
 
 view Working(thing: Thing) {

@@ -1,6 +1,6 @@
 // The title, and the three figures that the player is always watching.
 import ../game
-import ../rules/clock { time_of_day }
+import ../rules/clock { sundown, time_of_day }
 import ../rules/money { dollars }
 import ../rules/moves { minutes_to_wait }
 import ../rules/price { full_trust }
@@ -27,7 +27,13 @@ pub view TopBar() {
     </dl>
     <div class="buttons">
       <button class="ghost" on.click={@is_reading = true}>"Diary"</button>
-      <MoveButton move={:wait}>"Wait {minutes_to_wait} minutes"</MoveButton>
+      if game.can(:wait) {
+        <MoveButton move={:wait}>
+          "Wait {min(minutes_to_wait, sundown - game.sale.minute)} minutes"
+        </MoveButton>
+      } else if game.can(:say_goodbye) {
+        <button class="primary" on.click={game.say_goodbye()}>"Say goodbye"</button>
+      }
     </div>
     if @is_reading { <Diary on.close={@is_reading = false}/> }
   </header>

@@ -1,5 +1,5 @@
 // What changed in a turn, found by comparing the sale before it with the sale after.
-import ../rules/clock { time_of_day }
+import ../rules/clock { sundown, time_of_day }
 import ../rules/day { Turn }
 import ../rules/things { Thing }
 import ../rules/money { dollars }
@@ -14,6 +14,7 @@ pub fn of(turn: Turn) -> List<Text> {
     + lapsed_offers(turn)
     + departures(turn)
     + arrivals(turn)
+    + last_call(turn)
 }
 
 fn trust(turn: Turn) -> List<Text> {
@@ -76,4 +77,9 @@ fn arrivals(turn: Turn) -> List<Text> {
 
 pub fn eyeing(visit: Visit) -> Text {
   "{visit.buyer.title} is eyeing {the(visit.thing)}, and will decide at {time_of_day(visit.decides)}."
+}
+
+fn last_call(turn: Turn) -> List<Text> {
+  if turn.after.minute < sundown or turn.after.is_over { return [] }
+  ["It's sundown. There's no more time to talk, but you can still buy before you say goodbye."]
 }

@@ -5,7 +5,7 @@ import ../rules/day { Turn }
 import ../rules/haggling { Bid }
 import ../rules/lot { Use }
 import ../rules/money { dollars }
-import ../rules/sale { Sale }
+import ../rules/sale { Sale, trust_to_let_go }
 import ../rules/things { Thing }
 import ./news
 import ./phrases { the }
@@ -34,7 +34,13 @@ pub fn scene(turn: Turn) -> Scene {
     :tell(thing, use) => confiding(thing, use)
     :bid(thing, bid) => haggle(turn, thing, bid)
     :buy(thing) => purchase(turn.before, thing)
-    else => small_talk(turn.after)
+    :give_back(thing) => Scene {
+      deed: "You carry {the(thing)} over to his side of the lawn.",
+      speech: "But you paid for that. You've nothing to spare, I've seen your purse. Well. Well, now. Put it with my coat.",
+      mood: :wistful,
+    }
+    :wait => small_talk(turn.after)
+    :say_goodbye => farewell(turn.after)
   }
 
   Scene { ..exchange, news: news.of(turn) }
@@ -89,6 +95,26 @@ fn purchase(sale: Sale, thing: Thing) -> Scene {
   }
 
   Scene { deed, speech, mood }
+}
+
+fn farewell(sale: Sale) -> Scene {
+  (speech, mood): (Text, Mood) = if sale.present_given() is some(thing) {
+    (
+      "Wait. Take {the(thing)}. No, put that away, it isn't for sale. It's just going where it ought to. You'll write and tell me how it's getting on.",
+      :wistful,
+    )
+  } else if sale.trust >= trust_to_let_go {
+    (
+      "I hadn't said her name out loud since Tuesday. It's been a better day than I'd planned on. Mind how you go.",
+      :easy,
+    )
+  } else if not sale.told.is_empty() {
+    ("I went on a bit, I expect. Well, that's the van. Good luck with the apartment.", :guarded)
+  } else {
+    ("That's that, then. I didn't catch your name. No, never mind, there's the van.", :guarded)
+  }
+
+  Scene { deed: "You say goodbye, as Josie's van turns into the street.", speech, mood }
 }
 
 fn small_talk(sale: Sale) -> Scene {
