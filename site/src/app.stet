@@ -1,6 +1,7 @@
 import widgets/dialog
 import ./game
 import ./views/card { Card }
+import ./views/ending { Ending }
 import ./views/memories { Memories }
 import ./views/needs { Needs }
 import ./views/talk { Talk }
@@ -9,16 +10,20 @@ import ./views/welcome { Welcome }
 import ./views/yard { Yard }
 
 view Page() {
-  <div class="page light">
+  <div class="page light" id="top">
     <TopBar/>
-    <main class="sale">
-      <div class="column"><Yard/><Talk/></div>
-      <div class="column beside">
-        <Needs/>
-        if game.chosen is some(thing) { <Card thing={thing} key={thing.name}/> } else { <Welcome/> }
-      </div>
-      <Memories/>
-    </main>
+    if game.sale.is_over { <Ending/> } else { <Afternoon/> }
     <dialog.ConfirmDialog/>
   </div>
+}
+
+view Afternoon() {
+  <main class="sale">
+    <div class="column"><Yard/><Talk/></div>
+    <div class="column beside">
+      <Needs/>
+      if game.chosen is some(thing) { <Card thing={thing} key={thing.name}/> } else { <Welcome/> }
+    </div>
+    <Memories/>
+  </main>
 }

@@ -44,6 +44,12 @@ pub fn play(move: Move) {
   Window.scroll_into_view("talk")
 }
 
+pub fn begin(number: u32) {
+  @saved.set(Record { saturday: number })
+  @chosen = none
+  Window.scroll_to("top")
+}
+
 pub action give_back(thing: Thing) {
   skip if running
 

@@ -1,0 +1,75 @@
+import json
+import test_tabs { BrowserTab, css, open_blank_tab, role }
+import ../rules/day { Record }
+import ../rules/moves { Move }
+import ../rules/things { Thing }
+
+with test_tabs
+
+// Plays these moves on the first Saturday, waits for sundown, buys `last`, and says goodbye.
+fn end_of_day(moves: [Move], last: [Thing] = []) -> BrowserTab {
+  var record = Record {}
+  for move in moves + List.filled(18, Move.wait) { record.add(move) }
+  for thing in last { record.add(:buy(thing)) }
+
+  tab = open_blank_tab()
+  tab.store(:local, "sundown", json.encode(record))
+  tab.visit("/")
+  tab.click("Say goodbye")
+  tab.click("Go home")
+  tab
+}
+
+fn drawn_in(tab: BrowserTab, room: Str) -> List<Thing> {
+  Thing.all.filter(thing => tab.count(css("#room-{room} .room [data-thing={thing.name}]")) == 1)
+}
+
+test "a player who only waits ends with two bare rooms" {
+  tab = end_of_day([])
+  expect tab.has_text(css("#room-you h2"), "Four walls")
+  expect tab.has_text(css("#room-amos h2"), "A clean break")
+  expect tab.count(css(".room .drawing")) == 0 and tab.count(css(".unlit")) == 2
+  expect tab.has_text(css("#talk"), "I didn't catch your name")
+}
+
+test "each room has its own things, and their histories" {
+  tab = end_of_day(
+    [:buy(:moon), :ask(:moon), :give_back(:moon), :ask(:stool), :tell(:stool, :sore)],
+    last: [:stool, :lantern],
+  )
+  expect drawn_in(tab, "you") == [:stool, :lantern]
+  expect drawn_in(tab, "amos") == [:quilt, :rocker, :moon]
+
+  // At sundown each is $4, less 8% for a trust of 4. Two stories then add two fifths to the stool.
+  expect tab.texts(css("#room-you .arrival"))
+    == ["Bought for $4.75 at 7:00", "Bought for $3.50 at 7:00"]
+  expect tab.texts(css("#room-you .history")) == [
+    "Whatever Josie could reach from it, she could try. The fern looks sweet on it. The top shelf stays out of reach.",
+    "You never asked about it. You never told him what it was for.",
+  ]
+  expect tab.texts(css("#room-amos .arrival")) == [
+    "Kept, because you asked about the moon lamp and step stool",
+    "Kept, because you asked about the moon lamp and step stool",
+    "Bought for $7.50 at 1:00, and given back",
+  ]
+  expect tab.has_text(
+    css("#room-you .summary"),
+    "You sleep on your coat. You eat over the sink. You live",
+  )
+  expect tab.count(css(".unlit")) == 0
+}
+
+test "a friend is given a present" {
+  fond: List<Thing> = [:cot, :stool, :treadle, :china, :pot, :records, :lantern, :percolator]
+  tab = end_of_day(fond.map(thing => Move.tell(thing, :fond)))
+  expect tab.has_text(css("#talk"), "Take the record player.")
+  expect tab.texts(css("#room-you .arrival, #purse")) == ["$30", "His present to you, at sundown"]
+}
+
+test "the same Saturday has the same buyers, and another has others" {
+  is_same = each(true, false)
+  tab = end_of_day([:buy(:pot)])
+  tab.click(if is_same { "Live this Saturday again" } else { "Try another Saturday" })
+  expect tab.texts(css("#time, #purse, #tag-pot")) == ["1:00 pm", "$30", "$11.50"]
+  expect tab.is_visible(role(:img, "Mrs. Vance will decide on the floor lamp at 1:50")) == is_same
+}
