@@ -93,20 +93,23 @@ view Walls() {
   />
   <Shape paint="linen" d="M-2 288h724v13h-724z"/>
   <Shape paint="oak" d="M30 170h200v7h-200zM48 177h8v14zM204 177h8v14z"/>
-  <Line d="M492 102v-8q0-6 6-4"/>
+  <Shape paint="oak" d="M468 160h48v6h-48zM488 166h8v12z"/>
+  <ellipse class="rug" cx="360" cy="388" rx="230" ry="38"/>
   <Shape paint="linen" d="M312 42h136v146h-136z"/>
   <Shape paint="navy" d="M320 50h120v130h-120z"/>
   <Line paint="glow" d="M336 66h.1M362 84h.1M398 62h.1M424 92h.1M344 102h.1"/>
   <Rod paint="linen" d="M380 51v128M321 114h118"/>
   <Shape paint="linen" d="M304 186h152v8h-152z"/>
+  <path class="shape curtain" d="M300 36h46q-6 62-32 84l4 56h-18zM460 36h-46q6 62 32 84l-4 56h18z"/>
+  <Rod paint="walnut" d="M292 36h176"/>
 }
 
 // The player starts with a bare socket and one box.
 view YourFittings() {
   <Line d="M250 0v52"/>
-  <Shape paint="steel" d="M244 52h12v13h-12z"/>
-  <Shape paint="pine" d="M342 316v-40h58v40zM342 276l-12-14h26l14 14z"/>
-  <Line paint="walnut" d="M356 294h30M356 301h18"/>
+  <Shape paint="iron" d="M244 52h12v13h-12z"/>
+  <Shape paint="pine" d="M176 316v-42h62v42zM176 274l-14-14h28l16 14z"/>
+  <Line paint="walnut" d="M190 292h34M190 300h20"/>
 }
 
 // Whatever else happens, he has his suitcase and her photograph.
@@ -117,7 +120,7 @@ view HisFittings() {
   <Shape paint="steel" d="M119 80q-6-22 12-22t12 22z"/>
   <Ball paint="fair" x={131} y={76} r={10}/>
   <Line d="M127 74v1M135 74v1M127 80q4 4 8 0"/>
-  <Rod paint="walnut" width={2} d="M338 278v-7h18v7"/>
-  <Shape paint="umber" d="M318 316v-38h58v38z"/>
-  <Patch paint="brass" d="M328 279h4v36h-4zM362 279h4v36h-4z"/>
+  <Rod paint="walnut" width={2} d="M198 278v-7h18v7"/>
+  <Shape paint="umber" d="M178 316v-38h58v38z"/>
+  <Patch paint="brass" d="M188 279h4v36h-4zM222 279h4v36h-4z"/>
 }

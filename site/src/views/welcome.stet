@@ -4,7 +4,7 @@ import ../rules/money { dollars }
 
 pub view Welcome() {
   <section class="panel welcome" aria-labelledby="welcome-title">
-    <h2 id="welcome-title">"You have {dollars(brought_by(:you))} and an empty room."</h2>
+    <h2 id="welcome-title">"An empty room, and {dollars(brought_by(:you))} to fill it"</h2>
     <p>
       "Amos Tolliver has sixty years of furniture on his lawn. His wife, Ida, died in February, and he leaves tonight."
     </p>

@@ -50,21 +50,19 @@ view Stall(thing: Thing) {
   </button>
 }
 
-// Another buyer stands beside what they want, on the side that's nearer the middle of the lawn.
+// Another buyer stands to the right of what they want, so two of them never share a spot.
 view Visitor(visit: Visit) {
   live spot = spot_of(visit.thing)
   live deadline = time_of_day(visit.decides)
 
   <div
     class="visitor"
-    style.left="{@spot.x + if @spot.x < 50 { 8 } else { -8 }}%"
+    style.left="{@spot.x + 7}%"
     style.top="{@spot.y}%"
     role="img"
     aria-label="{visit.buyer.title} will decide on the {visit.thing.noun} at {@deadline}"
   >
-    <span class="thought">
-      if @spot.x < 50 { "‹ {@deadline}" } else { "{@deadline} ›" }
-    </span>
+    <span class="thought">"‹ {@deadline}"</span>
     <svg viewBox="-28 -116 56 120"><Figure person={visit.buyer}/></svg>
   </div>
 }

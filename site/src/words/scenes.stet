@@ -5,6 +5,7 @@ import ../rules/day { Turn }
 import ../rules/haggling { Bid }
 import ../rules/lot { Use }
 import ../rules/money { dollars }
+import ../rules/moves { minutes_to_wait }
 import ../rules/sale { Sale, trust_to_let_go }
 import ../rules/things { Thing }
 import ./news
@@ -118,12 +119,15 @@ fn farewell(sale: Sale) -> Scene {
 }
 
 fn small_talk(sale: Sale) -> Scene {
-  Scene { deed: "You wander among the crates.", speech: remarks[sale.minute / 20], mood: :easy }
+  Scene {
+    deed: "You wander among the crates.",
+    speech: remarks[sale.minute / minutes_to_wait - 1],
+    mood: :easy,
+  }
 }
 
 // There's one for each twenty minutes of the day, so waiting never gets the same remark twice.
 const remarks: List<Text> = [
-  "Take your time. It's the one thing here that isn't marked.",
   "I knock a little off as the day goes. I'd sooner carry coins than chairs.",
   "That woman in the hat was here before I'd got my teeth in.",
   "It all looks smaller out of doors, doesn't it?",
@@ -137,8 +141,8 @@ const remarks: List<Text> = [
   "The people who bought the house seem nice. They're going to take out the hedge.",
   "There's the shade got to the steps. She used to shell peas there about now.",
   "I never knew we had so many things with legs.",
-  "Josie rang. She's past the county line.",
-  "An hour or so. Whatever's left goes to the curb, and I shan't watch.",
+  "Josie called. She's past the county line.",
+  "An hour or so. Whatever's left goes to the curb, and I won't watch.",
   "Look at that light. It always did flatter the place.",
   "Nearly there. If you've had your eye on something, now's the time.",
   "Well. There she goes, behind the Hendersons' hill.",
