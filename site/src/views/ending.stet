@@ -6,6 +6,7 @@ import ../rules/people { Person }
 import ../words/epilogue { Summary }
 import ../words/histories { History }
 import ../words/phrases { the_list }
+import ./accounts { Accounts }
 import ./talk { Talk }
 
 pub view Ending() {
@@ -25,6 +26,7 @@ pub view Ending() {
         histories={histories.in_his_room(game.sale)}
       />
     </div>
+    <Accounts/>
     <footer>
       <button on.click={game.begin(game.saturday)}>"Live this Saturday again"</button>
       <button class="primary" on.click={game.begin(game.saturday +% 1)}>

@@ -20,8 +20,8 @@ fn end_of_day(moves: [Move], last: [Thing] = []) -> BrowserTab {
   tab
 }
 
-fn drawn_in(tab: BrowserTab, room: Str) -> List<Thing> {
-  Thing.all.filter(thing => tab.count(css("#room-{room} .room [data-thing={thing.name}]")) == 1)
+fn drawn_in(tab: BrowserTab, picture: Str) -> List<Thing> {
+  Thing.all.filter(thing => tab.count(css("{picture} [data-thing={thing.name}]")) == 1)
 }
 
 test "a player who only waits ends with two bare rooms" {
@@ -37,8 +37,8 @@ test "each room has its own things, and their histories" {
     [:buy(:moon), :ask(:moon), :give_back(:moon), :ask(:stool), :tell(:stool, :sore)],
     last: [:stool, :lantern],
   )
-  expect drawn_in(tab, "you") == [:stool, :lantern]
-  expect drawn_in(tab, "amos") == [:quilt, :rocker, :moon]
+  expect drawn_in(tab, "#room-you .room") == [:stool, :lantern]
+  expect drawn_in(tab, "#room-amos .room") == [:quilt, :rocker, :moon]
 
   // At sundown each is $4, less 8% for a trust of 4. Two stories then add two fifths to the stool.
   expect tab.texts(css("#room-you .arrival"))
@@ -72,4 +72,25 @@ test "the same Saturday has the same buyers, and another has others" {
   tab.click(if is_same { "Live this Saturday again" } else { "Try another Saturday" })
   expect tab.texts(css("#time, #purse, #tag-pot")) == ["1:00 pm", "$30", "$11.50"]
   expect tab.is_visible(role(:img, "Mrs. Vance will decide on the floor lamp at 1:50")) == is_same
+}
+
+// Each sum is the thing's tag less 1% for each six minutes, rounded down to a quarter.
+test "the accounts have every thing once, and the purses add up to the tin" {
+  tab = end_of_day([:buy(:pot)])
+  expect tab.texts(css(".purses span")) == [
+    "spent $11.50 of $30",
+    "spent $40.75 of $80",  // The lamp is $16.50, the quilt $16.50 and the painting $7.75.
+    // The armchair is $24 and the bed $33, which leaves too little for the table.
+    "spent $57 of $60",
+    "spent $13 of $14",  // The lemon tree is $8 and the moon lamp $5.
+    "holds $122.25",
+  ]
+  expect drawn_in(tab, ".curb")
+    == [:cot, :rocker, :stool, :dinette, :treadle, :trunk, :lantern, :china, :percolator, :records]
+
+  tab.click("All eighteen things, and what was paid")
+  expect tab.count(css("tbody tr")) == 18
+  expect tab.texts(css("tbody tr:nth-child(1) td"))
+    == ["The brass bed", "Mr. Ortega", "4:10", "$33"]
+  expect tab.texts(css("tbody tr:nth-child(2) td")) == ["The camp cot", "The curb", "—", "—"]
 }
