@@ -23,6 +23,9 @@ view Afternoon() {
     <div class="column beside">
       <Needs/>
       if game.chosen is some(thing) { <Card thing={thing} key={thing.name}/> } else { <Welcome/> }
+      if not game.day.turns.is_empty() {
+        <button class="ghost small" on.click={game.start_over()}>"Start the day over"</button>
+      }
     </div>
     <Memories/>
   </main>

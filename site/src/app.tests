@@ -82,3 +82,44 @@ test "at sundown the player can still buy, even after starting to leave" {
   tab.click("Buy for $8.25")
   expect tab.texts(css("#time, #purse")) == ["7:00 pm", "$21.75"]
 }
+
+test "the day starts over only after a yes" {
+  tab = open_tab("/")
+  buy(tab, "The soup pot")
+  tab.click("Start the day over")
+  tab.click("Cancel")
+  expect tab.texts(css("#purse")) == ["$18.50"]
+  tab.click("Start the day over")
+  tab.click("Start over")
+  expect tab.texts(css("#purse, #tag-pot")) == ["$30", "$11.50"]
+}
+
+test "two tabs share one purse, and can't both give one thing back" {
+  (first, second) = (open_tab("/"), open_tab("/"))
+  buy(first, "The soup pot")
+  buy(second, "The percolator")
+  ask(second, "The soup pot")
+  expect first.texts(css("#time, #purse")) == ["1:20 pm", "$12.75"]
+  for tab in [first, second] { tab.click("Give it back to him") }
+  for tab in [first, second] { tab.click("Give it to him") }
+  expect second.texts(css("#purse, #trust")) == ["$12.75", "6 of 20"]
+}
+
+test "a saved day that's damaged, or that cheats, can't break the rules" {
+  tab = open_tab("/")
+  tab.store(
+    :local,
+    "sundown",
+    `{"moves":[{"buy":"bed"},{"buy":"pot"},{"buy":"pot"},"say_goodbye"]}`,
+  )
+  tab.reload()
+  expect tab.texts(css("#purse, #tag-bed, #tag-pot")) == ["$18.50", "$46", "Yours"]
+  tab.store(:local, "sundown", `{"moves":[{"bid":["pot",-40]}]}`)
+  tab.reload()
+  expect tab.texts(css("#time, #purse")) == ["1:00 pm", "$30"]
+}
+
+test "clicking at random never breaks the page" {
+  set_time_limit(120s)
+  open_tab("/").run_random_steps(150)
+}

@@ -50,6 +50,20 @@ pub fn begin(number: u32) {
   Window.scroll_to("top")
 }
 
+pub action start_over() {
+  skip if running
+
+  detail = "It will be one o'clock again, and Amos won't remember you."
+  if await dialog.confirm(
+    "Start the day over?",
+    detail: detail,
+    accept: "Start over",
+    is_destructive: true,
+  ) {
+    begin(@saturday)
+  }
+}
+
 pub action give_back(thing: Thing) {
   skip if running
 
