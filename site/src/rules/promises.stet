@@ -2,7 +2,7 @@
 import ./haggling { Bid }
 import ./moves { Move }
 import ./people { Person }
-import ./price { price }
+import ./price { full_trust, price }
 import ./sale { Sale }
 import ./things { Thing }
 
@@ -35,6 +35,12 @@ pub proof fn an_offer_is_honored(sale: Sale, thing: Thing) {
   claim if sale.offer(thing) is some(offer) and offer.coins <= sale.purse() {
     next.place(thing) == :home(:you) and sale.purse() - next.purse() <= offer.coins
   }
+}
+
+// A question always earns his trust, until he has no more to give.
+pub proof fn asking_earns_trust(sale: Sale, thing: Thing) {
+  require sale.refusal(:ask(thing)) is none and sale.trust < full_trust
+  claim played(sale, :ask(thing)).trust > sale.trust
 }
 
 // Only a question stirs a memory, and it touches just the things that have a part in that memory.

@@ -1,0 +1,92 @@
+// These play whole days at random, and check them against the brief without using the rules' code.
+import random
+import ../words/histories
+import ../words/scenes
+import ./haggling { Bid }
+import ./lot { Use }
+import ./people { Person }
+import ./things { Thing }
+
+// The moves keep to a few things, so that they often meet on the same one.
+fn random_day(seed: u32) -> Day {
+  var rng = random.new(seed), record = Record { saturday: seed }
+  favorites = rng.sample(Thing.all, 9)
+  for _ in 0..60 {
+    thing = favorites[rng.below(9)]
+    record.moves.push(match rng.below(10) {
+      0 | 1 => :ask(thing)
+      2 | 3 => :tell(thing, :fond)
+      4 => :tell(thing, Use.all[rng.below(3)])
+      5 | 6 => :bid(thing, Bid(1 + rng.below(80)))
+      7 => :buy(thing)
+      8 => :give_back(thing)
+      else => :wait
+    })
+  }
+
+  record.moves += List.filled(18, Move.wait) + [Move.say_goodbye]
+  record.replay()
+}
+
+fn plain_price(thing: Thing, minute: Int, trust: Int, asked: [Thing]) -> Int {
+  stories = asked.count(other => other.memory == thing.memory)
+    + asked.count(other => other.memory == thing.echo)
+  thing.tag * 4 * (100 - minute / 6) / 100 * (50 - trust) / 50 * (5 + stories) / 5
+}
+
+test "every price follows the hour, his trust and the questions that were asked" (seed: u32) {
+  var asked = List<Thing>()
+  for turn in random_day(seed).turns {
+    if turn.move is :ask(thing) { asked.push(thing) }
+    sale = turn.after
+    for thing in Thing.all {
+      expect sale.price(thing).total == plain_price(thing, sale.minute, sale.trust, asked)
+    }
+
+    for payment in sale.ledger.payments[turn.before.ledger.payments.size..] {
+      if payment.payer != :you {
+        expect payment.coins == plain_price(payment.thing, payment.minute, 0, asked)
+      }
+    }
+  }
+}
+
+test "every offer that he ever made is good until its deadline" (seed: u32) {
+  var offers = List<(Thing, Int, Int)>()
+  for turn in random_day(seed).turns {
+    sale = turn.after
+    if turn.move is :bid(thing, _) {
+      offer = sale.offer(thing) else panic("no offer")
+      expect offer.until == min(turn.before.minute + 50, 360)
+      offers.push((thing, offer.coins, offer.until))
+    }
+
+    if turn.move is :buy(bought) { offers.retain(offer => offer.0 != bought) }
+
+    for (thing, coins, until) in offers {
+      if sale.minute > until or sale.is_over { continue }
+      expect sale.place(thing) == :lawn and sale.cost(thing) <= coins
+      expect sale.refusal(:buy(thing)) is none or sale.purse() < coins
+    }
+  }
+}
+
+test "the day ends, and the other buyers paid for all that they took" (seed: u32) {
+  sale = random_day(seed).sale
+  expect sale.is_over
+  for buyer in [Person.dealer, Person.nurse, Person.boy] {
+    for thing in sale.things_in(:home(buyer)) {
+      expect sale.ledger.payment_for(thing)?.payer == buyer
+    }
+  }
+
+  expect sale.things_in(:home(:you)).count(thing => sale.ledger.payment_for(thing) is none) <= 1
+}
+
+test "there are words for every turn, and for everything in both rooms" (seed: u32) {
+  day = random_day(seed)
+  for turn in day.turns { expect not scenes.scene(turn).speech.is_blank() }
+  for history in histories.in_your_room(day.sale) + histories.in_his_room(day.sale) {
+    expect not history.arrival.ends_with("the ")
+  }
+}
