@@ -2,3 +2,4 @@
 .haggling h3, .caution { grid-column: 1 / -1 }
 .haggling input { width: 100% }
 .caution { color: #a8432c; font-size: 0.82rem }
+.done { color: var(--faded); font-size: 0.86rem }

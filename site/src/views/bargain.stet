@@ -15,6 +15,8 @@ pub view Bargain(thing: Thing) {
   if @most >= 1 and game.can(:bid(thing, 1)) {
     // The key starts the slider over after each move, since the price will have changed.
     <Haggling thing={thing} most={@most} key={game.day.turns.size}/>
+  } else if game.sale.refusal(:bid(thing, 1)) == :already_done {
+    <p class="done">"You've had both your bids on this."</p>
   }
   if game.sale.offer(thing) is some(offer) {
     <p class="note held" id="offer">

@@ -24,6 +24,7 @@ test "a low bid is countered, and there are only two bids" {
   expect tab.has_text(css(".haggling h3"), "1 bid left")
   bid(tab, "The soup pot", 39)
   expect tab.is_visible("Buy for $9.75") and tab.count(css(".haggling")) == 0
+  expect tab.is_visible("You've had both your bids on this.")
 }
 
 test "the player is warned before a bid offends him" {

@@ -89,15 +89,20 @@ view Asking(thing: Thing) {
   }
 }
 
-table how_he_took(use: Use) -> Str {
-  :fond  => "That moved him, so he'll bend further on the price."
-  :plain => "He didn't mind either way."
-  :sore  => "That stung, so he won't bend on the price."
+table how_he_took(use: Use, is_unsold: Bool) -> Str {
+  :fond  | true  => "That moved him, so he'll bend further on the price."
+  :fond  | false => "That moved him."
+  :plain | _     => "He didn't mind either way."
+  :sore  | true  => "That stung, so he won't bend on the price."
+  :sore  | false => "That stung."
 }
 
 view Telling(thing: Thing) {
   if game.sale.lot(thing).use is some(use) {
-    <p class="said">"You said: “{uses.wording(thing, use).said}.” {how_he_took(use)}"</p>
+    <p class="said">
+      "You said: “{uses.wording(thing, use).said}.” "
+      {how_he_took(use, game.sale.place(thing) == :lawn)}
+    </p>
   } else {
     <div class="uses" role="group" aria-labelledby="uses-title">
       <h3 id="uses-title">

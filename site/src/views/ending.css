@@ -1,4 +1,4 @@
-.ending { display: grid; grid-template-columns: minmax(0, 1fr); gap: 1rem; padding: 0 }
+.ending { display: grid; grid-template-columns: minmax(0, 1fr); gap: 1rem; padding: 0; outline: none }
 .ending :global(.talk) { min-height: 0 }
 
 .rooms { display: grid; grid-template-columns: repeat(auto-fit, minmax(min(24rem, 100%), 1fr)); gap: 1rem }

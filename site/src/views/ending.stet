@@ -10,7 +10,7 @@ import ./accounts { Accounts }
 import ./talk { Talk }
 
 pub view Ending() {
-  <main class="ending">
+  <main class="ending" tabindex="-1" autofocus>
     <Talk/>
     <div class="rooms">
       <RoomAndHistory

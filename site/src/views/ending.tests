@@ -94,3 +94,11 @@ test "the accounts have every thing once, and the purses add up to the tin" {
     == ["The brass bed", "Mr. Ortega", "4:10", "$33"]
   expect tab.texts(css("tbody tr:nth-child(2) td")) == ["The camp cot", "The curb", "—", "—"]
 }
+
+test "the ending takes the focus, and fits a phone" {
+  tab = end_of_day([:ask(:moon), :ask(:stool)], last: [:stool, :lantern])
+  expect tab.is_focused(css(".ending"))
+  tab.resize(360, 700)
+  tab.click("All eighteen things, and what was paid")
+  expect not tab.overflows_horizontally(css("html"))
+}

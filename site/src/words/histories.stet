@@ -55,7 +55,7 @@ table gist(thing: Thing) -> Str {
   :lantern    => "It rode in the bow when they rowed out to see the middle."
   :moon       => "They told Josie it was for him, and in the end it was."
   :china      => "It waited sixty years for five weeks of breakfasts."
-  :pot        => "It went up and down the bakery stairs for thirty years, never empty."
+  :pot        => "It went to and from the bakery for thirty years, never empty."
   :percolator => "It made terrible coffee for whoever was last up at the lake."
   :records    => "They danced to it every Saturday, even the last one."
   :painting   => "It's the only picture that Ida ever painted."
