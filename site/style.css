@@ -9,12 +9,16 @@
 :root {
   --ink: #3a2925;
   --faded: #6f5a4e;
+  --backing: #f5ead3;
   --paper: #fffaee;
   --rule: #dfceb0;
   --font-heading: "Iowan Old Style", "Palatino Linotype", Palatino, Georgia, "Liberation Serif", serif;
 }
 
-html, body { background: #f5ead3 }
+html, body { background: var(--backing) }
+
+/* Whatever is scrolled to has to clear the top bar. */
+html { scroll-padding-top: 3.9rem }
 
 /* The width follows the window's height, so that the yard and what Amos says are both in view. */
 .page {
@@ -59,11 +63,6 @@ dialog { border: 2px solid var(--ink); background: var(--paper); color: var(--in
 @media (width < 960px) {
   .page { padding-inline: 0.5rem }
   .sale { grid-template-columns: minmax(0, 1fr) }
-}
-
-/* Whatever is scrolled to has to clear the top bar. */
-@media (width < 560px) {
-  html { scroll-padding-top: 3.5rem }
 }
 
 @media (prefers-reduced-motion: reduce) {

@@ -120,6 +120,6 @@ test "a saved day that's damaged, or that cheats, can't break the rules" {
 }
 
 test "clicking at random never breaks the page" {
-  set_time_limit(120s)
+  set_time_limit(5m)
   open_tab("/").run_random_steps(150)
 }

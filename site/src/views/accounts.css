@@ -7,3 +7,8 @@
 .tin span { color: #8f3722; font-weight: 700 }
 
 details { margin: 0; border: 0; border-top: 1px dashed var(--rule) }
+.books :global(:is(table, thead, th, tr:not(:hover) td)) { background: var(--paper) }
+
+@media (width < 560px) {
+  .books :global(:is(th, td)) { padding-inline: 0.2rem; font-size: 0.78rem }
+}

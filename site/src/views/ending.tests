@@ -101,4 +101,5 @@ test "the ending takes the focus, and fits a phone" {
   tab.resize(360, 700)
   tab.click("All eighteen things, and what was paid")
   expect not tab.overflows_horizontally(css("html"))
+  expect tab.bounding_box(css("table")).width <= tab.bounding_box(css(".purses")).width + 24.0
 }

@@ -1,4 +1,16 @@
-header { display: flex; flex-wrap: wrap; align-items: center; gap: 0.5rem 2rem }
+header {
+  position: sticky;
+  top: 0;
+  z-index: 2;
+  display: flex;
+  flex-wrap: wrap;
+  align-items: center;
+  gap: 0.25rem 2rem;
+  margin-block: -0.4rem;
+  padding-block: 0.4rem;
+  background: var(--backing);
+}
+
 h1 { margin: 0 auto 0 0; font-size: 1.6rem; font-style: italic }
 
 dl { display: flex; gap: 1.75rem; margin: 0 }
@@ -10,14 +22,20 @@ dd { display: flex; align-items: center; gap: 0.5rem; margin: 0; font: 700 1.2re
 
 .buttons { display: flex; gap: 0.25rem }
 
+@media (width < 960px) {
+  header { column-gap: 1rem }
+  h1 { font-size: 1.2rem }
+  dl { gap: 1rem }
+  .gauge { display: none }
+}
+
 /* On a phone the title scrolls away, and the figures and the clock's button stay. */
 @media (width < 560px) {
-  header { position: sticky; top: -2.4rem; z-index: 2; display: grid; grid-template: 2.25rem auto / 1fr auto; gap: 0.15rem 0; padding-bottom: 0.3rem; background: #f5ead3 }
+  header { top: -2.6rem; display: grid; grid-template: 2.25rem auto / 1fr auto; gap: 0.15rem 0 }
   h1 { font-size: 1.15rem; white-space: nowrap }
   dl { grid-area: 2 / 1; gap: 0.7rem }
   dt { font-size: 0.6rem; letter-spacing: 0.03em }
   dd { font-size: 1rem }
-  .gauge { display: none }
   .buttons { display: contents }
   .buttons .ghost { justify-self: end }
 }

@@ -104,7 +104,7 @@ fn farewell(sale: Sale) -> Scene {
       "Wait. Take {the(thing)}. No, put that away, it isn't for sale. It's just going where it ought to. You'll write and tell me how it's getting on.",
       :wistful,
     )
-  } else if sale.trust >= trust_to_let_go {
+  } else if sale.trust >= trust_to_let_go and not sale.told.is_empty() {
     (
       "I hadn't said her name out loud since Tuesday. It's been a better day than I'd planned on. Mind how you go.",
       :easy,
