@@ -42,7 +42,9 @@ view Van() {
     <path d="M150-34l40-10v30z" fill="#ffe683" opacity="0.4"/>
     <Shape paint="teal" d="M0-8v-70q0-8 8-8h104l22 40 16 6v32z"/>
     <Shape paint="glow" d="M86-76h22l16 30h-38z"/>
-    <svg x="87" y="-72" width="26" height="26" viewBox="-20 -112 40 40"><Figure person={:amos}/></svg>
+    <svg x="87" y="-72" width="26" height="26" viewBox="-20 -112 40 40">
+      <Figure person={:amos}/>
+    </svg>
     <Line paint="linen" d="M2-36h146"/>
     <Shape paint="red" d="M-2-30h6v14h-6z"/>
     <Ball paint="iron" x={32} y={-4} r={14}/>

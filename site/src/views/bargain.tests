@@ -11,7 +11,7 @@ test "a fair bid is held until the time that he states, and then lapses" {
   wait_turns(tab, 2)
   expect tab.texts(css("#time, #offer"))
     == ["1:50 pm", "He'll hold it for you at $10 until 1:50, whatever happens."]
-  expect tab.is_visible("Buy for $10")
+  expect tab.is_visible("Buy for $10") and not news(tab).any(item => item.contains("lapsed"))
   tab.click("Boiling spaghetti")
   expect news(tab).has("His offer on the soup pot lapsed at 1:50.")
   expect tab.count(css("#offer")) == 0 and tab.is_visible("Buy for $10.25")
@@ -73,4 +73,7 @@ test "the card says what it would take to buy a thing that's too dear" {
   tab.click("Toast")
   tab.click("The moon lamp")
   expect tab.has_text(css("#dear"), "anyone but you") and not tab.is_disabled(css("#buy"))
+
+  // At 1:55 and a trust of 10 it's 23 quarters, and two stories make that 32.
+  expect tab.texts(css("#tag-moon, #tag-quilt")) == ["$8", "Too dear"]
 }

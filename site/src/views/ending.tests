@@ -88,6 +88,12 @@ test "the accounts have every thing once, and the purses add up to the tin" {
   expect drawn_in(tab, ".curb")
     == [:cot, :rocker, :stool, :dinette, :treadle, :trunk, :lantern, :china, :percolator, :records]
 
+  expect tab.texts(css(".purses small")) == [
+    "Her shop window has the quilt, floor lamp and lake painting, at triple the price.",
+    "He comes home from night shifts to the brass bed and armchair.",
+    "His tree house now has the moon lamp and lemon tree.",
+  ]
+
   tab.click("All eighteen things, and what was paid")
   expect tab.count(css("tbody tr")) == 18
   expect tab.texts(css("tbody tr:nth-child(1) td"))
@@ -102,4 +108,17 @@ test "the ending takes the focus, and fits a phone" {
   tab.click("All eighteen things, and what was paid")
   expect not tab.overflows_horizontally(css("html"))
   expect tab.bounding_box(css("table")).width <= tab.bounding_box(css(".purses")).width + 24.0
+}
+
+test "the purse can stretch to a whole home, and each room is summed up by what's in it" {
+  var moves = List<Move>()
+  for thing in [Thing.cot, Thing.stool, Thing.trunk, Thing.moon, Thing.records, Thing.painting] {
+    moves += [Move.ask(thing), Move.tell(thing, :fond)]
+  }
+
+  tab = end_of_day(moves, last: [:cot, :stool, :trunk, :lantern, :pot])
+  expect drawn_in(tab, "#room-you .room") == [:cot, :stool, :trunk, :lantern, :pot, :records]
+  expect drawn_in(tab, "#room-amos .room") == [:quilt, :rocker, :moon]
+  expect tab.has_text(css("#room-you h2"), "A home")
+  expect tab.has_text(css("#room-amos h2"), "A room that knows him")
 }
