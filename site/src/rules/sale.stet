@@ -192,6 +192,7 @@ fn Sale.pass_time(edit self, end: Minute) {
   claim @minute == end and only_others_bought(old self, self, end)
 
   for visit in copy @visits {
+    // The clock stays put until the loop ends, so each buyer is judged by their own minute.
     invariant @minute == old @minute and only_others_bought(old self, self, end)
 
     if visit.ends_between(@minute, end) and @verdict(visit) is :for_sale(coins) {

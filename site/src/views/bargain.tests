@@ -52,6 +52,9 @@ test "he keeps his word on a thing that has since become too dear" {
   tab.click("Buy for $6.50")
   expect tab.has_text(css("#talk .speech"), "I gave you my word, and $6.50 it is")
   expect tab.texts(css("#purse")) == ["$23.50"]
+
+  // It was taken in its last minute, so it didn't lapse.
+  expect tab.texts(css("#time")) == ["1:50 pm"] and news(tab) == []
 }
 
 test "a double click spends only one bid" {
