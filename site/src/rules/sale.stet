@@ -153,6 +153,11 @@ pub fn Sale.play(edit self, move: Move) {
   claim fails == (old @refusal(move) is not none)
   claim if fails { identical(self, old self) }
 
+  // Once a thing has left the lawn it stays where it is, unless the player gives it back.
+  claim every thing: Thing {
+    old @place(thing) == :lawn or move == :give_back(thing) or @place(thing) == old @place(thing)
+  }
+
   if @refusal(move) is some(refusal) { fail refusal }
   match move {
     :ask(thing) => @hear_story(thing)
