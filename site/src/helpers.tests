@@ -1,4 +1,14 @@
-import test_tabs { BrowserTab, css }
+import json
+import test_tabs { BrowserTab, css, open_blank_tab }
+import ./rules/day { Record }
+
+// Opens the page on a day that has been played this far.
+pub fn open_day(record: Record) -> BrowserTab {
+  tab = open_blank_tab()
+  tab.store(:local, "sundown", json.encode(record))
+  tab.visit("/")
+  tab
+}
 
 pub fn ask(tab: BrowserTab, name: Str) {
   tab.click(name)

@@ -1,5 +1,8 @@
 import test_tabs { BrowserTab, css, open_tab }
-import ../helpers { ask, bid, news, wait_turns }
+import ../helpers { ask, bid, news, open_day, wait_turns }
+import ../rules/day { Record }
+import ../rules/moves { Move }
+import ../rules/things { Thing }
 
 with test_tabs
 
@@ -15,6 +18,38 @@ test "a fair bid is held until the time that he states, and then lapses" {
   tab.click("Boiling spaghetti")
   expect news(tab).has("His offer on the soup pot lapsed at 1:50.")
   expect tab.count(css("#offer")) == 0 and tab.is_visible("Buy for $10.25")
+}
+
+test "an offer near sundown ends there, as he, the card and the tag all say" {
+  // Each use that's named takes five minutes, after the waits have brought the clock to six.
+  (uses, now, deadline) =
+    each((1, "6:05", "6:55"), (2, "6:10", "7:00"), (3, "6:15", "7:00"), (11, "6:55", "7:00"))
+  unsold: List<Thing> = [
+    :cot, :rocker, :stool, :dinette, :treadle, :trunk, :lantern, :china, :pot, :percolator,
+    :records,
+  ]
+  moves = List.filled(15, Move.wait) + unsold[..uses].map(thing => Move.tell(thing, :plain))
+  tab = open_day(Record { moves })
+  expect tab.texts(css("#time")) == ["{now} pm"]
+
+  bid(tab, "The kitchen table", 40)
+  expect tab.has_text(css("#talk .speech"), "I'll hold it for you until {deadline}.")
+  expect tab.has_text(css("#offer"), " until {deadline}, whatever happens.")
+  expect tab.texts(css("#tag-dinette small")) == ["till {deadline}"]
+}
+
+test "the card gives the offer's own amount, even once his price has fallen below it" {
+  tab = open_tab("/")
+  bid(tab, "The floor lamp", 68)
+  wait_turns(tab, 1)
+
+  // At 1:30 it's 5% off 72 quarters, and then 4% off the 68 that are left.
+  expect tab.texts(css("#offer, #buy"))
+    == ["He'll hold it for you at $17 until 1:50, whatever happens.", "Buy for $16.25"]
+
+  // Its story lifts his price past the offer, which is then what the player pays.
+  tab.click(css("#ask"))
+  expect tab.texts(css("#time, .working .total dd, #buy")) == ["1:50 pm", "$18.50", "Buy for $17"]
 }
 
 test "a low bid is countered, and there are only two bids" {

@@ -1,5 +1,5 @@
-import json
-import test_tabs { BrowserTab, css, open_blank_tab, role }
+import test_tabs { BrowserTab, css, role }
+import ../helpers { open_day }
 import ../rules/day { Record }
 import ../rules/moves { Move }
 import ../rules/things { Thing }
@@ -12,9 +12,7 @@ fn end_of_day(moves: [Move], last: [Thing] = []) -> BrowserTab {
   for move in moves + List.filled(18, Move.wait) { record.add(move) }
   for thing in last { record.add(:buy(thing)) }
 
-  tab = open_blank_tab()
-  tab.store(:local, "sundown", json.encode(record))
-  tab.visit("/")
+  tab = open_day(record)
   tab.click("Say goodbye")
   tab.click("Go home")
   tab
