@@ -1,4 +1,5 @@
 // What's written on a thing's tag.
+import ../rules/clock { Minute }
 import ../rules/money { dollars }
 import ../rules/sale { Sale }
 import ../rules/things { Thing }
@@ -6,14 +7,30 @@ import ../rules/things { Thing }
 // This is also the tag's class.
 pub type Kind = priced | held | dear | yours | gone
 
-pub data Label { kind: Kind, text: Text }
+pub data Label { kind: Kind, text: Text, until: Minute? = none }
 
 pub fn label(sale: Sale, thing: Thing) -> Label {
+  // A tag that has a deadline is a promise, so it gives the offer's own amount and deadline.
+  claim if result.until is some(until) {
+    sale.offer(thing) is some(offer)
+      and until == offer.until
+      and result.text == dollars(offer.coins)
+  }
+
+  claim if sale.offer(thing) is some(offer) and offer.coins <= sale.price(thing).total {
+    result.until == offer.until
+  }
+
   match sale.place(thing) {
     :home(:you) => Label { kind: :yours, text: "Yours" }
     :home(:amos) => Label { kind: :dear, text: "His" }
     :home(_) | :curb => Label { kind: :gone, text: "Sold" }
-    :lawn if sale.offer(thing) is not none => Label { kind: :held, text: dollars(sale.cost(thing)) }
+    :lawn if sale.offer(thing) is some(offer) => Label {
+      kind: :held,
+      text: dollars(sale.cost(thing)),
+      // A price that has fallen below the offer could rise again before the deadline.
+      until: if sale.cost(thing) == offer.coins { offer.until } else { none },
+    }
     :lawn if not sale.will_part_with(thing) => Label { kind: :dear, text: "Too dear" }
     :lawn => Label { kind: :priced, text: dollars(sale.cost(thing)) }
   }

@@ -45,7 +45,11 @@ view Stall(thing: Thing) {
     <OnDisplay thing={thing}/>
     <span class="tag" id="tag-{thing.name}">
       {@label.text}
-      if game.sale.offer(thing) is some(offer) { <small>" till {time_of_day(offer.until)}"</small> }
+      if @label.until is some(until) {
+        <small>" till {time_of_day(until)}"</small>
+      } else if @label.kind == :held {
+        <small>" held"</small>
+      }
     </span>
   </button>
 }

@@ -45,3 +45,15 @@ test "a buyer leaves when the player gets there first" {
   wait_turns(tab, 3)
   expect news(tab) == []
 }
+
+test "a tag puts a deadline only on an amount that he has promised" {
+  tab = open_tab("/")
+  bid(tab, "The floor lamp", 68)
+  expect tab.texts(css("#tag-lamp")) == ["$17 till 1:50"]
+
+  // His price falls below the offer, but that won't last until 1:50 if a story lifts it again.
+  wait_turns(tab, 1)
+  expect tab.texts(css("#tag-lamp")) == ["$16.25 held"]
+  ask(tab, "The floor lamp")
+  expect tab.texts(css("#time, #tag-lamp")) == ["1:50 pm", "$17 till 1:50"]
+}
