@@ -1,6 +1,19 @@
 import json
 import test_tabs { BrowserTab, css, open_blank_tab }
 import ./rules/day { Record }
+import ./rules/moves { Move }
+import ./rules/sale { Sale }
+import ./rules/things { Thing }
+
+// With no other buyers about, plays these moves, waits for sundown, buys `last`, and says goodbye.
+pub fn quiet_day(moves: [Move], last: [Thing] = []) -> Sale {
+  var sale = Sale([])
+  for move in moves { sale.play(move) }
+  while sale.refusal(:wait) is none { sale.play(:wait) }
+  for thing in last { sale.play(:buy(thing)) }
+  sale.play(:say_goodbye)
+  sale
+}
 
 // Opens the page on a day that has been played this far.
 pub fn open_day(record: Record) -> BrowserTab {
