@@ -1,6 +1,9 @@
 import json
+import random
 import test_tabs { BrowserTab, css, open_blank_tab }
-import ./rules/day { Record }
+import ./rules/day { Day, Record }
+import ./rules/haggling { Bid }
+import ./rules/lot { Use }
 import ./rules/moves { Move }
 import ./rules/sale { Sale }
 import ./rules/things { Thing }
@@ -13,6 +16,27 @@ pub fn quiet_day(moves: [Move], last: [Thing] = []) -> Sale {
   for thing in last { sale.play(:buy(thing)) }
   sale.play(:say_goodbye)
   sale
+}
+
+// A whole day of random moves. They keep to a few things, so that they often meet on the same one.
+pub fn random_day(seed: u32) -> Day {
+  var rng = random.new(seed), record = Record { saturday: seed }
+  favorites = rng.sample(Thing.all, 9)
+  for _ in 0..60 {
+    thing = favorites[rng.below(9)]
+    record.moves.push(match rng.below(10) {
+      0 | 1 => :ask(thing)
+      2 | 3 => :tell(thing, :fond)
+      4 => :tell(thing, Use.all[rng.below(3)])
+      5 | 6 => :bid(thing, Bid(1 + rng.below(80)))
+      7 => :buy(thing)
+      8 => :give_back(thing)
+      else => :wait
+    })
+  }
+
+  record.moves += List.filled(18, Move.wait) + [Move.say_goodbye]
+  record.replay()
 }
 
 // Opens the page on a day that has been played this far.

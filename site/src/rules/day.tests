@@ -1,32 +1,9 @@
 // These play whole days at random, and check them against the brief without using the rules' code.
-import random
+import ../helpers { random_day }
 import ../words/histories
 import ../words/scenes
-import ./haggling { Bid }
-import ./lot { Use }
 import ./people { Person }
 import ./things { Thing }
-
-// The moves keep to a few things, so that they often meet on the same one.
-fn random_day(seed: u32) -> Day {
-  var rng = random.new(seed), record = Record { saturday: seed }
-  favorites = rng.sample(Thing.all, 9)
-  for _ in 0..60 {
-    thing = favorites[rng.below(9)]
-    record.moves.push(match rng.below(10) {
-      0 | 1 => :ask(thing)
-      2 | 3 => :tell(thing, :fond)
-      4 => :tell(thing, Use.all[rng.below(3)])
-      5 | 6 => :bid(thing, Bid(1 + rng.below(80)))
-      7 => :buy(thing)
-      8 => :give_back(thing)
-      else => :wait
-    })
-  }
-
-  record.moves += List.filled(18, Move.wait) + [Move.say_goodbye]
-  record.replay()
-}
 
 fn plain_price(thing: Thing, minute: Int, trust: Int, asked: [Thing]) -> Int {
   stories = asked.count(other => other.memory == thing.memory)

@@ -1,0 +1,73 @@
+import ../helpers { random_day }
+import ../rules/day { Record }
+import ../rules/moves { Move }
+
+// The news of the last of these moves, on the first Saturday.
+fn news_after(moves: List<Move>) -> List<Text> {
+  turns = Record { moves }.replay().turns
+  expect turns.size == moves.size
+  of(turns[turns.size - 1])
+}
+
+// Mr. Ortega has $3 left when he decides on the table at 5:55, and Theo has $1 at 6:30.
+test "a buyer who is short is said to be, and the thing stays for sale" {
+  expect news_after(List.filled(15, Move.wait)) == ["Mr. Ortega couldn't afford the kitchen table."]
+  expect news_after(List.filled(17, Move.wait)) == ["Theo couldn't afford the steamer trunk."]
+  expect Record { moves: List.filled(17, Move.wait) }.replay().sale.place(:dinette) == :lawn
+}
+
+test "a buyer's news comes in the turn that reaches their minute, and only then" {
+  to_ten_to_two: List<Move> = [:wait, :wait, :tell(:bed, :plain), :tell(:cot, :plain)]
+  expect news_after(to_ten_to_two[..3]) == []
+  expect news_after(to_ten_to_two) == ["Mrs. Vance bought the floor lamp for $16.50."]
+  expect news_after(to_ten_to_two + [Move.tell(:pot, :plain)]) == []
+}
+
+test "the news gives the trust that was really won or lost, where that stops at nothing" {
+  expect news_after([:tell(:bed, :sore)]) == ["Trust −2."]
+  expect news_after([:tell(:bed, :sore), :tell(:cot, :sore)]) == []
+}
+
+test "an offer that a second bid renews isn't said to have lapsed" {
+  news = news_after([:bid(:pot, 30), :wait, :wait, :bid(:pot, 30)])
+  expect news == []
+}
+
+test "the news of other buyers is all true, and misses nothing" (seed: u32) {
+  for turn in random_day(seed).turns {
+    (before, after) = (turn.before, turn.after)
+    var expected = List<Text>()
+    for visit in before.visits {
+      if not (before.minute < visit.decides <= after.minute) { continue }
+      (who, what, thing) = (visit.buyer.title, "the {visit.thing.noun}", visit.thing)
+      spent = before.ledger.purse(visit.buyer) - after.ledger.purse(visit.buyer)
+      if after.place(thing) == :home(visit.buyer) {
+        expected.push("{who} bought {what} for {dollars(spent)}.")
+      } else if before.place(thing) != :lawn {
+        continue
+      } else if after.lot(thing).offer is some(offer) and visit.decides <= offer.until {
+        expected.push("{who} wanted {what}, but Amos had promised it to you.")
+      } else if after.is_dear(thing) {
+        expected.push("{who} wanted {what}, but Amos wouldn't part with it.")
+      } else {
+        expected.push("{who} couldn't afford {what}.")
+      }
+    }
+
+    expect of(turn).filter(item => ["bought", "wanted", "afford"].any(word => item.contains(word)))
+      == expected
+  }
+}
+
+test "the news names each offer that lapses, and no other" (seed: u32) {
+  for turn in random_day(seed).turns {
+    lapsed = Thing.all.filter_map(thing => {
+      offer = try turn.after.lot(thing).offer
+      was_open = turn.before.place(thing) == :lawn and turn.before.minute <= offer.until
+      if not was_open or turn.after.minute <= offer.until { return none }
+      "His offer on the {thing.noun} lapsed at {time_of_day(offer.until)}."
+    })
+
+    expect of(turn).filter(item => item.contains("lapsed")) == lapsed
+  }
+}
