@@ -32,6 +32,15 @@ test "buying takes the price from the purse" {
   expect sale.refusal(:ask(:lantern)) is none
 }
 
+test "each thing goes off the market after two to four stories from its memories" {
+  for thing in Thing.all {
+    related = Thing.all.filter(other => other.memory == thing.memory or other.memory == thing.echo)
+    asks = related.map(other => Move.ask(other))
+    expect after(asks[..1]).refusal(:buy(thing)) != :too_dear
+    expect after(asks[..4]).refusal(:buy(thing)) == :too_dear
+  }
+}
+
 test "what is too dear takes both a fond use and enough trust" {
   var sale = after([:ask(:rocker), :ask(:stool)])
   expect sale.refusal(:buy(:moon)) == :too_dear
@@ -126,6 +135,19 @@ test "another buyer can't have what is too dear, or what they can't afford" {
   expect sale.verdict(dealer_at_quilt) == :too_dear and sale.verdict(boy_at_bed) == :too_costly
 }
 
+// Theo has 56 quarters. The cot is 57 until 3:05, and 56 from 3:06.
+test "another buyer can spend their last coin, but can't be one short" {
+  (decides, place, left) = each((125, Place.lawn, 56), (126, Place.home(:boy), 0))
+  var sale = Sale([Visit { buyer: :boy, thing: :cot, arrives: 0, decides }])
+  sale.wait_until(140)
+  expect sale.place(:cot) == place and sale.ledger.purse(:boy) == left
+}
+
+test "the player can spend their last coin too" {
+  sale = after([:tell(:bed, :sore), :buy(:records)])
+  expect sale.place(:records) == :home(:you) and sale.purse() == 0
+}
+
 test "a thing can be given back once its story is known, and there is no refund" {
   var sale = after([:buy(:moon)])
   expect sale.refusal(:give_back(:moon)) == :unheard
@@ -145,4 +167,31 @@ test "a friend gets the best unsold thing that they have a fond use for" (is_fri
   sale.wait_until(sundown)
   sale.play(:say_goodbye)
   expect sale.things_in(:home(:you)) == if is_friend { [:trunk, :lamp] } else { [:lamp] }
+}
+
+// These earn 12 trust, and are all for things whose tags are $12 or less.
+const small_confidences: List<Move> = [
+  Thing.stool,
+  Thing.lantern,
+  Thing.moon,
+  Thing.pot,
+  Thing.percolator,
+  Thing.lemon,
+].map(thing => Move.tell(thing, :fond))
+
+test "his present is the thing with the highest morning tag, whatever it costs by sundown" {
+  stories: List<Move> = [:ask(:quilt), :ask(:records)]
+  var sale =
+    after(small_confidences + stories + [Move.tell(:painting, :fond), Move.tell(:trunk, :fond)])
+  sale.wait_until(sundown)
+  expect sale.price(:painting).total > sale.price(:trunk).total
+  sale.play(:say_goodbye)
+  expect sale.things_in(:home(:you)) == [:trunk] and sale.present_given() == :trunk
+}
+
+test "between equal tags, his present is the one that's first in the list of things" {
+  var sale = after(small_confidences + [Move.tell(:lamp, :fond), Move.tell(:cot, :fond)])
+  sale.wait_until(sundown)
+  sale.play(:say_goodbye)
+  expect sale.things_in(:home(:you)) == [:cot]
 }
