@@ -42,12 +42,28 @@ pub type Sale {
     @lots[Int(payment.thing)].place == :home(payment.payer)
       or (payment.payer == :you and @lots[Int(payment.thing)].place == :home(:amos))
   }
+  // Whatever is in a buyer's home was paid for, apart from one thing that the player may leave
+  // with.
+  claim every thing: Thing {
+    if is_unpaid(@lots, @ledger, thing) {
+      @is_over
+        and @lots[Int(thing)].place == :home(:you)
+        and every other: Thing { other == thing or not is_unpaid(@lots, @ledger, other) }
+    }
+  }
   // Nothing is paid for twice.
   claim every later in 0..@ledger.payments.size {
     every earlier in 0..later {
       @ledger.payments[earlier].thing != @ledger.payments[later].thing
     }
   }
+
+// Whether a buyer has this thing without having paid for it.
+spec fn is_unpaid(lots: [Lot], ledger: Ledger, thing: Thing) -> Bool {
+  lots[Int(thing)].place is :home(person)
+    and person != :amos
+    and not ledger.payments.any(payment => payment.thing == thing and payment.payer == person)
+}
 
 pub fn Sale.new(take visits: List<Visit>) -> Sale {
   Sale {
