@@ -7,7 +7,7 @@ import ./sale { Sale }
 import ./things { Thing }
 
 // The sale after a move. One that's refused changes nothing.
-fn played(sale: Sale, move: Move) -> Sale {
+pub fn played(sale: Sale, move: Move) -> Sale {
   var next = sale
   _ = next.play(move) catch _ {}
   next
