@@ -133,13 +133,17 @@ pub fn Sale.reply(self, thing: Thing, bid: Bid) -> Reply {
 pub type Verdict = for_sale(Coins) | gone | held | too_dear | too_costly
 
 // The other buyers are strangers, so they get the hour and the memories but none of his trust.
+fn Sale.stranger_price(self, visit: Visit) -> Coins {
+  price.price(visit.thing.tag, visit.decides, 0, visit.thing.feeling(@told)).total
+}
+
 pub fn Sale.verdict(self, visit: Visit) -> Verdict {
   thing = visit.thing
   if @place(thing) != :lawn { return :gone }
   if @lot(thing).offer is some(offer) and visit.decides <= offer.until { return :held }
   if @is_dear(thing) { return :too_dear }
 
-  coins = price.price(thing.tag, visit.decides, 0, thing.feeling(@told)).total
+  coins = @stranger_price(visit)
   if coins <= @ledger.purse(visit.buyer) { :for_sale(coins) } else { :too_costly }
 }
 
@@ -193,6 +197,7 @@ pub fn Sale.play(edit self, move: Move) {
 spec fn only_others_bought(before: Sale, now: Sale, end: Minute) -> Bool {
   now.trust == before.trust
     and now.told == before.told
+    and now.visits == before.visits
     and now.is_over == before.is_over
     and now.purse() == before.purse()
     and every thing: Thing {
@@ -208,13 +213,41 @@ spec fn could_lose(sale: Sale, thing: Thing, end: Minute) -> Bool {
   sale.place(thing) == :lawn and not sale.is_dear(thing) and not is_held
 }
 
+// Each new payment was made at the end of a visit, for what the thing cost a stranger then.
+spec fn paid_on_visits(before: Sale, now: Sale, end: Minute) -> Bool {
+  (earlier, payments) = (before.ledger.payments, now.ledger.payments)
+  earlier.size <= payments.size
+    and payments[..earlier.size] == earlier
+    and every payment in payments[earlier.size..] {
+      any visit in before.visits {
+        visit.ends_between(before.minute, end)
+          and payment == Payment {
+            payer: visit.buyer,
+            thing: visit.thing,
+            coins: before.stranger_price(visit),
+            minute: visit.decides,
+          }
+      }
+    }
+}
+
+// No buyer whose time has come is still waiting to pay.
+spec fn is_settled(sale: Sale, visit: Visit, start: Minute, end: Minute) -> Bool {
+  not (visit.ends_between(start, end) and sale.verdict(visit) is :for_sale(_))
+}
+
 fn Sale.pass_time(edit self, end: Minute) {
   proved require @minute <= end
   claim @minute == end and only_others_bought(old self, self, end)
+  claim paid_on_visits(old self, self, end)
+  claim every visit in @visits { is_settled(self, visit, old @minute, end) }
 
-  for visit in copy @visits {
+  visits = copy @visits
+  for at, visit in visits {
     // The clock stays put until the loop ends, so each buyer is judged by their own minute.
     invariant @minute == old @minute and only_others_bought(old self, self, end)
+    invariant paid_on_visits(old self, self, end)
+    invariant every earlier in visits[..at] { is_settled(self, earlier, @minute, end) }
 
     if visit.ends_between(@minute, end) and @verdict(visit) is :for_sale(coins) {
       @sell(Payment { payer: visit.buyer, thing: visit.thing, coins, minute: visit.decides })
