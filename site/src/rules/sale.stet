@@ -89,6 +89,8 @@ pub fn Sale.things_in(self, place: Place) -> List<Thing> {
 
 // His present is the only thing that the player can have without paying for it.
 pub fn Sale.present_given(self) -> Thing? {
+  claim every thing: Thing { (result == thing) == is_unpaid(@lots, @ledger, thing) }
+
   @things_in(:home(:you)).first_where(thing => @ledger.payment_for(thing) is none)
 }
 
@@ -204,6 +206,7 @@ spec fn only_others_bought(before: Sale, now: Sale, end: Minute) -> Bool {
       now.lot(thing) == before.lot(thing)
         or (before.minute < end
           and could_lose(before, thing, end)
+          and now.lot(thing) == Lot { ..before.lot(thing), place: now.place(thing) }
           and now.place(thing) is :home(:dealer | :nurse | :boy))
     }
 }
@@ -296,9 +299,13 @@ fn Sale.take_back(edit self, thing: Thing) {
   @change_trust(trust_for_giving_back)
 }
 
-// His present is the best of the unsold things that the player has a fond use for.
-fn Sale.present(self) -> Thing? {
-  claim if result is some(thing) { @lot(thing).use == :fond }
+// His present is the unsold thing with the highest tag, of those that the player has a fond use
+// for.
+pub fn Sale.present(self) -> Thing? {
+  claim if result is some(thing) { @place(thing) == :lawn and @lot(thing).use == :fond }
+  claim if result is none and @trust >= trust_for_a_present {
+    every thing: Thing { @place(thing) != :lawn or @lot(thing).use != :fond }
+  }
 
   if @trust < trust_for_a_present { return none }
   @things_in(:lawn).filter(thing => @lot(thing).use == :fond).max_by(thing => thing.tag)
@@ -313,6 +320,9 @@ fn Sale.last_place(self, thing: Thing, present: Thing?) -> Place {
 
 fn Sale.clear_lawn(edit self) {
   claim every thing: Thing { @place(thing) == old @last_place(thing, old @present()) }
+  claim every thing: Thing {
+    @lot(thing) == Lot { ..old @lot(thing), place: @place(thing) }
+  }
 
   present = @present()
   @lots = Thing.all.map(thing => Lot { ..@lot(thing), place: @last_place(thing, present) })

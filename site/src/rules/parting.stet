@@ -1,0 +1,101 @@
+// When he parts with a thing, and where the rest go, proved for every sale and every move.
+import ./lot { Place }
+import ./moves { Move }
+import ./promises { played }
+import ./sale { Sale }
+import ./terms { his_price, stories_about }
+import ./things { Thing }
+
+// The other claims say `is_dear`, and this is what they mean by it.
+pub proof fn dear_means_stirred(sale: Sale, thing: Thing) {
+  claim sale.is_dear(thing) == (stories_about(thing, sale.told) >= thing.dear_at)
+}
+
+// The use that counts is the one that the player named, and it can't be changed.
+pub proof fn a_use_is_named_once(sale: Sale, move: Move, thing: Thing) {
+  spec (before, after) = (sale.lot(thing).use, played(sale, move).lot(thing).use)
+  claim if sale.refusal(move) is none and move is :tell(named, use) and named == thing {
+    before is none and after == use
+  } else {
+    after == before
+  }
+}
+
+spec fn lets_go(sale: Sale, thing: Thing) -> Bool {
+  sale.lot(thing).use == :fond and sale.trust >= 10
+}
+
+// Without an offer, he sells what's too dear just when its use moved him and his trust is 10.
+pub proof fn what_is_dear_takes_a_friend(sale: Sale, thing: Thing) {
+  require sale.place(thing) == :lawn and sale.is_dear(thing) and sale.offer(thing) is none
+  claim (played(sale, :buy(thing)).place(thing) == :home(:you))
+    == (lets_go(sale, thing) and his_price(sale, thing) <= sale.purse())
+}
+
+// Nor is there a way around that, by getting an offer first or by any other move before goodbye.
+pub proof fn what_is_dear_stays_his(sale: Sale, move: Move, thing: Thing) {
+  require sale.place(thing) == :lawn and sale.is_dear(thing) and sale.offer(thing) is none
+  require not lets_go(sale, thing) and move != :say_goodbye
+
+  spec next = played(sale, move)
+  claim next.place(thing) == :lawn and next.offer(thing) is none and next.is_dear(thing)
+}
+
+// Even the story that makes a thing too dear is in time to keep it from another buyer.
+pub proof fn no_stranger_takes_what_is_dear(sale: Sale, move: Move, thing: Thing) {
+  spec next = played(sale, move)
+  claim if sale.place(thing) == :lawn and next.is_dear(thing) {
+    next.place(thing) is :lawn | :home(:amos | :you)
+  }
+}
+
+// A thing comes to the player only by being bought or at goodbye, and to Amos only by being given
+// back or at goodbye. So no move that's about one thing can move another into either room.
+pub proof fn things_come_home_by_choice(sale: Sale, move: Move, thing: Thing) {
+  require move != :say_goodbye
+
+  spec (before, after) = (sale.place(thing), played(sale, move).place(thing))
+  claim if after == :home(:you) { before == after or move == :buy(thing) }
+  claim (after == :home(:amos))
+    == (before == :home(:amos) or (move == :give_back(thing) and sale.refusal(move) is none))
+}
+
+spec fn could_be_present(sale: Sale, thing: Thing) -> Bool {
+  sale.trust >= 17 and sale.place(thing) == :lawn and sale.lot(thing).use == :fond
+}
+
+spec fn is_given(before: Sale, after: Sale, thing: Thing) -> Bool {
+  before.place(thing) == :lawn and after.place(thing) == :home(:you)
+}
+
+// At a trust of 17, he gives the unsold thing with the highest morning tag whose use moved him.
+pub proof fn the_present_is_the_best(sale: Sale, thing: Thing) {
+  require sale.refusal(:say_goodbye) is none
+
+  spec next = played(sale, :say_goodbye)
+  claim if could_be_present(sale, thing) {
+    sale.present() is some(given) and is_given(sale, next, given)
+  }
+
+  claim if is_given(sale, next, thing) {
+    could_be_present(sale, thing)
+      and every other: Thing { not could_be_present(sale, other) or other.tag <= thing.tag }
+  }
+}
+
+// The thing that the ending calls his present is the one that he gave, so there's only one.
+pub proof fn the_present_is_named(sale: Sale, thing: Thing) {
+  require sale.refusal(:say_goodbye) is none
+
+  spec next = played(sale, :say_goodbye)
+  claim (next.present_given() == thing) == is_given(sale, next, thing)
+}
+
+// Of the rest, he keeps just what's too dear.
+pub proof fn the_rest_is_kept_or_left(sale: Sale, thing: Thing) {
+  require sale.refusal(:say_goodbye) is none and sale.place(thing) == :lawn
+
+  spec next = played(sale, :say_goodbye)
+  claim is_given(sale, next, thing)
+    or next.place(thing) == if sale.is_dear(thing) { Place.home(:amos) } else { Place.curb }
+}
