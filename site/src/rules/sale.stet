@@ -180,6 +180,12 @@ pub fn Sale.play(edit self, move: Move) {
     old @place(thing) == :lawn or move == :give_back(thing) or @place(thing) == old @place(thing)
   }
 
+  // Only a bid on a thing touches its offer, or its count of bids.
+  claim every thing: Thing {
+    (move is :bid(wanted, _) and wanted == thing)
+      or (@lot(thing).offer == old @lot(thing).offer and @lot(thing).bids == old @lot(thing).bids)
+  }
+
   if @refusal(move) is some(refusal) { fail refusal }
   match move {
     :ask(thing) => @hear_story(thing)

@@ -1,5 +1,6 @@
 // The figures that README.md gives, proved for every sale and every move. They're written out here,
 // and not imported, so that a slip in one of the code's constants can't change both.
+import ./haggling { Bid }
 import ./moves { Move }
 import ./promises { played }
 import ./sale { Sale }
@@ -74,4 +75,81 @@ pub proof fn time_is_as_stated(sale: Sale, move: Move) {
 pub proof fn stories_are_those_asked_for(sale: Sale, move: Move) {
   require sale.refusal(move) is none
   claim played(sale, move).told == if move is :ask(thing) { sale.told + [thing] } else { sale.told }
+}
+
+// The least that he would take for a thing, from his price and the use that the player named.
+spec fn lowest_price(sale: Sale, thing: Thing) -> Int {
+  percent = match sale.lot(thing).use {
+    some(:fond) => 30
+    some(:sore) => 0
+    some(:plain) | none => 15
+  }
+
+  his_price(sale, thing) - his_price(sale, thing) * percent / 100
+}
+
+// What the player owes for a thing, which is his price or his offer, whichever is lower.
+spec fn owed(sale: Sale, thing: Thing) -> Int {
+  asking = his_price(sale, thing)
+  if sale.offer(thing) is some(offer) { min(offer.coins, asking) } else { asking }
+}
+
+// He takes any bid that's high enough, and otherwise names more, but never more than was owed. He
+// holds that for 40 minutes after the 10 that haggling takes.
+pub proof fn haggling_is_as_stated(sale: Sale, thing: Thing, bid: Bid) {
+  require sale.refusal(:bid(thing, bid)) is none
+
+  spec made = played(sale, :bid(thing, bid)).offer(thing)
+  spec least = min(lowest_price(sale, thing), owed(sale, thing))
+  claim made is some(offer)
+    and offer.until == min(sale.minute + 10 + 40, 6 * 60)
+    and least <= offer.coins <= owed(sale, thing)
+    and (bid < least or offer.coins == min(bid, owed(sale, thing)))
+}
+
+// Only a bid on a thing makes or changes his offer on it, and no offer outlasts its deadline.
+pub proof fn only_bids_get_offers(sale: Sale, move: Move, thing: Thing) {
+  spec next = played(sale, move)
+  spec is_bid = sale.refusal(move) is none and move is :bid(wanted, _) and wanted == thing
+  claim next.lot(thing).bids == sale.lot(thing).bids + if is_bid { 1 } else { 0 }
+  claim if next.offer(thing) is some(offer) {
+    next.minute <= offer.until and (is_bid or sale.offer(thing) == offer)
+  }
+}
+
+pub proof fn buying_is_as_stated(sale: Sale, thing: Thing) {
+  require sale.refusal(:buy(thing)) is none
+
+  spec next = played(sale, :buy(thing))
+  claim next.place(thing) == :home(:you) and next.purse() == sale.purse() - owed(sale, thing)
+  claim next.ledger.payment_for(thing) is some(payment)
+    and payment.payer == :you
+    and payment.coins == owed(sale, thing)
+    and payment.minute == sale.minute
+}
+
+// This says just which moves are allowed, so the other claims can't be met by refusing too much.
+pub proof fn moves_are_as_stated(sale: Sale, move: Move) {
+  spec has_time = sale.minute < 6 * 60
+  spec is_allowed = match move {
+    :ask(thing) => has_time and is_at_hand(sale, thing) and not sale.told.has(thing)
+    :tell(thing, _) => has_time and is_at_hand(sale, thing) and sale.lot(thing).use is none
+    :bid(thing, bid) =>
+      has_time and is_for_sale(sale, thing) and sale.lot(thing).bids < 2 and bid <= sale.purse()
+    :buy(thing) => (is_for_sale(sale, thing) or sale.offer(thing) is not none)
+      and owed(sale, thing) <= sale.purse()
+    :give_back(thing) => sale.place(thing) == :home(:you) and sale.told.has(thing)
+    :wait => has_time
+    :say_goodbye => not has_time
+  }
+
+  claim (sale.refusal(move) is none) == (is_allowed and not sale.is_over)
+}
+
+spec fn is_at_hand(sale: Sale, thing: Thing) -> Bool { sale.place(thing) is :lawn | :home(:you) }
+
+spec fn is_for_sale(sale: Sale, thing: Thing) -> Bool {
+  sale.place(thing) == :lawn
+    and (stories_about(thing, sale.told) < thing.dear_at
+      or (sale.lot(thing).use == :fond and sale.trust >= 10))
 }
