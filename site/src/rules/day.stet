@@ -13,6 +13,11 @@ pub data Day { sale: Sale, turns: List<Turn> }
 
 // A move that's refused is skipped. Only a record that was edited by hand has one.
 pub fn Record.replay(self) -> Day {
+  // Each turn is a move that the rules allowed, and starts where the one before it ended.
+  claim every turn in result.turns { turn.before.refusal(turn.move) is none }
+  claim every i in 1..result.turns.size { result.turns[i].before == result.turns[i - 1].after }
+  claim if result.turns.last() is some(turn) { turn.after == result.sale }
+
   var sale = Sale(visits.plan(@saturday))
   var turns = List<Turn>()
   for move in @moves {
@@ -34,4 +39,9 @@ test "a refused move isn't recorded" {
   for move in [Move.ask(:bed), Move.ask(:bed), Move.say_goodbye] { record.add(move) }
   expect record.moves == [:ask(:bed)]
   expect record.replay().sale.minute == 20
+}
+
+test "a refused move in a saved day is skipped, and those after it still count" {
+  day = Record { moves: [:buy(:bed), :ask(:cot), :ask(:cot), :say_goodbye, :wait] }.replay()
+  expect day.turns.map(turn => turn.move) == [:ask(:cot), :wait] and day.sale.minute == 40
 }
