@@ -1,7 +1,10 @@
 import test_tabs { BrowserTab, css, role }
-import ../helpers { open_day }
+import ../helpers { open_day, random_day }
 import ../rules/day { Record }
+import ../rules/clock { time_of_day }
+import ../rules/money { dollars }
 import ../rules/moves { Move }
+import ../rules/people { Person }
 import ../rules/things { Thing }
 
 with test_tabs
@@ -119,4 +122,39 @@ test "the purse can stretch to a whole home, and each room is summed up by what'
   expect drawn_in(tab, "#room-amos .room") == [:quilt, :rocker, :moon]
   expect tab.has_text(css("#room-you h2"), "A home")
   expect tab.has_text(css("#room-amos h2"), "A room that knows him")
+}
+
+test "after a busy day, the rooms, the curb and the accounts show each thing where it is" {
+  seed = u32(each(1..=8))
+  day = random_day(seed)
+  sale = day.sale
+  tab = open_day(Record { saturday: seed, moves: day.turns.map(turn => turn.move) })
+  expect drawn_in(tab, "#room-you .room") == sale.things_in(:home(:you))
+  expect drawn_in(tab, "#room-amos .room") == sale.things_in(:home(:amos))
+  expect drawn_in(tab, ".curb") == sale.things_in(:curb)
+
+  // What each person spent is added up from the payments, where the page reads their purse.
+  payments = sale.ledger.payments
+  purses = [(Person.you, 30), (Person.dealer, 80), (Person.nurse, 60), (Person.boy, 14)].map(
+    ((person, brought)) => {
+      spent = payments.filter(payment => payment.payer == person).sum(payment => payment.coins)
+      "spent {dollars(spent)} of ${brought}"
+    }
+  )
+  expect tab.texts(css(".purses span"))
+    == purses + ["holds {dollars(payments.sum(payment => payment.coins))}"]
+
+  tab.click("All eighteen things, and what was paid")
+  var cells = List<Text>()
+  for thing in Thing.all {
+    cells.push("The {thing.noun}")
+    cells.push(if sale.place(thing) is :home(owner) { owner.title } else { "The curb" })
+    if payments.first_where(payment => payment.thing == thing) is some(payment) {
+      cells.extend([time_of_day(payment.minute), dollars(payment.coins)])
+    } else {
+      cells.extend(["—", "—"])
+    }
+  }
+
+  expect tab.texts(css("tbody td")) == cells
 }
