@@ -1,5 +1,7 @@
 import test_tabs { css, open_tab, role }
-import ./helpers { ask, buy, news, wait_turns }
+import ./helpers { ask, buy, news, open_day, wait_turns }
+import ./rules/day { Record }
+import ./rules/moves { Move }
 
 with test_tabs
 
@@ -92,6 +94,27 @@ test "the day starts over only after a yes" {
   tab.click("Start the day over")
   tab.click("Start over")
   expect tab.texts(css("#purse, #tag-pot")) == ["$30", "$11.50"]
+}
+
+test "before the player leaves, they're told what they still have to spend" {
+  tab = open_day(Record { moves: [Move.buy(:pot)] + List.filled(18, Move.wait) })
+  tab.click("Say goodbye")
+  expect tab.has_text(css("dialog"), "You still have $18.50, and")
+}
+
+test "starting over, or living a day again, keeps to the same Saturday" {
+  is_over = each(false, true)
+  tab = open_day(Record { saturday: 7 })
+  opening = news(tab)
+  expect opening != ["Mrs. Vance is eyeing the floor lamp, and will decide at 1:50."]
+  wait_turns(tab, if is_over { 18 } else { 1 })
+  if is_over {
+    for label in ["Say goodbye", "Go home", "Live this Saturday again"] { tab.click(label) }
+  } else {
+    for label in ["Start the day over", "Start over"] { tab.click(label) }
+  }
+
+  expect news(tab) == opening
 }
 
 test "two tabs share one purse, and can't both give one thing back" {

@@ -1,6 +1,7 @@
 import test_tabs { BrowserTab, css, open_tab }
-import ../helpers { ask, bid, news, open_day, wait_turns }
+import ../helpers { ask, bid, buy, news, open_day, wait_turns }
 import ../rules/day { Record }
+import ../rules/lot { Use }
 import ../rules/moves { Move }
 import ../rules/things { Thing }
 
@@ -114,4 +115,25 @@ test "the card says what it would take to buy a thing that's too dear" {
 
   // At 1:55 and a trust of 10 it's 23 quarters, and two stories make that 32.
   expect tab.texts(css("#tag-moon, #tag-quilt")) == ["$8", "Too dear"]
+}
+
+test "the card gives no hope of a thing that's too dear, once the wrong use is named" {
+  tab = open_day(Record {
+    moves: [:ask(:stool), :ask(:moon), :tell(:moon, each(Use.plain, Use.sore))],
+  })
+
+  tab.click("The moon lamp")
+  expect tab.texts(css("#dear, #buy"))
+    == ["It's too dear to part with, for the use that you named.", "He won't sell it"]
+}
+
+test "the slider and the shortfall go by his offer, and not by his higher price" {
+  tab = open_tab("/")
+  bid(tab, "The armchair", 95)
+  expect tab.attribute("Your bid", "max") == "94"
+  buy(tab, "The soup pot")
+
+  // The pot is $11.25 by then, which leaves $18.75 toward the $23.75.
+  tab.click("The armchair")
+  expect tab.texts(css("#purse, #buy")) == ["$18.75", "You're $5 short"]
 }

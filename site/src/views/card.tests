@@ -63,3 +63,36 @@ test "a use that stings costs trust, and shows in his face" {
   expect news(tab) == ["Trust −3."]
   expect tab.attribute(css("#talk .portrait"), "data-mood") == "hurt"
 }
+
+test "the card repeats the use that was named, and says what it does to haggling until it's sold" {
+  (use, unsold, sold) = each(
+    ("Toast", "That moved him, so he'll bend further on the price.", "That moved him."),
+    ("Having plates that match", "He didn't mind either way.", "He didn't mind either way."),
+    ("Special occasions", "That stung, so he won't bend on the price.", "That stung."),
+  )
+  tab = open_tab("/")
+  tab.click("The good china")
+  tab.click(use)
+  expect tab.texts(css(".said")) == ["You said: “{use}.” {unsold}"]
+  tab.click(css("#buy"))
+  expect tab.texts(css(".said")) == ["You said: “{use}.” {sold}"]
+}
+
+test "the card says how long each move takes, and keeps the story that he told" {
+  tab = open_tab("/")
+  tab.click("The camp cot")
+  expect tab.texts(css("#ask small, .uses small, .haggling small"))
+    == ["20 min", "5 min, and only once", "10 min, 2 bids left"]
+  tab.click(css("#ask"))
+  tab.click("What he told you")
+  expect tab.has_text(css(".story"), "Eleven weeks.")
+  expect tab.texts(css(".story")) == tab.texts(css("#talk .speech"))
+}
+
+test "a card warns of another buyer only if they want that thing" {
+  tab = open_tab("/")
+  tab.click("The floor lamp")
+  expect tab.count(css(".rival")) == 1
+  tab.click("The quilt")
+  expect tab.count(css(".rival")) == 0
+}

@@ -34,3 +34,10 @@ test "a thing's hearts fill with stories from either of its memories" {
     )
   )
 }
+
+test "a memory counts all of its stories, though a thing's hearts stop at full" {
+  tab = open_tab("/")
+  for name in ["The step stool", "The rocking chair", "The moon lamp"] { ask(tab, name) }
+  expect tab.texts(css(".hearts")) == ["♥♥"]
+  expect tab.texts(css(".memories .of-josie h3 small")) == ["3 stories"]
+}

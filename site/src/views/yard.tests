@@ -28,7 +28,7 @@ test "an offer keeps another buyer off" {
   expect tab.texts(css("#tag-lamp")) == ["$15 till 1:50"]
   wait_turns(tab, 2)
   expect news(tab).has("Mrs. Vance wanted the floor lamp, but Amos had promised it to you.")
-  expect tab.is_visible("Buy for $15")
+  expect tab.is_visible("Buy for $15") and not tab.is_visible(role(:img, dealer))
 }
 
 test "so does making a thing too dear" {
