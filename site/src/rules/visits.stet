@@ -51,4 +51,10 @@ test "no two visits are for one thing, and nobody is in two places at once" (sat
   }
 }
 
+test "every buyer gives 50 minutes' warning, and decides before sundown" (saturday: Int) {
+  for visit in plan(saturday) {
+    expect visit.decides == visit.arrives + 50 and visit.decides < clock.sundown
+  }
+}
+
 expect plan(1) != plan(2)

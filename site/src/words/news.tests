@@ -71,3 +71,29 @@ test "the news names each offer that lapses, and no other" (seed: u32) {
     expect of(turn).filter(item => item.contains("lapsed")) == lapsed
   }
 }
+
+test "a story's news leaves out what's sold, and what was too dear already" {
+  expect news_after([:buy(:stool), :ask(:rocker), :ask(:stool), :ask(:moon)])[..3] == [
+    "Trust +1.",
+    "You've stirred “When Josie was small”, which adds to the price of the quilt, armchair, "
+      + "rocking chair, kitchen table and moon lamp.",
+    "Now too dear to part with: the armchair.",
+  ]
+}
+
+test "each buyer is announced once, on arriving, unless their thing has gone" (seed: u32) {
+  turns = random_day(seed).turns
+  for visit in turns[0].before.visits[1..] {
+    arrival = turns.first_where(turn => turn.after.minute >= visit.arrives) else panic("no sundown")
+    announced = turns.filter(turn => of(turn).has(eyeing(visit))).map(turn => turn.after.minute)
+    is_unsold = arrival.after.place(visit.thing) == :lawn
+    expect announced == if is_unsold { [arrival.after.minute] } else { [] }
+  }
+}
+
+test "the last call is made at sundown, and not once the player has left" {
+  waits = List.filled(18, Move.wait)
+  expect news_after(waits)
+    == ["It's sundown. There's no more time to talk, but you can still buy before you say goodbye."]
+  expect news_after(waits + [Move.say_goodbye]) == []
+}

@@ -1,5 +1,13 @@
 import ../helpers { quiet_day, random_day }
+import ../rules/day { Record }
 import ../rules/moves { Move }
+
+// The scene for the last of these moves, on the first Saturday.
+fn scene_after(moves: List<Move>) -> Scene {
+  turns = Record { moves }.replay().turns
+  expect turns.size == moves.size
+  scene(turns[turns.size - 1])
+}
 
 // The rules are proved to honor an offer, so this ties his words to the offer that's honored.
 test "he states the amount and the deadline of the offer that he makes" (seed: u32) {
@@ -28,10 +36,7 @@ test "he answers the use that was named, and his face shows how he took it" {
     (Use.plain, "Well, it'll do that", Mood.guarded),
     (Use.sore, "Up and out", Mood.hurt),
   )
-  before = Sale([])
-  var after = copy before
-  after.play(:tell(:bed, use))
-  said = scene(Turn { before, move: :tell(:bed, use), after })
+  said = scene_after([:tell(:bed, use)])
   expect said.speech.starts_with(reply) and said.mood == mood
 }
 
@@ -41,4 +46,35 @@ test "his goodbye is warm only once he has told a story, and his trust is 10" {
   expect farewell(quiet_day(fond + [Move.ask(:lamp)])).speech.starts_with("I went on a bit")
   expect farewell(quiet_day(fond + [Move.ask(:lamp), Move.ask(:pot)])).speech
     .starts_with("I hadn't said her name")
+}
+
+// The pot is 46 quarters, and he'll come down to 40.
+test "he takes, counters or resents a bid" {
+  said = [40, 39, 23, 22].map(bid => scene_after([:bid(:pot, Bid(bid))]))
+  expect said.map(it => (it.speech.cut_text(" I'll hold").0, it.mood)) == [
+    ("Oh, go on, then. $10.", Mood.easy),
+    ("I can't go that low. Call it $10.75.", Mood.guarded),
+    ("I can't go that low. Call it $10.75.", Mood.guarded),
+    ("I'm moving, not dead. It's $11.50.", Mood.hurt),
+  ]
+}
+
+test "what he says on selling depends on what the thing has come to mean" {
+  friendship: List<Move> = [:tell(:moon, :fond), :tell(:pot, :fond), :tell(:cot, :fond)]
+  stirring: List<Move> = [:ask(:moon), :ask(:stool), :buy(:moon)]
+  expect scene_after([:buy(:moon)]).speech.starts_with("Sold.")
+  expect scene_after([:ask(:moon), :buy(:moon)]).speech.starts_with("Well, you know what it is")
+  expect scene_after(friendship + stirring).speech.starts_with("I didn't think I could.")
+}
+
+test "each question gets that thing's own story" {
+  for thing in Thing.all {
+    expect scene_after([:ask(thing)]).speech == stories.story(thing)
+  }
+}
+
+test "waiting never gets the same remark twice" (seed: u32) {
+  remarks_made =
+    random_day(seed).turns.filter(turn => turn.move == :wait).map(turn => scene(turn).speech)
+  expect Set.of(remarks_made).size == remarks_made.size
 }
