@@ -89,6 +89,10 @@ pub proof fn the_present_is_named(sale: Sale, thing: Thing) {
 
   spec next = played(sale, :say_goodbye)
   claim (next.present_given() == thing) == is_given(sale, next, thing)
+
+  // No money changes hands at goodbye, so what's unpaid is just what has come from the lawn.
+  prove next.ledger.payments == sale.ledger.payments
+  prove sale.place(thing) == :lawn or next.place(thing) == sale.place(thing)
 }
 
 // Of the rest, he keeps just what's too dear.

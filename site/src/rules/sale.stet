@@ -180,6 +180,25 @@ pub fn Sale.play(edit self, move: Move) {
     old @place(thing) == :lawn or move == :give_back(thing) or @place(thing) == old @place(thing)
   }
 
+  // If the player doesn't move a thing, only another buyer can, and only if it isn't too dear.
+  claim every thing: Thing {
+    move == :say_goodbye
+      or move == :buy(thing)
+      or move == :give_back(thing)
+      or @place(thing) == old @place(thing)
+      or (@place(thing) is :home(:dealer | :nurse | :boy) and not @is_dear(thing))
+  }
+
+  // Only naming a thing's use sets it.
+  claim every thing: Thing {
+    @lot(thing).use
+      == if succeeds and move is :tell(named, use) and named == thing {
+        some(use)
+      } else {
+        old @lot(thing).use
+      }
+  }
+
   // Only a bid on a thing touches its offer, or its count of bids.
   claim every thing: Thing {
     (move is :bid(wanted, _) and wanted == thing)
