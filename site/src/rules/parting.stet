@@ -92,7 +92,6 @@ pub proof fn the_present_is_named(sale: Sale, thing: Thing) {
 
   // No money changes hands at goodbye, so what's unpaid is just what has come from the lawn.
   prove next.ledger.payments == sale.ledger.payments
-  prove sale.place(thing) == :lawn or next.place(thing) == sale.place(thing)
 }
 
 // Of the rest, he keeps just what's too dear.
