@@ -6,6 +6,11 @@ import ./terms { price_at }
 import ./things { Thing }
 import ./visits { Visit }
 
+// Nothing that the player does changes when a buyer will decide, or on what.
+pub proof fn the_plan_is_fixed(sale: Sale, move: Move) {
+  claim played(sale, move).visits == sale.visits
+}
+
 // A payment stays on the books for good, and the player makes one only by buying.
 pub proof fn payments_are_only_added(sale: Sale, move: Move) {
   spec (before, after) = (sale.ledger.payments, played(sale, move).ledger.payments)
@@ -28,6 +33,16 @@ pub proof fn others_pay_their_price(sale: Sale, move: Move) {
             and visit.thing == payment.thing
             and visit.decides == payment.minute
         })
+  }
+}
+
+// Nobody else buys a thing within its offer's deadline, even during a move that runs past it.
+pub proof fn others_wait_out_an_offer(sale: Sale, move: Move) {
+  spec next = played(sale, move)
+  claim every payment in next.ledger.payments[sale.ledger.payments.size..] {
+    if payment.payer != :you and sale.offer(payment.thing) is some(offer) {
+      offer.until < payment.minute
+    }
   }
 }
 

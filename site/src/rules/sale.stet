@@ -241,7 +241,8 @@ spec fn could_lose(sale: Sale, thing: Thing, end: Minute) -> Bool {
   sale.place(thing) == :lawn and not sale.is_dear(thing) and not is_held
 }
 
-// Each new payment was made at the end of a visit, for what the thing cost a stranger then.
+// Each new payment was made at the end of a visit, when the thing wasn't held, and for what it cost
+// a stranger then.
 spec fn paid_on_visits(before: Sale, now: Sale, end: Minute) -> Bool {
   (earlier, payments) = (before.ledger.payments, now.ledger.payments)
   earlier.size <= payments.size
@@ -249,6 +250,7 @@ spec fn paid_on_visits(before: Sale, now: Sale, end: Minute) -> Bool {
     and every payment in payments[earlier.size..] {
       any visit in before.visits {
         visit.ends_between(before.minute, end)
+          and not (before.lot(visit.thing).offer is some(offer) and visit.decides <= offer.until)
           and payment == Payment {
             payer: visit.buyer,
             thing: visit.thing,

@@ -1,6 +1,7 @@
 // The figures that README.md gives, proved for every sale and every move. They're written out here,
 // and not imported, so that a slip in one of the code's constants can't change both.
 import ./haggling { Bid }
+import ./lot { Lot }
 import ./moves { Move }
 import ./promises { played }
 import ./sale { Sale }
@@ -31,7 +32,10 @@ pub proof fn the_day_opens(visits: List<Visit>) {
   spec sale = Sale(visits)
   claim sale.minute == 0 and sale.trust == 2 and sale.purse() == 30 * 4
   claim sale.told.is_empty() and sale.ledger.payments.is_empty() and not sale.is_over
-  claim every thing: Thing { sale.place(thing) == :lawn and sale.offer(thing) is none }
+  claim sale.visits == visits
+  claim every thing: Thing {
+    sale.lot(thing) == Lot { place: :lawn, use: none, bids: 0, offer: none }
+  }
 }
 
 // A bid that meets an offer of his gives no offense, however far his price has risen since.
