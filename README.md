@@ -24,28 +24,37 @@ Pick a thing on the lawn. The clock runs from one until seven, and moves only wh
 
 ## The rules that it keeps
 
+- **His trust** starts at 2, stays between 0 and 20, and changes only as the table says.
 - **The price** is the morning's tag, less 1% for every six minutes, then less 2% for each point of trust, then plus 20% for each story from the thing's two memories. Each step rounds down to a quarter. The other buyers pay the same way, with no trust.
-- **Haggling** takes up to 15% more off. That's 30% if the use that you named moved him, and nothing if it stung.
+- **Haggling** takes up to 15% more off. That's 30% if the use that you named moved him, and nothing if it stung. He takes any bid within that, and never goes back up from an offer that stands.
 - **Too dear.** After two to four stories from its memories, a thing is off the market. He'll still sell it to you if its use moved him and his trust is 10 or more.
-- **An offer** is good up to and including its stated minute, even if the thing becomes too dear or someone else wants it. Saying goodbye gives up any that are left.
-- **At sundown** you can still buy. Then he keeps what's too dear, and the rest goes to the curb. If his trust is 17 or more, he first gives you the best unsold thing whose use moved him.
+- **An offer** is good up to and including its stated minute, even if the thing becomes too dear or someone else wants it. Saying goodbye gives up any that are left. A tag shows the deadline only beside the offer's own amount. While his price is lower than that, it shows the price and says "held".
+- **Another buyer** looks at a thing for 50 minutes, and then buys it unless it's sold, held for you, too dear, or more than they have. A question or a bid that you're in the middle of already counts.
+- **At sundown** you can still buy. Then he keeps what's too dear, and the rest goes to the curb. If his trust is 17 or more, he first gives you one unsold thing whose use moved him. It's the one with the highest morning tag, and between equals, the first in things.stet.
 
 ## What's proved
 
-These hold for every sale and every move, for calls that return. The claims are in site/src/rules, and the ones about whole moves are in promises.stet.
+These hold for every sale and every move, whenever the other buyers come. The claims about whole moves are in site/src/rules: promises.stet, terms.stet, parting.stet and other_buyers.stet. They write out this page's figures for themselves, so retuning one means changing its claim too.
 
-- **Price.** With the rest unchanged, a later hour or more trust never raises a price, and another related story always does. A price is never zero. Without an offer, you're charged the price for that hour, that trust and those stories.
-- **Memories.** Only a question stirs one, and it touches just the things that share it. A question always earns trust, until that's full.
-- **Offers.** A bid that's allowed gets an offer. Until its deadline, no move but buying or leaving withdraws it, raises it or shortens it. If you have the money, you can take it, and are charged no more than it says.
-- **Money.** Each purse is short by just what its owner paid, the tin holds just what was paid, and together they make what everyone brought. No purse goes below zero, and nothing is paid for twice. Your money goes only when you buy.
-- **Homes.** The day can always be brought nearer its end, and then each thing is in exactly one home or on the curb. What's been paid for is with its buyer, unless you gave it back. What's too dear never goes to another buyer or the curb.
-- A move that's refused changes nothing.
+- **Price.** His price is exactly the one given above. With the rest unchanged, a later hour or more trust never raises it, and another related story always does. It's never zero. You pay it or his offer, whichever is lower.
+- **Trust and time.** Each move changes them by just the amounts in the table, within their limits, and nothing else changes them. The one exception is that a bid which meets his standing offer never offends him.
+- **Memories.** Only a question stirs one, and it touches just the things that share it.
+- **Offers.** A bid gets an offer, within the limits of haggling, for 40 minutes or until sundown. Nothing else makes one, and none outlasts its deadline. Until then, no move but buying or leaving withdraws it, raises it or shortens it, and nobody else buys the thing. If you have the money, you can take it. A tag's label has a deadline only with the offer's own amount.
+- **Too dear.** Without an offer, he sells such a thing just when its use moved him, his trust is 10 or more, and you can pay. Short of that use and trust, he makes no new offer on it. It never goes to another buyer or the curb.
+- **Other buyers** buy only what they came for, at their stated minute, and pay the price for that minute and the stories told, with no trust. They leave it unsold only if it's held, too dear, or more than they have.
+- **Money.** Each purse is short by just what its owner paid, the tin holds just what was paid, and together they make what everyone brought. No purse goes below zero, no payment is undone, and nothing is paid for twice. Your money goes only when you buy.
+- **Homes.** The day can always be brought nearer its end, and then each thing is in exactly one home or on the curb. What's been paid for is with its buyer, unless you gave it back. Whatever a buyer has, they paid for, apart from your one present.
+- **Sundown.** He gives a present just when the rule above says, and no other candidate has a higher morning tag. Of the rest, he keeps just what's too dear.
+- **Moves** are refused only for the reasons on this page, or for want of money or time, and one that's refused changes nothing. Each turn of a loaded day is a move that was allowed, and starts where the last one ended.
+
+The proofs stop at the values that the page is given, and say nothing of what it draws. They cover calls that return: a price would overflow at about 10^16 stories, where a day has 18. They take each thing's tag, its two memories and its number of stories from the table in things.stet. Types keep a tag from $6 to $48, and that number from two to four, but the values within those are a matter of tuning. No rule is left to a check at run time.
 
 ## What's only tested
 
-- The figures themselves: the percentages, the changes in trust, the 40 minutes, when a thing is too dear, and which thing is his present.
-- When the other buyers come, what they pay, and that they pay for all that they take.
-- Everything that the page says and draws, including that the deadline it states is the offer's. Page tests read back the tags, the working of a price, the threads, the rooms and the accounts, and try two tabs, a damaged save, a double click, a phone's screen and random clicking.
+- Where a counteroffer falls within its limits, and which of two equal tags is his present.
+- When the other buyers come, what they want, and what they bring.
+- Saving a day, and that loading it skips no move that's allowed.
+- Everything that the page says and draws. On whole random days, tests compare the tags, the amounts and deadlines that Amos states, the news of buyers and of lapsed offers, the rooms and the accounts with what really happened. Worked examples cover the card, the threads, the needs that are met, each room's title and its histories. Page tests also try two tabs, a damaged save, a double click, a phone's screen and random clicking.
 
 Whether the pictures look right, and whether each story is a fair clue, were judged by eye.
 
