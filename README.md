@@ -22,6 +22,8 @@ Pick a thing on the lawn. The clock runs from one until seven, and moves only wh
 | Give it back | no time | Once you know its story, a thing that you've bought can go to his room. That earns 3 trust, and no refund. |
 | Wait | 20 min | Prices fall, and the other buyers go on circling. |
 
+You can ask about a thing once, and talk of it only while it's on the lawn or yours. You can't bid more than you have, or say goodbye before sundown.
+
 ## The rules that it keeps
 
 - **His trust** starts at 2, stays between 0 and 20, and changes only as the table says.
@@ -47,7 +49,7 @@ These hold for every sale and every move, whenever the other buyers come. The cl
 - **Sundown.** He gives a present just when the rule above says, and no other candidate has a higher morning tag. Of the rest, he keeps just what's too dear.
 - **Moves** are refused only for the reasons on this page, or for want of money or time, and one that's refused changes nothing. Each turn of a loaded day is a move that was allowed, and starts where the last one ended.
 
-The proofs stop at the values that the page is given, and say nothing of what it draws. They cover calls that return: a price would overflow at about 10^16 stories, where a day has 18. They take each thing's tag, its two memories and its number of stories from the table in things.stet. Types keep a tag from $6 to $48, and that number from two to four, but the values within those are a matter of tuning. No rule is left to a check at run time.
+The proofs stop at the values that the page is given, and say nothing of what it draws. They cover calls that return: a price would overflow at about 10^16 stories, where a day has 18. They take each thing's tag, its two memories and its number of stories from the table in things.stet. Types keep a tag from $6 to $48, and that number from two to four, but the values within those are a matter of tuning. A saved day is checked at run time, as it loads: one that can't be read starts afresh, and a move that's refused is skipped.
 
 ## What's only tested
 
