@@ -1,5 +1,7 @@
 import test_tabs { css, open_tab }
-import ../helpers { ask, buy, news }
+import ../helpers { ask, buy, news, open_day }
+import ../rules/day { Record }
+import ../rules/moves { Move }
 
 with test_tabs
 
@@ -17,6 +19,17 @@ test "asking gets a story, and the card shows what that did to the price" {
   expect tab.texts(css(".working dd")) == ["$18", "−$0.75", "−$1.25", "+$3", "$19"]
   expect tab.texts(css("#tag-trunk, #tag-cot")) == ["$19", "$16"]
   expect tab.count(css("#ask")) == 0 and tab.is_visible("What he told you")
+}
+
+test "a story raises a price even where its own time and trust take off more than a fifth" {
+  uses: List<Move> = [:tell(:bed, :fond), :tell(:cot, :plain)]
+  tab = open_day(Record { moves: uses + List.filled(14, Move.wait) })
+  expect tab.texts(css("#time, #tag-percolator")) == ["5:50 pm", "$2.75"]
+  ask(tab, "The percolator")
+  expect news(tab)
+    .any(item => item.contains("adds to the price of") and item.contains("percolator"))
+  expect tab.texts(css("#tag-percolator")) == ["$3"]
+  expect tab.texts(css(".working dd")) == ["$6", "−$3.25", "−$0.50", "+$0.75", "$3"]
 }
 
 test "buying takes what the button says, and then the purse runs short" {
