@@ -52,6 +52,22 @@ pub proof fn only_questions_stir(sale: Sale, move: Move, thing: Thing) {
     == thing.feeling(sale.told) + if is_stirred { 1 } else { 0 }
 }
 
+// A question leaves him asking more for all that it reminds him of, although it takes time and
+// earns trust, which both bring a price down.
+pub proof fn a_reminder_raises_the_price(sale: Sale, asked: Thing, thing: Thing) {
+  require sale.refusal(:ask(asked)) is none
+  require asked.memory == thing.memory or asked.memory == thing.echo
+  claim played(sale, :ask(asked)).price(thing).total > sale.price(thing).total
+}
+
+// Nothing else puts a price up, unless it costs the player some of his trust.
+pub proof fn otherwise_prices_only_fall(sale: Sale, move: Move, thing: Thing) {
+  require not (move is :ask(asked) and (asked.memory == thing.memory or asked.memory == thing.echo))
+
+  spec next = played(sale, move)
+  claim next.trust < sale.trust or next.price(thing).total <= sale.price(thing).total
+}
+
 // Without an offer, the player pays the price for this hour, this trust and these memories.
 pub proof fn the_tag_is_the_price(sale: Sale, thing: Thing) {
   require sale.refusal(:buy(thing)) is none and sale.offer(thing) is none
