@@ -27,7 +27,7 @@ You can ask about a thing once, and talk of it only while it's on the lawn or yo
 ## The rules that it keeps
 
 - **His trust** starts at 2, stays between 0 and 20, and changes only as the table says.
-- **The price** is the morning's tag, less 1% for every six minutes, then less 2% for each point of trust, then plus 20% for each story from the thing's two memories. Each step rounds down to a quarter. The other buyers pay the same way, with no trust.
+- **The price** is the morning's tag, less 1% for every six minutes, then less 2% for each point of trust, then plus 20% for each story from the thing's two memories. Each step rounds down to a quarter. A question's own time and trust never outweigh its story: the price is always at least a quarter more than it would be with one story, 20 minutes and 1 trust fewer. The other buyers pay the same way, with no trust.
 - **Haggling** takes up to 15% more off. That's 30% if the use that you named moved him, and nothing if it stung. He takes any bid within that, and never goes back up from an offer that stands.
 - **Too dear.** After two to four stories from its memories, a thing is off the market. He'll still sell it to you if its use moved him and his trust is 10 or more.
 - **An offer** is good up to and including its stated minute, even if the thing becomes too dear or someone else wants it. Saying goodbye gives up any that are left. A tag shows the deadline only beside the offer's own amount. While his price is lower than that, it shows the price and says "held".
@@ -38,7 +38,7 @@ You can ask about a thing once, and talk of it only while it's on the lawn or yo
 
 These hold for every sale and every move, whenever the other buyers come. The claims about whole moves are in site/src/rules: promises.stet, terms.stet, parting.stet and other_buyers.stet. They write out this page's figures for themselves, so retuning one means changing its claim too.
 
-- **Price.** His price is exactly the one given above. With the rest unchanged, a later hour or more trust never raises it, and another related story always does. It's never zero. You pay it or his offer, whichever is lower.
+- **Price.** His price is exactly the one given above. Every question raises it for each thing that shares the memory, even counting the time and trust that come with asking. No other move raises it, unless it costs you trust. It's never zero. You pay it or his offer, whichever is lower.
 - **Trust and time.** Each move changes them by just the amounts in the table, within their limits, and nothing else changes them. The one exception is that a bid which meets his standing offer never offends him.
 - **Memories.** Only a question stirs one, and it touches just the things that share it.
 - **Offers.** A bid gets an offer, within the limits of haggling, for 40 minutes or until sundown. Nothing else makes one, and none outlasts its deadline. Until then, no move but buying or leaving withdraws it, raises it or shortens it, and nobody else buys the thing. If you have the money, you can take it. A tag's label has a deadline only with the offer's own amount.

@@ -8,7 +8,17 @@ import ./things { Thing }
 fn plain_price(thing: Thing, minute: Int, trust: Int, asked: [Thing]) -> Int {
   stories = asked.count(other => other.memory == thing.memory)
     + asked.count(other => other.memory == thing.echo)
-  thing.tag * 4 * (100 - minute / 6) / 100 * (50 - trust) / 50 * (5 + stories) / 5
+
+  // Each step back undoes one question, and he asks a quarter more for each than he would have
+  // then.
+  var most = 0
+  for back in 0..=stories {
+    (then, trusted) = (max(minute - 20 * back, 0), max(trust - back, 0))
+    unstirred = thing.tag * 4 * (100 - then / 6) / 100 * (50 - trusted) / 50
+    most = max(most, unstirred * (5 + stories - back) / 5 + back)
+  }
+
+  most
 }
 
 test "every price follows the hour, his trust and the questions that were asked" (seed: u32) {

@@ -2,9 +2,12 @@
 // and on nothing else.
 import ./clock { Minute }
 import ./money { Coins, coins_per_dollar }
+import ./moves { minutes_to_ask }
+import ./stated_price { more_stories_cost_more, never_rises_by_itself, stated_price }
 import ./things { Tag }
 
 pub const full_trust = 20
+pub const trust_for_asking = 1
 
 pub type Trust = Int where 0 <= it <= full_trust
 
@@ -22,7 +25,9 @@ pub data Price {
 }
 
 pub fn price(tag: Tag, minute: Minute, trust: Trust, feeling: Size) -> Price {
+  claim terminates
   claim result.morning == tag * coins_per_dollar
+  claim result.total == stated_price(tag, minute, trust, feeling)
   claim result.total
     == result.morning - result.off_for_hour - result.off_for_trust + result.on_for_memories
 
@@ -33,13 +38,22 @@ pub fn price(tag: Tag, minute: Minute, trust: Trust, feeling: Size) -> Price {
   morning = tag * coins_per_dollar
   by_hour = morning * (100 - minute / minutes_per_percent_off) / 100
   by_trust = by_hour * (100 - trust * percent_off_per_trust) / 100
-  on_for_memories = by_trust * feeling * percent_on_per_story / 100
+  var total = by_trust + by_trust * feeling * percent_on_per_story / 100
+
+  // A question takes time and earns trust, which can take off more than its story adds. So he
+  // always asks a coin more than he would have before such a question.
+  if feeling > 0 {
+    unasked =
+      price(tag, max(minute - minutes_to_ask, 0), max(trust - trust_for_asking, 0), feeling - 1)
+    total = max(total, unasked.total + 1)
+  }
+
   Price {
     morning,
     off_for_hour: morning - by_hour,
     off_for_trust: by_hour - by_trust,
-    on_for_memories,
-    total: by_trust + on_for_memories,
+    on_for_memories: total - by_trust,
+    total,
   }
 }
 
@@ -52,16 +66,22 @@ pub proof fn falls_with_the_sun(
 ) {
   require early <= late
   claim price(tag, late, trust, feeling).total <= price(tag, early, trust, feeling).total
+
+  never_rises_by_itself(tag, early, late, trust, trust, feeling)
 }
 
 pub proof fn falls_with_trust(tag: Tag, minute: Minute, low: Trust, high: Trust, feeling: Size) {
   require low <= high
   claim price(tag, minute, high, feeling).total <= price(tag, minute, low, feeling).total
+
+  never_rises_by_itself(tag, minute, minute, low, high, feeling)
 }
 
 pub proof fn rises_with_memories(tag: Tag, minute: Minute, trust: Trust, few: Size, many: Size) {
   require few < many
   claim price(tag, minute, trust, few).total < price(tag, minute, trust, many).total
+
+  more_stories_cost_more(tag, minute, trust, few, many)
 }
 
 expect price(48, 0, 0, 0).total == 192

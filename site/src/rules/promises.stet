@@ -4,6 +4,7 @@ import ./moves { Move }
 import ./people { Person }
 import ./price { full_trust, price }
 import ./sale { Sale }
+import ./stated_price { a_story_outweighs, never_rises_by_itself }
 import ./things { Thing }
 
 // The sale after a move. One that's refused changes nothing.
@@ -57,7 +58,18 @@ pub proof fn only_questions_stir(sale: Sale, move: Move, thing: Thing) {
 pub proof fn a_reminder_raises_the_price(sale: Sale, asked: Thing, thing: Thing) {
   require sale.refusal(:ask(asked)) is none
   require asked.memory == thing.memory or asked.memory == thing.echo
-  claim played(sale, :ask(asked)).price(thing).total > sale.price(thing).total
+
+  spec next = played(sale, :ask(asked))
+  claim next.price(thing).total > sale.price(thing).total
+
+  a_story_outweighs(
+    thing.tag,
+    sale.minute,
+    next.minute,
+    sale.trust,
+    next.trust,
+    thing.feeling(sale.told),
+  )
 }
 
 // Nothing else puts a price up, unless it costs the player some of his trust.
@@ -66,6 +78,17 @@ pub proof fn otherwise_prices_only_fall(sale: Sale, move: Move, thing: Thing) {
 
   spec next = played(sale, move)
   claim next.trust < sale.trust or next.price(thing).total <= sale.price(thing).total
+
+  if next.trust >= sale.trust {
+    never_rises_by_itself(
+      thing.tag,
+      sale.minute,
+      next.minute,
+      sale.trust,
+      next.trust,
+      thing.feeling(sale.told),
+    )
+  }
 }
 
 // Without an offer, the player pays the price for this hour, this trust and these memories.

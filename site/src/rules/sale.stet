@@ -5,12 +5,12 @@ import ./ledger { Ledger, Payment }
 import ./lot { Lot, Place, Use }
 import ./money { Coins }
 import ./moves { Move, Refusal, minutes_for, minutes_to_bid }
-import ./price { Price, Trust, full_trust }
+import ./price { Price, Trust, full_trust, trust_for_asking }
+import ./stated_price { stated_price }
 import ./things { Need, Thing, thing_count }
 import ./visits { Visit }
 
 const first_trust = 2
-const trust_for_asking = 1
 const trust_for_giving_back = 3
 
 // With this much trust, he sells even what is too dear, if he likes what it will be used for.
@@ -241,6 +241,10 @@ spec fn could_lose(sale: Sale, thing: Thing, end: Minute) -> Bool {
   sale.place(thing) == :lawn and not sale.is_dear(thing) and not is_held
 }
 
+spec fn stranger_pays(sale: Sale, visit: Visit) -> Int {
+  stated_price(visit.thing.tag, visit.decides, 0, visit.thing.feeling(sale.told))
+}
+
 // Each new payment was made at the end of a visit, when the thing wasn't held, and for what it cost
 // a stranger then.
 spec fn paid_on_visits(before: Sale, now: Sale, end: Minute) -> Bool {
@@ -251,19 +255,19 @@ spec fn paid_on_visits(before: Sale, now: Sale, end: Minute) -> Bool {
       any visit in before.visits {
         visit.ends_between(before.minute, end)
           and not (before.lot(visit.thing).offer is some(offer) and visit.decides <= offer.until)
-          and payment == Payment {
-            payer: visit.buyer,
-            thing: visit.thing,
-            coins: before.stranger_price(visit),
-            minute: visit.decides,
-          }
+          and payment.payer == visit.buyer
+          and payment.thing == visit.thing
+          and payment.minute == visit.decides
+          and payment.coins == stranger_pays(before, visit)
       }
     }
 }
 
 // No buyer whose time has come is still waiting to pay.
 spec fn is_settled(sale: Sale, visit: Visit, start: Minute, end: Minute) -> Bool {
-  not (visit.ends_between(start, end) and sale.verdict(visit) is :for_sale(_))
+  not (visit.ends_between(start, end)
+    and could_lose(sale, visit.thing, visit.decides)
+    and stranger_pays(sale, visit) <= sale.ledger.purse(visit.buyer))
 }
 
 fn Sale.pass_time(edit self, end: Minute) {

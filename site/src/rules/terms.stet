@@ -5,6 +5,7 @@ import ./lot { Lot }
 import ./moves { Move }
 import ./promises { played }
 import ./sale { Sale }
+import ./stated_price { stated_price }
 import ./things { Thing }
 import ./visits { Visit }
 
@@ -13,11 +14,8 @@ pub spec fn stories_about(thing: Thing, told: [Thing]) -> Int {
   told.count(other => other.memory == thing.memory or other.memory == thing.echo)
 }
 
-// The price in quarters. Each step rounds down.
 pub spec fn price_at(thing: Thing, minute: Int, trust: Int, told: [Thing]) -> Int {
-  by_hour = thing.tag * 4 * (100 - minute / 6) / 100
-  by_trust = by_hour * (100 - 2 * trust) / 100
-  by_trust + by_trust * stories_about(thing, told) * 20 / 100
+  stated_price(thing.tag, minute, trust, stories_about(thing, told))
 }
 
 pub spec fn his_price(sale: Sale, thing: Thing) -> Int {
