@@ -128,6 +128,23 @@ test "two tabs share one purse, and can't both give one thing back" {
   expect second.texts(css("#purse, #trust")) == ["$12.75", "6 of 20"]
 }
 
+test "a tab that has missed another's moves doesn't charge more than its button says" {
+  tab = open_tab("/")
+  tab.click("The soup pot")
+  tab.store(:local, "sundown", `{"moves":[{"ask":"pot"},{"ask":"bed"}]}`, is_heard: false)
+  tab.click("Buy for $11.50")
+  expect tab.texts(css("#time, #purse, #buy")) == ["1:40 pm", "$30", "Buy for $14.25"]
+}
+
+test "a yes to starting one day over doesn't erase the next, which another tab has begun" {
+  (first, second) = (open_day(Record { moves: List.filled(18, Move.wait) }), open_tab("/"))
+  first.click("Start the day over")
+  for label in ["Say goodbye", "Go home", "Try another Saturday"] { second.click(label) }
+  buy(second, "The soup pot")
+  first.click("Start over")
+  expect second.texts(css("#purse, #tag-pot")) == ["$18.50", "Yours"]
+}
+
 test "a saved day that's damaged, or that cheats, can't break the rules" {
   tab = open_tab("/")
   tab.store(
