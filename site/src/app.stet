@@ -9,6 +9,9 @@ import ./views/top_bar { TopBar }
 import ./views/welcome { Welcome }
 import ./views/yard { Yard }
 
+// Every change to the saved day goes through the check that it's the one which the player saw.
+claim never uses Storage.set except [game.save]
+
 view Page() {
   <div class="page light" id="top">
     <TopBar/>

@@ -39,20 +39,42 @@ pub fn put_down() {
 
 pub fn can(move: Move) -> Bool { @sale.refusal(move) is none }
 
-pub fn play(move: Move) {
-  @saved.change(record => record.add(move))
+// This is the day that a press found in place of the one that it was meant for.
+var unexpected: Record? = none
+
+pub live was_press_dropped = @unexpected == @saved.value
+
+// Another tab may have moved on while this one was frozen, or had a dialog open. What the player
+// chose goes only for the day that they had seen, so in that case this saves nothing.
+pub fn save(seen: Record, next: Record) {
+  @unexpected = @saved.change(record => {
+    if record != seen { return some(copy record) }
+    record = next
+    none
+  })
+}
+
+pub fn play(move: Move) { play_on(@saved.value, move) }
+
+fn play_on(seen: Record, move: Move) {
+  var next = copy seen
+  next.add(move)
+  save(seen, next)
   Window.scroll_into_view("talk")
 }
 
-pub fn begin(number: u32) {
-  @saved.set(Record { saturday: number })
+pub fn begin(number: u32) { begin_after(@saved.value, number) }
+
+fn begin_after(seen: Record, number: u32) {
+  save(seen, Record { saturday: number })
   @chosen = none
-  Window.scroll_to("top")
+  if @unexpected is none { Window.scroll_to("top") } else { Window.scroll_into_view("talk") }
 }
 
 pub action start_over() {
   skip if running
 
+  seen = @saved.value
   detail = "It will be one o'clock again, and Amos won't remember you."
   if await dialog.confirm(
     "Start the day over?",
@@ -60,22 +82,24 @@ pub action start_over() {
     accept: "Start over",
     is_destructive: true,
   ) {
-    begin(@saturday)
+    begin_after(seen, seen.saturday)
   }
 }
 
 pub action give_back(thing: Thing) {
   skip if running
 
+  seen = @saved.value
   detail = "It will go to his room in place of yours, and you won't get your money back."
   if await dialog.confirm("Give {the(thing)} back?", detail: detail, accept: "Give it to him") {
-    play(:give_back(thing))
+    play_on(seen, :give_back(thing))
   }
 }
 
 pub action say_goodbye() {
   skip if running
 
+  seen = @saved.value
   detail = "You still have {dollars(@sale.purse())}, and this is the last chance to spend it."
   if await dialog.confirm(
     "Ready to go?",
@@ -83,6 +107,6 @@ pub action say_goodbye() {
     accept: "Go home",
     decline: "Look again",
   ) {
-    play(:say_goodbye)
+    play_on(seen, :say_goodbye)
   }
 }

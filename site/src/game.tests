@@ -35,6 +35,11 @@ fn Errand.set_out(self) -> BrowserTab {
   tab
 }
 
+fn half_a_day(seed: u32) -> Record {
+  moves = random_day(seed).turns.map(turn => turn.move)
+  Record { moves: moves[..moves.size / 2] }
+}
+
 fn saved_in(tab: BrowserTab) -> Record {
   json.decode<Record>(tab.stored(:local, "sundown") else panic("nothing is saved"))
 }
@@ -44,15 +49,17 @@ test "each control changes the day that it was shown with" {
   tab = errand.set_out()
   tab.click(errand.last)
   expect saved_in(tab) != Record { moves: errand.moves }
+  expect tab.count(css("#dropped")) == 0
 }
 
 test "no control changes a day that the player hadn't seen, and the page then shows that day" {
+  set_time_limit(3m)
   errand = errands()[each(0..errands().size)]
-  elsewhere = random_day(u32(each(1..=2))).turns.map(turn => turn.move)
   other = each(
     Record { saturday: 2, moves: errand.moves },
     Record { moves: [Move.buy(:moon)] + errand.moves },
-    Record { moves: elsewhere[..elsewhere.size / 2] },
+    half_a_day(1),
+    half_a_day(2),
   )
 
   tab = errand.set_out()
@@ -63,4 +70,21 @@ test "no control changes a day that the player hadn't seen, and the page then sh
   tab.click(errand.last)
   expect saved_in(tab) == other
   expect tab.texts(css("#purse")) == [dollars(other.replay().sale.purse())]
+  expect tab.has_text(css("#dropped"), "so that wasn't done")
+}
+
+test "a press that was dropped works the second time, and the note goes" {
+  tab = open_day(Record {})
+  tab.store(:local, "sundown", `{"moves":["wait"]}`, is_heard: false)
+  for (time, notes) in [("1:20 pm", 1), ("1:40 pm", 0)] {
+    tab.click("Wait 20 minutes")
+    expect tab.texts(css("#time")) == [time] and tab.count(css("#dropped")) == notes
+  }
+}
+
+test "the day goes on when there's no room to save it, or the last save can't be read" {
+  tab = open_day(Record {})
+  if each(true, false) { tab.set_storage_full(true) } else { tab.store(:local, "sundown", "?") }
+  for _ in 0..3 { tab.click("Wait 20 minutes") }
+  expect tab.texts(css("#time")) == ["2:00 pm"]
 }

@@ -7,6 +7,11 @@ pub view Talk() {
   <section class="panel talk" id="talk" aria-label="What Amos says">
     <Portrait person={:amos} mood={game.scene.mood}/>
     <div aria-live="polite">
+      if game.was_press_dropped {
+        <p class="note" id="dropped">
+          "The day had moved on in another tab, so that wasn't done. This is how it stands now."
+        </p>
+      }
       <Exchange scene={game.scene} key={game.day.turns.size}/>
     </div>
   </section>
