@@ -57,6 +57,12 @@ test "the sale fits a phone, and the figures stay in view beside a thing's card"
   expect tab.bounding_box(css("#purse")).y >= 0.0
 }
 
+test "the clock and its button fit the narrowest phone" {
+  tab = open_tab("/")
+  tab.resize(320, 568)
+  expect not tab.overflows_horizontally(css("html"))
+}
+
 test "a thing can be given back once its story is known, and only after a yes" {
   tab = open_tab("/")
   buy(tab, "The moon lamp")

@@ -57,3 +57,12 @@ test "a tag puts a deadline only on an amount that he has promised" {
   ask(tab, "The floor lamp")
   expect tab.texts(css("#time, #tag-lamp")) == ["1:50 pm", "$17 till 1:50"]
 }
+
+test "a tag says on a phone too how long its offer lasts, or that the thing is held" {
+  tab = open_tab("/")
+  tab.resize(360, 700)
+  bid(tab, "The floor lamp", 68)
+  expect tab.is_visible(css("#tag-lamp small", text: "till 1:50"))
+  wait_turns(tab, 1)
+  expect tab.is_visible(css("#tag-lamp small", text: "held"))
+}
