@@ -1,5 +1,7 @@
 import test_tabs { css, open_tab, role }
-import ../helpers { ask, bid, buy, news, wait_turns }
+import ../helpers { ask, bid, buy, news, open_day, random_day, wait_turns }
+import ../rules/day { Record }
+import ../rules/moves { Move }
 
 with test_tabs
 
@@ -65,4 +67,48 @@ test "a tag says on a phone too how long its offer lasts, or that the thing is h
   expect tab.is_visible(css("#tag-lamp small", text: "till 1:50"))
   wait_turns(tab, 1)
   expect tab.is_visible(css("#tag-lamp small", text: "held"))
+}
+
+// These days stop when the most things are held, since those have the largest tags.
+fn busiest_moment(seed: u32) -> Record {
+  turns = random_day(seed).turns
+  held = turns.map(turn => Thing.all.count(thing => turn.after.offer(thing) is not none))
+  last = held.find(held.max() else 0) else panic("a day has turns")
+  Record { saturday: seed, moves: turns[..=last].map(turn => turn.move) }
+}
+
+test "every screen fits the page, and shows all of each tag clear of the others" {
+  set_time_limit(3m)
+  neighbors: List<Move> = [
+    :bid(:trunk, 65), :bid(:records, 105), :bid(:dinette, 109), :bid(:lemon, 33),
+  ]
+
+  // These make the figures in the top bar as long as they get.
+  long_figures = [Thing.bed, Thing.cot, Thing.pot, Thing.moon].map(thing => Move.tell(thing, :fond))
+    + [Move.buy(:moon), Move.bid(:bed, 80)]
+  record = each(
+    Record { moves: neighbors },
+    Record { moves: long_figures },
+    busiest_moment(1),
+    busiest_moment(2),
+    busiest_moment(3),
+  )
+  tab = open_day(record)
+  tab.resize(1280, 720)
+  in_full = tab.texts(css(".tag"))
+  expect in_full.any(text => text.contains("till"))
+
+  for width in [320, 360, 414, 568, 600, 768, 1024, 1280] {
+    tab.resize(width, 720)
+    expect not tab.overflows_horizontally(css("html"))
+    expect tab.texts(css(".tag")) == in_full
+
+    yard = tab.bounding_box(css(".yard"))
+    tags = tab.bounding_boxes(css(".tag"))
+    for i, tag in tags {
+      expect yard.x <= tag.x and tag.x + tag.width <= yard.x + yard.width
+      expect tag.y + tag.height <= yard.y + yard.height
+      expect not tags[..i].any(other => other.overlaps(tag))
+    }
+  }
 }
