@@ -56,7 +56,7 @@ The proofs stop at the values that the page is given, and say nothing of what it
 - Where a counteroffer falls within its limits, and which of two equal tags is his present.
 - When the other buyers come, what they want, and what they bring.
 - Saving a day, that loading it skips no move that's allowed, and that no control changes a day which you hadn't seen. The compiler checks that every save goes through the one function that sees to that.
-- Everything that the page says and draws. On whole random days, tests compare the tags, the amounts and deadlines that Amos states, the news of buyers and of lapsed offers, the rooms and the accounts with what really happened. Worked examples cover the card, the threads, the needs that are met, each room's title and its histories. Page tests also try two tabs, a damaged save, a double click, a phone's screen and random clicking.
+- Everything that the page says and draws. On whole random days, tests compare the tags, the amounts and deadlines that Amos states, the news of buyers and of lapsed offers, the rooms and the accounts with what really happened. Worked examples cover the card, the threads, the needs that are met, each room's title and its histories. Page tests also try two tabs, a damaged save, a double click, screens from 320 pixels wide and random clicking.
 
 Whether the pictures look right, and whether each story is a fair clue, were judged by eye.
 

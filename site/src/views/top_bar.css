@@ -39,3 +39,10 @@ dd { display: flex; align-items: center; gap: 0.5rem; margin: 0; font: 700 1.2re
   .buttons { display: contents }
   .buttons .ghost { justify-self: end }
 }
+
+@media (width < 380px) {
+  h1 { font-size: 1rem }
+  dl { gap: 0.45rem }
+  dd { font-size: 0.9rem }
+  .buttons :global(button) { padding-inline: 0.35rem; font-size: 0.75rem }
+}

@@ -77,8 +77,12 @@
 @container (width < 560px) {
   .lawn { aspect-ratio: 100 / 66 }
   .stall { width: 15.4% }
-  .tag { padding-inline: 0.25em }
-  .tag small { display: none }
+  .tag { top: 82%; padding-inline: 0.25em }
+
+  /* A held thing's tag takes a second line, and grows upward so that the last row stays in view. */
+  .tag small { display: block; margin-top: -0.2em; font-size: 0.85em; line-height: 1.2 }
+  .is-held .tag { translate: -50% -0.9em }
+
   .visitor { width: 6.4% }
   .thought { top: auto; bottom: 100% }
 }
