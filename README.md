@@ -47,7 +47,7 @@ These hold for every sale and every move, whenever the other buyers come. The cl
 - **Money.** Each purse is short by just what its owner paid, the tin holds just what was paid, and together they make what everyone brought. No purse goes below zero, no payment is undone, and nothing is paid for twice. Your money goes only when you buy.
 - **Homes.** The day can always be brought nearer its end, and then each thing is in exactly one home or on the curb. What's been paid for is with its buyer, unless you gave it back. Whatever a buyer has, they paid for, apart from your one present.
 - **Sundown.** He gives a present just when the rule above says, and no other candidate has a higher morning tag. Of the rest, he keeps just what's too dear.
-- **Moves** are refused only for the reasons on this page, or for want of money or time, and one that's refused changes nothing. Each turn of a loaded day is a move that was allowed, and starts where the last one ended.
+- **Moves** are refused only for the reasons on this page, or for want of money or time, and one that's refused changes nothing. A loaded day starts as its Saturday opens. Each turn is a move that was allowed, starts where the last one ended, and changes only what that move does.
 
 The proofs stop at the values that the page is given, and say nothing of what it draws. They cover calls that return: a price would overflow at about 10^16 stories, where a day has 18. They take each thing's tag, its two memories and its number of stories from the table in things.stet. Types keep a tag from $6 to $48, and that number from two to four, but the values within those are a matter of tuning. A saved day is checked at run time, as it loads: one that can't be read starts afresh, and a move that's refused is skipped.
 

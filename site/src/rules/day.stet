@@ -2,6 +2,7 @@
 // that's loaded can break a rule of the sale.
 import json { Json }
 import ./moves { Move }
+import ./promises { played }
 import ./sale { Sale }
 import ./visits
 
@@ -17,6 +18,10 @@ pub fn Record.replay(self) -> Day {
   claim every turn in result.turns { turn.before.refusal(turn.move) is none }
   claim every i in 1..result.turns.size { result.turns[i].before == result.turns[i - 1].after }
   claim if result.turns.last() is some(turn) { turn.after == result.sale }
+
+  // The day starts as its Saturday opens, and nothing but those moves changes it.
+  claim (result.turns.first()?.before else result.sale) == Sale(visits.plan(@saturday))
+  claim every turn in result.turns { turn.after == played(turn.before, turn.move) }
 
   var sale = Sale(visits.plan(@saturday))
   var turns = List<Turn>()
