@@ -9,6 +9,15 @@ It's a web page of HTML and SVG, written in Stet. **Stet's pages are experimenta
     stet prove          # proves the claims
     stet release        # writes the site to site/dist
 
+## Open questions for the owner
+
+The spec doesn't settle these. Each says what's built, and then the alternative.
+
+- **Should an insulting bid get a hold?** Every bid does, so a bid of a quarter keeps another buyer off for good, even from a thing that you can't afford. At no trust it costs only ten minutes. He could refuse to hold a thing for a bid under half his price.
+- **Should a saved day outlast a change to the rules?** It's played again under today's, so retuning a price can change what was paid, or drop a purchase. A save could name its edition of the rules, and each edition be kept.
+- **Should a finished day be kept?** The ending's two buttons erase it without asking. They could ask first, or past endings could be kept.
+- **Should a lost save be announced?** One that can't be read starts afresh without a word, and a browser that's killed can lose its last minute of moves. The page could say so for the first, and use Stet's `:unsent` storage for the second.
+
 ## How to play
 
 Pick a thing on the lawn. The clock runs from one until seven, and moves only when you do. The day is saved in the browser, and every tab shares it. If another tab has changed it since you last saw it, or while you were being asked for a yes, your press does nothing, and the page says so.
