@@ -9,15 +9,6 @@ It's a web page of HTML and SVG, written in Stet. **Stet's pages are experimenta
     stet prove          # proves the claims
     stet release        # writes the site to site/dist
 
-## Open questions for the owner
-
-The spec doesn't settle these. Each says what's built, and then the alternative.
-
-- **Should an insulting bid get a hold?** Every bid does, so a bid of a quarter keeps another buyer off for good, even from a thing that you can't afford. At no trust it costs only ten minutes. He could refuse to hold a thing for a bid under half his price.
-- **Should a saved day outlast a change to the rules?** It's played again under today's, so retuning a price can change what was paid, or drop a purchase. A save could name its edition of the rules, and each edition be kept.
-- **Should a finished day be kept?** The ending's two buttons erase it without asking. They could ask first, or past endings could be kept.
-- **Should a lost save be announced?** One that can't be read starts afresh without a word, and a browser that's killed can lose its last minute of moves. The page could say so for the first, and use Stet's `:unsent` storage for the second.
-
 ## How to play
 
 Pick a thing on the lawn. The clock runs from one until seven, and moves only when you do. The day is saved in the browser, and every tab shares it. If another tab has changed it since you last saw it, or while you were being asked for a yes, your press does nothing, and the page says so.
@@ -26,7 +17,7 @@ Pick a thing on the lawn. The clock runs from one until seven, and moves only wh
 |-|-|-|
 | Ask about it | 20 min | You get a story and 1 trust, and stir a memory that six things share. |
 | Say what it's for | 5 min | One answer earns 2 trust, one costs 3, and one does nothing. His story is the clue. You can say it only once. |
-| Haggle | 10 min | He accepts or counters, and holds the thing at that price for 40 minutes, or until sundown. You get two bids on each thing, and one that's under half his price costs 2 trust. |
+| Haggle | 10 min | He accepts or counters, and holds the thing at that price for 40 minutes, or until sundown. You get two bids on each thing. One that's under half his price offends him: it costs 2 trust, and gets no hold. |
 | Buy it | no time | You pay his price or his offer, whichever is lower. |
 | Give it back | no time | Once you know its story, a thing that you've bought can go to his room. That earns 3 trust, and no refund. |
 | Wait | 20 min | Prices fall, and the other buyers go on circling. |
@@ -38,10 +29,13 @@ You can ask about a thing once, and talk of it only while it's on the lawn or yo
 - **His trust** starts at 2, stays between 0 and 20, and changes only as the table says.
 - **The price** is the morning's tag, less 1% for every six minutes, then less 2% for each point of trust, then plus 20% for each story from the thing's two memories. Each step rounds down to a quarter. A question's own time and trust never outweigh its story: the price is always at least a quarter more than it would be with one story, 20 minutes and 1 trust fewer. The other buyers pay the same way, with no trust.
 - **Haggling** takes up to 15% more off. That's 30% if the use that you named moved him, and nothing if it stung. He takes any bid within that, and never goes back up from an offer that stands.
+- **An insult** is a bid under half his price, unless it meets an offer that stands. It takes its 10 minutes and one of your two bids, but makes no offer, so another buyer can take the thing even while you're bidding. An earlier offer keeps its amount and its deadline. He repeats those if it still stands when the 10 minutes are over, and otherwise names no amount or time. The card warns you before you bid.
 - **Too dear.** After two to four stories from its memories, a thing is off the market. He'll still sell it to you if its use moved him and his trust is 10 or more.
 - **An offer** is good up to and including its stated minute, even if the thing becomes too dear or someone else wants it. Saying goodbye gives up any that are left. A tag shows the deadline only beside the offer's own amount. While his price is lower than that, it shows the price and says "held".
 - **Another buyer** looks at a thing for 50 minutes, and then buys it unless it's sold, held for you, too dear, or more than they have. A question or a bid that you're in the middle of already counts.
 - **At sundown** you can still buy. Then he keeps what's too dear, and the rest goes to the curb. If his trust is 17 or more, he first gives you one unsold thing whose use moved him. It's the one with the highest morning tag, and between equals, the first in things.stet.
+- **A saved day** is played again under today's rules, and no older ones are kept. So a change to the rules can change what was paid, or refuse a move, which is then left out. The page says how many were, beside what Amos says. If the save can't be read at all, it says that, and that this is a fresh day. Either note goes for good at your next move or restart.
+- **What can be lost.** The ending's two buttons erase the finished day without asking. A browser that's killed can lose its last minute of moves, and two tabs that save at the same instant can lose one. The page doesn't tell you of these.
 
 ## What's proved
 
