@@ -44,21 +44,21 @@ These hold for every sale and every move, whenever the other buyers come. The cl
 - **Price.** His price is exactly the one given above. Every question raises it for each thing that shares the memory, even counting the time and trust that come with asking. No other move raises it, unless it costs you trust. It's never zero. You pay it or his offer, whichever is lower.
 - **Trust and time.** Each move changes them by just the amounts in the table, within their limits, and nothing else changes them. The one exception is that a bid which meets his standing offer never offends him.
 - **Memories.** Only a question stirs one, and it touches just the things that share it.
-- **Offers.** A bid gets an offer, within the limits of haggling, for 40 minutes or until sundown. Nothing else makes one, and none outlasts its deadline. Until then, no move but buying or leaving withdraws it, raises it or shortens it, and nobody else buys the thing. If you have the money, you can take it. A tag's label has a deadline only with the offer's own amount.
+- **Offers.** Any bid but an insult gets an offer, within the limits of haggling, for 40 minutes or until sundown. Nothing else makes one, and none outlasts its deadline. An insult leaves an earlier offer's amount and deadline as they were, and keeps no other buyer off. Until an offer's deadline, no move but buying or leaving withdraws it, raises it or shortens it, and nobody else buys the thing. If you have the money, you can take it. A tag's label has a deadline only with the offer's own amount.
 - **Too dear.** Without an offer, he sells such a thing just when its use moved him, his trust is 10 or more, and you can pay. Short of that use and trust, he makes no new offer on it. It never goes to another buyer or the curb.
 - **Other buyers** buy only what they came for, at their stated minute, and pay the price for that minute and the stories told, with no trust. They leave it unsold only if it's held, too dear, or more than they have.
 - **Money.** Each purse is short by just what its owner paid, the tin holds just what was paid, and together they make what everyone brought. No purse goes below zero, no payment is undone, and nothing is paid for twice. Your money goes only when you buy.
 - **Homes.** The day can always be brought nearer its end, and then each thing is in exactly one home or on the curb. What's been paid for is with its buyer, unless you gave it back. Whatever a buyer has, they paid for, apart from your one present.
 - **Sundown.** He gives a present just when the rule above says, and no other candidate has a higher morning tag. Of the rest, he keeps just what's too dear.
-- **Moves** are refused only for the reasons on this page, or for want of money or time, and one that's refused changes nothing. A loaded day starts as its Saturday opens. Each turn is a move that was allowed, starts where the last one ended, and changes only what that move does.
+- **Moves** are refused only for the reasons on this page, or for want of money or time, and one that's refused changes nothing. A loaded day starts as its Saturday opens. Each turn is a move that was allowed, starts where the last one ended, and changes only what that move does. Every move of a save that's been read is either played or counted as left out.
 
-The proofs stop at the values that the page is given, and say nothing of what it draws. They cover calls that return: a price would overflow at about 10^16 stories, where a day has 18. They take each thing's tag, its two memories and its number of stories from the table in things.stet. Types keep a tag from $6 to $48, and that number from two to four, but the values within those are a matter of tuning. A saved day is checked at run time, as it loads: one that can't be read starts afresh, and a move that's refused is skipped.
+The proofs stop at the values that the page is given, and say nothing of what it draws. They cover calls that return: a price would overflow at about 10^16 stories, where a day has 18. They take each thing's tag, its two memories and its number of stories from the table in things.stet. Types keep a tag from $6 to $48, and that number from two to four, but the values within those are a matter of tuning.
 
 ## What's only tested
 
 - Where a counteroffer falls within its limits, and which of two equal tags is his present.
 - When the other buyers come, what they want, and what they bring.
-- Saving a day, that loading it skips no move that's allowed, and that no control changes a day which you hadn't seen. The compiler checks that every save goes through the one function that sees to that.
+- Saving and reading a day, that loading it leaves out no move that's allowed, that the note on a damaged save comes and goes, and that no control changes a day which you hadn't seen. The compiler checks that every save goes through the one function that sees to that.
 - Everything that the page says and draws. On whole random days, tests compare the tags, the amounts and deadlines that Amos states, the news of buyers and of lapsed offers, the rooms and the accounts with what really happened. Worked examples cover the card, the threads, the needs that are met, each room's title and its histories. Page tests also try two tabs, a damaged save, a double click, screens from 320 pixels wide and random clicking.
 
 Whether the pictures look right, and whether each story is a fair clue, were judged by eye.

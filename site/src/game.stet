@@ -8,7 +8,10 @@ import ./rules/things { Thing }
 import ./words/phrases { the }
 import ./words/scenes
 
-live saved = storage.slot("sundown", Record {})
+live saved = storage.slot("sundown", Record {}, from_text: Record.read)
+
+// The text can also be unreadable while a day goes on in memory, as when there's no room to save.
+pub live is_save_unreadable = @saved.is_unreadable and @saved.found is none
 
 pub live saturday = @saved.value.saturday
 pub live day = @saved.value.replay()

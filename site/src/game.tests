@@ -1,6 +1,6 @@
 import json
-import test_tabs { BrowserTab, css }
-import ./helpers { open_day, random_day }
+import test_tabs { BrowserTab, css, open_tab }
+import ./helpers { open_day, open_save, random_day }
 
 with test_tabs
 
@@ -87,4 +87,95 @@ test "the day goes on when there's no room to save it, or the last save can't be
   if each(true, false) { tab.set_storage_full(true) } else { tab.store(:local, "sundown", "?") }
   for _ in 0..3 { tab.click("Wait 20 minutes") }
   expect tab.texts(css("#time")) == ["2:00 pm"]
+}
+
+fn losses(tab: BrowserTab) -> List<Text> { tab.texts(css("#talk #lost")) }
+
+const unreadable = "Your saved day couldn't be read, so this is a fresh day."
+const one_left_out = "1 move of your saved day was left out, because the rules don't allow it."
+
+// This was a whole day while an insult still got a hold.
+const old_save = `{"saturday":1,"moves":[{"bid":["lamp",1]},"wait","wait",{"buy":"lamp"}]}`
+
+test "a saved move that's now refused is announced, until the next move" {
+  tab = open_save(old_save)
+  expect tab.texts(css("#time, #purse, #tag-lamp")) == ["1:50 pm", "$30", "Sold"]
+  expect losses(tab) == [one_left_out]
+
+  // Neither looking about nor a reload is a move.
+  tab.click("The quilt")
+  tab.reload()
+  expect losses(tab) == [one_left_out]
+
+  tab.click("Wait 20 minutes")
+  expect losses(tab) == []
+  tab.reload()
+  expect tab.texts(css("#time")) == ["2:10 pm"] and losses(tab) == []
+}
+
+test "the note counts the moves left out, even on the ending, and any control takes it away" {
+  errand = errands()[each(0..errands().size)]
+  tab = Errand { ..errand, moves: [Move.buy(:bed), Move.say_goodbye] + errand.moves }.set_out()
+  expect losses(tab)
+    == ["2 moves of your saved day were left out, because the rules don't allow them."]
+  tab.click(errand.last)
+  expect losses(tab) == []
+  tab.reload()
+  expect losses(tab) == []
+}
+
+test "a save that can't be read is announced, until the next move" {
+  tab = open_save(
+    each(
+      old_save[..old_save.size / 2],
+      "",
+      "null",
+      `{"moves":["wait","dance"]}`,
+      `{"saturday":1,"mover":["wait"]}`,
+    )
+  )
+  expect tab.texts(css("#time, #purse")) == ["1:00 pm", "$30"] and losses(tab) == [unreadable]
+  tab.reload()
+  expect losses(tab) == [unreadable]
+
+  tab.click("Wait 20 minutes")
+  expect losses(tab) == []
+  tab.reload()
+  expect tab.texts(css("#time")) == ["1:20 pm"] and losses(tab) == []
+}
+
+test "a first visit, or a save that loads whole, gets no note" {
+  expect losses(open_tab("/")) == []
+  expect losses(open_day(each(Record {}, half_a_day(1), half_a_day(2)))) == []
+}
+
+test "the note goes at the next move even if there's no room to save that" {
+  tab = open_save(each(old_save, "?"))
+  tab.set_storage_full(true)
+  expect losses(tab).size == 1
+  tab.click("Wait 20 minutes")
+  expect losses(tab) == []
+}
+
+test "a press that finds a day with a refused move in place of its own says both things" {
+  tab = open_day(Record { moves: [:wait] })
+  tab.store(:local, "sundown", old_save, is_heard: false)
+  tab.click("Wait 20 minutes")
+  expect tab.count(css("#dropped")) == 1 and losses(tab) == [one_left_out]
+}
+
+test "if the save is damaged while the page is open, its day goes on and isn't called fresh" {
+  tab = open_day(Record { moves: [:wait] })
+  tab.store(:local, "sundown", "?", is_heard: each(false, true))
+  expect tab.texts(css("#time")) == ["1:20 pm"] and losses(tab) == []
+  tab.click("Wait 20 minutes")
+  tab.reload()
+  expect tab.texts(css("#time")) == ["1:40 pm"] and losses(tab) == []
+}
+
+test "a move in one tab takes the note from the other" {
+  (first, second) = (open_save(each(old_save, "?")), open_tab("/"))
+  expect losses(first).size == 1 and losses(second).size == 1
+  second.click("Wait 20 minutes")
+  expect losses(first) == []
 }

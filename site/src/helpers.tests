@@ -40,9 +40,11 @@ pub fn random_day(seed: u32) -> Day {
 }
 
 // Opens the page on a day that has been played this far.
-pub fn open_day(record: Record) -> BrowserTab {
+pub fn open_day(record: Record) -> BrowserTab { open_save(json.encode(record)) }
+
+pub fn open_save(text: Str) -> BrowserTab {
   tab = open_blank_tab()
-  tab.store(:local, "sundown", json.encode(record))
+  tab.store(:local, "sundown", text)
   tab.visit("/")
   tab
 }

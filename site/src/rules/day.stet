@@ -9,10 +9,17 @@ import ./visits
 pub data Record { saturday: u32 = 1, moves: List<Move> = [] }
 pub Record is Json
 
-pub data Turn { before: Sale, move: Move, after: Sale }
-pub data Day { sale: Sale, turns: List<Turn> }
+// A field with an unknown name makes the text unreadable, since it may be the day's moves.
+pub fn Record.read(text: Str) -> Record? {
+  json.decode_saved<Record>(text) catch _ { none }
+}
 
-// A move that's refused is skipped. Only a record that was edited by hand has one.
+pub data Turn { before: Sale, move: Move, after: Sale }
+
+// `left_out` is how many of the record's moves were refused.
+pub data Day { sale: Sale, turns: List<Turn>, left_out: Size }
+
+// A move that's refused is left out. A record can have one if it was saved under older rules.
 pub fn Record.replay(self) -> Day {
   // Each turn is a move that the rules allowed, and starts where the one before it ended.
   claim every turn in result.turns { turn.before.refusal(turn.move) is none }
@@ -23,6 +30,10 @@ pub fn Record.replay(self) -> Day {
   claim (result.turns.first()?.before else result.sale) == Sale(visits.plan(@saturday))
   claim every turn in result.turns { turn.after == played(turn.before, turn.move) }
 
+  // Every move is either played or counted as left out.
+  claim result.turns.size + result.left_out == @moves.size
+  claim if result.left_out == 0 { result.turns.map(turn => turn.move) == @moves }
+
   var sale = Sale(visits.plan(@saturday))
   var turns = List<Turn>()
   for move in @moves {
@@ -31,12 +42,13 @@ pub fn Record.replay(self) -> Day {
     turns.push(Turn { before, move, after: sale })
   }
 
-  Day { sale, turns }
+  Day { sale, turns, left_out: @moves.size - turns.size }
 }
 
-// Adds the move if the rules allow it.
+// Adds the move if the rules allow it, and then forgets any that were left out.
 pub fn Record.add(edit self, move: Move) {
-  if @replay().sale.refusal(move) is none { @moves.push(move) }
+  day = @replay()
+  if day.sale.refusal(move) is none { @moves = day.turns.map(turn => turn.move) + [move] }
 }
 
 test "a refused move isn't recorded" {
@@ -49,4 +61,5 @@ test "a refused move isn't recorded" {
 test "a refused move in a saved day is skipped, and those after it still count" {
   day = Record { moves: [:buy(:bed), :ask(:cot), :ask(:cot), :say_goodbye, :wait] }.replay()
   expect day.turns.map(turn => turn.move) == [:ask(:cot), :wait] and day.sale.minute == 40
+  expect day.left_out == 3
 }

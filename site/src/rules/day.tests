@@ -38,14 +38,24 @@ test "every price follows the hour, his trust and the questions that were asked"
   }
 }
 
-test "every offer that he ever made is good until its deadline" (seed: u32) {
+test "every bid but an insult gets an offer that's good until its deadline, and nothing else does" (
+  seed: u32,
+) {
   var offers = List<(Thing, Int, Int)>()
   for turn in random_day(seed).turns {
     sale = turn.after
-    if turn.move is :bid(thing, _) {
-      offer = sale.offer(thing) else panic("no offer")
-      expect offer.until == min(turn.before.minute + 50, 360)
-      offers.push((thing, offer.coins, offer.until))
+    if turn.move is :bid(thing, bid) {
+      before = turn.before
+      meets_offer = offers.any(it => it.0 == thing and it.1 <= bid and before.minute <= it.2)
+      if meets_offer or bid * 2 >= plain_price(thing, before.minute, before.trust, before.told) {
+        offer = sale.offer(thing) else panic("no offer")
+        expect offer.until == min(before.minute + 50, 360)
+        offers.push((thing, offer.coins, offer.until))
+      }
+    }
+
+    for thing in Thing.all {
+      if sale.offer(thing) is some(offer) { expect offers.has((thing, offer.coins, offer.until)) }
     }
 
     if turn.move is :buy(bought) { offers.retain(offer => offer.0 != bought) }
@@ -75,5 +85,31 @@ test "there are words for every turn, and for everything in both rooms" (seed: u
   for turn in day.turns { expect not scenes.scene(turn).speech.is_blank() }
   for history in histories.in_your_room(day.sale) + histories.in_his_room(day.sale) {
     expect not history.arrival.ends_with("the ")
+  }
+}
+
+test "a move that's added to a record leaves the same day before it, with nothing left out" (
+  saturday: u32,
+  moves: List<Move>,
+) {
+  var record = Record { saturday, moves }
+  day = record.replay()
+  if day.sale.is_over { return }
+
+  record.add(if day.sale.minute < 360 { :wait } else { :say_goodbye })
+  next = record.replay()
+  expect next.left_out == 0 and next.turns[..next.turns.size - 1] == day.turns
+}
+
+test "a save that has lost any one character, or its end, has all its moves or can't be read" {
+  seed = u32(each(1, 2))
+  moves = random_day(seed).turns.map(turn => turn.move)
+  whole = json.encode(Record { saturday: seed, moves })
+  expect Record.read(whole) == Record { saturday: seed, moves }
+  for at in 0..whole.size {
+    expect Record.read(whole[..at]) is none
+    if Record.read(whole[..at] + whole[at + 1..]) is some(read) {
+      expect read.moves.size == moves.size
+    }
   }
 }

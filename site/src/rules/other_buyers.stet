@@ -1,8 +1,9 @@
 // What the other buyers do, proved for every sale, every move and any plan of visits.
+import ./haggling { Bid }
 import ./moves { Move }
 import ./promises { played }
 import ./sale { Sale }
-import ./terms { price_at }
+import ./terms { is_insult, price_at }
 import ./things { Thing }
 import ./visits { Visit }
 
@@ -57,5 +58,19 @@ pub proof fn others_buy_if_they_can(sale: Sale, move: Move, visit: Visit) {
     (next.lot(thing).offer is some(offer) and visit.decides <= offer.until)
       or next.is_dear(thing)
       or next.ledger.purse(visit.buyer) < price_at(thing, visit.decides, 0, next.told)
+  }
+}
+
+// An insult keeps nobody off. Whoever decides during it is turned away only for an earlier offer,
+// or because the thing is too dear or costs more than they have.
+pub proof fn an_insult_keeps_nobody_off(sale: Sale, bid: Bid, visit: Visit) {
+  require sale.visits.has(visit) and is_insult(sale, visit.thing, bid)
+
+  spec thing = visit.thing
+  spec next = played(sale, :bid(thing, bid))
+  claim if sale.minute < visit.decides <= next.minute and next.place(thing) == :lawn {
+    (sale.offer(thing) is some(offer) and visit.decides <= offer.until)
+      or sale.is_dear(thing)
+      or next.ledger.purse(visit.buyer) < price_at(thing, visit.decides, 0, sale.told)
   }
 }

@@ -1,5 +1,5 @@
 // What the player can count on. Each of these is proved for every sale and every move.
-import ./haggling { Bid }
+import ./haggling { Bid, offered }
 import ./moves { Move }
 import ./people { Person }
 import ./price { full_trust, price }
@@ -14,10 +14,21 @@ pub fn played(sale: Sale, move: Move) -> Sale {
   next
 }
 
-// A bid gets an offer, at the price that he named, which is still open when the haggling ends.
+// A bid that doesn't offend him gets an offer, at the price that he named, which is still open when
+// the haggling ends.
 pub proof fn a_bid_gets_an_offer(sale: Sale, thing: Thing, bid: Bid) {
   require sale.refusal(:bid(thing, bid)) is none
-  claim played(sale, :bid(thing, bid)).offer(thing)?.coins == sale.reply(thing, bid).coins
+  claim if offered(sale.reply(thing, bid)) is some(coins) {
+    played(sale, :bid(thing, bid)).offer(thing)?.coins == coins
+  }
+}
+
+// Offending him never gets the player an offer, a lower one or a longer one, on anything.
+pub proof fn an_insult_earns_nothing(sale: Sale, thing: Thing, bid: Bid, any_thing: Thing) {
+  require sale.reply(thing, bid) == :insulted
+  claim if played(sale, :bid(thing, bid)).offer(any_thing) is some(offer) {
+    sale.offer(any_thing) == offer
+  }
 }
 
 // Until its deadline, an offer stands or is bettered, unless the player takes it or leaves.

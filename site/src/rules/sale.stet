@@ -1,6 +1,6 @@
 // One afternoon's sale. `play` is the only way to change it.
 import ./clock { Minute, sundown }
-import ./haggling { Bid, Offer, Reply, bids_per_thing, minutes_held }
+import ./haggling { Bid, Offer, Reply, bids_per_thing, minutes_held, offered, trust_for_an_insult }
 import ./ledger { Ledger, Payment }
 import ./lot { Lot, Place, Use }
 import ./money { Coins }
@@ -126,9 +126,11 @@ pub fn Sale.cost(self, thing: Thing) -> Coins {
 
 // What he would say to a bid. He never goes back up from an offer that still stands.
 pub fn Sale.reply(self, thing: Thing, bid: Bid) -> Reply {
-  reply = haggling.reply(@price(thing).total, @lot(thing).use, bid)
-  if bid >= @cost(thing) { return Reply { answer: :accepted, coins: @cost(thing) } }
-  Reply { ..reply, coins: min(reply.coins, @cost(thing)) }
+  if bid >= @cost(thing) { return :accepted(@cost(thing)) }
+  match haggling.reply(@price(thing).total, @lot(thing).use, bid) {
+    :countered(coins) => :countered(min(coins, @cost(thing)))
+    reply => reply
+  }
 }
 
 // What another buyer finds when they come to pay.
@@ -305,11 +307,15 @@ fn Sale.name_use(edit self, thing: Thing, use: Use) {
   @change_trust(use.trust)
 }
 
+// An insult gets no offer, and leaves an earlier one as it was.
 fn Sale.haggle(edit self, thing: Thing, bid: Bid) {
-  reply = @reply(thing, bid)
-  @lots[Int(thing)].offer = Offer { coins: reply.coins, until: deadline(@minute) }
+  if offered(@reply(thing, bid)) is some(coins) {
+    @lots[Int(thing)].offer = Offer { coins, until: deadline(@minute) }
+  } else {
+    @change_trust(trust_for_an_insult)
+  }
+
   @lots[Int(thing)].bids += 1
-  @change_trust(reply.answer.trust)
 }
 
 // The time that he holds a thing for is counted from the end of the haggling.

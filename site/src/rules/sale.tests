@@ -90,8 +90,20 @@ test "he honors an offer on a thing that has since become too dear" {
 test "a second bid can't spoil the first offer, and there is no third" {
   sale = after([:bid(:lamp, 60), :bid(:lamp, 1)])
   expect sale.trust == 0
-  expect sale.offer(:lamp) == Offer { coins: 60, until: 60 }
+  expect sale.offer(:lamp) == Offer { coins: 60, until: 50 }
   expect sale.refusal(:bid(:lamp, 55)) == :already_done
+}
+
+test "a second bid that he counters renews the first offer, and doesn't raise it" {
+  expect after([:bid(:lamp, 60), :bid(:lamp, 40)]).offer(:lamp) == Offer { coins: 60, until: 60 }
+}
+
+test "an insult uses up a bid and gets no offer, but a fair bid after it does" {
+  var sale = after([:bid(:lamp, 34)])
+  expect sale.minute == 10 and sale.trust == 0 and sale.offer(:lamp) is none
+  sale.play(:bid(:lamp, 65))
+  expect sale.offer(:lamp) == Offer { coins: 65, until: 60 }
+  expect sale.refusal(:bid(:lamp, 60)) == :already_done
 }
 
 test "the player pays the tag if that has fallen below the offer" {
@@ -126,6 +138,15 @@ test "another buyer can have it once the offer has lapsed" {
   late = Visit { ..dealer_at_quilt, decides: 55 }
   expect after([:bid(:quilt, 75), :wait, :wait, :wait], visits: [late]).place(:quilt)
     == :home(:dealer)
+}
+
+test "an offer that lapses during an insult keeps off only a buyer who decides by its deadline" {
+  (decides, place) = each((50, Place.lawn), (51, Place.home(:dealer)))
+  moves: List<Move> = [
+    :bid(:quilt, 75), :wait, :tell(:bed, :plain), :bid(:cot, 60), :bid(:quilt, 1),
+  ]
+  sale = after(moves, visits: [Visit { ..dealer_at_quilt, decides }])
+  expect sale.minute == 55 and sale.offer(:quilt) is none and sale.place(:quilt) == place
 }
 
 test "another buyer can't have what is too dear, or what they can't afford" {

@@ -37,7 +37,7 @@ pub proof fn the_day_opens(visits: List<Visit>) {
 }
 
 // A bid that meets an offer of his gives no offense, however far his price has risen since.
-spec fn is_insult(sale: Sale, thing: Thing, bid: Int) -> Bool {
+pub spec fn is_insult(sale: Sale, thing: Thing, bid: Int) -> Bool {
   bid * 2 < his_price(sale, thing) and not (sale.offer(thing) is some(offer) and offer.coins <= bid)
 }
 
@@ -96,10 +96,10 @@ spec fn owed(sale: Sale, thing: Thing) -> Int {
   if sale.offer(thing) is some(offer) { min(offer.coins, asking) } else { asking }
 }
 
-// He takes any bid that's high enough, and otherwise names more, but never more than was owed. He
-// holds that for 40 minutes after the 10 that haggling takes.
+// Short of an insult, he takes any bid that's high enough, and otherwise names more, but never more
+// than was owed. He holds that for 40 minutes after the 10 that haggling takes.
 pub proof fn haggling_is_as_stated(sale: Sale, thing: Thing, bid: Bid) {
-  require sale.refusal(:bid(thing, bid)) is none
+  require sale.refusal(:bid(thing, bid)) is none and not is_insult(sale, thing, bid)
 
   spec made = played(sale, :bid(thing, bid)).offer(thing)
   spec least = min(lowest_price(sale, thing), owed(sale, thing))
@@ -107,6 +107,18 @@ pub proof fn haggling_is_as_stated(sale: Sale, thing: Thing, bid: Bid) {
     and offer.until == min(sale.minute + 10 + 40, 6 * 60)
     and least <= offer.coins <= owed(sale, thing)
     and (bid < least or offer.coins == min(bid, owed(sale, thing)))
+}
+
+// An insult makes no offer. An earlier one keeps its amount and its deadline, and lapses on time.
+pub proof fn an_insult_is_as_stated(sale: Sale, thing: Thing, bid: Bid) {
+  require sale.refusal(:bid(thing, bid)) is none
+
+  spec next = played(sale, :bid(thing, bid))
+  spec still_stands = sale.offer(thing) is some(offer) and next.minute <= offer.until
+  claim (sale.reply(thing, bid) == :insulted) == is_insult(sale, thing, bid)
+  claim if is_insult(sale, thing, bid) {
+    next.offer(thing) == if still_stands { sale.offer(thing) } else { none }
+  }
 }
 
 // Only a bid on a thing makes or changes his offer on it, and no offer outlasts its deadline.

@@ -55,8 +55,10 @@ view Haggling(thing: Thing, most: Coins) {
       value={edit @coins}
     />
     <MoveButton move={:bid(thing, @bid)} id="bid">"Bid {dollars(@bid)}"</MoveButton>
-    if game.sale.reply(thing, @bid).answer == :insulted {
-      <p class="caution">"That's under half his price, and will offend him."</p>
+    if game.sale.reply(thing, @bid) == :insulted {
+      <p class="caution">
+        "That's under half his price. It will offend him, and won't get a hold."
+      </p>
     }
   </div>
 }

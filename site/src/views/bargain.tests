@@ -4,6 +4,7 @@ import ../rules/day { Record }
 import ../rules/lot { Use }
 import ../rules/moves { Move }
 import ../rules/things { Thing }
+import ../words/uses
 
 with test_tabs
 
@@ -69,9 +70,56 @@ test "the player is warned before a bid offends him" {
   tab.type("Your bid", "23")
   expect tab.count(css(".caution")) == 0
   tab.type("Your bid", "22")
-  expect tab.count(css(".caution")) == 1
+  expect tab.texts(css(".caution"))
+    == ["That's under half his price. It will offend him, and won't get a hold."]
   tab.click("Bid $5.50")
   expect news(tab) == ["Trust −2."]
+}
+
+// The floor lamp is 69 quarters at 1:00, and Mrs. Vance decides on it at 1:50.
+test "an insult gets no hold, so another buyer takes the thing" {
+  tab = open_tab("/")
+  bid(tab, "The floor lamp", 34)
+  expect tab.texts(css("#time, #trust, #tag-lamp")) == ["1:10 pm", "0 of 20", "$17.75"]
+  expect tab.texts(css("#talk .speech"))
+    == ["“I'm moving, not dead. You'll get no promises from me for that.”"]
+  expect tab.count(css("#offer")) == 0 and tab.has_text(css(".haggling h3"), "1 bid left")
+  wait_turns(tab, 2)
+  expect news(tab).has("Mrs. Vance bought the floor lamp for $16.50.")
+}
+
+test "a quarter more is no insult, and its hold turns the other buyer away" {
+  tab = open_tab("/")
+  bid(tab, "The floor lamp", 35)
+  expect tab.texts(css("#trust, #tag-lamp")) == ["2 of 20", "$16 till 1:50"]
+  wait_turns(tab, 2)
+  expect news(tab).has("Mrs. Vance wanted the floor lamp, but Amos had promised it to you.")
+}
+
+test "an insult neither withdraws an offer nor renews it" {
+  tab = open_tab("/")
+  for quarters in [60, 1] { bid(tab, "The floor lamp", quarters) }
+  expect tab.texts(css("#time, #trust, #tag-lamp")) == ["1:20 pm", "0 of 20", "$15 till 1:50"]
+  expect tab.texts(css("#talk .speech"))
+    == ["“I'm moving, not dead. I said $15 until 1:50, and that stands.”"]
+  wait_turns(tab, 1)
+  for label in ["The soup pot", "Boiling spaghetti", "The good china", "Having plates that match"] {
+    tab.click(label)
+  }
+
+  expect tab.texts(css("#time, #tag-lamp")) == ["1:50 pm", "$15 till 1:50"]
+  tab.click("The brass bed")
+  tab.click(uses.wording(:bed, :plain).said)
+  expect tab.texts(css("#time, #tag-lamp")) == ["1:55 pm", "$16.25"]
+  expect news(tab) == ["His offer on the floor lamp lapsed at 1:50."]
+}
+
+test "another buyer can take a thing in the middle of an insult" {
+  tab = open_tab("/")
+  wait_turns(tab, 2)
+  bid(tab, "The floor lamp", 1)
+  expect tab.texts(css("#time, #trust, #tag-lamp")) == ["1:50 pm", "0 of 20", "Sold"]
+  expect news(tab) == ["Trust −2.", "Mrs. Vance bought the floor lamp for $16.50."]
 }
 
 test "the slider stops at what the player has" {

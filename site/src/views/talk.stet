@@ -12,9 +12,19 @@ pub view Talk() {
           "The day had moved on in another tab, so that wasn't done. This is how it stands now."
         </p>
       }
+      if game.is_save_unreadable {
+        <p class="note" id="lost">"Your saved day couldn't be read, so this is a fresh day."</p>
+      } else if game.day.left_out > 0 {
+        <p class="note" id="lost">{left_out(game.day.left_out)}</p>
+      }
       <Exchange scene={game.scene} key={game.day.turns.size}/>
     </div>
   </section>
+}
+
+table left_out(moves: Size) -> Text {
+  1    => "1 move of your saved day was left out, because the rules don't allow it."
+  else => "{moves} moves of your saved day were left out, because the rules don't allow them."
 }
 
 pub view Exchange(scene: Scene) {

@@ -18,7 +18,9 @@ pub view Welcome() {
       <dt>"Say what it's for"</dt>
       <dd>"One answer will move him, and one will hurt. The clue is in his story."</dd>
       <dt>"Haggle, and he'll hold it"</dt>
-      <dd>"His word is good until the time that he names."</dd>
+      <dd>
+        "His word is good until the time that he names. But bid under half his price, and he'll take offense and promise nothing."
+      </dd>
     </dl>
     <p>
       "At seven he keeps what he can't part with, and the rest goes to the curb. You're furnishing his room too."

@@ -90,7 +90,7 @@ test "every screen fits the page, and shows all of each tag clear of the others"
     Record { moves: neighbors },
     Record { moves: long_figures },
     busiest_moment(1),
-    busiest_moment(2),
+    busiest_moment(12),
     busiest_moment(3),
   )
   tab = open_day(record)

@@ -2,7 +2,7 @@
 import ../art/figures { Mood }
 import ../rules/clock { time_of_day }
 import ../rules/day { Turn }
-import ../rules/haggling { Bid }
+import ../rules/haggling { Bid, Offer }
 import ../rules/lot { Use }
 import ../rules/money { dollars }
 import ../rules/moves { minutes_to_wait }
@@ -64,19 +64,22 @@ fn confiding(thing: Thing, use: Use) -> Scene {
 
 // The price and the deadline that he states are read from the offer itself.
 fn haggle(turn: Turn, thing: Thing, bid: Bid) -> Scene {
-  offer = turn.after.offer(thing) else panic("a bid always gets an offer")
-  amount = dollars(offer.coins)
-  (answer, mood): (Text, Mood) = match turn.before.reply(thing, bid).answer {
-    :accepted => ("Oh, go on, then. {amount}.", :easy)
-    :countered => ("I can't go that low. Call it {amount}.", :guarded)
-    :insulted => ("I'm moving, not dead. It's {amount}.", :hurt)
+  (speech, mood): (Text, Mood) = match (turn.before.reply(thing, bid), turn.after.offer(thing)) {
+    (:accepted(_), some(offer)) => ("Oh, go on, then. {promise(offer)}", :easy)
+    (:countered(_), some(offer)) => ("I can't go that low. Call it {promise(offer)}", :guarded)
+    (:insulted, some(offer)) => (
+      "I'm moving, not dead. I said {dollars(offer.coins)} until {time_of_day(offer.until)}, and that stands.",
+      :hurt,
+    )
+    (:insulted, none) => ("I'm moving, not dead. You'll get no promises from me for that.", :hurt)
+    (_, none) => panic("any bid but an insult gets an offer")
   }
 
-  Scene {
-    deed: "You bid {dollars(bid)} for {the(thing)}.",
-    speech: "{answer} I'll hold it for you until {time_of_day(offer.until)}.",
-    mood,
-  }
+  Scene { deed: "You bid {dollars(bid)} for {the(thing)}.", speech, mood }
+}
+
+fn promise(offer: Offer) -> Text {
+  "{dollars(offer.coins)}. I'll hold it for you until {time_of_day(offer.until)}."
 }
 
 fn purchase(sale: Sale, thing: Thing) -> Scene {

@@ -13,13 +13,44 @@ fn scene_after(moves: List<Move>) -> Scene {
 test "he states the amount and the deadline of the offer that he makes" (seed: u32) {
   for turn in random_day(seed).turns {
     :bid(thing, bid) = turn.move else continue
-    offer = turn.after.offer(thing) else panic("no offer")
-    deadline = time_of_day(min(turn.before.minute + 50, 360))
     said = scene(turn)
     expect said.deed == "You bid {dollars(bid)} for the {thing.noun}."
+    if turn.before.reply(thing, bid) == :insulted { continue }
+
+    offer = turn.after.offer(thing) else panic("no offer")
+    deadline = time_of_day(min(turn.before.minute + 50, 360))
     expect said.speech.ends_with(" {dollars(offer.coins)}. I'll hold it for you until {deadline}.")
     expect said.speech.starts_with("Oh, go on") == (offer.coins <= bid)
   }
+}
+
+fn names_a_figure(speech: Str) -> Bool { speech.bytes.any(byte => byte.is_digit()) }
+
+test "after an insult he repeats an offer that still stands, and otherwise names no figure" (
+  seed: u32,
+) {
+  for turn in random_day(seed).turns {
+    :bid(thing, bid) = turn.move else continue
+    if turn.before.reply(thing, bid) != :insulted { continue }
+
+    speech = scene(turn).speech
+    if turn.before.offer(thing) is some(offer) and turn.after.minute <= offer.until {
+      expect speech
+        == "I'm moving, not dead. I said {dollars(offer.coins)} until {time_of_day(offer.until)}, and that stands."
+    } else {
+      expect speech.starts_with("I'm moving, not dead.") and not names_a_figure(speech)
+    }
+  }
+}
+
+test "he repeats an offer if the insult ends in its last minute, and not if it ends later" {
+  to_twenty_to_two: List<Move> = [:bid(:pot, 40), :wait, :bid(:cot, 60)]
+  in_time = scene_after(to_twenty_to_two + [Move.bid(:pot, 1)])
+  expect in_time.speech == "I'm moving, not dead. I said $10 until 1:50, and that stands."
+
+  too_late = scene_after(to_twenty_to_two + [Move.tell(:bed, :plain), Move.bid(:pot, 1)])
+  expect not names_a_figure(too_late.speech)
+  expect too_late.news.has("His offer on the soup pot lapsed at 1:50.")
 }
 
 test "the amount that the player is said to pay is what left the purse" (seed: u32) {
@@ -55,7 +86,7 @@ test "he takes, counters or resents a bid" {
     ("Oh, go on, then. $10.", Mood.easy),
     ("I can't go that low. Call it $10.75.", Mood.guarded),
     ("I can't go that low. Call it $10.75.", Mood.guarded),
-    ("I'm moving, not dead. It's $11.50.", Mood.hurt),
+    ("I'm moving, not dead. You'll get no promises from me for that.", Mood.hurt),
   ]
 }
 
