@@ -1,4 +1,4 @@
-import test_tabs { css, open_tab, role }
+import test_tabs { css, open_tab, role, wait }
 import ./helpers { ask, buy, news, open_day, wait_turns }
 import ./rules/day { Record }
 import ./rules/moves { Move }
@@ -89,6 +89,46 @@ test "at sundown the player can still buy, even after starting to leave" {
   expect tab.is_disabled(css("#ask")) and tab.count(css("#bid")) == 0
   tab.click("Buy for $8.25")
   expect tab.texts(css("#time, #purse")) == ["7:00 pm", "$21.75"]
+}
+
+test "the keyboard goes from the last wait to goodbye, and on to the next Saturday" {
+  tab = open_tab("/")
+  tab.focus("Wait 20 minutes")
+  for _ in 0..18 { tab.press("enter") }
+  expect tab.is_focused("Say goodbye")
+  tab.press("enter")
+  tab.press_in("Go home", "enter")
+  tab.press_in("Try another Saturday", "enter")
+  expect tab.is_focused(role(:region, "The sale"))
+}
+
+test "starting over puts the keyboard on the lawn" {
+  tab = open_day(Record { moves: [:wait] })
+  for label in ["Start the day over", "Start over"] { tab.press_in(label, "enter") }
+  expect tab.is_focused(role(:region, "The sale"))
+}
+
+test "giving a thing back leaves the keyboard on its card" {
+  tab = open_day(Record { moves: [:buy(:pot), :ask(:pot)] })
+  for label in ["The soup pot", "Give it back to him", "Give it to him"] {
+    tab.press_in(label, "enter")
+  }
+
+  expect tab.is_focused(css("#card"))
+}
+
+test "holding Enter on the last wait doesn't begin to end the day" {
+  tab = open_day(Record { moves: List.filled(17, Move.wait) })
+  tab.focus("Wait 20 minutes")
+  tab.key_down("enter")
+  for _ in 0..30 {
+    wait(100ms)
+    tab.key_repeat("enter")
+  }
+
+  tab.key_up("enter")
+  expect tab.texts(css("#time")) == ["7:00 pm"] and tab.count(css("dialog[open], .ending")) == 0
+  expect tab.is_focused("Say goodbye")
 }
 
 test "the day starts over only after a yes" {
