@@ -1,31 +1,42 @@
 import json
+import random
 import test_tabs { BrowserTab, css, open_tab }
 import ./helpers { open_day, open_save, random_day }
 
 with test_tabs
 
-// `presses` lead up to `last`, which changes the day that `moves` have reached.
-data Errand { moves: List<Move>, presses: List<Text> = [], last: Text }
+// `presses` lead up to `last`, which changes the day that `moves` have reached. The focus then
+// belongs on `next`.
+data Errand { moves: List<Move>, presses: List<Text> = [], last: Text, next: Text }
+
+const card = css("#card")
+const talk = css("#talk")
+const lawn = css(".yard")
+
+const new_day = Record { saturday: 2 }
+const finished_day = Record { saturday: 2, moves: List.filled(18, Move.wait) + [Move.say_goodbye] }
 
 // There's one for each control that changes the day.
 fn errands() -> List<Errand> {
   sundown = List.filled(18, Move.wait)
   ending = sundown + [Move.say_goodbye]
   [
-    Errand { moves: [], last: "Wait 20 minutes" },
-    Errand { moves: [], presses: ["The soup pot"], last: css("#ask") },
-    Errand { moves: [], presses: ["The soup pot"], last: "Boiling spaghetti" },
-    Errand { moves: [], presses: ["The soup pot"], last: css("#bid") },
-    Errand { moves: [], presses: ["The soup pot"], last: css("#buy") },
+    Errand { moves: [], last: "Wait 20 minutes", next: "Wait 20 minutes" },
+    Errand { moves: List.filled(17, Move.wait), last: "Wait 20 minutes", next: "Say goodbye" },
+    Errand { moves: [], presses: ["The soup pot"], last: css("#ask"), next: card },
+    Errand { moves: [], presses: ["The soup pot"], last: "Boiling spaghetti", next: card },
+    Errand { moves: [], presses: ["The soup pot"], last: css("#bid"), next: card },
+    Errand { moves: [], presses: ["The soup pot"], last: css("#buy"), next: card },
     Errand {
       moves: [:buy(:pot), :ask(:pot)],
       presses: ["The soup pot", "Give it back to him"],
       last: "Give it to him",
+      next: card,
     },
-    Errand { moves: [:wait], presses: ["Start the day over"], last: "Start over" },
-    Errand { moves: sundown, presses: ["Say goodbye"], last: "Go home" },
-    Errand { moves: ending, last: "Live this Saturday again" },
-    Errand { moves: ending, last: "Try another Saturday" },
+    Errand { moves: [:wait], presses: ["Start the day over"], last: "Start over", next: lawn },
+    Errand { moves: sundown, presses: ["Say goodbye"], last: "Go home", next: css(".ending") },
+    Errand { moves: ending, last: "Live this Saturday again", next: lawn },
+    Errand { moves: ending, last: "Try another Saturday", next: lawn },
   ]
 }
 
@@ -178,4 +189,72 @@ test "a move in one tab takes the note from the other" {
   expect losses(first).size == 1 and losses(second).size == 1
   second.click("Wait 20 minutes")
   expect losses(first) == []
+}
+
+// Something has the focus, and the top of it is in the window, with room for a line or a label.
+fn shows_focus(tab: BrowserTab, height: Int) -> Bool {
+  if tab.count(css(":focus")) != 1 { return false }
+  box = tab.bounding_box(css(":focus"))
+  box.y + box.height >= 24.0 and box.y + 24.0 <= F64(height)
+}
+
+test "after any press, something in the window has the focus" {
+  set_time_limit(3m)
+  (width, height) = each((1280, 720), (320, 568))
+  seed = each(1..=3)
+  var rng = random.new(seed)
+  tab = open_day(Record { saturday: u32(seed), moves: List.filled(seed * 5, Move.wait) })
+  tab.resize(width, height)
+  for _ in 0..30 {
+    is_asking = tab.count(css("dialog[open]")) > 0
+    controls = if is_asking { "dialog button" } else { "button:enabled:not(.stall), summary" }
+    var targets = tab.texts(css(controls)).map(text => css(controls, text: text))
+    if not is_asking and tab.count(css(".stall")) > 0 {
+      targets.extend(rng.sample(Thing.all, 3).map(thing => css("#stall-{thing.name}")))
+    }
+
+    tab.press_in(targets[rng.below(targets.size)], "enter")
+    expect shows_focus(tab, height)
+  }
+}
+
+test "each control that changes the day leaves the focus on what comes next" {
+  set_time_limit(3m)
+  (width, height) = each((1280, 720), (320, 568))
+  errand = errands()[each(0..errands().size)]
+  tab = errand.set_out()
+  tab.resize(width, height)
+  tab.press_in(errand.last, "enter")
+
+  // On a phone, the page scrolls from the card to his answer.
+  next = if errand.next == card and width == 320 { talk } else { errand.next }
+  expect tab.is_focused(next) and shows_focus(tab, height)
+}
+
+test "a press that's dropped leaves the focus on the note that says so" {
+  set_time_limit(3m)
+  errand = errands()[each(0..errands().size)]
+  tab = errand.set_out()
+  is_heard = tab.count(css("dialog[open]")) > 0 and each(false, true)
+  tab.store(:local, "sundown", json.encode(each(new_day, finished_day)), is_heard: is_heard)
+  tab.press_in(errand.last, "enter")
+  expect tab.is_focused(talk)
+}
+
+test "a no leaves the focus on the button that asked, or on what Amos says if the day has changed" {
+  errand =
+    each(errands().filter(errand => errand.last is "Give it to him" | "Start over" | "Go home"))
+  other = each(none, some(new_day), some(finished_day))
+  tab = errand.set_out()
+  if other is some(record) { tab.store(:local, "sundown", json.encode(record)) }
+  tab.press("escape")
+  expect tab.is_focused(if other is none { errand.presses[errand.presses.size - 1] } else { talk })
+}
+
+test "closing the diary leaves the focus on its button, even if the day has changed" {
+  tab = open_day(Record { moves: [:wait] })
+  tab.press_in("Diary", "enter")
+  tab.store(:local, "sundown", json.encode(each(new_day, finished_day)))
+  tab.press_in("Close", "enter")
+  expect tab.is_focused("Diary")
 }
