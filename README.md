@@ -24,6 +24,8 @@ Pick a thing on the lawn. The clock runs from one until seven, and moves only wh
 
 You can ask about a thing once, and talk of it only while it's on the lawn or yours. You can't bid more than you have, or say goodbye before sundown.
 
+The keyboard keeps its place. A move on a thing leaves the focus on its card, or on a narrow screen, on his answer just above. The last wait puts it on "Say goodbye", which a held Enter doesn't press. A new day puts it on the lawn, and a press that another tab has overtaken puts it beside what Amos says.
+
 ## The rules that it keeps
 
 - **His trust** starts at 2, stays between 0 and 20, and changes only as the table says.
@@ -59,7 +61,7 @@ The proofs stop at the values that the page is given, and say nothing of what it
 - Where a counteroffer falls within its limits, and which of two equal tags is his present.
 - When the other buyers come, what they want, and what they bring.
 - Saving and reading a day, that loading it leaves out no move that's allowed, that the note on a damaged save comes and goes, and that no control changes a day which you hadn't seen. The compiler checks that every save goes through the one function that sees to that.
-- Everything that the page says and draws. On whole random days, tests compare the tags, the amounts and deadlines that Amos states, the news of buyers and of lapsed offers, the rooms and the accounts with what really happened. Worked examples cover the card, the threads, the needs that are met, each room's title and its histories. Page tests also try two tabs, a damaged save, a double click, screens from 320 pixels wide and random clicking.
+- Everything that the page says and draws. On whole random days, tests compare the tags, the amounts and deadlines that Amos states, the news of buyers and of lapsed offers, the rooms and the accounts with what really happened. Worked examples cover the card, the threads, the needs that are met, each room's title and its histories. Page tests also try two tabs, a damaged save, the focus after every control, a held Enter, a double click, screens from 320 pixels wide and random clicking.
 
 Whether the pictures look right, and whether each story is a fair clue, were judged by eye.
 

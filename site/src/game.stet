@@ -59,19 +59,42 @@ pub fn save(seen: Record, next: Record) {
 
 pub fn play(move: Move) { play_on(@saved.value, move) }
 
+// Nearly every move removes the button that made it, so the focus has to go somewhere else.
 fn play_on(seen: Record, move: Move) {
   var next = copy seen
   next.add(move)
   save(seen, next)
+
+  // This comes first, since the browser would center whatever took the focus from out of sight.
   Window.scroll_into_view("talk")
+  match move {
+    _ if @was_press_dropped => Window.focus("talk")
+    :wait => if can(:say_goodbye) { Window.focus("goodbye") }
+    :say_goodbye => {}  // The ending takes the focus itself.
+    else => Window.focus(if is_one_column() { "talk" } else { "card" })
+  }
 }
+
+// style.css then puts the card below what Amos says, where a long answer pushes it out of sight.
+fn is_one_column() -> Bool { Window.matches_media("(width < 960px)") }
 
 pub fn begin(number: u32) { begin_after(@saved.value, number) }
 
 fn begin_after(seen: Record, number: u32) {
   save(seen, Record { saturday: number })
   @chosen = none
-  if @unexpected is none { Window.scroll_to("top") } else { Window.scroll_into_view("talk") }
+  if @was_press_dropped {
+    Window.scroll_into_view("talk")
+    Window.focus("talk")
+  } else {
+    Window.scroll_to("top")
+    Window.focus("lawn")
+  }
+}
+
+// A dialog gives the focus back to its button, but another tab's move may have removed that.
+fn decline(seen: Record) {
+  if @saved.value != seen { Window.focus("talk") }
 }
 
 pub action start_over() {
@@ -86,6 +109,8 @@ pub action start_over() {
     is_destructive: true,
   ) {
     begin_after(seen, seen.saturday)
+  } else {
+    decline(seen)
   }
 }
 
@@ -96,6 +121,8 @@ pub action give_back(thing: Thing) {
   detail = "It will go to his room in place of yours, and you won't get your money back."
   if await dialog.confirm("Give {the(thing)} back?", detail: detail, accept: "Give it to him") {
     play_on(seen, :give_back(thing))
+  } else {
+    decline(seen)
   }
 }
 
@@ -111,5 +138,7 @@ pub action say_goodbye() {
     decline: "Look again",
   ) {
     play_on(seen, :say_goodbye)
+  } else {
+    decline(seen)
   }
 }

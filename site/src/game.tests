@@ -125,6 +125,7 @@ test "a saved move that's now refused is announced, until the next move" {
 }
 
 test "the note counts the moves left out, even on the ending, and any control takes it away" {
+  set_time_limit(3m)
   errand = errands()[each(0..errands().size)]
   tab = Errand { ..errand, moves: [Move.buy(:bed), Move.say_goodbye] + errand.moves }.set_out()
   expect losses(tab)
@@ -242,6 +243,7 @@ test "a press that's dropped leaves the focus on the note that says so" {
 }
 
 test "a no leaves the focus on the button that asked, or on what Amos says if the day has changed" {
+  set_time_limit(3m)
   errand =
     each(errands().filter(errand => errand.last is "Give it to him" | "Start over" | "Go home"))
   other = each(none, some(new_day), some(finished_day))

@@ -59,6 +59,18 @@ test "picking a thing moves the focus to its card, and Escape brings it back" {
   expect tab.count(css("#card")) == 0 and tab.is_focused("The quilt")
 }
 
+test "on a phone the focus goes on to his answer, and Escape still puts the thing down" {
+  tab = open_tab("/")
+  tab.resize(360, 700)
+  buy(tab, "The quilt")
+  expect tab.is_focused(css("#talk"))
+
+  // His answer comes just under the top bar, which leaves the most room for the card.
+  expect 40.0 <= tab.bounding_box(css("#talk")).y <= 80.0
+  tab.press("escape")
+  expect tab.count(css("#card")) == 0 and tab.is_focused("The quilt")
+}
+
 test "he likes the use that his story points to, and it can't be taken back" {
   tab = open_tab("/")
   tab.click("The good china")

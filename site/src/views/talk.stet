@@ -4,7 +4,13 @@ import ../game
 import ../words/scenes { Scene }
 
 pub view Talk() {
-  <section class="panel talk" id="talk" aria-label="What Amos says">
+  <section
+    class="panel talk"
+    id="talk"
+    tabindex="-1"
+    aria-label="What Amos says"
+    on.keydown.escape={game.put_down()}
+  >
     <Portrait person={:amos} mood={game.scene.mood}/>
     <div aria-live="polite">
       if game.was_press_dropped {

@@ -38,6 +38,9 @@ dd { display: flex; align-items: center; gap: 0.5rem; margin: 0; font: 700 1.2re
   dd { font-size: 1rem }
   .buttons { display: contents }
   .buttons .ghost { justify-self: end }
+
+  /* The diary's button is beside the title, which comes back while the keyboard is on it. */
+  header:has(.ghost:focus-visible) { top: 0 }
 }
 
 @media (width < 380px) {

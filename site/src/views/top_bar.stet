@@ -32,7 +32,7 @@ pub view TopBar() {
           "Wait {min(minutes_to_wait, sundown - game.sale.minute)} minutes"
         </MoveButton>
       } else if game.can(:say_goodbye) {
-        <button class="primary" on.click={game.say_goodbye()}>"Say goodbye"</button>
+        <button class="primary" id="goodbye" on.click={game.say_goodbye()}>"Say goodbye"</button>
       }
     </div>
     if @is_reading { <Diary on.close={@is_reading = false}/> }

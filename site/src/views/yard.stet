@@ -14,7 +14,7 @@ pub view Yard() {
   live gone = F64(game.sale.minute) / F64(sundown)
 
   // Squaring it keeps the sky blue for most of the afternoon.
-  <section class="yard" aria-label="The sale" style.--dusk={@gone * @gone}>
+  <section class="yard" id="lawn" tabindex="-1" aria-label="The sale" style.--dusk={@gone * @gone}>
     <Backdrop minute={game.sale.minute} mood={game.scene.mood}/>
     <div class="lawn">
       if game.chosen is some(thing) { <Threads from={thing}/> }
