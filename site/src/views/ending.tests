@@ -67,6 +67,18 @@ test "a friend is given a present" {
   expect tab.texts(css("#room-you .arrival, #purse")) == ["$30", "His present to you, at sundown"]
 }
 
+test "his warm goodbye recalls saying her name only if he did" {
+  (asked, goodbye) = each(
+    (Thing.percolator, "“It did me good to have somebody to tell. "),
+    (Thing.trunk, "“I hadn't said her name out loud since Tuesday. "),
+  )
+  fond = [Thing.percolator, Thing.pot, Thing.cot, Thing.lamp].map(thing => Move.tell(thing, :fond))
+  tab = end_of_day([Move.ask(asked)] + fond)
+  expect tab.texts(css("#trust, #talk .speech"))
+    == ["11 of 20", "{goodbye}It's been a better day than I'd planned on. Mind how you go.”"]
+  expect tab.attribute(css("#talk .portrait"), "data-mood") == "easy"
+}
+
 test "the same Saturday has the same buyers, and another has others" {
   is_same = each(true, false)
   tab = end_of_day([:buy(:pot)])
