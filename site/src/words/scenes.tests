@@ -79,6 +79,31 @@ test "his goodbye is warm only once he has told a story, and his trust is 10" {
     .starts_with("I hadn't said her name")
 }
 
+// This goes by the words that the player was shown, and not by what the sale has recorded.
+fn expect_true_goodbye(turns: [Turn]) {
+  heard = turns.filter(turn => turn.move is :ask(_)).map(turn => scene(turn).speech)
+  last = turns[turns.size - 1]
+  goodbye = scene(last)
+  is_warm = last.after.present_given() is none and last.after.trust >= 10 and not heard.is_empty()
+  expect (goodbye.mood == :easy) == is_warm
+  expect goodbye.speech.contains("her name")
+    == (is_warm and heard.any(story => story.contains("Ida")))
+  if ["went on a bit", "somebody to tell"].any(words => goodbye.speech.contains(words)) {
+    expect not heard.is_empty()
+  }
+}
+
+test "his goodbye recalls only what happened, whichever one or two stories he told" {
+  fond = [Thing.stool, Thing.pot, Thing.cot, Thing.lamp].map(thing => Move.tell(thing, :fond))
+  asks = [Move.ask(each(Thing.all)), Move.ask(each(Thing.all))]
+  moves = asks + fond + List.filled(18, Move.wait) + [Move.say_goodbye]
+  expect_true_goodbye(Record { moves }.replay().turns)
+}
+
+test "his goodbye recalls only what happened, on any day" (seed: u32) {
+  expect_true_goodbye(random_day(seed).turns)
+}
+
 // The pot is 46 quarters, and he'll come down to 40.
 test "he takes, counters or resents a bid" {
   said = [40, 39, 23, 22].map(bid => scene_after([:bid(:pot, Bid(bid))]))
