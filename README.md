@@ -36,6 +36,7 @@ The keyboard keeps its place. A move on a thing leaves the focus on its card, or
 - **An offer** is good up to and including its stated minute, even if the thing becomes too dear or someone else wants it. Saying goodbye gives up any that are left. A tag shows the deadline only beside the offer's own amount. While his price is lower than that, it shows the price and says "held".
 - **Another buyer** looks at a thing for 50 minutes, and then buys it unless it's sold, held for you, too dear, or more than they have. A question or a bid that you're in the middle of already counts.
 - **At sundown** you can still buy. Then he keeps what's too dear, and the rest goes to the curb. If his trust is 17 or more, he first gives you one unsold thing whose use moved him. It's the one with the highest morning tag, and between equals, the first in things.stet.
+- **His goodbye,** if there's no present, is warm once he has told a story and his trust is 10 or more. It recalls saying Ida's name only if one of his stories did.
 - **A saved day** is played again under today's rules, and no older ones are kept. So a change to the rules can change what was paid, or refuse a move, which is then left out. The page says how many were, beside what Amos says. If the save can't be read at all, it says that, and that this is a fresh day. Either note goes for good at your next move or restart.
 - **What can be lost.** The ending's two buttons erase the finished day without asking. A browser that's killed can lose its last minute of moves, and two tabs that save at the same instant can lose one. The page doesn't tell you of these.
 
@@ -61,7 +62,7 @@ The proofs stop at the values that the page is given, and say nothing of what it
 - Where a counteroffer falls within its limits, and which of two equal tags is his present.
 - When the other buyers come, what they want, and what they bring.
 - Saving and reading a day, that loading it leaves out no move that's allowed, that the note on a damaged save comes and goes, and that no control changes a day which you hadn't seen. The compiler checks that every save goes through the one function that sees to that.
-- Everything that the page says and draws. On whole random days, tests compare the tags, the amounts and deadlines that Amos states, the news of buyers and of lapsed offers, the rooms and the accounts with what really happened. Worked examples cover the card, the threads, the needs that are met, each room's title and its histories. Page tests also try two tabs, a damaged save, the focus after every control, a held Enter, a double click, screens from 320 pixels wide and random clicking.
+- Everything that the page says and draws. On whole random days, tests compare the tags, the amounts and deadlines that Amos states, the news of buyers and of lapsed offers, what his goodbye recalls, the rooms and the accounts with what really happened. Worked examples cover the card, the threads, the needs that are met, each room's title and its histories. Page tests also try two tabs, a damaged save, the focus after every control, a held Enter, a double click, screens from 320 pixels wide and random clicking.
 
 Whether the pictures look right, and whether each story is a fair clue, were judged by eye.
 

@@ -108,10 +108,13 @@ fn farewell(sale: Sale) -> Scene {
       :wistful,
     )
   } else if sale.trust >= trust_to_let_go and not sale.told.is_empty() {
-    (
-      "I hadn't said her name out loud since Tuesday. It's been a better day than I'd planned on. Mind how you go.",
-      :easy,
-    )
+    thanks = if sale.told.any(stories.names_ida) {
+      "I hadn't said her name out loud since Tuesday."
+    } else {
+      "It did me good to have somebody to tell."
+    }
+
+    ("{thanks} It's been a better day than I'd planned on. Mind how you go.", :easy)
   } else if not sale.told.is_empty() {
     ("I went on a bit, I expect. Well, that's the van. Good luck with the apartment.", :guarded)
   } else {

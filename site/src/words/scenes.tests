@@ -76,6 +76,8 @@ test "his goodbye is warm only once he has told a story, and his trust is 10" {
   expect farewell(quiet_day(fond + [Move.tell(:lamp, :fond)])).speech.starts_with("That's that")
   expect farewell(quiet_day(fond + [Move.ask(:lamp)])).speech.starts_with("I went on a bit")
   expect farewell(quiet_day(fond + [Move.ask(:lamp), Move.ask(:pot)])).speech
+    .starts_with("It did me good")
+  expect farewell(quiet_day(fond + [Move.ask(:lamp), Move.ask(:trunk)])).speech
     .starts_with("I hadn't said her name")
 }
 

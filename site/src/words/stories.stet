@@ -80,3 +80,8 @@ pub table story(thing: Thing) -> Text {
     + "and she made me promise not to be sentimental about the fruit. That's it there. "
     + "I can't pick it. Somebody has got to."
 }
+
+pub fn names_ida(thing: Thing) -> Bool { story(thing).contains("Ida") }
+
+expect Thing.all.filter(names_ida)
+  == [:bed, :armchair, :stool, :treadle, :trunk, :lantern, :moon, :painting]
