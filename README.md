@@ -34,11 +34,11 @@ The keyboard keeps its place. A move on a thing leaves the focus on its card, or
 - **An insult** is a bid under half his price, unless it meets an offer that stands. It takes its 10 minutes and one of your two bids, but makes no offer, so another buyer can take the thing even while you're bidding. An earlier offer keeps its amount and its deadline. He repeats those if it still stands when the 10 minutes are over, and otherwise names no amount or time. The card warns you before you bid.
 - **Too dear.** After two to four stories from its memories, a thing is off the market. He'll still sell it to you if its use moved him and his trust is 10 or more.
 - **An offer** is good up to and including its stated minute, even if the thing becomes too dear or someone else wants it. Saying goodbye gives up any that are left. A tag shows the deadline only beside the offer's own amount. While his price is lower than that, it shows the price and says "held".
-- **Another buyer** looks at a thing for 50 minutes, and then buys it unless it's sold, held for you, too dear, or more than they have. A question or a bid that you're in the middle of already counts.
+- **Another buyer** looks at a thing for 50 minutes, and then buys it unless it's sold, held for you, too dear, or more than they have. A question that you're in the middle of already counts, and so does a bid that gets an offer.
 - **At sundown** you can still buy. Then he keeps what's too dear, and the rest goes to the curb. If his trust is 17 or more, he first gives you one unsold thing whose use moved him. It's the one with the highest morning tag, and between equals, the first in things.stet.
 - **His goodbye,** if there's no present, is warm once he has told a story and his trust is 10 or more. It recalls saying Ida's name only if one of his stories did.
-- **A saved day** is played again under today's rules, and no older ones are kept. So a change to the rules can change what was paid, or refuse a move, which is then left out. The page says how many were, beside what Amos says. If the save can't be read at all, it says that, and that this is a fresh day. Either note goes for good at your next move or restart.
-- **What can be lost.** The ending's two buttons erase the finished day without asking. A browser that's killed can lose its last minute of moves, and two tabs that save at the same instant can lose one. The page doesn't tell you of these.
+- **A saved day** is played again under today's rules, and no older ones are kept. So a change to the rules can change what was paid, or refuse a move, which is then left out. The page says how many were, beside what Amos says. If the save can't be read, or has a field that the page doesn't know, it says that it couldn't be read and that this is a fresh day. Either note goes for good at your next move or restart.
+- **What can be lost.** The ending's two buttons erase the finished day without asking. A browser that's killed can lose its last minute of moves, and two tabs that save at the same instant can lose one. These losses are accepted, and the page doesn't tell you of them.
 
 ## What's proved
 
