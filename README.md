@@ -1,6 +1,6 @@
 # Everything Goes by Sundown
 
-A short game about a widower's moving sale. You have $30 and an empty first apartment. Amos Tolliver has eighteen things on his lawn, tied together by six memories. Prices fall with the sun, and rise again when your questions remind him what something meant. At the end, the page draws your room and his, each with its history.
+A short game about a widower's moving sale. You have $30 and an empty first apartment. Amos Tolliver has eighteen things on his lawn, tied together by six memories. Prices fall with the sun, and rise again when your questions remind him what something meant. Three other buyers are circling, and you can deal with them too. At the end, the page draws your room and his, each with its history.
 
 It's a web page of HTML and SVG, written in Stet. **Stet's pages are experimental,** and this one has been tried only in Chromium. It needs Node 22.15 or later.
 
@@ -20,11 +20,13 @@ Pick a thing on the lawn. The clock runs from one until seven, and moves only wh
 | Haggle | 10 min | He accepts or counters, and holds the thing at that price for 40 minutes, or until sundown. You get two bids on each thing. One that's under half his price offends him: it costs 2 trust, and gets no hold. |
 | Buy it | no time | You pay his price or his offer, whichever is lower. |
 | Give it back | no time | Once you know its story, a thing that you've bought can go to his room. That earns 3 trust, and no refund. |
+| Sell it to another buyer | 10 min | Whoever came for it pays what Amos would charge them. That costs 2 trust, or 6 and your word if the use that you named moved him. |
+| Buy it from another buyer | 10 min | You pay one and a half times what they did. If you've heard its story, Mr. Ortega and Theo ask only half of what they paid. |
 | Wait | 20 min | Prices fall, and the other buyers go on circling. |
 
 You can ask about a thing once, and talk of it only while it's on the lawn or yours. You can't bid more than you have, or say goodbye before sundown.
 
-The keyboard keeps its place. A move on a thing leaves the focus on its card, or on a narrow screen, on his answer just above. The last wait puts it on "Say goodbye", which a held Enter doesn't press. A new day puts it on the lawn, and a press that another tab has overtaken puts it beside what Amos says.
+The keyboard keeps its place. A move on a thing leaves the focus on its card, or on a narrow screen, on the answer just above. The last wait puts it on "Say goodbye", which a held Enter doesn't press. A new day puts it on the lawn, and a press that another tab has overtaken puts it beside what Amos says.
 
 ## The rules that it keeps
 
@@ -35,8 +37,13 @@ The keyboard keeps its place. A move on a thing leaves the focus on its card, or
 - **Too dear.** After two to four stories from its memories, a thing is off the market. He'll still sell it to you if its use moved him and his trust is 10 or more.
 - **An offer** is good up to and including its stated minute, even if the thing becomes too dear or someone else wants it. Saying goodbye gives up any that are left. A tag shows the deadline only beside the offer's own amount. While his price is lower than that, it shows the price and says "held".
 - **Another buyer** looks at a thing for 50 minutes, and then buys it unless it's sold, held for you, too dear, or more than they have. A question that you're in the middle of already counts, and so does a bid that gets an offer.
-- **At sundown** you can still buy. Then he keeps what's too dear, and the rest goes to the curb. If his trust is 17 or more, he first gives you one unsold thing whose use moved him. It's the one with the highest morning tag, and between equals, the first in things.stet.
-- **His goodbye,** if there's no present, is warm once he has told a story and his trust is 10 or more. It recalls saying Ida's name only if one of his stories did.
+- **A name** is left on a thing by a buyer who finds it held for you, and they go on with their other visits. They decide again five minutes after the offer's deadline, by the same rules and at that minute's price, so a renewed offer puts them off. If it's held until sundown, they decide when you say goodbye, at the 7:00 price. If it's held until 6:55, they decide as the clock reaches seven. The name goes when you buy the thing or they decide, and a later offer doesn't bring it back.
+- **You can sell** a thing of yours to the buyer who came for it, from the minute that they come and for the rest of the day. They pay his price for that minute and the stories told, with no trust, even if it's too dear. They must have all of it.
+- **Your word is broken** if you sell a thing whose use moved him. He then gives no present that day, and his goodbye names the first such thing.
+- **You can buy** whatever another buyer has bought from Amos. Their price rounds down to a quarter, and his trust doesn't change. The thing is then yours like any other, to ask about, name a use for or give to him.
+- **A deal** is either of those two. There's no haggling, and the thing and the money change hands as it starts, at the price shown. One can start at 6:55, but not at sundown. A thing can be in only one deal all day. The money goes from one purse to the other, and never to the tin, so yours can grow past $30. The lawn marks just the deals that you could make now, and the card says what stands in the way of any other.
+- **At sundown** you can still buy from Amos. When you say goodbye, those who are waiting decide. Then he keeps what's too dear, and the rest goes to the curb. If his trust is 17 or more and you've kept your word, he first gives you one unsold thing whose use moved him. It's the one with the highest morning tag, and between equals, the first in things.stet.
+- **His goodbye,** if there's no present and no broken word, is warm once he has told a story and his trust is 10 or more. It recalls saying Ida's name only if one of his stories did.
 - **A saved day** is played again under today's rules, and no older ones are kept. So a change to the rules can change what was paid, or refuse a move, which is then left out. The page says how many were, beside what Amos says. If the save can't be read, or has a field that the page doesn't know, it says that it couldn't be read and that this is a fresh day. Either note goes for good at your next move or restart.
 - **What can be lost.** The ending's two buttons erase the finished day without asking. A browser that's killed can lose its last minute of moves, and two tabs that save at the same instant can lose one. These losses are accepted, and the page doesn't tell you of them.
 
