@@ -48,7 +48,7 @@ fn Errand.set_out(self) -> BrowserTab {
 
 fn half_a_day(seed: u32) -> Record {
   moves = random_day(seed).turns.map(turn => turn.move)
-  Record { moves: moves[..moves.size / 2] }
+  Record { saturday: seed, moves: moves[..moves.size / 2] }
 }
 
 fn saved_in(tab: BrowserTab) -> Record {

@@ -5,6 +5,7 @@ import ./rules/day { Day, Record }
 import ./rules/haggling { Bid }
 import ./rules/lot { Use }
 import ./rules/moves { Move }
+import ./rules/promises { played }
 import ./rules/sale { Sale }
 import ./rules/things { Thing }
 
@@ -18,21 +19,40 @@ pub fn quiet_day(moves: [Move], last: [Thing] = []) -> Sale {
   sale
 }
 
-// A whole day of random moves. They keep to a few things, so that they often meet on the same one.
+// The first Saturday after these moves, all of which have to be allowed.
+pub fn first_saturday(moves: List<Move>) -> Sale {
+  day = Record { moves }.replay()
+  expect day.left_out == 0
+  day.sale
+}
+
+pub fn waits(count: Size) -> List<Move> { List.filled(count, Move.wait) }
+
+// A whole day of random moves. They keep to a few things, so that they often meet on the same one,
+// and now and then there's a fair bid for what another buyer is after.
 pub fn random_day(seed: u32) -> Day {
   var rng = random.new(seed), record = Record { saturday: seed }
+  var sale = record.replay().sale
   favorites = rng.sample(Thing.all, 9)
-  for _ in 0..60 {
+  for _ in 0..70 {
     thing = favorites[rng.below(9)]
-    record.moves.push(match rng.below(10) {
+    wanted = sale.visits.filter(
+      visit => visit.is_under_way(sale.minute) or sale.name_on(visit.thing) is not none
+    )
+    move: Move = match rng.below(11) {
       0 | 1 => :ask(thing)
       2 | 3 => :tell(thing, :fond)
       4 => :tell(thing, Use.all[rng.below(3)])
       5 | 6 => :bid(thing, Bid(1 + rng.below(80)))
       7 => :buy(thing)
       8 => :give_back(thing)
+      9 if rng.choice(wanted) is some(visit) =>
+        :bid(visit.thing, Bid(1 + sale.price(visit.thing).total / 2))
       else => :wait
-    })
+    }
+
+    record.moves.push(move)
+    sale = played(sale, move)
   }
 
   record.moves += List.filled(18, Move.wait) + [Move.say_goodbye]

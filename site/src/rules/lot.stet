@@ -11,7 +11,13 @@ pub table Use | trust: Int {
   sore        | -3
 }
 
-pub data Lot { place: Place = :lawn, use: Use? = none, bids: Size = 0, offer: Offer? = none }
+pub data Lot {
+  place: Place = :lawn,
+  use: Use? = none,
+  bids: Size = 0,
+  offer: Offer? = none,
+  waiting: Person? = none,  // This buyer found it held for the player, and left their name on it.
+}
 
 // What the player has bought stays by the gate until sundown, so it can still be talked about.
 pub fn Lot.is_at_hand(self) -> Bool { @place is :lawn | :home(:you) }

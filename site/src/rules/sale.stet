@@ -5,10 +5,10 @@ import ./ledger { Ledger, Payment }
 import ./lot { Lot, Place, Use }
 import ./money { Coins }
 import ./moves { Move, Refusal, minutes_for, minutes_to_bid }
+import ./people { Person }
 import ./price { Price, Trust, full_trust, trust_for_asking }
-import ./stated_price { stated_price }
 import ./things { Need, Thing, thing_count }
-import ./visits { Visit }
+import ./visits { Name, Visit, name_behind }
 
 const first_trust = 2
 const trust_for_giving_back = 3
@@ -133,22 +133,14 @@ pub fn Sale.reply(self, thing: Thing, bid: Bid) -> Reply {
   }
 }
 
-// What another buyer finds when they come to pay.
-pub type Verdict = for_sale(Coins) | gone | held | too_dear | too_costly
-
-// The other buyers are strangers, so they get the hour and the memories but none of his trust.
-fn Sale.stranger_price(self, visit: Visit) -> Coins {
-  price.price(visit.thing.tag, visit.decides, 0, visit.thing.feeling(@told)).total
+// Whose name is on this thing, and when they will decide. That follows the offer if it's renewed.
+pub fn Sale.name_on(self, thing: Thing) -> Name? {
+  name_behind(try @lot(thing).offer, try @lot(thing).waiting)
 }
 
-pub fn Sale.verdict(self, visit: Visit) -> Verdict {
-  thing = visit.thing
-  if @place(thing) != :lawn { return :gone }
-  if @lot(thing).offer is some(offer) and visit.decides <= offer.until { return :held }
-  if @is_dear(thing) { return :too_dear }
-
-  coins = @stranger_price(visit)
-  if coins <= @ledger.purse(visit.buyer) { :for_sale(coins) } else { :too_costly }
+// The other buyers are strangers, so they get the hour and the memories but none of his trust.
+fn Sale.stranger_price(self, thing: Thing) -> Coins {
+  price.price(thing.tag, @minute, 0, thing.feeling(@told)).total
 }
 
 // Why this move can't be made, or none if it can.
@@ -215,82 +207,56 @@ pub fn Sale.play(edit self, move: Move) {
     :buy(thing) => @sell(Payment { payer: :you, thing, coins: @cost(thing), minute: @minute })
     :give_back(thing) => @take_back(thing)
     :wait => {}
-    :say_goodbye => @clear_lawn()
+    :say_goodbye => {
+      @call_names(none)
+      @clear_lawn()
+    }
   }
 
   @pass_time(clock.after(@minute, minutes_for(move)))
 }
 
-// All that can happen while time passes is that other buyers take things from the lawn, and then
-// only those that are neither too dear nor still held for the player.
-spec fn only_others_bought(before: Sale, now: Sale, end: Minute) -> Bool {
-  now.trust == before.trust
-    and now.told == before.told
-    and now.visits == before.visits
-    and now.is_over == before.is_over
-    and now.purse() == before.purse()
-    and every thing: Thing {
-      now.lot(thing) == before.lot(thing)
-        or (before.minute < end
-          and could_lose(before, thing, end)
-          and now.lot(thing) == Lot { ..before.lot(thing), place: now.place(thing) }
-          and now.place(thing) is :home(:dealer | :nurse | :boy))
-    }
-}
-
-spec fn could_lose(sale: Sale, thing: Thing, end: Minute) -> Bool {
-  is_held = sale.lot(thing).offer is some(offer) and end <= offer.until
-  sale.place(thing) == :lawn and not sale.is_dear(thing) and not is_held
-}
-
-spec fn stranger_pays(sale: Sale, visit: Visit) -> Int {
-  stated_price(visit.thing.tag, visit.decides, 0, visit.thing.feeling(sale.told))
-}
-
-// Each new payment was made at the end of a visit, when the thing wasn't held, and for what it cost
-// a stranger then.
-spec fn paid_on_visits(before: Sale, now: Sale, end: Minute) -> Bool {
-  (earlier, payments) = (before.ledger.payments, now.ledger.payments)
-  earlier.size <= payments.size
-    and payments[..earlier.size] == earlier
-    and every payment in payments[earlier.size..] {
-      any visit in before.visits {
-        visit.ends_between(before.minute, end)
-          and not (before.lot(visit.thing).offer is some(offer) and visit.decides <= offer.until)
-          and payment.payer == visit.buyer
-          and payment.thing == visit.thing
-          and payment.minute == visit.decides
-          and payment.coins == stranger_pays(before, visit)
-      }
-    }
-}
-
-// No buyer whose time has come is still waiting to pay.
-spec fn is_settled(sale: Sale, visit: Visit, start: Minute, end: Minute) -> Bool {
-  not (visit.ends_between(start, end)
-    and could_lose(sale, visit.thing, visit.decides)
-    and stranger_pays(sale, visit) <= sale.ledger.purse(visit.buyer))
-}
-
+// The clock goes a minute at a time, so that a buyer spends their money in the order that they
+// decide. Those who have been waiting go first.
 fn Sale.pass_time(edit self, end: Minute) {
   proved require @minute <= end
-  claim @minute == end and only_others_bought(old self, self, end)
-  claim paid_on_visits(old self, self, end)
-  claim every visit in @visits { is_settled(self, visit, old @minute, end) }
 
-  visits = copy @visits
-  for at, visit in visits {
-    // The clock stays put until the loop ends, so each buyer is judged by their own minute.
-    invariant @minute == old @minute and only_others_bought(old self, self, end)
-    invariant paid_on_visits(old self, self, end)
-    invariant every earlier in visits[..at] { is_settled(self, earlier, @minute, end) }
+  while @minute < end {
+    @minute += 1
+    @call_names(@minute)
+    @end_visits()
+  }
+}
 
-    if visit.ends_between(@minute, end) and @verdict(visit) is :for_sale(coins) {
-      @sell(Payment { payer: visit.buyer, thing: visit.thing, coins, minute: visit.decides })
+// Those who were to decide at this minute do so, or if it's none, those who waited for the goodbye.
+fn Sale.call_names(edit self, minute: Minute?) {
+  for thing in Thing.all {
+    if @name_on(thing) is some(name) and name.decides == minute {
+      @lots[Int(thing)].waiting = none
+      @try_to_buy(name.buyer, thing)
     }
   }
+}
 
-  @minute = end
+fn Sale.end_visits(edit self) {
+  visits = copy @visits
+  for visit in visits {
+    if visit.decides != @minute { continue }
+    if @offer(visit.thing) is none {
+      @try_to_buy(visit.buyer, visit.thing)
+    } else if @lot(visit.thing).waiting is none {
+      @lots[Int(visit.thing)].waiting = visit.buyer
+    }
+  }
+}
+
+fn Sale.try_to_buy(edit self, buyer: Person, thing: Thing) {
+  if @place(thing) != :lawn or @is_dear(thing) { return }
+
+  coins = @stranger_price(thing)
+  if coins <= @ledger.purse(buyer) {
+    @sell(Payment { payer: buyer, thing, coins, minute: @minute })
+  }
 }
 
 fn Sale.change_trust(edit self, change: Int) { @trust = (@trust + change).clamp(0, full_trust) }
@@ -325,6 +291,7 @@ fn Sale.sell(edit self, payment: Payment) {
   proved require @place(payment.thing) == :lawn and payment.coins <= @ledger.purse(payment.payer)
 
   @lots[Int(payment.thing)].place = :home(payment.payer)
+  @lots[Int(payment.thing)].waiting = none
   @ledger.pay(payment)
 }
 

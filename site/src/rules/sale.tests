@@ -130,8 +130,9 @@ test "another buyer pays the price at the minute that they decide, with nothing 
 }
 
 test "another buyer can't have what is held for the player, even in the offer's last minute" {
-  sale = after([:bid(:quilt, 75), :wait, :wait, :wait], visits: [dealer_at_quilt])
-  expect sale.place(:quilt) == :lawn and sale.verdict(dealer_at_quilt) == :held
+  sale = after([:bid(:quilt, 75), :wait, :wait], visits: [dealer_at_quilt])
+  expect sale.minute == 50 and sale.place(:quilt) == :lawn
+  expect sale.name_on(:quilt) == Name { buyer: :dealer, decides: 55 }
 }
 
 test "another buyer can have it once the offer has lapsed" {
@@ -141,19 +142,22 @@ test "another buyer can have it once the offer has lapsed" {
 }
 
 test "an offer that lapses during an insult keeps off only a buyer who decides by its deadline" {
-  (decides, place) = each((50, Place.lawn), (51, Place.home(:dealer)))
+  (decides, bought_at) = each((50, 55), (51, 51))
   moves: List<Move> = [
     :bid(:quilt, 75), :wait, :tell(:bed, :plain), :bid(:cot, 60), :bid(:quilt, 1),
   ]
   sale = after(moves, visits: [Visit { ..dealer_at_quilt, decides }])
-  expect sale.minute == 55 and sale.offer(:quilt) is none and sale.place(:quilt) == place
+  expect sale.minute == 55 and sale.offer(:quilt) is none
+  expect sale.place(:quilt) == :home(:dealer)
+    and sale.ledger.payment_for(:quilt)?.minute == bought_at
 }
 
 test "another buyer can't have what is too dear, or what they can't afford" {
   boy_at_bed = Visit { buyer: :boy, thing: :bed, arrives: 0, decides: 50 }
   sale = after([:ask(:lamp), :ask(:records), :wait], visits: [dealer_at_quilt, boy_at_bed])
   expect sale.ledger.payments.is_empty()
-  expect sale.verdict(dealer_at_quilt) == :too_dear and sale.verdict(boy_at_bed) == :too_costly
+  expect sale.is_dear(:quilt) and not sale.is_dear(:bed)
+  expect sale.name_on(:quilt) is none and sale.name_on(:bed) is none
 }
 
 // Theo has 56 quarters. The cot is 57 until 3:05, and 56 from 3:06.

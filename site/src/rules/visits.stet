@@ -1,16 +1,26 @@
 // When the other buyers come, and what they have their eye on.
 import random
-import ./clock { Minute }
+import ./clock { Minute, sundown }
+import ./haggling { Offer }
 import ./people { Person }
 import ./things { Thing }
 
 const visits_per_day = 9
 const minutes_apart = 35
 const minutes_looking = 50
+const minutes_after_a_deadline = 5
 
 // A buyer stands by one thing for a while, which is the player's warning, and then tries to buy it.
 pub data Visit { buyer: Person, thing: Thing, arrives: Minute, decides: Minute }
   where buyer != :you and buyer != :amos
+
+// A buyer who is waiting for an offer to lapse. `decides` is none if they wait for the goodbye.
+pub data Name { buyer: Person, decides: Minute? }
+
+pub fn name_behind(offer: Offer, buyer: Person) -> Name {
+  if offer.until == sundown { return Name { buyer, decides: none } }
+  Name { buyer, decides: clock.after(offer.until, minutes_after_a_deadline) }
+}
 
 table wishes(buyer: Person) -> List<Thing> {
   :dealer       => [:bed, :quilt, :rocker, :treadle, :trunk, :lamp, :china, :records, :painting]

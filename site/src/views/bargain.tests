@@ -88,12 +88,14 @@ test "an insult gets no hold, so another buyer takes the thing" {
   expect news(tab).has("Mrs. Vance bought the floor lamp for $16.50.")
 }
 
-test "a quarter more is no insult, and its hold turns the other buyer away" {
+test "a quarter more is no insult, and its hold makes the other buyer wait" {
   tab = open_tab("/")
   bid(tab, "The floor lamp", 35)
   expect tab.texts(css("#trust, #tag-lamp")) == ["2 of 20", "$16 till 1:50"]
   wait_turns(tab, 2)
-  expect news(tab).has("Mrs. Vance wanted the floor lamp, but Amos had promised it to you.")
+  expect news(tab).has(
+    "Mrs. Vance found the floor lamp held for you, and left her name on it, to decide at 1:55."
+  )
 }
 
 test "an insult neither withdraws an offer nor renews it" {
@@ -110,8 +112,11 @@ test "an insult neither withdraws an offer nor renews it" {
   expect tab.texts(css("#time, #tag-lamp")) == ["1:50 pm", "$15 till 1:50"]
   tab.click("The brass bed")
   tab.click(uses.wording(:bed, :plain).said)
-  expect tab.texts(css("#time, #tag-lamp")) == ["1:55 pm", "$16.25"]
-  expect news(tab) == ["His offer on the floor lamp lapsed at 1:50."]
+  expect tab.texts(css("#time, #tag-lamp")) == ["1:55 pm", "Sold"]
+  expect news(tab) == [
+    "His offer on the floor lamp lapsed at 1:50.",
+    "Mrs. Vance bought the floor lamp for $16.25.",
+  ]
 }
 
 test "another buyer can take a thing in the middle of an insult" {

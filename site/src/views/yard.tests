@@ -29,7 +29,9 @@ test "an offer keeps another buyer off" {
   bid(tab, "The floor lamp", 60)
   expect tab.texts(css("#tag-lamp")) == ["$15 till 1:50"]
   wait_turns(tab, 2)
-  expect news(tab).has("Mrs. Vance wanted the floor lamp, but Amos had promised it to you.")
+  expect news(tab).has(
+    "Mrs. Vance found the floor lamp held for you, and left her name on it, to decide at 1:55."
+  )
   expect tab.is_visible("Buy for $15") and not tab.is_visible(role(:img, dealer))
 }
 

@@ -3,16 +3,17 @@ import ../rules/clock { sundown, time_of_day }
 import ../rules/day { Turn }
 import ../rules/things { Thing }
 import ../rules/money { dollars }
+import ../rules/people { Person }
 import ../rules/sale { Sale }
-import ../rules/visits { Visit }
-import ./phrases { the, the_list }
+import ../rules/visits { Name, Visit, name_behind }
+import ./phrases { the, the_list, their, when }
 
 pub fn of(turn: Turn) -> List<Text> {
   trust(turn)
     + memories(turn)
     + too_dear(turn)
     + lapsed_offers(turn)
-    + departures(turn)
+    + decisions(turn)
     + arrivals(turn)
     + last_call(turn)
 }
@@ -47,24 +48,50 @@ fn lapsed_offers(turn: Turn) -> List<Text> {
   })
 }
 
-fn departures(turn: Turn) -> List<Text> {
-  turn.after.visits
-    .filter(visit => visit.ends_between(turn.before.minute, turn.after.minute))
-    .filter_map(visit => outcome(turn.after, visit))
+fn decisions(turn: Turn) -> List<Text> {
+  turn.after.visits.flat_map(visit => {
+    if turn.before.name_on(visit.thing) is some(name) { return sequel(turn, visit.thing, name) }
+    if visit.ends_between(turn.before.minute, turn.after.minute) {
+      departure(turn, visit)
+    } else {
+      []
+    }
+  })
 }
 
 // There's no news of a buyer whose thing had gone already, since they left when it went.
-fn outcome(sale: Sale, visit: Visit) -> Text? {
-  (who, what) = (visit.buyer.title, the(visit.thing))
-  if sale.ledger.payment_for(visit.thing) is some(payment) and payment.payer == visit.buyer {
-    return "{who} bought {what} for {dollars(payment.coins)}."
+fn departure(turn: Turn, visit: Visit) -> List<Text> {
+  (buyer, thing) = (visit.buyer, visit.thing)
+  if turn.before.place(thing) != :lawn { return [] }
+  if turn.after.lot(thing).offer is some(offer) and visit.decides <= offer.until {
+    // One wait can be long enough for a name to be left and for its minute to come.
+    name = name_behind(offer, buyer)
+    left = "{buyer.title} found {the(thing)} held for you, and left {their(buyer)} name on it, to decide {when(name)}."
+    return [left] + sequel(turn, thing, name)
   }
 
-  match sale.verdict(visit) {
-    :held => "{who} wanted {what}, but Amos had promised it to you."
-    :too_dear => "{who} wanted {what}, but Amos wouldn't part with it."
-    :too_costly => "{who} couldn't afford {what}."
-    :gone | :for_sale(_) => none
+  [outcome(turn.after, buyer, thing)]
+}
+
+// What came of a name, if anything has yet.
+fn sequel(turn: Turn, thing: Thing, name: Name) -> List<Text> {
+  who = name.buyer.title
+  match turn.after.name_on(thing) {
+    some(kept) if kept == name => []
+    some(put_off) => ["{who} will now decide on {the(thing)} {when(put_off)}."]
+    none if turn.move == :buy(thing) => ["{who}'s name comes off {the(thing)}."]
+    none => [outcome(turn.after, name.buyer, thing)]
+  }
+}
+
+fn outcome(sale: Sale, buyer: Person, thing: Thing) -> Text {
+  (who, what) = (buyer.title, the(thing))
+  if sale.ledger.payment_for(thing) is some(payment) {
+    "{who} bought {what} for {dollars(payment.coins)}."
+  } else if sale.is_dear(thing) {
+    "{who} wanted {what}, but Amos wouldn't part with it."
+  } else {
+    "{who} couldn't afford {what}."
   }
 }
 

@@ -1,4 +1,4 @@
-import ../helpers { random_day }
+import ../helpers { random_day, waits }
 import ../rules/day { Record }
 import ../rules/moves { Move }
 
@@ -33,29 +33,68 @@ test "an offer that a second bid renews isn't said to have lapsed" {
   expect news == []
 }
 
+test "the news tells of a name that's left, put off, taken off or acted on" {
+  left = "Mrs. Vance found the floor lamp held for you, and left her name on it, to decide at 1:55."
+  (lapsed, bought) =
+    ("His offer on the floor lamp lapsed at 1:50.", "Mrs. Vance bought the floor lamp for $16.25.")
+  held: List<Move> = [:bid(:lamp, 35), :wait, :wait]
+  expect news_after(held) == [left, "Mr. Ortega is eyeing the armchair, and will decide at 2:25."]
+  expect news_after(held + [Move.tell(:bed, :plain)]) == [lapsed, bought]
+  expect news_after(held + [Move.buy(:lamp)]) == ["Mrs. Vance's name comes off the floor lamp."]
+  expect news_after(held + [Move.bid(:lamp, 35)])
+    == ["Mrs. Vance will now decide on the floor lamp at 2:45."]
+  expect news_after([:bid(:lamp, 35), :wait, :bid(:pot, 40), :wait]) == [lapsed, left, bought]
+}
+
+test "the news at goodbye tells what those who were waiting did" {
+  (first, told) = each(
+    (Move.buy(:lemon), "Theo bought the steamer trunk for $7."),
+    (Move.buy(:pot), "Theo couldn't afford the steamer trunk."),
+  )
+  held = [first] + waits(16) + [Move.bid(:trunk, 28)]
+  expect news_after(held) == [
+    "Theo found the steamer trunk held for you, and left his name on it, to decide when you say goodbye.",
+  ]
+  expect news_after(held + waits(2) + [Move.say_goodbye]) == [told]
+}
+
 test "the news of other buyers is all true, and misses nothing" (seed: u32) {
   for turn in random_day(seed).turns {
     (before, after) = (turn.before, turn.after)
     var expected = List<Text>()
     for visit in before.visits {
-      if not (before.minute < visit.decides <= after.minute) { continue }
       (who, what, thing) = (visit.buyer.title, "the {visit.thing.noun}", visit.thing)
-      spent = before.ledger.purse(visit.buyer) - after.ledger.purse(visit.buyer)
-      if after.place(thing) == :home(visit.buyer) {
-        expected.push("{who} bought {what} for {dollars(spent)}.")
-      } else if before.place(thing) != :lawn {
-        continue
-      } else if after.lot(thing).offer is some(offer) and visit.decides <= offer.until {
-        expected.push("{who} wanted {what}, but Amos had promised it to you.")
-      } else if after.is_dear(thing) {
-        expected.push("{who} wanted {what}, but Amos wouldn't part with it.")
-      } else {
-        expected.push("{who} couldn't afford {what}.")
+      is_due = before.minute < visit.decides <= after.minute and before.place(thing) == :lawn
+      if not is_due and before.lot(thing).waiting is none { continue }
+
+      until = after.lot(thing).offer?.until else -1
+      then = if until == 360 { "when you say goodbye" } else { "at {time_of_day(until + 5)}" }
+      if is_due and visit.decides <= until {
+        whose = if visit.buyer == :dealer { "her" } else { "his" }
+        expected.push(
+          "{who} found {what} held for you, and left {whose} name on it, to decide {then}."
+        )
+      } else if not is_due and before.lot(thing).offer?.until != until {
+        expected.push("{who} will now decide on {what} {then}.")
       }
+
+      if after.lot(thing).waiting is not none { continue }
+      expected.push(
+        if turn.move == :buy(thing) {
+          "{who}'s name comes off {what}."
+        } else if after.place(thing) == :home(visit.buyer) {
+          paid = after.ledger.payments.filter(it => it.thing == thing).sum(it => it.coins)
+          "{who} bought {what} for {dollars(paid)}."
+        } else if after.is_dear(thing) {
+          "{who} wanted {what}, but Amos wouldn't part with it."
+        } else {
+          "{who} couldn't afford {what}."
+        }
+      )
     }
 
-    expect of(turn).filter(item => ["bought", "wanted", "afford"].any(word => item.contains(word)))
-      == expected
+    words = ["bought", "wanted", "afford", " name ", "now decide"]
+    expect of(turn).filter(item => words.any(word => item.contains(word))) == expected
   }
 }
 

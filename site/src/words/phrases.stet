@@ -1,7 +1,21 @@
 // Small pieces of English.
+import ../rules/clock { time_of_day }
+import ../rules/people { Person }
 import ../rules/things { Thing }
+import ../rules/visits { Name }
 
 pub fn the(thing: Thing) -> Text { "the {thing.noun}" }
+
+pub table their(person: Person) -> Str {
+  :you                    => "your"
+  :dealer                 => "her"
+  :amos or :nurse or :boy => "his"
+}
+
+// When the buyer who left this name will decide.
+pub fn when(name: Name) -> Text {
+  if name.decides is some(minute) { "at {time_of_day(minute)}" } else { "when you say goodbye" }
+}
 
 pub fn listed(parts: [Text]) -> Text {
   if parts.size < 2 { return parts.join("") }
