@@ -7,6 +7,7 @@ import ../rules/lot { Use }
 import ../rules/money { dollars }
 import ../rules/moves { minutes_to_ask, minutes_to_tell }
 import ../rules/things { Thing }
+import ../words/phrases { when }
 import ../words/stories
 import ../words/uses
 import ./bargain { Bargain }
@@ -42,6 +43,9 @@ pub view Card(thing: Thing) {
       <p class="note rival">
         "{visit.buyer.title} will try to buy it at {time_of_day(visit.decides)}."
       </p>
+    }
+    if game.sale.name_on(thing) is some(name) {
+      <p class="note rival">"{name.buyer.title}'s name is on it, to decide {when(name)}."</p>
     }
     <Asking thing={thing}/>
     if game.sale.lot(thing).is_at_hand() {

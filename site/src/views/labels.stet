@@ -1,5 +1,5 @@
-// What's written on a thing's tag.
-import ../rules/clock { Minute }
+// What's written on a thing's tag, and on the slip above it.
+import ../rules/clock { Minute, time_of_day }
 import ../rules/money { dollars }
 import ../rules/sale { Sale }
 import ../rules/things { Thing }
@@ -33,5 +33,16 @@ pub fn label(sale: Sale, thing: Thing) -> Label {
     }
     :lawn if not sale.will_part_with(thing) => Label { kind: :dear, text: "Too dear" }
     :lawn => Label { kind: :priced, text: dollars(sale.cost(thing)) }
+  }
+}
+
+// A slip says what another buyer has to do with a thing.
+pub data Slip { title: Text, detail: Text }
+
+pub fn slip(sale: Sale, thing: Thing) -> Slip? {
+  name = try sale.name_on(thing)
+  Slip {
+    title: name.buyer.title,
+    detail: if name.decides is some(minute) { "at {time_of_day(minute)}" } else { "at goodbye" },
   }
 }

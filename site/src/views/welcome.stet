@@ -19,7 +19,7 @@ pub view Welcome() {
       <dd>"One answer will move him, and one will hurt. The clue is in his story."</dd>
       <dt>"Haggle, and he'll hold it"</dt>
       <dd>
-        "His word is good until the time that he names. But bid under half his price, and he'll take offense and promise nothing."
+        "His word is good until the time that he names, though another buyer may leave their name and wait it out. Bid under half his price, and he'll take offense and promise nothing."
       </dd>
     </dl>
     <p>

@@ -55,6 +55,22 @@
 .is-gone .tag { border-color: transparent; background: rgb(255 250 238 / 0.6); font-weight: 400 }
 .is-gone :global(svg) { opacity: 0.2; filter: grayscale(1) }
 
+/* A slip is pinned to the top of a thing, where it's clear of the tags. */
+.slip {
+  position: absolute;
+  top: 6%;
+  left: 50%;
+  padding: 0.1em 0.4em;
+  border-radius: 0.5em;
+  background: #5d3358;
+  color: #fff;
+  font: clamp(0.56rem, 1.3cqw, 0.85rem) / 1.15 var(--font-sans);
+  white-space: nowrap;
+  translate: -50% 0;
+}
+
+.slip b { display: block }
+
 .visitor { position: absolute; width: 5.2%; translate: -50% -96%; pointer-events: none; animation: arrive 0.9s }
 .visitor svg { display: block; width: 100%; overflow: visible; transform-origin: bottom; animation: sway 3s ease-in-out infinite alternate }
 
@@ -83,6 +99,7 @@
   .tag small { display: block; margin-top: -0.2em; font-size: 0.85em; line-height: 1.2 }
   .is-held .tag { translate: -50% -0.9em }
 
+  .slip { top: -8%; padding-inline: 0.15em; letter-spacing: -0.02em }
   .visitor { width: 6.4% }
   .thought { top: auto; bottom: 100% }
 }

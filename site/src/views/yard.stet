@@ -31,6 +31,7 @@ pub view Yard() {
 view Stall(thing: Thing) {
   live spot = spot_of(thing)
   live label = labels.label(game.sale, thing)
+  live slip = labels.slip(game.sale, thing)
 
   <button
     class="plain stall is-{@label.kind.name}"
@@ -38,7 +39,7 @@ view Stall(thing: Thing) {
     style.left="{@spot.x}%"
     style.top="{@spot.y}%"
     aria-label="The {thing.noun}"
-    aria-describedby="tag-{thing.name}"
+    aria-describedby="tag-{thing.name} slip-{thing.name}"
     aria-pressed={game.chosen == thing}
     on.click={game.choose(thing)}
   >
@@ -51,6 +52,9 @@ view Stall(thing: Thing) {
         <small>" held"</small>
       }
     </span>
+    if @slip is some(slip) {
+      <span class="slip" id="slip-{thing.name}">"{slip.title} " <b>{slip.detail}</b></span>
+    }
   </button>
 }
 

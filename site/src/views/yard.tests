@@ -1,5 +1,5 @@
 import test_tabs { css, open_tab, role }
-import ../helpers { ask, bid, buy, news, open_day, random_day, wait_turns }
+import ../helpers { ask, bid, buy, news, open_day, random_day, wait_turns, waits }
 import ../rules/day { Record }
 import ../rules/moves { Move }
 
@@ -35,7 +35,45 @@ test "an offer keeps another buyer off" {
   expect tab.is_visible("Buy for $15") and not tab.is_visible(role(:img, dealer))
 }
 
-test "so does making a thing too dear" {
+test "the lawn and the card show a name until its buyer has decided" {
+  tab = open_tab("/")
+  bid(tab, "The floor lamp", 35)
+  expect tab.count(css(".slip")) == 0
+  wait_turns(tab, 2)
+  expect tab.texts(css("#time, #tag-lamp, #slip-lamp, .rival")) == [
+    "1:50 pm",
+    "$15.75 held",  // His price has fallen below his offer of $16.
+    "Mrs. Vance at 1:55",
+    "Mrs. Vance's name is on it, to decide at 1:55.",
+  ]
+
+  is_renewed = each(false, true)
+  if is_renewed {
+    bid(tab, "The floor lamp", 35)
+    expect tab.texts(css("#slip-lamp, .rival"))
+      == ["Mrs. Vance at 2:45", "Mrs. Vance's name is on it, to decide at 2:45."]
+    wait_turns(tab, 2)
+  }
+
+  wait_turns(tab, 1)
+  expect not tab.has_text(css(".yard"), "Mrs. Vance") and tab.count(css(".rival")) == 0
+  expect tab.texts(css("#whereabouts"))
+    == ["Mrs. Vance bought it for {if is_renewed { "$14.75 at 2:45" } else { "$16.25 at 1:55" }}."]
+}
+
+test "a name on what's held until sundown says so, and its buyer takes the thing at goodbye" {
+  tab = open_day(Record { moves: [Move.buy(:lemon)] + waits(16) })
+  bid(tab, "The steamer trunk", 28)
+  wait_turns(tab, 1)
+  tab.click("Wait 10 minutes")
+  expect tab.texts(css(".slip, .rival"))
+    == ["Theo at goodbye", "Theo's name is on it, to decide when you say goodbye."]
+  expect not tab.is_disabled(css("#buy"))
+  for label in ["Say goodbye", "Go home"] { tab.click(label) }
+  expect news(tab) == ["Theo bought the steamer trunk for $7."]
+}
+
+test "making a thing too dear keeps another buyer off" {
   tab = open_tab("/")
   for name in ["The floor lamp", "The quilt", "The soup pot"] { ask(tab, name) }
   expect news(tab).has("Mrs. Vance wanted the floor lamp, but Amos wouldn't part with it.")
