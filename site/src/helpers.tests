@@ -29,7 +29,7 @@ pub fn first_saturday(moves: List<Move>) -> Sale {
 pub fn waits(count: Size) -> List<Move> { List.filled(count, Move.wait) }
 
 // A whole day of random moves. They keep to a few things, so that they often meet on the same one,
-// and now and then there's a fair bid for what another buyer is after.
+// and now and then there's a deal, or a fair bid for what another buyer is after.
 pub fn random_day(seed: u32) -> Day {
   var rng = random.new(seed), record = Record { saturday: seed }
   var sale = record.replay().sale
@@ -39,7 +39,8 @@ pub fn random_day(seed: u32) -> Day {
     wanted = sale.visits.filter(
       visit => visit.is_under_way(sale.minute) or sale.name_on(visit.thing) is not none
     )
-    move: Move = match rng.below(11) {
+    deals = Thing.all.map(it => Move.sell_to_other(it)).filter(deal => sale.refusal(deal) is none)
+    move: Move = match rng.below(13) {
       0 | 1 => :ask(thing)
       2 | 3 => :tell(thing, :fond)
       4 => :tell(thing, Use.all[rng.below(3)])
@@ -48,6 +49,7 @@ pub fn random_day(seed: u32) -> Day {
       8 => :give_back(thing)
       9 if rng.choice(wanted) is some(visit) =>
         :bid(visit.thing, Bid(1 + sale.price(visit.thing).total / 2))
+      10 | 11 => rng.choice(deals) else :sell_to_other(thing)
       else => :wait
     }
 

@@ -73,7 +73,7 @@ test "the day ends, and the other buyers paid for all that they took" (seed: u32
   expect sale.is_over
   for buyer in [Person.dealer, Person.nurse, Person.boy] {
     for thing in sale.things_in(:home(buyer)) {
-      expect sale.ledger.payment_for(thing)?.payer == buyer
+      expect (sale.ledger.deal_in(thing)?.buyer else sale.ledger.payment_for(thing)?.payer) == buyer
     }
   }
 

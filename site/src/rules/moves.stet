@@ -11,6 +11,7 @@ pub type Move =
   | give_back(Thing)
   | wait
   | say_goodbye
+  | sell_to_other(Thing)
 
 pub type Refusal =
   | closed
@@ -21,17 +22,20 @@ pub type Refusal =
   | too_dear
   | too_poor
   | unheard
+  | unwanted
 
 pub const minutes_to_ask = 20
 pub const minutes_to_tell = 5
 pub const minutes_to_bid = 10
+pub const minutes_to_deal = 10
 pub const minutes_to_wait = 20
 
-// Paying takes no time, so the price that the player sees is the price that they pay.
+// Paying Amos takes no time, so the price that the player sees is the price that they pay.
 pub table minutes_for(move: Move) -> Size {
   :ask(_)                                  => minutes_to_ask
   :tell(_, _)                              => minutes_to_tell
   :bid(_, _)                               => minutes_to_bid
+  :sell_to_other(_)                        => minutes_to_deal
   :wait                                    => minutes_to_wait
   :buy(_) or :give_back(_) or :say_goodbye => 0
 }

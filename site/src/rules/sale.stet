@@ -1,7 +1,7 @@
 // One afternoon's sale. `play` is the only way to change it.
 import ./clock { Minute, sundown }
 import ./haggling { Bid, Offer, Reply, bids_per_thing, minutes_held, offered, trust_for_an_insult }
-import ./ledger { Ledger, Payment }
+import ./ledger { Deal, Ledger, Payment }
 import ./lot { Lot, Place, Use }
 import ./money { Coins }
 import ./moves { Move, Refusal, minutes_for, minutes_to_bid }
@@ -12,6 +12,8 @@ import ./visits { Name, Visit, name_behind }
 
 const first_trust = 2
 const trust_for_giving_back = 3
+const trust_for_selling = -2
+const trust_for_a_broken_word = -6
 
 // With this much trust, he sells even what is too dear, if he likes what it will be used for.
 pub const trust_to_let_go = 10
@@ -143,6 +145,33 @@ fn Sale.stranger_price(self, thing: Thing) -> Coins {
   price.price(thing.tag, @minute, 0, thing.feeling(@told)).total
 }
 
+// The deal that another buyer would make in this thing right now, if there were the time and the
+// money.
+pub fn Sale.deal_on_offer(self, thing: Thing) -> Deal? {
+  if @ledger.deal_in(thing) is not none or @place(thing) != :home(:you) { return none }
+
+  visit = try @visits.first_where(visit => visit.thing == thing and visit.arrives <= @minute)
+  Deal { seller: :you, buyer: visit.buyer, thing, coins: @stranger_price(thing), minute: @minute }
+}
+
+fn Sale.deal_refusal(self, thing: Thing) -> Refusal? {
+  if @ledger.deal_in(thing) is not none { return :already_done }
+  deal = @deal_on_offer(thing) else return :unwanted
+  if deal.coins > @ledger.purse(deal.buyer) { :too_poor } else { none }
+}
+
+// The player gave their word on a thing if the use that they named for it moved him.
+pub fn Sale.has_word_on(self, thing: Thing) -> Bool { @lot(thing).use == :fond }
+
+pub fn Sale.trust_for_selling(self, thing: Thing) -> Int {
+  if @has_word_on(thing) { trust_for_a_broken_word } else { trust_for_selling }
+}
+
+// The first thing that the player sold in spite of their word.
+pub fn Sale.broken_word(self) -> Thing? {
+  @ledger.deals.first_where(deal => deal.seller == :you and @has_word_on(deal.thing))?.thing
+}
+
 // Why this move can't be made, or none if it can.
 pub fn Sale.refusal(self, move: Move) -> Refusal? {
   if @is_over { return :closed }
@@ -158,8 +187,9 @@ pub fn Sale.refusal(self, move: Move) -> Refusal? {
     :bid(_, bid) if bid > @purse() => :too_poor
     :buy(thing) if @offer(thing) is none and not @will_part_with(thing) => :too_dear
     :buy(thing) if @cost(thing) > @purse() => :too_poor
-    :give_back(thing) if @place(thing) != :home(:you) => :gone
+    :give_back(thing) | :sell_to_other(thing) if @place(thing) != :home(:you) => :gone
     :give_back(thing) if not @told.has(thing) => :unheard
+    :sell_to_other(thing) => @deal_refusal(thing)
     :say_goodbye if @minute < sundown => :too_early
     else => none
   }
@@ -206,6 +236,7 @@ pub fn Sale.play(edit self, move: Move) {
     :bid(thing, bid) => @haggle(thing, bid)
     :buy(thing) => @sell(Payment { payer: :you, thing, coins: @cost(thing), minute: @minute })
     :give_back(thing) => @take_back(thing)
+    :sell_to_other(thing) => @make_deal(thing)
     :wait => {}
     :say_goodbye => {
       @call_names(none)
@@ -295,6 +326,13 @@ fn Sale.sell(edit self, payment: Payment) {
   @ledger.pay(payment)
 }
 
+fn Sale.make_deal(edit self, thing: Thing) {
+  deal = @deal_on_offer(thing) else panic("a deal that isn't on offer is refused")
+  @lots[Int(thing)].place = :home(deal.buyer)
+  @ledger.settle(deal)
+  @change_trust(@trust_for_selling(thing))
+}
+
 // It's a gift, so the player's money stays in the tin.
 fn Sale.take_back(edit self, thing: Thing) {
   proved require @place(thing) == :home(:you)
@@ -307,11 +345,11 @@ fn Sale.take_back(edit self, thing: Thing) {
 // for.
 pub fn Sale.present(self) -> Thing? {
   claim if result is some(thing) { @place(thing) == :lawn and @lot(thing).use == :fond }
-  claim if result is none and @trust >= trust_for_a_present {
+  claim if result is none and @trust >= trust_for_a_present and @broken_word() is none {
     every thing: Thing { @place(thing) != :lawn or @lot(thing).use != :fond }
   }
 
-  if @trust < trust_for_a_present { return none }
+  if @trust < trust_for_a_present or @broken_word() is not none { return none }
   @things_in(:lawn).filter(thing => @lot(thing).use == :fond).max_by(thing => thing.tag)
 }
 

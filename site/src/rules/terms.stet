@@ -3,6 +3,7 @@
 import ./haggling { Bid }
 import ./lot { Lot }
 import ./moves { Move }
+import ./people { Person }
 import ./promises { played }
 import ./sale { Sale }
 import ./stated_price { stated_price }
@@ -52,6 +53,7 @@ pub proof fn trust_is_as_stated(sale: Sale, move: Move) {
     :tell(_, :sore) => -3
     :bid(thing, bid) => if is_insult(sale, thing, bid) { -2 } else { 0 }
     :give_back(_) => 3
+    :sell_to_other(thing) => if sale.lot(thing).use == :fond { -6 } else { -2 }
     :buy(_) | :wait | :say_goodbye => 0
   }
 
@@ -64,7 +66,7 @@ pub proof fn time_is_as_stated(sale: Sale, move: Move) {
 
   spec minutes = match move {
     :ask(_) | :wait => 20
-    :bid(_, _) => 10
+    :bid(_, _) | :sell_to_other(_) => 10
     :tell(_, _) => 5
     :buy(_) | :give_back(_) | :say_goodbye => 0
   }
@@ -153,11 +155,24 @@ pub proof fn moves_are_as_stated(sale: Sale, move: Move) {
     :buy(thing) => (is_for_sale(sale, thing) or sale.offer(thing) is not none)
       and owed(sale, thing) <= sale.purse()
     :give_back(thing) => sale.place(thing) == :home(:you) and sale.told.has(thing)
+    :sell_to_other(thing) => has_time
+      and sale.place(thing) == :home(:you)
+      and is_undealt(sale, thing)
+      and who_came_for(sale, thing) is some(buyer)
+      and price_at(thing, sale.minute, 0, sale.told) <= sale.ledger.purse(buyer)
     :wait => has_time
     :say_goodbye => not has_time
   }
 
   claim (sale.refusal(move) is none) == (is_allowed and not sale.is_over)
+}
+
+pub spec fn is_undealt(sale: Sale, thing: Thing) -> Bool {
+  every deal in sale.ledger.deals { deal.thing != thing }
+}
+
+pub spec fn who_came_for(sale: Sale, thing: Thing) -> Person? {
+  sale.visits.first_where(visit => visit.thing == thing and visit.arrives <= sale.minute)?.buyer
 }
 
 spec fn is_at_hand(sale: Sale, thing: Thing) -> Bool { sale.place(thing) is :lawn | :home(:you) }

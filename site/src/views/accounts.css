@@ -4,6 +4,7 @@
 .purses { display: grid; grid-template-columns: repeat(auto-fit, minmax(9rem, 1fr)); gap: 0.75rem 1.25rem; margin: 0; padding: 0; list-style: none }
 .purses li { display: grid; align-content: start; margin: 0 }
 .purses small { color: var(--faded); font: italic 0.95rem / 1.25 var(--font-heading) }
+.balance { color: var(--faded); font-size: 0.82rem }
 .tin span { color: #8f3722; font-weight: 700 }
 
 details { margin: 0; border: 0; border-top: 1px dashed var(--rule) }

@@ -59,11 +59,15 @@ pub view Accounts() {
 
 view Purse(person: Person) {
   live left = game.sale.ledger.purse(person)
+  live account = game.sale.ledger.account(person)
   live bought = game.sale.things_in(:home(person))
 
   <li>
     <b>{person.title}</b>
-    <span>"spent {dollars(brought_by(person) - @left)} of {dollars(brought_by(person))}"</span>
+    <span>"paid {dollars(@account.paid)}, took in {dollars(@account.took_in)}"</span>
+    <span class="balance">
+      "came with {dollars(brought_by(person))}, left with {dollars(@left)}"
+    </span>
     if person != :you { <small>{what_became_of(person, @bought)}</small> }
   </li>
 }

@@ -91,11 +91,15 @@ test "the same Saturday has the same buyers, and another has others" {
 test "the accounts have every thing once, and the purses add up to the tin" {
   tab = end_of_day([:buy(:pot)])
   expect tab.texts(css(".purses span")) == [
-    "spent $11.50 of $30",
-    "spent $40.75 of $80",  // The lamp is $16.50, the quilt $16.50 and the painting $7.75.
+    "paid $11.50, took in $0",
+    "came with $30, left with $18.50",
+    "paid $40.75, took in $0",  // The lamp is $16.50, the quilt $16.50 and the painting $7.75.
+    "came with $80, left with $39.25",
     // The armchair is $24 and the bed $33, which leaves too little for the table.
-    "spent $57 of $60",
-    "spent $13 of $14",  // The lemon tree is $8 and the moon lamp $5.
+    "paid $57, took in $0",
+    "came with $60, left with $3",
+    "paid $13, took in $0",  // The lemon tree is $8 and the moon lamp $5.
+    "came with $14, left with $1",
     "holds $122.25",
   ]
   expect drawn_in(tab, ".curb")
@@ -145,14 +149,22 @@ test "after a busy day, the rooms, the curb and the accounts show each thing whe
   expect drawn_in(tab, "#room-amos .room") == sale.things_in(:home(:amos))
   expect drawn_in(tab, ".curb") == sale.things_in(:curb)
 
-  // What each person spent is added up from the payments, where the page reads their purse.
-  payments = sale.ledger.payments
-  purses = [(Person.you, 30), (Person.dealer, 80), (Person.nurse, 60), (Person.boy, 14)].map(
-    ((person, brought)) => {
-      spent = payments.filter(payment => payment.payer == person).sum(payment => payment.coins)
-      "spent {dollars(spent)} of ${brought}"
-    }
-  )
+  // What each person paid is added up from the books, where the page works it out from their purse.
+  (payments, deals) = (sale.ledger.payments, sale.ledger.deals)
+  var purses = List<Text>()
+  for (person, brought) in [
+    (Person.you, 30),
+    (Person.dealer, 80),
+    (Person.nurse, 60),
+    (Person.boy, 14),
+  ] {
+    paid = payments.filter(payment => payment.payer == person).sum(payment => payment.coins)
+      + deals.filter(deal => deal.buyer == person).sum(deal => deal.coins)
+    taken = deals.filter(deal => deal.seller == person).sum(deal => deal.coins)
+    purses.push("paid {dollars(paid)}, took in {dollars(taken)}")
+    purses.push("came with ${brought}, left with {dollars(brought * 4 - paid + taken)}")
+  }
+
   expect tab.texts(css(".purses span"))
     == purses + ["holds {dollars(payments.sum(payment => payment.coins))}"]
 

@@ -6,14 +6,25 @@ import ../rules/haggling { Bid, Offer }
 import ../rules/lot { Use }
 import ../rules/money { dollars }
 import ../rules/moves { minutes_to_wait }
+import ../rules/people { Person }
 import ../rules/sale { Sale, trust_to_let_go }
 import ../rules/things { Thing }
 import ./news
 import ./phrases { the }
 import ./stories
 import ./uses
+import ./voices
 
-pub data Scene { deed: Text, speech: Text, mood: Mood, news: List<Text> = [] }
+// In a deal, it's another buyer who speaks, and `reaction` is what Amos says to that. The mood is
+// always his.
+pub data Scene {
+  deed: Text,
+  speaker: Person = :amos,
+  speech: Text,
+  reaction: Text? = none,
+  mood: Mood,
+  news: List<Text> = [],
+}
 
 pub fn opening(sale: Sale) -> Scene {
   Scene {
@@ -40,6 +51,7 @@ pub fn scene(turn: Turn) -> Scene {
       speech: "But you paid for that. You've nothing to spare, I've seen your purse. Well. Well, now. Put it with my coat.",
       mood: :wistful,
     }
+    :sell_to_other(thing) => selling(turn.after, thing)
     :wait => small_talk(turn.after)
     :say_goodbye => farewell(turn.after)
   }
@@ -101,8 +113,31 @@ fn purchase(sale: Sale, thing: Thing) -> Scene {
   Scene { deed, speech, mood }
 }
 
+fn selling(sale: Sale, thing: Thing) -> Scene {
+  deal = sale.ledger.deal_in(thing) else panic("the turn made this deal")
+  amount = dollars(deal.coins)
+  (reaction, mood): (Text, Mood) = if sale.has_word_on(thing) {
+    ("You told me what it was for. I'd been picturing it.", :hurt)
+  } else {
+    ("Well, it's yours to sell. I hadn't known there'd be two sales on my lawn.", :guarded)
+  }
+
+  Scene {
+    deed: "You sell {the(thing)} to {deal.buyer.title} for {amount}.",
+    speaker: deal.buyer,
+    speech: voices.on_buying(deal.buyer, amount),
+    reaction,
+    mood,
+  }
+}
+
 fn farewell(sale: Sale) -> Scene {
-  (speech, mood): (Text, Mood) = if sale.present_given() is some(thing) {
+  (speech, mood): (Text, Mood) = if sale.broken_word() is some(thing) {
+    (
+      "You told me what {the(thing)} was for, and I believed you. I expect you needed the money. Well. There's the van.",
+      :hurt,
+    )
+  } else if sale.present_given() is some(thing) {
     (
       "Wait. Take {the(thing)}. No, put that away, it isn't for sale. It's just going where it ought to. You'll write and tell me how it's getting on.",
       :wistful,

@@ -1,4 +1,4 @@
-import ../helpers { quiet_day, random_day }
+import ../helpers { quiet_day, random_day, waits }
 import ../rules/day { Record }
 import ../rules/moves { Move }
 
@@ -86,7 +86,20 @@ fn expect_true_goodbye(turns: [Turn]) {
   heard = turns.filter(turn => turn.move is :ask(_)).map(turn => scene(turn).speech)
   last = turns[turns.size - 1]
   goodbye = scene(last)
-  is_warm = last.after.present_given() is none and last.after.trust >= 10 and not heard.is_empty()
+  betrayed = turns.filter_map(turn => {
+    :sell_to_other(thing) = turn.move else return none
+    if turns.any(other => other.move == :tell(thing, :fond)) { thing } else { none }
+  })
+
+  expect (goodbye.mood == :hurt) == not betrayed.is_empty()
+  if betrayed.first() is some(thing) {
+    expect goodbye.speech.starts_with("You told me what the {thing.noun} was for")
+  }
+
+  is_warm = betrayed.is_empty()
+    and last.after.present_given() is none
+    and last.after.trust >= 10
+    and not heard.is_empty()
   expect (goodbye.mood == :easy) == is_warm
   expect goodbye.speech.contains("her name")
     == (is_warm and heard.any(story => story.contains("Ida")))
@@ -135,4 +148,25 @@ test "waiting never gets the same remark twice" (seed: u32) {
   remarks_made =
     random_day(seed).turns.filter(turn => turn.move == :wait).map(turn => scene(turn).speech)
   expect Set.of(remarks_made).size == remarks_made.size
+}
+
+test "a sale is told with its buyer and its price, and Amos is hurt only by a broken word" (
+  seed: u32,
+) {
+  for turn in random_day(seed).turns {
+    :sell_to_other(thing) = turn.move else continue
+    :home(buyer) = turn.after.place(thing) else panic("it has no home")
+    (said, amount) = (scene(turn), dollars(turn.after.purse() - turn.before.purse()))
+    expect said.deed == "You sell the {thing.noun} to {buyer.title} for {amount}."
+    expect said.speaker == buyer and said.speech.contains(amount) and said.reaction is not none
+    expect (said.mood == :hurt) == (turn.before.lot(thing).use == :fond)
+  }
+}
+
+test "his goodbye names the first thing that was sold against the player's word" {
+  (first, second) = each((Thing.lamp, Thing.lemon), (Thing.lemon, Thing.lamp))
+  bought: List<Move> = [:buy(:lamp), :buy(:lemon), :tell(:lamp, :fond), :tell(:lemon, :fond)]
+  sales: List<Move> = [:sell_to_other(first), :sell_to_other(second)]
+  goodbye = scene_after(bought + waits(3) + sales + waits(14) + [Move.say_goodbye])
+  expect goodbye.speech.contains(first.noun) and not goodbye.speech.contains(second.noun)
 }
