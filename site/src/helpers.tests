@@ -39,7 +39,9 @@ pub fn random_day(seed: u32) -> Day {
     wanted = sale.visits.filter(
       visit => visit.is_under_way(sale.minute) or sale.name_on(visit.thing) is not none
     )
-    deals = Thing.all.map(it => Move.sell_to_other(it)).filter(deal => sale.refusal(deal) is none)
+    deals = Thing.all
+      .flat_map(it => [Move.sell_to_other(it), Move.buy_from_other(it)])
+      .filter(deal => sale.refusal(deal) is none)
     move: Move = match rng.below(13) {
       0 | 1 => :ask(thing)
       2 | 3 => :tell(thing, :fond)
@@ -49,7 +51,8 @@ pub fn random_day(seed: u32) -> Day {
       8 => :give_back(thing)
       9 if rng.choice(wanted) is some(visit) =>
         :bid(visit.thing, Bid(1 + sale.price(visit.thing).total / 2))
-      10 | 11 => rng.choice(deals) else :sell_to_other(thing)
+      10 => rng.choice(deals) else :sell_to_other(thing)
+      11 => rng.choice(deals) else :buy_from_other(thing)
       else => :wait
     }
 

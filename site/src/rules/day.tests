@@ -113,3 +113,126 @@ test "a save that has lost any one character, or its end, has all its moves or c
     }
   }
 }
+
+// The other buyers and the money, written from the ticket's words. It takes only Amos's own offers
+// and prices to the player from the rules, which the tests above check.
+type Model {
+  purses: List<Int> = [120, 0, 320, 240, 56],
+  tin: Int = 0,
+  owners: Map<Thing, Person> = Map(),
+  paid: Map<Thing, Int> = Map(),
+  dealt: List<Thing> = [],
+  asked: List<Thing> = [],
+  held_until: Map<Thing, Int> = Map(),
+  // Each buyer's next look at a thing, and whether their name is on it until then.
+  looks: List<Look>,
+}
+
+data Look { buyer: Person, thing: Thing, minute: Int, is_named: Bool = false }
+
+fn Model.buy(edit self, buyer: Person, thing: Thing, coins: Int) {
+  @purses[Int(buyer)] -= coins
+  @tin += coins
+  @owners[thing] = buyer
+  @paid[thing] = coins
+  @looks.retain(look => look.thing != thing)
+}
+
+// Takes each look that's due by `end`, with the earliest first. 7:05 stands for the goodbye.
+fn Model.run_until(edit self, end: Int) {
+  while @looks.filter(look => look.minute <= end).min_by(look => look.minute) is some(look) {
+    (buyer, thing) = (look.buyer, look.thing)
+    @looks.retain(other => other.thing != thing)
+    coins = plain_price(thing, min(look.minute, 360), 0, @asked)
+    stories = @asked.count(other => other.memory == thing.memory or other.memory == thing.echo)
+    if @held_until.get(thing) is some(until) and look.minute <= until {
+      @looks.push(Look { buyer, thing, minute: until + 5, is_named: true })
+    } else if stories < thing.dear_at and coins <= @purses[Int(buyer)] {
+      @buy(buyer, thing, coins)
+    }
+  }
+}
+
+// The seller, the buyer and the price, if a deal can be made in this thing now.
+fn Model.deal(self, sale: Sale, thing: Thing) -> (Person, Person, Int)? {
+  owner = try @owners.get(thing)
+  if owner == :amos or @dealt.has(thing) or sale.minute == 360 { return none }
+
+  visit = try sale.visits.first_where(it => it.thing == thing and it.arrives <= sale.minute)
+  halves = if @asked.has(thing) and owner != :dealer { 1 } else { 3 }
+  (buyer, coins) = if owner == :you {
+    (visit.buyer, plain_price(thing, sale.minute, 0, @asked))
+  } else {
+    (Person.you, (try @paid.get(thing)) * halves / 2)
+  }
+
+  if coins <= @purses[Int(buyer)] { (owner, buyer, coins) } else { none }
+}
+
+fn Model.follow(edit self, turn: Turn) {
+  match turn.move {
+    :ask(thing) => @asked.push(thing)
+    :buy(thing) => @buy(:you, thing, turn.before.cost(thing))
+    :give_back(thing) => @owners[thing] = :amos
+    :bid(thing, bid) if turn.before.reply(thing, bid) != :insulted => {
+      until = min(turn.before.minute + 50, 360)
+      @held_until[thing] = until
+      for edit look in @looks {
+        if look.thing == thing and look.is_named { look.minute = until + 5 }
+      }
+    }
+    :sell_to_other(thing) | :buy_from_other(thing) => {
+      (seller, buyer, coins) = @deal(turn.before, thing) else panic("no such deal")
+      @purses[Int(buyer)] -= coins
+      @purses[Int(seller)] += coins
+      @owners[thing] = buyer
+      @dealt.push(thing)
+    }
+    else => {}
+  }
+
+  @run_until(if turn.move == :say_goodbye { 365 } else { turn.after.minute })
+}
+
+test "the names, the deals, the purses and the owners all follow a plain model" (seed: u32) {
+  day = random_day(seed)
+  var model = Model {
+    looks: day.sale.visits.map(it => Look { buyer: it.buyer, thing: it.thing, minute: it.decides }),
+  }
+
+  for turn in day.turns {
+    model.follow(turn)
+    sale = turn.after
+    expect Person.all.map(person => sale.ledger.purse(person)) == model.purses
+    expect sale.ledger.tin == model.tin and model.purses.sum() + model.tin == 184 * 4
+    for thing in Thing.all {
+      if model.owners.get(thing) is some(owner) {
+        expect sale.place(thing) == :home(owner)
+      } else {
+        expect sale.place(thing) == :lawn
+          or (sale.is_over and sale.ledger.payment_for(thing) is none)
+      }
+
+      named = model.looks.first_where(look => look.thing == thing and look.is_named)
+      expect sale.name_on(thing).map(name => (name.buyer, name.decides.map(it => Int(it)) else 365))
+        == named.map(look => (look.buyer, look.minute))
+
+      deal = model.deal(sale, thing)
+      expect (sale.refusal(:sell_to_other(thing)) is none) == (deal is some((:you, _, _)))
+      expect (sale.refusal(:buy_from_other(thing)) is none) == (deal is some((_, :you, _)))
+    }
+  }
+}
+
+test "random days often have names, both kinds of deal and a broken word" {
+  days = List.filled_by(40, seed => random_day(u32(seed)))
+  expect days.count(
+    day => day.turns.any(turn => Thing.all.any(thing => turn.after.name_on(thing) is not none))
+  ) >= 10
+  expect days.count(
+    day => day.sale.ledger.payments.any(it => it.payer != :you and it.minute == 360)
+  ) >= 1
+  expect days.count(day => day.sale.ledger.deals.any(deal => deal.seller == :you)) >= 10
+  expect days.count(day => day.sale.ledger.deals.any(deal => deal.buyer == :you)) >= 10
+  expect days.count(day => day.sale.broken_word() is not none) >= 3
+}

@@ -77,3 +77,49 @@ test "he gives no present after a broken word, however high his trust climbs" (i
   expect sale.trust == if is_sold { 18 } else { 20 }
   expect sale.things_in(:home(:you)) == if is_sold { [] } else { [:lamp, :records] }
 }
+
+test "what another buyer has bought can be had for half as much again, and is then the player's" {
+  expect first_saturday(waits(2)).refusal(:buy_from_other(:lamp)) == :gone
+
+  var sale = first_saturday(waits(3) + [Move.buy_from_other(:lamp)])
+  expect sale.minute == 70 and sale.trust == 2 and sale.needs_met() == [:light]
+  expect sale.purse() == 21 and sale.ledger.purse(:dealer) == 353 and sale.ledger.tin == 66
+  expect sale.refusal(:tell(:lamp, :fond)) is none
+
+  for move in [Move.ask(:lamp), Move.give_back(:lamp)] { sale.play(move) }
+  expect sale.trust == 6 and sale.place(:lamp) == :home(:amos)
+  expect sale.refusal(:buy_from_other(:lamp)) == :gone
+}
+
+test "its story halves what Mr. Ortega and Theo ask, and does nothing to Mrs. Vance" {
+  (first, thing, paid, asked) = each(
+    (Move.ask(:lemon), Thing.lemon, 38, 19),
+    (Move.wait, Thing.lemon, 32, 48),
+    (Move.wait, Thing.armchair, 96, 144),
+    (Move.ask(:armchair), Thing.armchair, 115, 57),
+    (Move.ask(:lamp), Thing.lamp, 79, 118),
+    (Move.ask(:rocker), Thing.armchair, 115, 172),  // That story is from one of its memories.
+  )
+  sale = first_saturday([first] + waits(5))
+  expect sale.ledger.payment_for(thing)?.coins == paid and sale.deal_on_offer(thing)?.coins == asked
+  expect sale.refusal(:buy_from_other(thing)) == if asked > 120 { some(:too_poor) } else { none }
+}
+
+test "a thing is in only one deal all day" {
+  expect first_saturday([:buy(:lamp), :sell_to_other(:lamp)]).refusal(:buy_from_other(:lamp))
+    == :already_done
+  expect first_saturday(waits(3) + [Move.buy_from_other(:lamp)]).refusal(:sell_to_other(:lamp))
+    == :already_done
+}
+
+test "naming a use for what was bought from another buyer breaks no word" {
+  sale = first_saturday(waits(3) + [Move.buy_from_other(:lamp), Move.tell(:lamp, :fond)])
+  expect sale.trust == 4 and sale.broken_word() is none
+}
+
+// Theo has $1 left when he decides on the trunk at 6:30, which is then $8.
+test "the money changes hands as a deal starts, so it counts for a decision during it" {
+  sale = first_saturday(waits(16) + [Move.buy_from_other(:lemon)])
+  expect sale.minute == 330 and sale.place(:trunk) == :home(:boy)
+  expect sale.ledger.purse(:boy) == 4 + 48 - 32
+}

@@ -12,6 +12,7 @@ pub type Move =
   | wait
   | say_goodbye
   | sell_to_other(Thing)
+  | buy_from_other(Thing)
 
 pub type Refusal =
   | closed
@@ -35,7 +36,7 @@ pub table minutes_for(move: Move) -> Size {
   :ask(_)                                  => minutes_to_ask
   :tell(_, _)                              => minutes_to_tell
   :bid(_, _)                               => minutes_to_bid
-  :sell_to_other(_)                        => minutes_to_deal
+  :sell_to_other(_) or :buy_from_other(_)  => minutes_to_deal
   :wait                                    => minutes_to_wait
   :buy(_) or :give_back(_) or :say_goodbye => 0
 }

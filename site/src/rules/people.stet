@@ -7,3 +7,6 @@ pub table Person | title: Str   | dollars: u8 {
   nurse          | "Mr. Ortega" | 60
   boy            | "Theo"       | 14
 }
+
+// Mrs. Vance is in the trade, and a thing's story is nothing to her.
+pub fn Person.is_moved_by_stories(self) -> Bool { self is :nurse | :boy }

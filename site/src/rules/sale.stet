@@ -148,10 +148,30 @@ fn Sale.stranger_price(self, thing: Thing) -> Coins {
 // The deal that another buyer would make in this thing right now, if there were the time and the
 // money.
 pub fn Sale.deal_on_offer(self, thing: Thing) -> Deal? {
-  if @ledger.deal_in(thing) is not none or @place(thing) != :home(:you) { return none }
+  if @ledger.deal_in(thing) is not none { return none }
+  match @place(thing) {
+    :home(:you) => {
+      visit = try @visits.first_where(visit => visit.thing == thing and visit.arrives <= @minute)
+      Deal {
+        seller: :you,
+        buyer: visit.buyer,
+        thing,
+        coins: @stranger_price(thing),
+        minute: @minute,
+      }
+    }
+    :home(seller) if seller != :amos => {
+      paid = (try @ledger.payment_for(thing)).coins
+      coins = if @story_moves(seller, thing) { paid / 2 } else { paid * 3 / 2 }
+      Deal { seller, buyer: :you, thing, coins, minute: @minute }
+    }
+    else => none
+  }
+}
 
-  visit = try @visits.first_where(visit => visit.thing == thing and visit.arrives <= @minute)
-  Deal { seller: :you, buyer: visit.buyer, thing, coins: @stranger_price(thing), minute: @minute }
+// The player passes on a thing's story, if they've heard it, to whoever they're buying it from.
+pub fn Sale.story_moves(self, seller: Person, thing: Thing) -> Bool {
+  @told.has(thing) and seller.is_moved_by_stories()
 }
 
 fn Sale.deal_refusal(self, thing: Thing) -> Refusal? {
@@ -189,7 +209,8 @@ pub fn Sale.refusal(self, move: Move) -> Refusal? {
     :buy(thing) if @cost(thing) > @purse() => :too_poor
     :give_back(thing) | :sell_to_other(thing) if @place(thing) != :home(:you) => :gone
     :give_back(thing) if not @told.has(thing) => :unheard
-    :sell_to_other(thing) => @deal_refusal(thing)
+    :buy_from_other(thing) if @place(thing) is not :home(:dealer | :nurse | :boy) => :gone
+    :sell_to_other(thing) | :buy_from_other(thing) => @deal_refusal(thing)
     :say_goodbye if @minute < sundown => :too_early
     else => none
   }
@@ -236,7 +257,7 @@ pub fn Sale.play(edit self, move: Move) {
     :bid(thing, bid) => @haggle(thing, bid)
     :buy(thing) => @sell(Payment { payer: :you, thing, coins: @cost(thing), minute: @minute })
     :give_back(thing) => @take_back(thing)
-    :sell_to_other(thing) => @make_deal(thing)
+    :sell_to_other(thing) | :buy_from_other(thing) => @make_deal(thing)
     :wait => {}
     :say_goodbye => {
       @call_names(none)
@@ -330,7 +351,7 @@ fn Sale.make_deal(edit self, thing: Thing) {
   deal = @deal_on_offer(thing) else panic("a deal that isn't on offer is refused")
   @lots[Int(thing)].place = :home(deal.buyer)
   @ledger.settle(deal)
-  @change_trust(@trust_for_selling(thing))
+  if deal.seller == :you { @change_trust(@trust_for_selling(thing)) }
 }
 
 // It's a gift, so the player's money stays in the tin.

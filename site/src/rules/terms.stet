@@ -1,6 +1,7 @@
 // The figures that README.md gives, proved for every sale and every move. They're written out here,
 // and not imported, so that a slip in one of the code's constants can't change both.
 import ./haggling { Bid }
+import ./ledger { Payment }
 import ./lot { Lot }
 import ./moves { Move }
 import ./people { Person }
@@ -54,7 +55,7 @@ pub proof fn trust_is_as_stated(sale: Sale, move: Move) {
     :bid(thing, bid) => if is_insult(sale, thing, bid) { -2 } else { 0 }
     :give_back(_) => 3
     :sell_to_other(thing) => if sale.lot(thing).use == :fond { -6 } else { -2 }
-    :buy(_) | :wait | :say_goodbye => 0
+    :buy(_) | :buy_from_other(_) | :wait | :say_goodbye => 0
   }
 
   claim played(sale, move).trust == max(0, min(sale.trust + change, 20))
@@ -66,7 +67,7 @@ pub proof fn time_is_as_stated(sale: Sale, move: Move) {
 
   spec minutes = match move {
     :ask(_) | :wait => 20
-    :bid(_, _) | :sell_to_other(_) => 10
+    :bid(_, _) | :sell_to_other(_) | :buy_from_other(_) => 10
     :tell(_, _) => 5
     :buy(_) | :give_back(_) | :say_goodbye => 0
   }
@@ -160,6 +161,11 @@ pub proof fn moves_are_as_stated(sale: Sale, move: Move) {
       and is_undealt(sale, thing)
       and who_came_for(sale, thing) is some(buyer)
       and price_at(thing, sale.minute, 0, sale.told) <= sale.ledger.purse(buyer)
+    :buy_from_other(thing) => has_time
+      and sale.place(thing) is :home(:dealer | :nurse | :boy)
+      and is_undealt(sale, thing)
+      and sale.ledger.payment_for(thing) is some(payment)
+      and their_price(sale, payment) <= sale.purse()
     :wait => has_time
     :say_goodbye => not has_time
   }
@@ -173,6 +179,12 @@ pub spec fn is_undealt(sale: Sale, thing: Thing) -> Bool {
 
 pub spec fn who_came_for(sale: Sale, thing: Thing) -> Person? {
   sale.visits.first_where(visit => visit.thing == thing and visit.arrives <= sale.minute)?.buyer
+}
+
+// What another buyer asks for a thing that they made this payment for.
+pub spec fn their_price(sale: Sale, payment: Payment) -> Int {
+  is_moved = sale.told.has(payment.thing) and payment.payer != :dealer
+  payment.coins * (if is_moved { 50 } else { 150 }) / 100
 }
 
 spec fn is_at_hand(sale: Sale, thing: Thing) -> Bool { sale.place(thing) is :lawn | :home(:you) }

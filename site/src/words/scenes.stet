@@ -52,6 +52,7 @@ pub fn scene(turn: Turn) -> Scene {
       mood: :wistful,
     }
     :sell_to_other(thing) => selling(turn.after, thing)
+    :buy_from_other(thing) => buying_from_other(turn.after, thing)
     :wait => small_talk(turn.after)
     :say_goodbye => farewell(turn.after)
   }
@@ -128,6 +129,18 @@ fn selling(sale: Sale, thing: Thing) -> Scene {
     speech: voices.on_buying(deal.buyer, amount),
     reaction,
     mood,
+  }
+}
+
+fn buying_from_other(sale: Sale, thing: Thing) -> Scene {
+  deal = sale.ledger.deal_in(thing) else panic("the turn made this deal")
+  (amount, has_story) = (dollars(deal.coins), sale.told.has(thing))
+  opening_words = if has_story { "You pass on its story, and buy" } else { "You buy" }
+  Scene {
+    deed: "{opening_words} {the(thing)} from {deal.seller.title} for {amount}.",
+    speaker: deal.seller,
+    speech: voices.on_selling(deal.seller, amount, has_story),
+    mood: :easy,
   }
 }
 

@@ -170,3 +170,28 @@ test "his goodbye names the first thing that was sold against the player's word"
   goodbye = scene_after(bought + waits(3) + sales + waits(14) + [Move.say_goodbye])
   expect goodbye.speech.contains(first.noun) and not goodbye.speech.contains(second.noun)
 }
+
+test "buying from another buyer is told with its price, and with its story only if that was heard" (
+  seed: u32,
+) {
+  for turn in random_day(seed).turns {
+    :buy_from_other(thing) = turn.move else continue
+    :home(seller) = turn.before.place(thing) else panic("it had no home")
+    (said, amount) = (scene(turn), dollars(turn.before.purse() - turn.after.purse()))
+    expect said.deed.ends_with("buy the {thing.noun} from {seller.title} for {amount}.")
+    expect said.deed.contains("its story") == turn.before.told.has(thing)
+    expect said.speaker == seller and said.speech.contains(amount) and said.reaction is none
+  }
+}
+
+test "no two buyers, and no two kinds of deal, have the same words" {
+  lines = [Person.dealer, Person.nurse, Person.boy].flat_map(person => {
+    [
+      voices.on_buying(person, "$1"),
+      voices.on_selling(person, "$1", false),
+      voices.on_selling(person, "$1", true),
+    ]
+  })
+
+  expect Set.of(lines).size == 9
+}

@@ -9,3 +9,18 @@ pub fn on_buying(buyer: Person, amount: Str) -> Text {
     :you | :amos => panic("only another buyer buys from the player")
   }
 }
+
+// `has_story` is whether the player has passed on what Amos told them about the thing.
+pub fn on_selling(seller: Person, amount: Str, has_story: Bool) -> Text {
+  match (seller, has_story) {
+    (:dealer, false) => "{amount}. It would be double that in my window, dear, so you may thank me."
+    (:dealer, true) =>
+      "How touching. They all have a story, dear. I have them printed on little cards. {amount}."
+    (:nurse, false) =>
+      "I'd sort of set my heart on it. But {amount} is a week of lunches, so go on."
+    (:nurse, true) => "He told you that? I hear a lot of those, on nights. It should be with somebody who knows. Call it {amount}."
+    (:boy, false) => "It's {amount} now. My sister says that's called business."
+    (:boy, true) => "Whoa. I didn't know it was a sad one. You can have it for {amount}, if you promise to be nice to it."
+    (:you | :amos, _) => panic("only another buyer sells to the player")
+  }
+}
