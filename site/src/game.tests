@@ -1,7 +1,7 @@
 import json
 import random
 import test_tabs { BrowserTab, css, open_tab }
-import ./helpers { open_day, open_save, random_day }
+import ./helpers { open_day, open_save, random_day, waits }
 
 with test_tabs
 
@@ -33,6 +33,8 @@ fn errands() -> List<Errand> {
       last: "Give it to him",
       next: card,
     },
+    Errand { moves: [:buy(:lamp)], presses: ["The floor lamp"], last: css("#deal"), next: card },
+    Errand { moves: waits(3), presses: ["The floor lamp"], last: css("#deal"), next: card },
     Errand { moves: [:wait], presses: ["Start the day over"], last: "Start over", next: lawn },
     Errand { moves: sundown, presses: ["Say goodbye"], last: "Go home", next: css(".ending") },
     Errand { moves: ending, last: "Live this Saturday again", next: lawn },

@@ -20,6 +20,7 @@ pub view Portrait(person: Person, mood: Mood = :easy) {
     class="portrait"
     viewBox={if person == :boy { "-24 -92 48 48" } else { "-24 -117 48 48" }}
     aria-hidden="true"
+    data-person={person.name}
     data-mood={mood.name}
   >
     <Figure person={person} mood={mood}/>

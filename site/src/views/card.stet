@@ -7,10 +7,12 @@ import ../rules/lot { Use }
 import ../rules/money { dollars }
 import ../rules/moves { minutes_to_ask, minutes_to_tell }
 import ../rules/things { Thing }
+import ../words/histories
 import ../words/phrases { when }
 import ../words/stories
 import ../words/uses
 import ./bargain { Bargain }
+import ./dealing { Dealing }
 import ./memories { Attachment }
 import ./move_button { MoveButton }
 
@@ -37,7 +39,7 @@ pub view Card(thing: Thing) {
       <Attachment thing={thing}/>
       <Working thing={thing}/>
     } else {
-      <p class="note" id="whereabouts">{whereabouts(thing)}</p>
+      <p class="note" id="whereabouts">{histories.provenance(game.sale, thing)}</p>
     }
     for visit in game.visitors.filter(visit => visit.thing == thing) key visit.arrives {
       <p class="note rival">
@@ -56,14 +58,8 @@ pub view Card(thing: Thing) {
     } else if game.can(:give_back(thing)) {
       <button on.click={game.give_back(thing)}>"Give it back to him"</button>
     }
+    <Dealing thing={thing}/>
   </section>
-}
-
-fn whereabouts(thing: Thing) -> Text {
-  payment = game.sale.ledger.payment_for(thing) else return ""
-  sold =
-    "{payment.payer.title} bought it for {dollars(payment.coins)} at {time_of_day(payment.minute)}"
-  if game.sale.place(thing) == :home(:amos) { "{sold}, and gave it back." } else { "{sold}." }
 }
 
 view Working(thing: Thing) {

@@ -8,10 +8,10 @@ pub view Talk() {
     class="panel talk"
     id="talk"
     tabindex="-1"
-    aria-label="What Amos says"
+    aria-label="What {game.scene.speaker.title} says"
     on.keydown.escape={game.put_down()}
   >
-    <Portrait person={:amos} mood={game.scene.mood}/>
+    <Portrait person={game.scene.speaker} mood={game.scene.mood}/>
     <div aria-live="polite">
       if game.was_press_dropped {
         <p class="note" id="dropped">
@@ -36,7 +36,16 @@ table left_out(moves: Size) -> Text {
 pub view Exchange(scene: Scene) {
   <div class="exchange">
     <p class="deed">{scene.deed}</p>
-    <p class="speech">"“{scene.speech}”"</p>
+    <p class="speech">
+      if scene.speaker != :amos { <b>"{scene.speaker.title}: "</b> }
+      "“{scene.speech}”"
+    </p>
+    if scene.reaction is some(reaction) {
+      <div class="reaction">
+        <Portrait person={:amos} mood={scene.mood}/>
+        <p class="speech"><b>"Amos: "</b>"“{reaction}”"</p>
+      </div>
+    }
     if not scene.news.is_empty() {
       <ul class="news">
         for i, item in scene.news key i {

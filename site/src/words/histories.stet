@@ -1,9 +1,9 @@
 // The history of each thing in the two rooms, as the ending tells it.
-import ../rules/clock { time_of_day }
-import ../rules/money { dollars }
+import ../rules/clock { Minute, time_of_day }
+import ../rules/money { Coins, dollars }
 import ../rules/sale { Sale }
 import ../rules/things { Thing }
-import ./phrases { the_list }
+import ./phrases { the_list, them }
 import ./uses
 
 // `arrival` is how it came to the room, `past` is what it was before, and `future` is what it is
@@ -31,9 +31,30 @@ pub fn in_his_room(sale: Sale) -> List<History> {
   })
 }
 
+// Who has bought this thing, in turn. It's empty if nobody has.
+pub fn provenance(sale: Sale, thing: Thing) -> Text {
+  payment = sale.ledger.payment_for(thing) else return ""
+  var told = "{payment.payer.title} bought it {sum_and_time(payment.coins, payment.minute)}"
+  if sale.ledger.deal_in(thing) is some(deal) {
+    act = if deal.seller == :you {
+      "sold it to {deal.buyer.title}"
+    } else {
+      "bought it from {them(deal.seller)}"
+    }
+
+    told.add(". You {act} {sum_and_time(deal.coins, deal.minute)}")
+  }
+
+  if sale.place(thing) == :home(:amos) { "{told}, and gave it back." } else { "{told}." }
+}
+
+fn sum_and_time(coins: Coins, minute: Minute) -> Text {
+  "for {dollars(coins)} at {time_of_day(minute)}"
+}
+
 fn purchase(sale: Sale, thing: Thing) -> Text? {
   payment = try sale.ledger.payment_for(thing)
-  "Bought for {dollars(payment.coins)} at {time_of_day(payment.minute)}"
+  "Bought {sum_and_time(payment.coins, payment.minute)}"
 }
 
 fn why_he_has(sale: Sale, thing: Thing) -> Text {

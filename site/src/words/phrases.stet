@@ -12,6 +12,12 @@ pub table their(person: Person) -> Str {
   :amos or :nurse or :boy => "his"
 }
 
+pub table them(person: Person) -> Str {
+  :you                    => "you"
+  :dealer                 => "her"
+  :amos or :nurse or :boy => "him"
+}
+
 // When the buyer who left this name will decide.
 pub fn when(name: Name) -> Text {
   if name.decides is some(minute) { "at {time_of_day(minute)}" } else { "when you say goodbye" }
