@@ -1,5 +1,6 @@
 // What the player can do, how long it takes, and why it might be refused.
 import ./haggling { Bid }
+import ./ledger { Deal }
 import ./lot { Use }
 import ./things { Thing }
 
@@ -13,6 +14,10 @@ pub type Move =
   | say_goodbye
   | sell_to_other(Thing)
   | buy_from_other(Thing)
+
+pub fn move_for(deal: Deal) -> Move {
+  if deal.seller == :you { :sell_to_other(deal.thing) } else { :buy_from_other(deal.thing) }
+}
 
 pub type Refusal =
   | closed

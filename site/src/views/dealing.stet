@@ -4,7 +4,7 @@ import ../game
 import ../rules/clock { sundown }
 import ../rules/ledger { Deal }
 import ../rules/money { dollars }
-import ../rules/moves { Move, minutes_to_deal }
+import ../rules/moves { minutes_to_deal, move_for }
 import ../rules/things { Thing }
 import ./move_button { MoveButton }
 
@@ -29,12 +29,6 @@ pub view Dealing(thing: Thing) {
 view Terms(deal: Deal) {
   live is_selling = deal.seller == :you
   live other = if @is_selling { deal.buyer } else { deal.seller }
-  live move: Move = if @is_selling {
-    :sell_to_other(deal.thing)
-  } else {
-    :buy_from_other(deal.thing)
-  }
-
   live lacking = deal.coins - game.sale.ledger.purse(deal.buyer)
 
   <div class="dealing" role="group" aria-labelledby="deal-title">
@@ -48,7 +42,7 @@ view Terms(deal: Deal) {
     if @is_selling {
       <p class="note dear" id="warning">{warning(deal.thing)}</p>
     }
-    <MoveButton move={@move} id="deal" aria-describedby="terms warning">
+    <MoveButton move={move_for(deal)} id="deal" aria-describedby="terms warning">
       if @lacking > 0 {
         "{if @is_selling { "{@other.title} is" } else { "You're" }} {dollars(@lacking)} short"
       } else if @is_selling {

@@ -1,6 +1,7 @@
 import test_tabs { BrowserTab, css, open_tab }
 import ../helpers { ask, bid, buy, news, open_day, wait_turns, waits }
 import ../rules/day { Record }
+import ../rules/moves { Move }
 
 with test_tabs
 

@@ -1,6 +1,7 @@
 // What's written on a thing's tag, and on the slip above it.
 import ../rules/clock { Minute, time_of_day }
 import ../rules/money { dollars }
+import ../rules/moves { move_for }
 import ../rules/sale { Sale }
 import ../rules/things { Thing }
 
@@ -36,13 +37,20 @@ pub fn label(sale: Sale, thing: Thing) -> Label {
   }
 }
 
-// A slip says what another buyer has to do with a thing.
-pub data Slip { title: Text, detail: Text }
+// A slip has the name of a buyer who is waiting for a thing, or a deal that can be made in it now.
+pub data Slip { title: Text, detail: Text, is_deal: Bool = false }
 
 pub fn slip(sale: Sale, thing: Thing) -> Slip? {
-  name = try sale.name_on(thing)
+  if sale.name_on(thing) is some(name) {
+    detail = if name.decides is some(minute) { "at {time_of_day(minute)}" } else { "at goodbye" }
+    return Slip { title: name.buyer.title, detail }
+  }
+
+  deal = try sale.deal_on_offer(thing)
+  if sale.refusal(move_for(deal)) is not none { return none }
   Slip {
-    title: name.buyer.title,
-    detail: if name.decides is some(minute) { "at {time_of_day(minute)}" } else { "at goodbye" },
+    title: if deal.seller == :you { "Sell" } else { "Buy" },
+    detail: dollars(deal.coins),
+    is_deal: true,
   }
 }

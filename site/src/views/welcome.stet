@@ -8,6 +8,7 @@ pub view Welcome() {
     <p>
       "Amos Tolliver has sixty years of furniture on his lawn. His wife, Ida, died in February, and he leaves tonight."
     </p>
+    <p class="start">"Pick anything on the lawn."</p>
     <dl>
       <dt>"Wait, and prices fall"</dt>
       <dd>"But other buyers are circling. The clock moves only when you do."</dd>
@@ -21,10 +22,13 @@ pub view Welcome() {
       <dd>
         "His word is good until the time that he names, though another buyer may leave their name and wait it out. Bid under half his price, and he'll take offense and promise nothing."
       </dd>
+      <dt>"Deal with the other buyers"</dt>
+      <dd>
+        "Buy what they've bought, or sell them what they came for, once for each thing. A story may soften them. But Amos sees you sell, and if its use moved him, you've broken your word."
+      </dd>
     </dl>
     <p>
       "At seven he keeps what he can't part with, and the rest goes to the curb. You're furnishing his room too."
     </p>
-    <p class="start">"Pick anything on the lawn."</p>
   </section>
 }

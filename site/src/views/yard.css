@@ -58,18 +58,21 @@
 /* A slip is pinned to the top of a thing, where it's clear of the tags. */
 .slip {
   position: absolute;
-  top: 6%;
+  top: 10%;
   left: 50%;
   padding: 0.1em 0.4em;
   border-radius: 0.5em;
   background: #5d3358;
   color: #fff;
-  font: clamp(0.56rem, 1.3cqw, 0.85rem) / 1.15 var(--font-sans);
+  font: clamp(0.56rem, 1.3cqw, 0.85rem) / 1.1 var(--font-sans);
+  text-align: center;
   white-space: nowrap;
   translate: -50% 0;
 }
 
-.slip b { display: block }
+.slip:not(.deal) b { display: block }
+.slip.deal { background: #f7cf6b; color: var(--ink); box-shadow: 0 0 0 1px var(--ink) }
+.is-gone:has(.deal) :global(svg) { opacity: 0.55; filter: none }
 
 .visitor { position: absolute; width: 5.2%; translate: -50% -96%; pointer-events: none; animation: arrive 0.9s }
 .visitor svg { display: block; width: 100%; overflow: visible; transform-origin: bottom; animation: sway 3s ease-in-out infinite alternate }
@@ -99,7 +102,12 @@
   .tag small { display: block; margin-top: -0.2em; font-size: 0.85em; line-height: 1.2 }
   .is-held .tag { translate: -50% -0.9em }
 
-  .slip { top: -8%; padding-inline: 0.15em; letter-spacing: -0.02em }
+  .slip { top: -6%; padding-inline: 0.15em; letter-spacing: -0.035em }
+  .slip b { display: block }
+  .slip:not(.deal) b { font-weight: 400 }
+
   .visitor { width: 6.4% }
-  .thought { top: auto; bottom: 100% }
+
+  /* It keeps to its own thing's side, and off the next thing's slip. */
+  .thought { top: auto; bottom: 100%; translate: -90% 0 }
 }

@@ -53,7 +53,9 @@ view Stall(thing: Thing) {
       }
     </span>
     if @slip is some(slip) {
-      <span class="slip" id="slip-{thing.name}">"{slip.title} " <b>{slip.detail}</b></span>
+      <span class="slip" class.deal={slip.is_deal} id="slip-{thing.name}">
+        "{slip.title} " <b>{slip.detail}</b>
+      </span>
     }
   </button>
 }

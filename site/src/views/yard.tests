@@ -109,6 +109,19 @@ test "a tag says on a phone too how long its offer lasts, or that the thing is h
   expect tab.is_visible(css("#tag-lamp small", text: "held"))
 }
 
+test "the lawn marks what can be sold or bought in a deal, until that's done or it's sundown" {
+  tab = open_day(Record { moves: [Move.buy(:lemon)] + waits(5) })
+
+  // The $20.50 that's left won't buy the lamp or the armchair, until the lemon tree is sold.
+  expect tab.texts(css(".slip")) == ["Sell $8.25"] and tab.count(css("#slip-lemon")) == 1
+  for label in ["The lemon tree", "Sell to Theo for $8.25"] { tab.click(label) }
+  expect tab.texts(css(".slip")) == ["Buy $24.75"] and tab.count(css("#slip-lamp")) == 1
+  wait_turns(tab, 12)
+  expect tab.count(css(".slip")) > 0
+  tab.click("Wait 10 minutes")
+  expect tab.count(css(".slip")) == 0
+}
+
 // These days stop when the most things are held, since those have the largest tags.
 fn busiest_moment(seed: u32) -> Record {
   turns = random_day(seed).turns
@@ -117,7 +130,7 @@ fn busiest_moment(seed: u32) -> Record {
   Record { saturday: seed, moves: turns[..=last].map(turn => turn.move) }
 }
 
-test "every screen fits the page, and shows all of each tag clear of the others" {
+test "every screen fits the page, and shows all of each tag and slip clear of the others" {
   set_time_limit(3m)
   neighbors: List<Move> = [
     :bid(:trunk, 65), :bid(:records, 105), :bid(:dinette, 109), :bid(:lemon, 33),
@@ -126,9 +139,17 @@ test "every screen fits the page, and shows all of each tag clear of the others"
   // These make the figures in the top bar as long as they get.
   long_figures = [Thing.bed, Thing.cot, Thing.pot, Thing.moon].map(thing => Move.tell(thing, :fond))
     + [Move.buy(:moon), Move.bid(:bed, 80)]
+
+  // On Saturday 223, these put the two longest names side by side, among things that can be dealt
+  // in.
+  names = waits(14)
+    + [Move.bid(:cot, 20), Move.bid(:bed, 80), Move.wait, Move.bid(:lamp, 27), Move.bid(:bed, 75)]
   record = each(
     Record { moves: neighbors },
     Record { moves: long_figures },
+    Record { saturday: 223, moves: names },
+    // On Saturday 261, Mr. Ortega stands between the bed and the name on the lamp.
+    Record { saturday: 261, moves: waits(14) + [Move.bid(:lamp, 30), Move.wait] },
     busiest_moment(1),
     busiest_moment(12),
     busiest_moment(3),
@@ -144,11 +165,16 @@ test "every screen fits the page, and shows all of each tag clear of the others"
     expect tab.texts(css(".tag")) == in_full
 
     yard = tab.bounding_box(css(".yard"))
-    tags = tab.bounding_boxes(css(".tag"))
+    tags = tab.bounding_boxes(css(".tag, .slip"))
     for i, tag in tags {
       expect yard.x <= tag.x and tag.x + tag.width <= yard.x + yard.width
       expect tag.y + tag.height <= yard.y + yard.height
       expect not tags[..i].any(other => other.overlaps(tag))
+    }
+
+    if tab.count(css(".slip")) == 0 or tab.count(css(".thought")) == 0 { continue }
+    for slip in tab.bounding_boxes(css(".slip")) {
+      expect not tab.bounding_boxes(css(".thought")).any(thought => thought.overlaps(slip))
     }
   }
 }

@@ -98,8 +98,12 @@ fn outcome(sale: Sale, buyer: Person, thing: Thing) -> Text {
 fn arrivals(turn: Turn) -> List<Text> {
   turn.after.visits
     .filter(visit => turn.before.minute < visit.arrives <= turn.after.minute)
-    .filter(visit => turn.after.place(visit.thing) == :lawn)
-    .map(eyeing)
+    .filter_map(visit => match turn.after.place(visit.thing) {
+      :lawn => some(eyeing(visit))
+      :home(:you) =>
+        some("{visit.buyer.title} has come for {the(visit.thing)}, and finds that it's yours.")
+      else => none
+    })
 }
 
 pub fn eyeing(visit: Visit) -> Text {

@@ -136,3 +136,10 @@ test "the last call is made at sundown, and not once the player has left" {
     == ["It's sundown. There's no more time to talk, but you can still buy before you say goodbye."]
   expect news_after(waits + [Move.say_goodbye]) == []
 }
+
+test "a buyer who comes for what's already the player's is announced, once" {
+  until_two = [Move.buy(:lemon)] + waits(3)
+  told = "Theo has come for the lemon tree, and finds that it's yours."
+  expect not news_after(until_two).has(told) and news_after(until_two + waits(1)) == [told]
+  expect not news_after(until_two + waits(2)).has(told)
+}
