@@ -10,6 +10,10 @@
 details { margin: 0; border: 0; border-top: 1px dashed var(--rule) }
 .books :global(:is(table, thead, th, tr:not(:hover) td)) { background: var(--paper) }
 
+/* Each owner has one line in each cell, so that the lines match across a row. */
+.stop { white-space: nowrap }
+.name { white-space: normal }
+
 @media (width < 560px) {
   .books :global(:is(th, td)) { padding-inline: 0.2rem; font-size: 0.78rem }
 }

@@ -3,25 +3,56 @@ import fields
 import extra/data_table
 import ../art/curb { Curb }
 import ../game
-import ../rules/clock { time_of_day }
+import ../rules/clock { Minute, sundown, time_of_day }
 import ../rules/ledger { brought_by }
 import ../rules/lot { Place }
-import ../rules/money { dollars }
+import ../rules/money { Coins, dollars }
 import ../rules/people { Person }
 import ../rules/things { Thing }
 import ../words/phrases { the_list }
 
-// The time and the price are kept as numbers, so that the table sorts them properly.
-data Entry { thing: Text, home: Text, minute: Int?, coins: Int? }
+// A thing's coming to one place. It has no price if it was a gift, and no time if it was left over.
+data Stop { place: Place, minute: Minute? = none, coins: Coins? = none }
+
+fn stops(thing: Thing) -> List<Stop> {
+  var route = List<Stop>()
+  if game.sale.ledger.payment_for(thing) is some(payment) {
+    route.push(Stop { place: :home(payment.payer), minute: payment.minute, coins: payment.coins })
+  }
+
+  if game.sale.ledger.deal_in(thing) is some(deal) {
+    route.push(Stop { place: :home(deal.buyer), minute: deal.minute, coins: deal.coins })
+  }
+
+  if game.day.turns.first_where(turn => turn.move == :give_back(thing)) is some(turn) {
+    route.push(Stop { place: :home(:amos), minute: turn.before.minute })
+  }
+
+  if game.sale.present_given() == thing { route.push(Stop { place: :home(:you), minute: sundown }) }
+  if route.is_empty() { [Stop { place: game.sale.place(thing) }] } else { route }
+}
+
+// The table sorts by where a thing ended up, and by the time and the price of its last sale.
+data Entry { id: Thing, thing: Text, home: Text, minute: Int?, coins: Int? }
 Entry is fields.Fields
 
 fn entry(thing: Thing) -> Entry {
-  payment = game.sale.ledger.payment_for(thing)
+  last_sale = stops(thing).last_where(stop => stop.coins is not none)
   Entry {
+    id: thing,
     thing: "The {thing.noun}",
     home: name_of(game.sale.place(thing)),
-    minute: payment?.minute,
-    coins: payment?.coins,
+    minute: last_sale?.minute,
+    coins: last_sale?.coins,
+  }
+}
+
+fn line(stop: Stop, field: Str, is_first: Bool) -> Text {
+  match field {
+    "home" => if is_first { name_of(stop.place) } else { "→ {name_of(stop.place)}" }
+    "minute" => stop.minute.map(minute => time_of_day(minute)) else "—"
+    _ if stop.coins is some(coins) => dollars(coins)
+    else => if stop.minute is none { "—" } else { "A gift" }
   }
 }
 
@@ -85,21 +116,19 @@ view Entries() {
   live columns = [
     data_table.column("thing", "Thing"),
     data_table.column("home", "Went to"),
-    data_table.column("minute", "Sold at", numeric: true),
+    data_table.column("minute", "When", numeric: true),
     data_table.column("coins", "Paid", numeric: true),
   ]
   live table = data_table.table(Thing.all.map(entry), row => row.thing, @columns)
 
   <data_table.Table table={@table} label="Where everything went" cards={false}>
     view cell(row, field) {
-      match field {
-        "minute" => {
-          if row.minute is some(minute) { "{time_of_day(minute)}" } else { "—" }
+      if field == "thing" {
+        <div class="name">{row.thing}</div>
+      } else {
+        for i, stop in stops(row.id) key i {
+          <div class="stop">{line(stop, field, i == 0)}</div>
         }
-        "coins" => {
-          if row.coins is some(coins) { "{dollars(coins)}" } else { "—" }
-        }
-        else => "{@table.cell_text(row, field)}"
       }
     }
   </data_table.Table>

@@ -1,5 +1,5 @@
 import test_tabs { BrowserTab, css, role }
-import ../helpers { open_day, random_day }
+import ../helpers { open_day, random_day, waits }
 import ../rules/day { Record }
 import ../rules/clock { time_of_day }
 import ../rules/money { dollars }
@@ -169,16 +169,75 @@ test "after a busy day, the rooms, the curb and the accounts show each thing whe
     == purses + ["holds {dollars(payments.sum(payment => payment.coins))}"]
 
   tab.click("All eighteen things, and what was paid")
+
+  // Each owner is found by watching the thing move, and each price by watching the buyer's books.
   var cells = List<Text>()
   for thing in Thing.all {
-    cells.push("The {thing.noun}")
-    cells.push(if sale.place(thing) is :home(owner) { owner.title } else { "The curb" })
-    if payments.first_where(payment => payment.thing == thing) is some(payment) {
-      cells.extend([time_of_day(payment.minute), dollars(payment.coins)])
-    } else {
-      cells.extend(["—", "—"])
+    var homes = List<Text>(), times = List<Text>(), prices = List<Text>()
+    for turn in day.turns.filter(turn => turn.before.place(thing) != turn.after.place(thing)) {
+      (before, after) = (turn.before, turn.after)
+      homes.push(if after.place(thing) is :home(owner) { owner.title } else { "The curb" })
+      (time, price): (Text, Text) = if turn.move is :sell_to_other(it) | :buy_from_other(it)
+          and it == thing {
+        (time_of_day(before.minute), dollars((after.purse() - before.purse()).abs()))
+      } else if before.place(thing) == :lawn and after.ledger.payment_for(thing) is some(payment) {
+        (time_of_day(payment.minute), dollars(payment.coins))
+      } else if turn.move == :give_back(thing) or after.place(thing) == :home(:you) {
+        (time_of_day(before.minute), "A gift")
+      } else {
+        ("—", "—")
+      }
+
+      times.push(time)
+      prices.push(price)
     }
+
+    cells.extend(["The {thing.noun}", homes.join(" → "), times.join(" "), prices.join(" ")])
   }
 
   expect tab.texts(css("tbody td")) == cells
+}
+
+fn lamp_row(tab: BrowserTab) -> List<Text> {
+  tab.click("All eighteen things, and what was paid")
+  tab.texts(css("tbody tr:nth-child(10) td"))
+}
+
+test "a thing that was bought from another buyer has each owner in its history" {
+  is_given = each(false, true)
+  gift: List<Move> = if is_given { [:ask(:lamp), :give_back(:lamp)] } else { [] }
+  tab = end_of_day(waits(3) + [Move.buy_from_other(:lamp)] + gift)
+  (room, end) = if is_given { ("#room-amos", ", and gave it back.") } else { ("#room-you", ".") }
+  expect drawn_in(tab, "{room} .room") == [:lamp]
+  expect tab.texts(css(".arrival"))
+    == ["Mrs. Vance bought it for $16.50 at 1:50. You bought it from her for $24.75 at 2:00{end}"]
+  expect tab.texts(css(".purses small"))[0]
+    == "Her shop window has the quilt and lake painting, at triple the price."
+  expect lamp_row(tab)
+    == if is_given {
+      ["The floor lamp", "Mrs. Vance → You → Amos", "1:50 2:00 2:30", "$16.50 $24.75 A gift"]
+    } else {
+      ["The floor lamp", "Mrs. Vance → You", "1:50 2:00", "$16.50 $24.75"]
+    }
+}
+
+test "a broken word gets no present, and the accounts have both sides of the deal" {
+  fond: List<Thing> = [
+    :cot, :stool, :pot, :percolator, :lantern, :rocker, :treadle, :china, :records,
+  ]
+  sold: List<Move> = [:tell(:lamp, :fond), :buy(:lamp), :sell_to_other(:lamp)]
+  tab = end_of_day(sold + fond.map(thing => Move.tell(thing, :fond)))
+  expect tab.texts(css("#trust")) == ["18 of 20"] and drawn_in(tab, "#room-you .room") == []
+  expect tab.has_text(css("#talk .speech"), "You told me what the floor lamp was for")
+  expect tab.texts(css(".purses span"))[..4] == [
+    "paid $16.50, took in $18",
+    "came with $30, left with $31.50",
+    "paid $42.25, took in $0",  // The quilt is $16.50 and the painting $7.75.
+    "came with $80, left with $37.75",
+  ]
+  expect lamp_row(tab) == ["The floor lamp", "You → Mrs. Vance", "1:05 1:05", "$16.50 $18"]
+
+  tab.resize(320, 568)
+  expect not tab.overflows_horizontally(css("html"))
+  expect tab.bounding_box(css("table")).width <= tab.bounding_box(css(".purses")).width + 24.0
 }

@@ -13,7 +13,7 @@ pub data History { key thing: Thing, arrival: Text, past: Text, future: Text }
 pub fn in_your_room(sale: Sale) -> List<History> {
   sale.things_in(:home(:you)).map(thing => History {
     thing,
-    arrival: purchase(sale, thing) else "His present to you, at sundown",
+    arrival: why_you_have(sale, thing),
     past: if sale.told.has(thing) { gist(thing) } else { "You never asked about it." },
     future: match sale.lot(thing).use {
       some(use) => uses.wording(thing, use).sequel
@@ -57,7 +57,13 @@ fn purchase(sale: Sale, thing: Thing) -> Text? {
   "Bought {sum_and_time(payment.coins, payment.minute)}"
 }
 
+fn why_you_have(sale: Sale, thing: Thing) -> Text {
+  if sale.ledger.deal_in(thing) is not none { return provenance(sale, thing) }
+  purchase(sale, thing) else "His present to you, at sundown"
+}
+
 fn why_he_has(sale: Sale, thing: Thing) -> Text {
+  if sale.ledger.deal_in(thing) is not none { return provenance(sale, thing) }
   if purchase(sale, thing) is some(bought) { return "{bought}, and given back" }
   "Kept, because you asked about {the_list(sale.told.filter(asked => thing.holds(asked.memory)))}"
 }
