@@ -20,7 +20,7 @@ spec fn paid_in_deals(deals: [Deal], person: Person) -> Int {
   deals.sum(deal => if deal.buyer == person { deal.coins } else { 0 })
 }
 
-fn taken_in(deals: [Deal], person: Person) -> Int {
+spec fn taken_in(deals: [Deal], person: Person) -> Int {
   deals.sum(deal => if deal.seller == person { deal.coins } else { 0 })
 }
 
@@ -60,7 +60,7 @@ pub fn Ledger.account(self, person: Person) -> Account {
   claim result.paid == paid_by(@payments, person) + paid_in_deals(@deals, person)
   claim result.took_in == taken_in(@deals, person)
 
-  took_in = taken_in(@deals, person)
+  took_in = @deals.sum(deal => if deal.seller == person { deal.coins } else { 0 })
   Account { paid: brought_by(person) + took_in - @purse(person), took_in }
 }
 

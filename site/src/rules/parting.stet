@@ -55,31 +55,45 @@ pub proof fn things_come_home_by_choice(sale: Sale, move: Move, thing: Thing) {
   require move != :say_goodbye
 
   spec (before, after) = (sale.place(thing), played(sale, move).place(thing))
-  claim if after == :home(:you) { before == after or move == :buy(thing) }
+  claim if after == :home(:you) {
+    before == after or move == :buy(thing) or move == :buy_from_other(thing)
+  }
+
   claim (after == :home(:amos))
     == (before == :home(:amos) or (move == :give_back(thing) and sale.refusal(move) is none))
 }
 
-spec fn could_be_present(sale: Sale, thing: Thing) -> Bool {
-  sale.trust >= 17 and sale.place(thing) == :lawn and sale.lot(thing).use == :fond
+// Whether the buyer whose name was on this thing has taken it.
+spec fn is_claimed(before: Sale, after: Sale, thing: Thing) -> Bool {
+  before.name_on(thing) is some(name) and after.place(thing) == :home(name.buyer)
 }
 
-spec fn is_given(before: Sale, after: Sale, thing: Thing) -> Bool {
+pub spec fn could_be_present(before: Sale, after: Sale, thing: Thing) -> Bool {
+  before.trust >= 17
+    and before.broken_word() is none
+    and before.place(thing) == :lawn
+    and before.lot(thing).use == :fond
+    and not is_claimed(before, after, thing)
+}
+
+pub spec fn is_given(before: Sale, after: Sale, thing: Thing) -> Bool {
   before.place(thing) == :lawn and after.place(thing) == :home(:you)
 }
 
-// At a trust of 17, he gives the unsold thing with the highest morning tag whose use moved him.
+// At a trust of 17, unless the player has broken their word, he gives the thing with the highest
+// morning tag whose use moved him, of those that are still unsold once the names have been called.
 pub proof fn the_present_is_the_best(sale: Sale, thing: Thing) {
   require sale.refusal(:say_goodbye) is none
 
   spec next = played(sale, :say_goodbye)
-  claim if could_be_present(sale, thing) {
-    sale.present() is some(given) and is_given(sale, next, given)
+  claim if could_be_present(sale, next, thing) {
+    next.present_given() is some(given) and is_given(sale, next, given)
   }
 
   claim if is_given(sale, next, thing) {
-    could_be_present(sale, thing)
-      and every other: Thing { not could_be_present(sale, other) or other.tag <= thing.tag }
+    could_be_present(sale, next, thing) and every other: Thing {
+      not could_be_present(sale, next, other) or other.tag <= thing.tag
+    }
   }
 }
 
@@ -89,9 +103,6 @@ pub proof fn the_present_is_named(sale: Sale, thing: Thing) {
 
   spec next = played(sale, :say_goodbye)
   claim (next.present_given() == thing) == is_given(sale, next, thing)
-
-  // No money changes hands at goodbye, so what's unpaid is just what has come from the lawn.
-  prove next.ledger.payments == sale.ledger.payments
 }
 
 // Of the rest, he keeps just what's too dear.
@@ -100,5 +111,6 @@ pub proof fn the_rest_is_kept_or_left(sale: Sale, thing: Thing) {
 
   spec next = played(sale, :say_goodbye)
   claim is_given(sale, next, thing)
+    or is_claimed(sale, next, thing)
     or next.place(thing) == if sale.is_dear(thing) { Place.home(:amos) } else { Place.curb }
 }

@@ -111,10 +111,14 @@ pub proof fn the_tag_is_the_price(sale: Sale, thing: Thing) {
   claim played(sale, :buy(thing)).place(thing) == :home(:you)
 }
 
-// The player loses no money except by buying, and no thing except by giving it back.
+// The player loses no money except by buying, gains none except by selling, and loses no thing
+// except by selling it or giving it back.
 pub proof fn nothing_is_taken_from_you(sale: Sale, move: Move, thing: Thing) {
-  claim move is :buy(_) or played(sale, move).purse() == sale.purse()
-  claim if sale.place(thing) == :home(:you) and move != :give_back(thing) {
+  claim move is :buy(_) | :buy_from_other(_) or played(sale, move).purse() >= sale.purse()
+  claim move is :sell_to_other(_) or played(sale, move).purse() <= sale.purse()
+  claim if sale.place(thing) == :home(:you)
+      and move != :give_back(thing)
+      and move != :sell_to_other(thing) {
     played(sale, move).place(thing) == :home(:you)
   }
 }

@@ -5,6 +5,12 @@ import ./ledger { Deal, Ledger, Payment }
 import ./lot { Lot, Place, Use }
 import ./money { Coins }
 import ./moves { Move, Refusal, minutes_for, minutes_to_bid }
+import ./parting { could_be_present, is_given }
+import ./passing_time {
+  has_decided, names_are_earned, names_are_settled, names_had_their_turn, offers_are_kept,
+  only_others_acted, only_visitors_acted, paid_by_names, paid_in_turn, visits_are_settled,
+  was_called,
+}
 import ./people { Person }
 import ./price { Price, Trust, full_trust, trust_for_asking }
 import ./things { Need, Thing, thing_count }
@@ -39,10 +45,27 @@ pub type Sale {
   claim every thing: Thing {
     if @lots[Int(thing)].offer is some(offer) { offer.until <= deadline(@minute) }
   }
-  // Whatever has been paid for is with its buyer, unless the player gave it back.
+  // A name is another buyer's, on an unsold thing that was held, and it never outlasts its minute.
+  claim every thing: Thing {
+    if @lots[Int(thing)].waiting is some(buyer) {
+      buyer is :dealer | :nurse | :boy
+        and @lots[Int(thing)].place == :lawn
+        and @lots[Int(thing)].offer is some(offer)
+        and (offer.until == 360 or @minute < min(offer.until + 5, 360))
+    }
+  }
+  // Whatever has been paid for is with its last buyer, unless the player gave it back.
   claim every payment in @ledger.payments {
-    @lots[Int(payment.thing)].place == :home(payment.payer)
-      or (payment.payer == :you and @lots[Int(payment.thing)].place == :home(:amos))
+    is_with(@lots, payment.thing, payment.payer)
+      or any deal in @ledger.deals { deal.thing == payment.thing }
+  }
+  claim every deal in @ledger.deals { is_with(@lots, deal.thing, deal.buyer) }
+  // A deal is between the player and another buyer, and its seller had bought the thing from Amos.
+  claim every deal in @ledger.deals {
+    (deal.seller, deal.buyer) is (:you, :dealer | :nurse | :boy) | (:dealer | :nurse | :boy, :you)
+      and any payment in @ledger.payments {
+        payment.thing == deal.thing and payment.payer == deal.seller
+      }
   }
   // Whatever is in a buyer's home was paid for, apart from one thing that the player may leave
   // with.
@@ -53,18 +76,27 @@ pub type Sale {
         and every other: Thing { other == thing or not is_unpaid(@lots, @ledger, other) }
     }
   }
-  // Nothing is paid for twice.
+  // Amos is paid for nothing twice, and nothing is in two deals.
   claim every later in 0..@ledger.payments.size {
     every earlier in 0..later {
       @ledger.payments[earlier].thing != @ledger.payments[later].thing
     }
   }
+  claim every later in 0..@ledger.deals.size {
+    every earlier in 0..later { @ledger.deals[earlier].thing != @ledger.deals[later].thing }
+  }
+
+spec fn is_with(lots: [Lot], thing: Thing, buyer: Person) -> Bool {
+  lots[Int(thing)].place == :home(buyer)
+    or (buyer == :you and lots[Int(thing)].place == :home(:amos))
+}
 
 // Whether a buyer has this thing without having paid for it.
 spec fn is_unpaid(lots: [Lot], ledger: Ledger, thing: Thing) -> Bool {
   lots[Int(thing)].place is :home(person)
     and person != :amos
     and not ledger.payments.any(payment => payment.thing == thing and payment.payer == person)
+    and not ledger.deals.any(deal => deal.thing == thing and deal.buyer == person)
 }
 
 pub fn Sale.new(take visits: List<Visit>) -> Sale {
@@ -141,8 +173,8 @@ pub fn Sale.name_on(self, thing: Thing) -> Name? {
 }
 
 // The other buyers are strangers, so they get the hour and the memories but none of his trust.
-fn Sale.stranger_price(self, thing: Thing) -> Coins {
-  price.price(thing.tag, @minute, 0, thing.feeling(@told)).total
+fn Sale.stranger_price(self, thing: Thing, minute: Minute) -> Coins {
+  price.price(thing.tag, minute, 0, thing.feeling(@told)).total
 }
 
 // The deal that another buyer would make in this thing right now, if there were the time and the
@@ -156,7 +188,7 @@ pub fn Sale.deal_on_offer(self, thing: Thing) -> Deal? {
         seller: :you,
         buyer: visit.buyer,
         thing,
-        coins: @stranger_price(thing),
+        coins: @stranger_price(thing, @minute),
         minute: @minute,
       }
     }
@@ -216,22 +248,51 @@ pub fn Sale.refusal(self, move: Move) -> Refusal? {
   }
 }
 
+spec fn is_handover(move: Move, thing: Thing) -> Bool {
+  move == :give_back(thing) or move == :sell_to_other(thing) or move == :buy_from_other(thing)
+}
+
 pub fn Sale.play(edit self, move: Move) {
   claim fails == (old @refusal(move) is not none)
   claim if fails { identical(self, old self) }
 
-  // Once a thing has left the lawn it stays where it is, unless the player gives it back.
+  // Once a thing has left the lawn it stays where it is, unless the player gives it back or deals
+  // in it.
   claim every thing: Thing {
-    old @place(thing) == :lawn or move == :give_back(thing) or @place(thing) == old @place(thing)
+    old @place(thing) == :lawn or is_handover(move, thing) or @place(thing) == old @place(thing)
   }
 
   // If the player doesn't move a thing, only another buyer can, and only if it isn't too dear.
   claim every thing: Thing {
     move == :say_goodbye
       or move == :buy(thing)
-      or move == :give_back(thing)
+      or is_handover(move, thing)
       or @place(thing) == old @place(thing)
       or (@place(thing) is :home(:dealer | :nurse | :boy) and not @is_dear(thing))
+  }
+
+  // Even at the goodbye, what's too dear goes only to Amos or the player.
+  claim every thing: Thing {
+    if old @place(thing) == :lawn and (old @is_dear(thing) or @is_dear(thing)) {
+      @place(thing) is :lawn | :home(:amos | :you)
+    }
+  }
+
+  // Nobody else takes a thing while it's held.
+  claim every thing: Thing {
+    move == :say_goodbye
+      or move == :buy(thing)
+      or is_handover(move, thing)
+      or @place(thing) == old @place(thing)
+      or not (@lot(thing).offer is some(offer) and @minute <= offer.until)
+  }
+
+  // A thing that's given back goes to Amos, and one that's in a deal never does.
+  claim every thing: Thing {
+    if succeeds and (is_handover(move, thing) or move == :buy(thing)) {
+      (@place(thing) == :home(:amos)) == (move == :give_back(thing))
+        and old @place(thing) != :home(:amos)
+    }
   }
 
   // Only naming a thing's use sets it.
@@ -250,7 +311,62 @@ pub fn Sale.play(edit self, move: Move) {
       or (@lot(thing).offer == old @lot(thing).offer and @lot(thing).bids == old @lot(thing).bids)
   }
 
+  claim visits_are_settled(old self, self)
+
   if @refusal(move) is some(refusal) { fail refusal }
+  @act(move)
+  spec start = self
+  @pass_time(clock.after(@minute, minutes_for(move)))
+
+  prove every thing: Thing {
+    @place(thing) == start.place(thing)
+      or (start.place(thing) == :lawn
+        and @place(thing) is :home(:dealer | :nurse | :boy)
+        and not start.is_dear(thing))
+  }
+
+  prove every thing: Thing { @is_dear(thing) == start.is_dear(thing) }
+}
+
+// Where a move can put a thing as it starts.
+spec fn is_moved_by(move: Move, before: Sale, now: Sale, thing: Thing) -> Bool {
+  (from, to) = (before.place(thing), now.place(thing))
+  if move == :buy(thing) {
+    from == :lawn and to == :home(:you)
+  } else if move == :give_back(thing) {
+    from == :home(:you) and to == :home(:amos)
+  } else if is_handover(move, thing) {
+    from is :home(:you | :dealer | :nurse | :boy) and to is :home(:you | :dealer | :nurse | :boy)
+  } else if move == :say_goodbye and from == :lawn {
+    to != :lawn and (not now.is_dear(thing) or to is :home(:amos | :you))
+  } else {
+    to == from
+  }
+}
+
+// This is all that the player does, which takes effect as the move starts.
+fn Sale.act(edit self, move: Move) {
+  proved require @refusal(move) is none
+  claim @minute == old @minute and @visits == old @visits
+  claim every thing: Thing { is_moved_by(move, old self, self, thing) }
+  claim every thing: Thing { not old @is_dear(thing) or @is_dear(thing) }
+  claim every thing: Thing {
+    @lot(thing).use
+      == if move is :tell(named, use) and named == thing { some(use) } else { old @lot(thing).use }
+  }
+
+  claim every thing: Thing {
+    (move is :bid(wanted, _) and wanted == thing)
+      or (@lot(thing).offer == old @lot(thing).offer and @lot(thing).bids == old @lot(thing).bids)
+  }
+
+  claim @broken_word()
+    == if old @broken_word() is none and move is :sell_to_other(thing) and old @has_word_on(thing) {
+      some(thing)
+    } else {
+      old @broken_word()
+    }
+
   match move {
     :ask(thing) => @hear_story(thing)
     :tell(thing, use) => @name_use(thing, use)
@@ -259,56 +375,94 @@ pub fn Sale.play(edit self, move: Move) {
     :give_back(thing) => @take_back(thing)
     :sell_to_other(thing) | :buy_from_other(thing) => @make_deal(thing)
     :wait => {}
-    :say_goodbye => {
-      @call_names(none)
-      @clear_lawn()
-    }
+    :say_goodbye => @take_leave()
   }
+}
 
-  @pass_time(clock.after(@minute, minutes_for(move)))
+// The sale once a move has started, and before any of its time has passed. Only proofs use this.
+pub fn started(sale: Sale, move: Move) -> Sale {
+  var start = sale
+  if start.refusal(move) is none { start.act(move) }
+  start
 }
 
 // The clock goes a minute at a time, so that a buyer spends their money in the order that they
 // decide. Those who have been waiting go first.
 fn Sale.pass_time(edit self, end: Minute) {
   proved require @minute <= end
+  claim @minute == end and only_others_acted(old self, self)
+  claim if end == old @minute { @lots == old @lots and @ledger == old @ledger }
+  claim offers_are_kept(old self, self)
+  claim paid_in_turn(old self, self) and visits_are_settled(old self, self)
+  claim names_are_earned(old self, self) and names_are_settled(old self, self)
+  claim @broken_word() == old @broken_word()
 
   while @minute < end {
+    invariant old @minute <= @minute <= end and only_others_acted(old self, self)
+    invariant if @minute == old @minute { @lots == old @lots and @ledger == old @ledger }
+    invariant offers_are_kept(old self, self)
+    invariant paid_in_turn(old self, self)
+    invariant visits_are_settled(old self, self)
+    invariant names_are_earned(old self, self)
+    invariant names_are_settled(old self, self)
+
+    @call_names(@minute + 1)
     @minute += 1
-    @call_names(@minute)
     @end_visits()
   }
 }
 
 // Those who were to decide at this minute do so, or if it's none, those who waited for the goodbye.
 fn Sale.call_names(edit self, minute: Minute?) {
-  for thing in Thing.all {
+  claim @minute == old @minute and only_others_acted(old self, self)
+  claim paid_by_names(old self, self, minute)
+  claim every thing: Thing { was_called(old self, self, thing, minute) }
+  claim @broken_word() == old @broken_word()
+
+  for at, thing in Thing.all {
+    invariant @minute == old @minute and only_others_acted(old self, self)
+    invariant paid_by_names(old self, self, minute)
+    invariant every other: Thing {
+      if Int(other) < at {
+        was_called(old self, self, other, minute)
+      } else {
+        @lot(other) == old @lot(other)
+      }
+    }
+
     if @name_on(thing) is some(name) and name.decides == minute {
       @lots[Int(thing)].waiting = none
-      @try_to_buy(name.buyer, thing)
+      @try_to_buy(name.buyer, thing, minute else sundown)
     }
   }
 }
 
+// If two buyers came for one thing, which no Saturday's plan has, the first name would stay on it.
 fn Sale.end_visits(edit self) {
+  claim @minute == old @minute and only_others_acted(old self, self)
+  claim only_visitors_acted(old self, self)
+  claim every visit in @visits { has_decided(self, visit) }
+
   visits = copy @visits
-  for visit in visits {
+  for at, visit in visits {
+    invariant @minute == old @minute and only_others_acted(old self, self)
+    invariant only_visitors_acted(old self, self)
+    invariant every earlier in visits[..at] { has_decided(self, earlier) }
+
     if visit.decides != @minute { continue }
     if @offer(visit.thing) is none {
-      @try_to_buy(visit.buyer, visit.thing)
+      @try_to_buy(visit.buyer, visit.thing, @minute)
     } else if @lot(visit.thing).waiting is none {
       @lots[Int(visit.thing)].waiting = visit.buyer
     }
   }
 }
 
-fn Sale.try_to_buy(edit self, buyer: Person, thing: Thing) {
+fn Sale.try_to_buy(edit self, buyer: Person, thing: Thing, minute: Minute) {
   if @place(thing) != :lawn or @is_dear(thing) { return }
 
-  coins = @stranger_price(thing)
-  if coins <= @ledger.purse(buyer) {
-    @sell(Payment { payer: buyer, thing, coins, minute: @minute })
-  }
+  coins = @stranger_price(thing, minute)
+  if coins <= @ledger.purse(buyer) { @sell(Payment { payer: buyer, thing, coins, minute }) }
 }
 
 fn Sale.change_trust(edit self, change: Int) { @trust = (@trust + change).clamp(0, full_trust) }
@@ -321,6 +475,9 @@ fn Sale.hear_story(edit self, thing: Thing) {
 }
 
 fn Sale.name_use(edit self, thing: Thing, use: Use) {
+  proved require @lot(thing).is_at_hand()
+  claim @broken_word() == old @broken_word()
+
   @lots[Int(thing)].use = use
   @change_trust(use.trust)
 }
@@ -348,6 +505,24 @@ fn Sale.sell(edit self, payment: Payment) {
 }
 
 fn Sale.make_deal(edit self, thing: Thing) {
+  proved require @deal_refusal(thing) is none and not @is_over
+  claim every other: Thing {
+    @lot(other)
+      == if other == thing {
+        Lot { ..old @lot(thing), place: @place(thing) }
+      } else {
+        old @lot(other)
+      }
+  }
+
+  claim @place(thing) is :home(:you | :dealer | :nurse | :boy)
+  claim @broken_word()
+    == if old @broken_word() is none and old @place(thing) == :home(:you) and @has_word_on(thing) {
+      some(thing)
+    } else {
+      old @broken_word()
+    }
+
   deal = @deal_on_offer(thing) else panic("a deal that isn't on offer is refused")
   @lots[Int(thing)].place = :home(deal.buyer)
   @ledger.settle(deal)
@@ -365,7 +540,16 @@ fn Sale.take_back(edit self, thing: Thing) {
 // His present is the unsold thing with the highest tag, of those that the player has a fond use
 // for.
 pub fn Sale.present(self) -> Thing? {
-  claim if result is some(thing) { @place(thing) == :lawn and @lot(thing).use == :fond }
+  claim if result is some(thing) {
+    @trust >= trust_for_a_present
+      and @broken_word() is none
+      and @place(thing) == :lawn
+      and @lot(thing).use == :fond
+      and every other: Thing {
+        @place(other) != :lawn or @lot(other).use != :fond or other.tag <= thing.tag
+      }
+  }
+
   claim if result is none and @trust >= trust_for_a_present and @broken_word() is none {
     every thing: Thing { @place(thing) != :lawn or @lot(thing).use != :fond }
   }
@@ -381,7 +565,58 @@ fn Sale.last_place(self, thing: Thing, present: Thing?) -> Place {
   if @is_dear(thing) { :home(:amos) } else { :curb }
 }
 
+// Those who are waiting decide first, so he chooses his present from what they leave.
+fn Sale.take_leave(edit self) {
+  proved require @minute == sundown and not @is_over
+  claim @told == old @told and @minute == old @minute
+  claim names_had_their_turn(old self, self)
+  claim @broken_word() == old @broken_word()
+  claim every thing: Thing {
+    if old @place(thing) == :lawn and old @is_dear(thing) { @place(thing) is :home(:amos | :you) }
+  }
+
+  claim every thing: Thing {
+    @lot(thing) == Lot { ..old @lot(thing), place: @place(thing), waiting: none }
+      and (old @place(thing) == :lawn or @place(thing) == old @place(thing))
+  }
+
+  claim every thing: Thing {
+    (@present_given() == thing) == is_given(old self, self, thing)
+  }
+
+  claim every thing: Thing {
+    if could_be_present(old self, self, thing) {
+      @present_given() is some(given)
+        and could_be_present(old self, self, given)
+        and thing.tag <= given.tag
+    }
+  }
+
+  claim if @present_given() is some(given) { could_be_present(old self, self, given) }
+
+  @call_names(none)
+  spec called = self
+  @clear_lawn()
+
+  prove every thing: Thing {
+    is_given(old self, self, thing) == (called.present() == thing)
+  }
+
+  prove every thing: Thing {
+    could_be_present(old self, self, thing)
+      == (called.trust >= 17
+        and called.broken_word() is none
+        and called.place(thing) == :lawn
+        and called.lot(thing).use == :fond)
+  }
+
+  prove @present_given() == called.present()
+}
+
 fn Sale.clear_lawn(edit self) {
+  proved require every thing: Thing { @lot(thing).waiting is none }
+  proved require not @is_over
+  claim @present_given() == old @present()
   claim every thing: Thing { @place(thing) == old @last_place(thing, old @present()) }
   claim every thing: Thing {
     @lot(thing) == Lot { ..old @lot(thing), place: @place(thing) }

@@ -32,9 +32,10 @@ pub proof fn the_day_opens(visits: List<Visit>) {
   spec sale = Sale(visits)
   claim sale.minute == 0 and sale.trust == 2 and sale.purse() == 30 * 4
   claim sale.told.is_empty() and sale.ledger.payments.is_empty() and not sale.is_over
+  claim sale.ledger.deals.is_empty() and sale.broken_word() is none
   claim sale.visits == visits
   claim every thing: Thing {
-    sale.lot(thing) == Lot { place: :lawn, use: none, bids: 0, offer: none }
+    sale.lot(thing) == Lot { place: :lawn, use: none, bids: 0, offer: none, waiting: none }
   }
 }
 

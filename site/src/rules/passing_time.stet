@@ -1,0 +1,244 @@
+// What the other buyers can do while the clock runs. These are the terms of the claims on
+// `Sale.pass_time` and its helpers, from which the claims about whole moves follow.
+import ./clock { Minute }
+import ./ledger { Payment }
+import ./lot { Lot }
+import ./moves { Move }
+import ./people { Person }
+import ./promises { played }
+import ./sale { Sale, started }
+import ./stated_price { stated_price }
+import ./things { Thing }
+import ./visits { Visit }
+
+// They take things from the lawn that aren't too dear, and pay for them, and leave their names.
+pub spec fn only_others_acted(before: Sale, now: Sale) -> Bool {
+  (earlier, payments) = (before.ledger.payments, now.ledger.payments)
+  now.trust == before.trust
+    and now.told == before.told
+    and now.visits == before.visits
+    and now.is_over == before.is_over
+    and now.purse() == before.purse()
+    and now.ledger.deals == before.ledger.deals
+    and earlier.size <= payments.size
+    and payments[..earlier.size] == earlier
+    and (every person: Person { now.ledger.purse(person) <= before.ledger.purse(person) })
+    and every thing: Thing {
+      now.lot(thing)
+          == Lot { ..before.lot(thing), place: now.place(thing), waiting: now.lot(thing).waiting }
+        and (now.place(thing) == before.place(thing)
+          or (before.place(thing) == :lawn
+            and not before.is_dear(thing)
+            and now.place(thing) is :home(:dealer | :nurse | :boy)))
+    }
+}
+
+pub spec fn new_payments(before: Sale, now: Sale) -> [Payment] {
+  now.ledger.payments[before.ledger.payments.size..]
+}
+
+pub spec fn stranger_pays(sale: Sale, thing: Thing, minute: Int) -> Int {
+  stated_price(thing.tag, minute, 0, thing.feeling(sale.told))
+}
+
+pub spec fn was_held_at(sale: Sale, thing: Thing, minute: Int) -> Bool {
+  sale.lot(thing).offer is some(offer) and minute <= offer.until
+}
+
+// Whether a name on this thing would be called at this minute.
+pub spec fn is_due_at(sale: Sale, thing: Thing, minute: Int) -> Bool {
+  sale.lot(thing).offer is some(offer) and offer.until < 360 and minute == min(offer.until + 5, 360)
+}
+
+pub spec fn cannot_buy(sale: Sale, buyer: Person, thing: Thing, minute: Int) -> Bool {
+  sale.is_dear(thing) or sale.ledger.purse(buyer) < stranger_pays(sale, thing, minute)
+}
+
+pub spec fn comes_at(sale: Sale, buyer: Person, thing: Thing, minute: Int) -> Bool {
+  any visit in sale.visits {
+    visit.buyer == buyer and visit.thing == thing and visit.decides == minute
+  }
+}
+
+// Whether this buyer's name was on the thing, or they found it held by `end`.
+pub spec fn is_in_line(before: Sale, end: Int, buyer: Person, thing: Thing) -> Bool {
+  before.lot(thing).waiting == buyer or any visit in before.visits {
+    visit.buyer == buyer
+      and visit.thing == thing
+      and before.minute < visit.decides <= end
+      and was_held_at(before, thing, visit.decides)
+  }
+}
+
+// Each new payment was made at the end of a visit or when a name was called, for what it cost a
+// stranger then. A thing that's still held is never paid for.
+pub spec fn paid_in_turn(before: Sale, now: Sale) -> Bool {
+  every payment in new_payments(before, now) {
+    before.minute < payment.minute <= now.minute
+      and before.place(payment.thing) == :lawn
+      and not was_held_at(before, payment.thing, payment.minute)
+      and payment.payer is :dealer | :nurse | :boy
+      and payment.coins == stranger_pays(before, payment.thing, payment.minute)
+      and (comes_at(before, payment.payer, payment.thing, payment.minute)
+        or (is_due_at(before, payment.thing, payment.minute)
+          and is_in_line(before, now.minute, payment.payer, payment.thing)))
+  }
+}
+
+pub spec fn offers_are_kept(before: Sale, now: Sale) -> Bool {
+  every thing: Thing {
+    now.place(thing) == before.place(thing) or not was_held_at(before, thing, now.minute)
+  }
+}
+
+// No buyer whose visit has ended is still waiting to pay.
+pub spec fn visits_are_settled(before: Sale, now: Sale) -> Bool {
+  every visit in before.visits {
+    if before.minute < visit.decides <= now.minute and now.place(visit.thing) == :lawn {
+      was_held_at(now, visit.thing, visit.decides)
+        or cannot_buy(now, visit.buyer, visit.thing, visit.decides)
+    }
+  }
+}
+
+// A name is that of someone in line, and is never replaced by another.
+pub spec fn names_are_earned(before: Sale, now: Sale) -> Bool {
+  every thing: Thing {
+    if now.lot(thing).waiting is some(buyer) {
+      is_in_line(before, now.minute, buyer, thing)
+        and (before.lot(thing).waiting is none or before.lot(thing).waiting == buyer)
+    }
+  }
+}
+
+// Once someone is in line for a thing, it has a name on it until it's sold, or until that name is
+// called and its buyer can't have it.
+pub spec fn names_are_settled(before: Sale, now: Sale) -> Bool {
+  every thing: Thing {
+    every buyer: Person {
+      if is_in_line(before, now.minute, buyer, thing)
+          and now.place(thing) == :lawn
+          and now.lot(thing).waiting is none {
+        before.lot(thing).offer is some(offer)
+          and offer.until < 360
+          and min(offer.until + 5, 360) <= now.minute
+          and any first: Person {
+            is_in_line(before, now.minute, first, thing)
+              and cannot_buy(now, first, thing, min(offer.until + 5, 360))
+          }
+      }
+    }
+  }
+}
+
+// The name on this thing has been called, if this was its minute, and otherwise nothing has
+// changed.
+pub spec fn was_called(before: Sale, now: Sale, thing: Thing, minute: Minute?) -> Bool {
+  if before.name_on(thing) is some(name) and name.decides == minute {
+    now.lot(thing).waiting is none
+      and (now.place(thing) == :home(name.buyer)
+        or (now.place(thing) == :lawn and cannot_buy(now, name.buyer, thing, minute else 360)))
+  } else {
+    now.lot(thing) == before.lot(thing)
+  }
+}
+
+pub spec fn paid_by_names(before: Sale, now: Sale, minute: Minute?) -> Bool {
+  every payment in new_payments(before, now) {
+    before.name_on(payment.thing) is some(name)
+      and name.buyer == payment.payer
+      and name.decides == minute
+      and payment.minute == (minute else 360)
+      and payment.coins == stranger_pays(before, payment.thing, payment.minute)
+  }
+}
+
+// Only those whose visits end at this minute have bought a thing, or left a name on one that's
+// held.
+pub spec fn only_visitors_acted(before: Sale, now: Sale) -> Bool {
+  (every payment in new_payments(before, now) {
+    payment.minute == before.minute
+      and before.place(payment.thing) == :lawn
+      and not was_held_at(before, payment.thing, before.minute)
+      and comes_at(before, payment.payer, payment.thing, before.minute)
+      and payment.coins == stranger_pays(before, payment.thing, before.minute)
+  })
+    and every thing: Thing {
+      if now.place(thing) != before.place(thing) {
+        not was_held_at(before, thing, before.minute)
+      } else {
+        now.lot(thing).waiting == before.lot(thing).waiting
+          or (before.lot(thing).waiting is none
+            and was_held_at(before, thing, before.minute)
+            and now.lot(thing).waiting is some(buyer)
+            and comes_at(before, buyer, thing, before.minute))
+      }
+    }
+}
+
+pub spec fn has_decided(now: Sale, visit: Visit) -> Bool {
+  visit.decides != now.minute
+    or now.place(visit.thing) != :lawn
+    or if was_held_at(now, visit.thing, now.minute) {
+      now.lot(visit.thing).waiting is not none
+    } else {
+      cannot_buy(now, visit.buyer, visit.thing, now.minute)
+    }
+}
+
+// At the goodbye, only those who were waiting have paid, and each of them who could.
+pub spec fn names_had_their_turn(before: Sale, now: Sale) -> Bool {
+  (earlier, payments) = (before.ledger.payments, now.ledger.payments)
+  now.ledger.deals == before.ledger.deals
+    and earlier.size <= payments.size
+    and payments[..earlier.size] == earlier
+    and paid_by_names(before, now, none)
+    and every thing: Thing {
+      if before.name_on(thing) is some(name) {
+        now.place(thing) == :home(name.buyer) or cannot_buy(now, name.buyer, thing, 360)
+      }
+    }
+}
+
+pub proof fn saying_goodbye(sale: Sale) {
+  require sale.refusal(:say_goodbye) is none
+
+  spec next = played(sale, :say_goodbye)
+  claim next.told == sale.told and names_had_their_turn(sale, next)
+}
+
+// After a move has started, the rest of it is the other buyers' doing.
+pub proof fn time_passes(sale: Sale, move: Move) {
+  require sale.refusal(move) is none
+
+  spec (start, next) = (started(sale, move), played(sale, move))
+  claim only_others_acted(start, next) and paid_in_turn(start, next)
+  claim names_are_earned(start, next) and names_are_settled(start, next)
+  claim next.broken_word() == start.broken_word()
+}
+
+// Starting a move leaves the other buyers' plans, names and payments alone, unless it's the
+// goodbye.
+pub proof fn starting_a_move(sale: Sale, move: Move) {
+  require sale.refusal(move) is none and move != :say_goodbye
+
+  spec start = started(sale, move)
+  claim start.minute == sale.minute and start.visits == sale.visits
+  claim if move is :buy(thing) {
+    start.ledger.payments
+      == sale.ledger.payments
+        + [Payment { payer: :you, thing, coins: sale.cost(thing), minute: sale.minute }]
+  } else {
+    start.ledger.payments == sale.ledger.payments
+  }
+
+  claim every deal in start.ledger.deals[sale.ledger.deals.size..] {
+    sale.place(deal.thing) == :home(deal.seller)
+  }
+
+  claim every thing: Thing {
+    move == :buy(thing) or start.lot(thing).waiting == sale.lot(thing).waiting
+  }
+
+  claim every thing: Thing { start.place(thing) != :lawn or sale.place(thing) == :lawn }
+}
