@@ -105,12 +105,15 @@ pub proof fn the_present_is_named(sale: Sale, thing: Thing) {
   claim (next.present_given() == thing) == is_given(sale, next, thing)
 }
 
+pub spec fn is_cleared(before: Sale, after: Sale, thing: Thing) -> Bool {
+  before.place(thing) != :lawn
+    or is_given(before, after, thing)
+    or is_claimed(before, after, thing)
+    or after.place(thing) == if before.is_dear(thing) { Place.home(:amos) } else { Place.curb }
+}
+
 // Of the rest, he keeps just what's too dear.
 pub proof fn the_rest_is_kept_or_left(sale: Sale, thing: Thing) {
-  require sale.refusal(:say_goodbye) is none and sale.place(thing) == :lawn
-
-  spec next = played(sale, :say_goodbye)
-  claim is_given(sale, next, thing)
-    or is_claimed(sale, next, thing)
-    or next.place(thing) == if sale.is_dear(thing) { Place.home(:amos) } else { Place.curb }
+  require sale.refusal(:say_goodbye) is none
+  claim is_cleared(sale, played(sale, :say_goodbye), thing)
 }

@@ -5,7 +5,7 @@ import ./ledger { Deal, Ledger, Payment }
 import ./lot { Lot, Place, Use }
 import ./money { Coins }
 import ./moves { Move, Refusal, minutes_for, minutes_to_bid }
-import ./parting { could_be_present, is_given }
+import ./parting { could_be_present, is_cleared, is_given }
 import ./passing_time {
   has_decided, names_are_earned, names_are_settled, names_had_their_turn, offers_are_kept,
   only_others_acted, only_visitors_acted, paid_by_names, paid_in_turn, visits_are_settled,
@@ -312,12 +312,16 @@ pub fn Sale.play(edit self, move: Move) {
   }
 
   claim visits_are_settled(old self, self)
+  claim if succeeds and move == :say_goodbye {
+    every thing: Thing { is_cleared(old self, self, thing) }
+  }
 
   if @refusal(move) is some(refusal) { fail refusal }
   @act(move)
   spec start = self
   @pass_time(clock.after(@minute, minutes_for(move)))
 
+  prove if move == :say_goodbye { @lots == start.lots }
   prove every thing: Thing {
     @place(thing) == start.place(thing)
       or (start.place(thing) == :lawn
@@ -347,6 +351,8 @@ spec fn is_moved_by(move: Move, before: Sale, now: Sale, thing: Thing) -> Bool {
 // This is all that the player does, which takes effect as the move starts.
 fn Sale.act(edit self, move: Move) {
   proved require @refusal(move) is none
+  claim move is :buy(_) | :buy_from_other(_) or @purse() >= old @purse()
+  claim move is :sell_to_other(_) or @purse() <= old @purse()
   claim @minute == old @minute and @visits == old @visits
   claim every thing: Thing { is_moved_by(move, old self, self, thing) }
   claim every thing: Thing { not old @is_dear(thing) or @is_dear(thing) }
@@ -574,6 +580,8 @@ fn Sale.take_leave(edit self) {
   claim every thing: Thing {
     if old @place(thing) == :lawn and old @is_dear(thing) { @place(thing) is :home(:amos | :you) }
   }
+
+  claim every thing: Thing { is_cleared(old self, self, thing) }
 
   claim every thing: Thing {
     @lot(thing) == Lot { ..old @lot(thing), place: @place(thing), waiting: none }
