@@ -102,9 +102,4 @@ pub proof fn a_broken_word_is_as_stated(sale: Sale, move: Move) {
   } else {
     next.broken_word() == sale.broken_word()
   }
-
-  if sale.refusal(move) is none and move != :say_goodbye {
-    starting_a_move(sale, move)
-    time_passes(sale, move)
-  }
 }

@@ -97,10 +97,7 @@ pub proof fn others_wait_out_an_offer(sale: Sale, move: Move) {
     }
   }
 
-  if sale.refusal(move) is none and move != :say_goodbye {
-    starting_a_move(sale, move)
-    time_passes(sale, move)
-  }
+  if sale.refusal(move) is none and move != :say_goodbye { starting_a_move(sale, move) }
 
   if move == :say_goodbye and sale.refusal(move) is none { saying_goodbye(sale) }
 }

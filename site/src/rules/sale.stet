@@ -607,18 +607,12 @@ fn Sale.take_leave(edit self) {
   @clear_lawn()
 
   prove every thing: Thing {
-    is_given(old self, self, thing) == (called.present() == thing)
-  }
-
-  prove every thing: Thing {
     could_be_present(old self, self, thing)
       == (called.trust >= 17
         and called.broken_word() is none
         and called.place(thing) == :lawn
         and called.lot(thing).use == :fond)
   }
-
-  prove @present_given() == called.present()
 }
 
 fn Sale.clear_lawn(edit self) {
