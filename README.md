@@ -44,22 +44,26 @@ The keyboard keeps its place. A move on a thing leaves the focus on its card, or
 - **A deal** is either of those two. There's no haggling, and the thing and the money change hands as it starts, at the price shown. One can start at 6:55, but not at sundown. A thing can be in only one deal all day. The money goes from one purse to the other, and never to the tin, so yours can grow past $30. The lawn marks just the deals that you could make now, and the card says what stands in the way of any other.
 - **At sundown** you can still buy from Amos. When you say goodbye, those who are waiting decide. Then he keeps what's too dear, and the rest goes to the curb. If his trust is 17 or more and you've kept your word, he first gives you one unsold thing whose use moved him. It's the one with the highest morning tag, and between equals, the first in things.stet.
 - **His goodbye,** if there's no present and no broken word, is warm once he has told a story and his trust is 10 or more. It recalls saying Ida's name only if one of his stories did.
+- **The ending's list** gives each thing's owners in turn, with the time and the price, or "A gift". It sorts by where a thing ended up, or by its last sale.
 - **A saved day** is played again under today's rules, and no older ones are kept. So a change to the rules can change what was paid, or refuse a move, which is then left out. The page says how many were, beside what Amos says. If the save can't be read, or has a field that the page doesn't know, it says that it couldn't be read and that this is a fresh day. Either note goes for good at your next move or restart.
 - **What can be lost.** The ending's two buttons erase the finished day without asking. A browser that's killed can lose its last minute of moves, and two tabs that save at the same instant can lose one. These losses are accepted, and the page doesn't tell you of them.
 
 ## What's proved
 
-These hold for every sale and every move, whenever the other buyers come. The claims about whole moves are in site/src/rules: promises.stet, terms.stet, parting.stet and other_buyers.stet. They write out this page's figures for themselves, so retuning one means changing its claim too.
+These hold for every sale and every move, whenever the other buyers come. The claims about whole moves are in site/src/rules: promises.stet, terms.stet, parting.stet, other_buyers.stet and dealing.stet. They write out this page's figures for themselves, so retuning one means changing its claim too.
 
 - **Price.** His price is exactly the one given above. Every question raises it for each thing that shares the memory, even counting the time and trust that come with asking. No other move raises it, unless it costs you trust. It's never zero. You pay it or his offer, whichever is lower.
 - **Trust and time.** Each move changes them by just the amounts in the table, within their limits, and nothing else changes them. The one exception is that a bid which meets his standing offer never offends him.
 - **Memories.** Only a question stirs one, and it touches just the things that share it.
-- **Offers.** Any bid but an insult gets an offer, within the limits of haggling, for 40 minutes or until sundown. Nothing else makes one, and none outlasts its deadline. An insult leaves an earlier offer's amount and deadline as they were, and keeps no other buyer off. Until an offer's deadline, no move but buying or leaving withdraws it, raises it or shortens it, and nobody else buys the thing. If you have the money, you can take it. A tag's label has a deadline only with the offer's own amount.
-- **Too dear.** Without an offer, he sells such a thing just when its use moved him, his trust is 10 or more, and you can pay. Short of that use and trust, he makes no new offer on it. It never goes to another buyer or the curb.
-- **Other buyers** buy only what they came for, at their stated minute, and pay the price for that minute and the stories told, with no trust. They leave it unsold only if it's held, too dear, or more than they have.
-- **Money.** Each purse is short by just what its owner paid, the tin holds just what was paid, and together they make what everyone brought. No purse goes below zero, no payment is undone, and nothing is paid for twice. Your money goes only when you buy.
-- **Homes.** The day can always be brought nearer its end, and then each thing is in exactly one home or on the curb. What's been paid for is with its buyer, unless you gave it back. Whatever a buyer has, they paid for, apart from your one present.
-- **Sundown.** He gives a present just when the rule above says, and no other candidate has a higher morning tag. Of the rest, he keeps just what's too dear.
+- **Offers.** Any bid but an insult gets an offer, within the limits of haggling, for 40 minutes or until sundown. Nothing else makes one, and none outlasts its deadline. An insult leaves an earlier offer's amount and deadline as they were, and keeps no other buyer off. Until an offer's deadline, no move but buying or leaving withdraws it, raises it or shortens it, and nobody else buys the thing, whoever is waiting. If you have the money, you can take it. A tag's label has a deadline only with the offer's own amount.
+- **Too dear.** Without an offer, he sells such a thing just when its use moved him, his trust is 10 or more, and you can pay. Short of that use and trust, he makes no new offer on it. He never sells it to another buyer, or leaves it on the curb.
+- **Other buyers** buy from Amos only what they came for, at their stated minute or when their name is called, and pay the price for that minute and the stories told, with no trust. They leave it unsold only if it's held, too dear, or more than they have by the end of that move.
+- **Names.** Only a buyer who found their thing held leaves one, and it's for five minutes after the latest offer's deadline, or for the goodbye. Once a buyer has found it held, it has a name on it until it's sold, or until that time has come and it's too dear or more than the name's owner has. No name outlasts its time or stays on what's sold.
+- **Deals** are allowed just as the rules above say, and at just those prices, which are the ones that the card and the lawn are given. A thing is only ever sold by whoever has it, and is in one deal at most. A deal moves the thing to its buyer, and just its price from one purse to the other.
+- **Your word** is broken just by selling a thing whose use moved him. Nothing mends it, and the thing that's remembered is the first.
+- **Money.** Each purse has changed by just what its owner paid and took in, the tin holds just what was paid to Amos, and together they make $184. No purse goes below zero, no payment or deal is undone, and Amos is paid for nothing twice. Your money goes only when you buy, and comes only when you sell.
+- **Homes.** The day can always be brought nearer its end, and then each thing is in exactly one home or on the curb. What's been paid for is with its last buyer, unless you gave it back. Whatever a buyer has, they paid for, apart from your one present.
+- **Sundown.** Those who are waiting have their turn first. He then gives a present just when the rule above says, and no other candidate has a higher morning tag. Of the rest, he keeps just what's too dear.
 - **Moves** are refused only for the reasons on this page, or for want of money or time, and one that's refused changes nothing. A loaded day starts as its Saturday opens. Each turn is a move that was allowed, starts where the last one ended, and changes only what that move does. Every move of a save that's been read is either played or counted as left out.
 
 The proofs stop at the values that the page is given, and say nothing of what it draws. They cover calls that return: a price would overflow at about 10^16 stories, where a day has 18. They take each thing's tag, its two memories and its number of stories from the table in things.stet. Types keep a tag from $6 to $48, and that number from two to four, but the values within those are a matter of tuning.
@@ -67,9 +71,10 @@ The proofs stop at the values that the page is given, and say nothing of what it
 ## What's only tested
 
 - Where a counteroffer falls within its limits, and which of two equal tags is his present.
-- When the other buyers come, what they want, and what they bring.
+- When the other buyers come, what they want, and what each of them brings. So it's only tested that no two want one thing, which is why a name is always that of the buyer who found it held.
+- That a buyer who decides twice in one move spends in that order. A plain model checks this, with every name, deal, purse and owner, on whole random days.
 - Saving and reading a day, that loading it leaves out no move that's allowed, that the note on a damaged save comes and goes, and that no control changes a day which you hadn't seen. The compiler checks that every save goes through the one function that sees to that.
-- Everything that the page says and draws. On whole random days, tests compare the tags, the amounts and deadlines that Amos states, the news of buyers and of lapsed offers, what his goodbye recalls, the rooms and the accounts with what really happened. Worked examples cover the card, the threads, the needs that are met, each room's title and its histories. Page tests also try two tabs, a damaged save, the focus after every control, a held Enter, a double click, screens from 320 pixels wide and random clicking.
+- Everything that the page says and draws. On whole random days, tests compare the tags, the marks for deals, the amounts and deadlines that Amos and the buyers state, the news of buyers, names and lapsed offers, what his goodbye recalls, the rooms, the list of owners and the accounts with what really happened. Worked examples cover the card and its warnings, the names on the lawn, the threads, the needs that are met, each room's title and its histories. Page tests also try two tabs, a damaged save, the focus after every control, a held Enter, a double click, screens from 320 pixels wide and random clicking.
 
 Whether the pictures look right, and whether each story is a fair clue, were judged by eye.
 
@@ -78,7 +83,7 @@ Whether the pictures look right, and whether each story is a fair clue, were jud
 | In site/src | What it has |
 |-|-|
 | rules/ | The sale, with no vars or views. A day is saved as its moves and played again on loading, so a save can't break a rule. |
-| words/ | The stories, the uses, and the telling of each turn and of the ending |
+| words/ | The stories, the uses, the buyers' voices, and the telling of each turn and of the ending |
 | art/ | The SVG drawings, whose paints are in site/paints.css |
 | views/ | The parts of the page, each with its styles |
 | game.stet, app.stet | The state, and the page's outline |

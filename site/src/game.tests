@@ -126,6 +126,14 @@ test "a saved move that's now refused is announced, until the next move" {
   expect tab.texts(css("#time")) == ["2:10 pm"] and losses(tab) == []
 }
 
+test "a day that was saved before buyers left names opens, without what they now get to first" {
+  tab = open_save(
+    `{"saturday":1,"moves":[{"bid":["lamp",35]},"wait","wait","wait",{"buy":"lamp"},{"buy":"pot"}]}`
+  )
+  expect tab.texts(css("#time, #tag-lamp, #tag-pot")) == ["2:10 pm", "Sold", "Yours"]
+  expect losses(tab) == [one_left_out]
+}
+
 test "the note counts the moves left out, even on the ending, and any control takes it away" {
   set_time_limit(3m)
   errand = errands()[each(0..errands().size)]

@@ -105,6 +105,11 @@ test "its story halves what Mr. Ortega and Theo ask, and does nothing to Mrs. Va
   expect sale.refusal(:buy_from_other(thing)) == if asked > 120 { some(:too_poor) } else { none }
 }
 
+test "Theo takes in the half that he asks" {
+  sale = first_saturday([Move.ask(:lemon)] + waits(5) + [Move.buy_from_other(:lemon)])
+  expect sale.purse() == 101 and sale.ledger.purse(:boy) == 37
+}
+
 test "a thing is in only one deal all day" {
   expect first_saturday([:buy(:lamp), :sell_to_other(:lamp)]).refusal(:buy_from_other(:lamp))
     == :already_done
