@@ -128,6 +128,9 @@ pub proof fn an_insult_keeps_nobody_off(sale: Sale, bid: Bid, visit: Visit) {
       or sale.is_dear(thing)
       or next.ledger.purse(visit.buyer) < price_at(thing, visit.decides, 0, sale.told)
   }
+
+  others_buy_if_they_can(sale, :bid(thing, bid), visit)
+  prove next.told == sale.told and next.lot(thing).offer == sale.lot(thing).offer
 }
 
 // A name is on an unsold thing, for five minutes after its offer's deadline or for the goodbye. So

@@ -252,6 +252,12 @@ spec fn is_handover(move: Move, thing: Thing) -> Bool {
   move == :give_back(thing) or move == :sell_to_other(thing) or move == :buy_from_other(thing)
 }
 
+spec fn offer_is_no_worse(before: Sale, now: Sale, thing: Thing) -> Bool {
+  if before.offer(thing) is some(offer) {
+    now.lot(thing).offer is some(kept) and kept.coins <= offer.coins and kept.until >= offer.until
+  }
+}
+
 pub fn Sale.play(edit self, move: Move) {
   claim fails == (old @refusal(move) is not none)
   claim if fails { identical(self, old self) }
@@ -311,6 +317,7 @@ pub fn Sale.play(edit self, move: Move) {
       or (@lot(thing).offer == old @lot(thing).offer and @lot(thing).bids == old @lot(thing).bids)
   }
 
+  claim every thing: Thing { offer_is_no_worse(old self, self, thing) }
   claim visits_are_settled(old self, self)
   claim if succeeds and move == :say_goodbye {
     every thing: Thing { is_cleared(old self, self, thing) }
@@ -351,6 +358,7 @@ spec fn is_moved_by(move: Move, before: Sale, now: Sale, thing: Thing) -> Bool {
 // This is all that the player does, which takes effect as the move starts.
 fn Sale.act(edit self, move: Move) {
   proved require @refusal(move) is none
+  claim every thing: Thing { offer_is_no_worse(old self, self, thing) }
   claim move is :buy(_) | :buy_from_other(_) or @purse() >= old @purse()
   claim move is :sell_to_other(_) or @purse() <= old @purse()
   claim @minute == old @minute and @visits == old @visits
