@@ -1,6 +1,6 @@
 # Everything Goes by Sundown
 
-A short game about a widower's moving sale. You have $30 and an empty first apartment. Amos Tolliver has eighteen things on his lawn, tied together by six memories. Prices fall with the sun, and rise again when your questions remind him what something meant. Three other buyers are circling, and you can deal with them too. At the end, the page draws your room and his, each with its history.
+A short game about a widower's moving sale. You have $30 and an empty first apartment. Amos Tolliver has eighteen things on his lawn, tied together by six memories. Prices fall with the sun, and rise again when your questions remind him what something meant. Three other buyers are circling, and you can deal with them too. At 6:45 one of them, Mrs. Vance, fills her car with the cheapest things that are left. At the end, the page draws your room and his, each with its history.
 
 It's a web page of HTML and SVG, written in Stet. **Stet's pages are experimental,** and this one has been tried only in Chromium. It needs Node 22.15 or later.
 
@@ -38,6 +38,8 @@ The keyboard keeps its place. A move on a thing leaves the focus on its card, or
 - **An offer** is good up to and including its stated minute, even if the thing becomes too dear or someone else wants it. Saying goodbye gives up any that are left. A tag shows the deadline only beside the offer's own amount. While his price is lower than that, it shows the price and says "held".
 - **Another buyer** looks at a thing for 50 minutes, and then buys it unless it's sold, held for you, too dear, or more than they have. A question that you're in the middle of already counts, and so does a bid that gets an offer.
 - **A name** is left on a thing by a buyer who finds it held for you, and they go on with their other visits. They decide again five minutes after the offer's deadline, by the same rules and at that minute's price, so a renewed offer puts them off. If it's held until sundown, they decide when you say goodbye, at the 7:00 price. If it's held until 6:55, they decide as the clock reaches seven. The name goes when you buy the thing or they decide, and a later offer doesn't bring it back.
+- **Mrs. Vance's last round** happens once, at 6:45, after any other decision at that minute. She buys the cheapest thing that Amos hasn't sold, and then the next, until she has three, can't afford the next, or finds nothing left. She pays a stranger's price for 6:45, stories included, and between equals takes the first in things.stet. She passes over what's too dear, and what's held for you at 6:45, since he honors his offers. A question that you're in the middle of counts, and so does a bid that gets an offer. She leaves no name on her round, and it doesn't count as coming for a thing, so it lets you sell her nothing new.
+- **Warning of her round** comes in the news as the clock reaches 6:00, and on a notice on the lawn from then until 6:45. Neither names a thing. The news then tells what she bought and each price, or that she bought nothing.
 - **You can sell** a thing of yours to the buyer who came for it, from the minute that they come and for the rest of the day. They pay his price for that minute and the stories told, with no trust, even if it's too dear. They must have all of it.
 - **Your word is broken** if you sell a thing whose use moved him. He then gives no present that day, and his goodbye names the first such thing.
 - **You can buy** whatever another buyer has bought from Amos. Their price rounds down to a quarter, and his trust doesn't change. The thing is then yours like any other, to ask about, name a use for or give to him.
