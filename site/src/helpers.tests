@@ -9,12 +9,14 @@ import ./rules/promises { played }
 import ./rules/sale { Sale }
 import ./rules/things { Thing }
 
-// With no other buyers about, plays these moves, waits for sundown, buys `last`, and says goodbye.
+// On a day with no visits, plays these moves, buys `last` just before Mrs. Vance's round, waits for
+// sundown, and says goodbye.
 pub fn quiet_day(moves: [Move], last: [Thing] = []) -> Sale {
   var sale = Sale([])
   for move in moves { sale.play(move) }
-  while sale.refusal(:wait) is none { sale.play(:wait) }
+  while sale.minute + 20 < 345 { sale.play(:wait) }
   for thing in last { sale.play(:buy(thing)) }
+  while sale.refusal(:wait) is none { sale.play(:wait) }
   sale.play(:say_goodbye)
   sale
 }

@@ -124,6 +124,7 @@ type Model {
   dealt: List<Thing> = [],
   asked: List<Thing> = [],
   held_until: Map<Thing, Int> = Map(),
+  in_her_car: List<(Thing, Int)> = [],
   // Each buyer's next look at a thing, and whether their name is on it until then.
   looks: List<Look>,
 }
@@ -153,14 +154,29 @@ fn Model.run_until(edit self, end: Int) {
   }
 }
 
+fn Model.last_round(edit self) {
+  left = Thing.all.filter(thing => {
+    stories = @asked.count(other => other.memory == thing.memory or other.memory == thing.echo)
+    is_held = @held_until.get(thing) is some(until) and until >= 345
+    not @owners.has(thing) and stories < thing.dear_at and not is_held
+  })
+
+  priced = left.map(thing => (thing, plain_price(thing, 345, 0, @asked)))
+  for taken, (thing, coins) in priced.sorted_by(it => (it.1, Int(it.0))) {
+    if taken == 3 or coins > @purses[Int(Person.dealer)] { return }
+    @buy(:dealer, thing, coins)
+    @in_her_car.push((thing, coins))
+  }
+}
+
 // The seller, the buyer and the price, if a deal can be made in this thing now.
 fn Model.deal(self, sale: Sale, thing: Thing) -> (Person, Person, Int)? {
   owner = try @owners.get(thing)
   if owner == :amos or @dealt.has(thing) or sale.minute == 360 { return none }
 
-  visit = try sale.visits.first_where(it => it.thing == thing and it.arrives <= sale.minute)
   halves = if @asked.has(thing) and owner != :dealer { 1 } else { 3 }
   (buyer, coins) = if owner == :you {
+    visit = try sale.visits.first_where(it => it.thing == thing and it.arrives <= sale.minute)
     (visit.buyer, plain_price(thing, sale.minute, 0, @asked))
   } else {
     (Person.you, (try @paid.get(thing)) * halves / 2)
@@ -191,10 +207,17 @@ fn Model.follow(edit self, turn: Turn) {
     else => {}
   }
 
+  if turn.before.minute < 345 <= turn.after.minute {
+    @run_until(345)
+    @last_round()
+  }
+
   @run_until(if turn.move == :say_goodbye { 365 } else { turn.after.minute })
 }
 
-test "the names, the deals, the purses and the owners all follow a plain model" (seed: u32) {
+test "the names, the deals, her round, the purses and the owners all follow a plain model" (
+  seed: u32,
+) {
   day = random_day(seed)
   var model = Model {
     looks: day.sale.visits.map(it => Look { buyer: it.buyer, thing: it.thing, minute: it.decides }),
@@ -205,6 +228,7 @@ test "the names, the deals, the purses and the owners all follow a plain model" 
     sale = turn.after
     expect Person.all.map(person => sale.ledger.purse(person)) == model.purses
     expect sale.ledger.tin == model.tin and model.purses.sum() + model.tin == 184 * 4
+    expect sale.round.map(payment => (payment.thing, Int(payment.coins))) == model.in_her_car
     for thing in Thing.all {
       if model.owners.get(thing) is some(owner) {
         expect sale.place(thing) == :home(owner)
@@ -235,4 +259,9 @@ test "random days often have names, both kinds of deal and a broken word" {
   expect days.count(day => day.sale.ledger.deals.any(deal => deal.seller == :you)) >= 10
   expect days.count(day => day.sale.ledger.deals.any(deal => deal.buyer == :you)) >= 10
   expect days.count(day => day.sale.broken_word() is not none) >= 3
+}
+
+test "random days have rounds of every size" {
+  sizes = List.filled_by(100, seed => random_day(u32(seed)).sale.round.size)
+  for size in 0..=3 { expect sizes.has(size) }
 }

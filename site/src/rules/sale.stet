@@ -14,7 +14,7 @@ import ./passing_time {
 import ./people { Person }
 import ./price { Price, Trust, full_trust, trust_for_asking }
 import ./things { Need, Thing, thing_count }
-import ./visits { Name, Visit, name_behind }
+import ./visits { Name, Visit, name_behind, round_minute, things_per_round }
 
 const first_trust = 2
 const trust_for_giving_back = 3
@@ -33,6 +33,7 @@ pub type Sale {
   pub readonly told: List<Thing>,  // These are the things whose stories he has told, in order.
   pub readonly ledger: Ledger,
   pub readonly visits: List<Visit>,
+  pub readonly round: List<Payment>,  // These are the payments that were for Mrs. Vance's round.
   pub readonly is_over: Bool,
   lots: List<Lot>,  // There is one for each thing, in the order of Thing's cases.
 } where lots.size == thing_count
@@ -106,6 +107,7 @@ pub fn Sale.new(take visits: List<Visit>) -> Sale {
     told: [],
     ledger: Ledger(),
     visits,
+    round: [],
     is_over: false,
     lots: List.filled(thing_count, Lot {}),
   }
@@ -401,7 +403,7 @@ pub fn started(sale: Sale, move: Move) -> Sale {
 }
 
 // The clock goes a minute at a time, so that a buyer spends their money in the order that they
-// decide. Those who have been waiting go first.
+// decide. Those who have been waiting go first, and Mrs. Vance's round comes last.
 fn Sale.pass_time(edit self, end: Minute) {
   proved require @minute <= end
   claim @minute == end and only_others_acted(old self, self)
@@ -423,6 +425,7 @@ fn Sale.pass_time(edit self, end: Minute) {
     @call_names(@minute + 1)
     @minute += 1
     @end_visits()
+    if @minute == round_minute { @make_round() }
   }
 }
 
@@ -470,6 +473,25 @@ fn Sale.end_visits(edit self) {
       @lots[Int(visit.thing)].waiting = visit.buyer
     }
   }
+}
+
+fn Sale.make_round(edit self) {
+  for _ in 0..things_per_round {
+    thing = @cheapest_for_a_stranger() else return
+    coins = @stranger_price(thing, @minute)
+    if coins > @ledger.purse(:dealer) { return }
+
+    payment = Payment { payer: :dealer, thing, coins, minute: @minute }
+    @sell(payment)
+    @round.push(payment)
+  }
+}
+
+// He honors his offers, so a stranger can't have what's held. A tie goes to the earlier thing.
+fn Sale.cheapest_for_a_stranger(self) -> Thing? {
+  @things_in(:lawn)
+    .filter(thing => not @is_dear(thing) and @offer(thing) is none)
+    .min_by(thing => @stranger_price(thing, @minute))
 }
 
 fn Sale.try_to_buy(edit self, buyer: Person, thing: Thing, minute: Minute) {

@@ -66,7 +66,8 @@ test "he keeps what is too dear, and the rest goes to the curb" {
   sale.play(:say_goodbye)
   expect sale.things_in(:home(:amos)) == [:quilt, :rocker, :moon]
   expect sale.things_in(:home(:you)) == [:pot]
-  expect sale.things_in(:curb).size == 14
+  expect sale.things_in(:home(:dealer)) == [:lantern, :percolator, :lemon]
+  expect sale.things_in(:curb).size == 11
   expect sale.refusal(:buy(:cot)) == :closed
 }
 

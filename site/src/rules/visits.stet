@@ -10,6 +10,10 @@ const minutes_apart = 35
 const minutes_looking = 50
 const minutes_after_a_deadline = 5
 
+// Mrs. Vance makes her last round at 6:45. It isn't a visit, since she comes for no one thing.
+pub const round_minute = 345
+pub const things_per_round = 3
+
 // A buyer stands by one thing for a while, which is the player's warning, and then tries to buy it.
 pub data Visit { buyer: Person, thing: Thing, arrives: Minute, decides: Minute }
   where buyer != :you and buyer != :amos

@@ -27,7 +27,7 @@ test "an offer near sundown ends there, as he, the card and the tag all say" {
   (uses, now, deadline) =
     each((1, "6:05", "6:55"), (2, "6:10", "7:00"), (3, "6:15", "7:00"), (11, "6:55", "7:00"))
   unsold: List<Thing> = [
-    :cot, :rocker, :stool, :dinette, :treadle, :trunk, :lantern, :china, :pot, :percolator,
+    :cot, :rocker, :stool, :dinette, :treadle, :trunk, :lantern, :percolator, :china, :pot,
     :records,
   ]
   moves = List.filled(15, Move.wait) + unsold[..uses].map(thing => Move.tell(thing, :plain))

@@ -13,13 +13,17 @@ with test_tabs
 fn end_of_day(moves: [Move], last: [Thing] = []) -> BrowserTab {
   var record = Record {}
   for move in moves + List.filled(18, Move.wait) { record.add(move) }
-  for thing in last { record.add(:buy(thing)) }
+  record.moves += last.map(thing => Move.buy(thing))
+  expect record.replay().left_out == 0
 
   tab = open_day(record)
   tab.click("Say goodbye")
   tab.click("Go home")
   tab
 }
+
+// From 6:10 on, these keep two cheap things out of Mrs. Vance's car, and on the lawn until sundown.
+const two_holds: List<Move> = [:bid(:stool, 30), :bid(:lantern, 30)]
 
 fn drawn_in(tab: BrowserTab, picture: Str) -> List<Thing> {
   Thing.all.filter(thing => tab.count(css("{picture} [data-thing={thing.name}]")) == 1)
@@ -34,10 +38,10 @@ test "a player who only waits ends with two bare rooms" {
 }
 
 test "each room has its own things, and their histories" {
-  tab = end_of_day(
-    [:buy(:moon), :ask(:moon), :give_back(:moon), :ask(:stool), :tell(:stool, :sore)],
-    last: [:stool, :lantern],
-  )
+  moves: List<Move> = [
+    :buy(:moon), :ask(:moon), :give_back(:moon), :ask(:stool), :tell(:stool, :sore),
+  ]
+  tab = end_of_day(moves + waits(14) + two_holds, last: [:stool, :lantern])
   expect drawn_in(tab, "#room-you .room") == [:stool, :lantern]
   expect drawn_in(tab, "#room-amos .room") == [:quilt, :rocker, :moon]
 
@@ -93,20 +97,20 @@ test "the accounts have every thing once, and the purses add up to the tin" {
   expect tab.texts(css(".purses span")) == [
     "paid $11.50, took in $0",
     "came with $30, left with $18.50",
-    "paid $40.75, took in $0",  // The lamp is $16.50, the quilt $16.50 and the painting $7.75.
-    "came with $80, left with $39.25",
+    // The lamp is $16.50, the quilt $16.50, the painting $7.75 and her round $11.
+    "paid $51.75, took in $0",
+    "came with $80, left with $28.25",
     // The armchair is $24 and the bed $33, which leaves too little for the table.
     "paid $57, took in $0",
     "came with $60, left with $3",
     "paid $13, took in $0",  // The lemon tree is $8 and the moon lamp $5.
     "came with $14, left with $1",
-    "holds $122.25",
+    "holds $133.25",
   ]
-  expect drawn_in(tab, ".curb")
-    == [:cot, :rocker, :stool, :dinette, :treadle, :trunk, :lantern, :china, :percolator, :records]
+  expect drawn_in(tab, ".curb") == [:cot, :rocker, :dinette, :treadle, :trunk, :china, :records]
 
   expect tab.texts(css(".purses small")) == [
-    "Her shop window has the quilt, floor lamp and lake painting, at triple the price.",
+    "Her shop window has the quilt, step stool, floor lamp, storm lantern, percolator and lake painting, at triple the price.",
     "He comes home from night shifts to the brass bed and armchair.",
     "His tree house now has the moon lamp and lemon tree.",
   ]
@@ -119,7 +123,9 @@ test "the accounts have every thing once, and the purses add up to the tin" {
 }
 
 test "the ending takes the focus, and fits a phone" {
-  tab = end_of_day([:ask(:moon), :ask(:stool)], last: [:stool, :lantern])
+  tab = end_of_day([Move.ask(:moon), Move.ask(:stool)] + waits(14) + two_holds, last: [
+    :stool, :lantern,
+  ])
   expect tab.is_focused(css(".ending"))
   tab.resize(360, 700)
   tab.click("All eighteen things, and what was paid")
@@ -133,7 +139,8 @@ test "the purse can stretch to a whole home, and each room is summed up by what'
     moves += [Move.ask(thing), Move.tell(thing, :fond)]
   }
 
-  tab = end_of_day(moves, last: [:cot, :stool, :trunk, :lantern, :pot])
+  bargains: List<Thing> = [:cot, :stool, :trunk, :lantern, :pot]
+  tab = end_of_day(moves + waits(9) + bargains.map(thing => Move.buy(thing)))
   expect drawn_in(tab, "#room-you .room") == [:cot, :stool, :trunk, :lantern, :pot, :records]
   expect drawn_in(tab, "#room-amos .room") == [:quilt, :rocker, :moon]
   expect tab.has_text(css("#room-you h2"), "A home")
@@ -212,7 +219,7 @@ test "a thing that was bought from another buyer has each owner in its history" 
   expect tab.texts(css(".arrival"))
     == ["Mrs. Vance bought it for $16.50 at 1:50. You bought it from her for $24.75 at 2:00{end}"]
   expect tab.texts(css(".purses small"))[0]
-    == "Her shop window has the quilt and lake painting, at triple the price."
+    == "Her shop window has the quilt, step stool, storm lantern, percolator and lake painting, at triple the price."
   expect lamp_row(tab)
     == if is_given {
       ["The floor lamp", "Mrs. Vance → You → Amos", "1:50 2:00 2:30", "$16.50 $24.75 A gift"]
@@ -232,8 +239,8 @@ test "a broken word gets no present, and the accounts have both sides of the dea
   expect tab.texts(css(".purses span"))[..4] == [
     "paid $16.50, took in $18",
     "came with $30, left with $31.50",
-    "paid $42.25, took in $0",  // The quilt is $16.50 and the painting $7.75.
-    "came with $80, left with $37.75",
+    "paid $53.25, took in $0",  // The quilt is $16.50, the painting $7.75 and her round $11.
+    "came with $80, left with $26.75",
   ]
   expect lamp_row(tab) == ["The floor lamp", "You → Mrs. Vance", "1:05 1:05", "$16.50 $18"]
 

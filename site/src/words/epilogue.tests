@@ -2,7 +2,7 @@ import ../helpers { quiet_day }
 import ../rules/moves { Move }
 import ../rules/things { Thing }
 
-// There's one for each need, and at sundown the purse covers them all.
+// There's one for each need, and at 6:40 the purse covers them all.
 const bargains: List<Thing> = [:cot, :stool, :trunk, :moon, :percolator, :lemon]
 
 test "your room is a home only once all six of its needs are met" {

@@ -84,9 +84,10 @@ fn sequel(turn: Turn, thing: Thing, name: Name) -> List<Text> {
   }
 }
 
+// What a buyer leaves can go in Mrs. Vance's round, later in the same turn.
 fn outcome(sale: Sale, buyer: Person, thing: Thing) -> Text {
   (who, what) = (buyer.title, the(thing))
-  if sale.ledger.payment_for(thing) is some(payment) {
+  if sale.ledger.payment_for(thing) is some(payment) and not sale.round.has(payment) {
     "{who} bought {what} for {dollars(payment.coins)}."
   } else if sale.is_dear(thing) {
     "{who} wanted {what}, but Amos wouldn't part with it."

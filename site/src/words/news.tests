@@ -2,9 +2,9 @@ import ../helpers { random_day, waits }
 import ../rules/day { Record }
 import ../rules/moves { Move }
 
-// The news of the last of these moves, on the first Saturday.
-fn news_after(moves: List<Move>) -> List<Text> {
-  turns = Record { moves }.replay().turns
+// The news of the last of these moves.
+fn news_after(moves: List<Move>, saturday: u32 = 1) -> List<Text> {
+  turns = Record { saturday, moves }.replay().turns
   expect turns.size == moves.size
   of(turns[turns.size - 1])
 }
@@ -14,6 +14,13 @@ test "a buyer who is short is said to be, and the thing stays for sale" {
   expect news_after(List.filled(15, Move.wait)) == ["Mr. Ortega couldn't afford the kitchen table."]
   expect news_after(List.filled(17, Move.wait)) == ["Theo couldn't afford the steamer trunk."]
   expect Record { moves: List.filled(17, Move.wait) }.replay().sale.place(:dinette) == :lawn
+}
+
+// On the third Saturday, the last of these waits takes in both Theo's 6:30 and her 6:45.
+test "a buyer who is short isn't said to have bought what Mrs. Vance then takes" {
+  moves = [Move.buy(:percolator), Move.buy(:lantern), Move.tell(:bed, :plain)] + waits(17)
+  expect Record { saturday: 3, moves }.replay().sale.place(:pot) == :home(:dealer)
+  expect news_after(moves, saturday: 3)[0] == "Theo couldn't afford the soup pot."
 }
 
 test "a buyer's news comes in the turn that reaches their minute, and only then" {
@@ -82,7 +89,8 @@ test "the news of other buyers is all true, and misses nothing" (seed: u32) {
       expected.push(
         if turn.move == :buy(thing) {
           "{who}'s name comes off {what}."
-        } else if after.place(thing) == :home(visit.buyer) {
+        } else if after.place(thing) == :home(visit.buyer)
+            and not after.round.any(it => it.thing == thing) {
           paid = after.ledger.payments.filter(it => it.thing == thing).sum(it => it.coins)
           "{who} bought {what} for {dollars(paid)}."
         } else if after.is_dear(thing) {
