@@ -12,6 +12,7 @@ const minutes_after_a_deadline = 5
 
 // Mrs. Vance makes her last round at 6:45. It isn't a visit, since she comes for no one thing.
 pub const round_minute = 345
+pub const round_warning_minute = 300
 pub const things_per_round = 3
 
 // A buyer stands by one thing for a while, which is the player's warning, and then tries to buy it.

@@ -5,8 +5,8 @@ import ../rules/things { Thing }
 import ../rules/money { dollars }
 import ../rules/people { Person }
 import ../rules/sale { Sale }
-import ../rules/visits { Name, Visit, name_behind }
-import ./phrases { the, the_list, their, when }
+import ../rules/visits { Name, Visit, name_behind, round_minute, round_warning_minute }
+import ./phrases { listed, the, the_list, their, when }
 
 pub fn of(turn: Turn) -> List<Text> {
   trust(turn)
@@ -15,6 +15,7 @@ pub fn of(turn: Turn) -> List<Text> {
     + lapsed_offers(turn)
     + decisions(turn)
     + arrivals(turn)
+    + last_round(turn)
     + last_call(turn)
 }
 
@@ -109,6 +110,18 @@ fn arrivals(turn: Turn) -> List<Text> {
 
 pub fn eyeing(visit: Visit) -> Text {
   "{visit.buyer.title} is eyeing {the(visit.thing)}, and will decide at {time_of_day(visit.decides)}."
+}
+
+pub const round_warning = "At {time_of_day(round_minute)}, Mrs. Vance will fill her car with the three cheapest things that Amos hasn't sold."
+
+fn last_round(turn: Turn) -> List<Text> {
+  (start, end) = (turn.before.minute, turn.after.minute)
+  if start < round_warning_minute <= end { return [round_warning] }
+  if not (start < round_minute <= end) { return [] }
+
+  bought = turn.after.round.map(payment => "{the(payment.thing)} for {dollars(payment.coins)}")
+  haul = if bought.is_empty() { "nothing" } else { listed(bought) }
+  ["Mrs. Vance made her last round at {time_of_day(round_minute)}, and bought {haul}."]
 }
 
 fn last_call(turn: Turn) -> List<Text> {

@@ -9,9 +9,18 @@ fn news_after(moves: List<Move>, saturday: u32 = 1) -> List<Text> {
   of(turns[turns.size - 1])
 }
 
+const warning =
+  "At 6:45, Mrs. Vance will fill her car with the three cheapest things that Amos hasn't sold."
+
+const she_bought = "Mrs. Vance made her last round at 6:45, and bought"
+
+const usual_round =
+  "{she_bought} the percolator for $2.50, the step stool for $4.25 and the storm lantern for $4.25."
+
 // Mr. Ortega has $3 left when he decides on the table at 5:55, and Theo has $1 at 6:30.
 test "a buyer who is short is said to be, and the thing stays for sale" {
-  expect news_after(List.filled(15, Move.wait)) == ["Mr. Ortega couldn't afford the kitchen table."]
+  expect news_after(List.filled(15, Move.wait))
+    == ["Mr. Ortega couldn't afford the kitchen table.", warning]
   expect news_after(List.filled(17, Move.wait)) == ["Theo couldn't afford the steamer trunk."]
   expect Record { moves: List.filled(17, Move.wait) }.replay().sale.place(:dinette) == :lawn
 }
@@ -101,7 +110,18 @@ test "the news of other buyers is all true, and misses nothing" (seed: u32) {
       )
     }
 
-    words = ["bought", "wanted", "afford", " name ", "now decide"]
+    if before.minute < 300 and after.minute >= 300 { expected.push(warning) }
+    if before.minute < 345 and after.minute >= 345 {
+      expected.push(match after.round.map(it => "the {it.thing.noun} for {dollars(it.coins)}") {
+        [] => "{she_bought} nothing."
+        [only] => "{she_bought} {only}."
+        [first, second] => "{she_bought} {first} and {second}."
+        [first, second, third] => "{she_bought} {first}, {second} and {third}."
+        else => panic("she takes three things at most")
+      })
+    }
+
+    words = ["her car", "bought", "wanted", "afford", " name ", "now decide"]
     expect of(turn).filter(item => words.any(word => item.contains(word))) == expected
   }
 }
@@ -140,8 +160,10 @@ test "each buyer is announced once, on arriving, unless their thing has gone" (s
 
 test "the last call is made at sundown, and not once the player has left" {
   waits = List.filled(18, Move.wait)
-  expect news_after(waits)
-    == ["It's sundown. There's no more time to talk, but you can still buy before you say goodbye."]
+  expect news_after(waits) == [
+    usual_round,
+    "It's sundown. There's no more time to talk, but you can still buy before you say goodbye.",
+  ]
   expect news_after(waits + [Move.say_goodbye]) == []
 }
 
@@ -150,4 +172,20 @@ test "a buyer who comes for what's already the player's is announced, once" {
   told = "Theo has come for the lemon tree, and finds that it's yours."
   expect not news_after(until_two).has(told) and news_after(until_two + waits(1)) == [told]
   expect not news_after(until_two + waits(2)).has(told)
+}
+
+test "her round is told as the clock reaches 6:45, and only then" {
+  until_then = waits(17) + [Move.tell(:cot, :plain)]
+  expect news_after(until_then) == [usual_round]
+  expect news_after(until_then + [Move.buy_from_other(:percolator)]) == []
+}
+
+test "the news says so if she bought fewer than three things, or nothing" {
+  expect news_after(waits(18), saturday: 6)[0]
+    == "{she_bought} the percolator for $2.50 and the step stool for $4.25."
+
+  // These leave nothing within her $8.75.
+  sale = Record { saturday: 6, moves: waits(17) }.replay().sale
+  cheap = sale.things_in(:lawn).filter(thing => thing.tag <= 18).map(thing => Move.buy(thing))
+  expect news_after(waits(17) + cheap + waits(1), saturday: 6)[0] == "{she_bought} nothing."
 }
