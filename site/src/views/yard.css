@@ -74,6 +74,15 @@
 .slip.deal { background: #f7cf6b; color: var(--ink); box-shadow: 0 0 0 1px var(--ink) }
 .is-gone:has(.deal) :global(svg) { opacity: 0.55; filter: none }
 
+/* The notice runs along the foot of the lawn, so that it covers nothing and moves nothing on it. */
+.notice {
+  padding: 0.25rem 0.75rem;
+  background: #5d3358;
+  color: #fff;
+  font: 700 0.86rem / 1.3 var(--font-sans);
+  text-align: center;
+}
+
 .visitor { position: absolute; width: 5.2%; translate: -50% -96%; pointer-events: none; animation: arrive 0.9s }
 .visitor svg { display: block; width: 100%; overflow: visible; transform-origin: bottom; animation: sway 3s ease-in-out infinite alternate }
 

@@ -5,7 +5,8 @@ import ../art/pictures { OnDisplay }
 import ../game
 import ../rules/clock { sundown, time_of_day }
 import ../rules/things { Thing }
-import ../rules/visits { Visit }
+import ../rules/visits { Visit, round_minute, round_warning_minute }
+import ../words/news { round_warning }
 import ./labels
 import ./memories { Threads }
 import ./spots { layout, spot_of }
@@ -25,6 +26,9 @@ pub view Yard() {
         <Visitor visit={visit}/>
       }
     </div>
+    if round_warning_minute <= game.sale.minute < round_minute {
+      <p class="notice" id="notice" role="note">{round_warning}</p>
+    }
   </section>
 }
 

@@ -122,6 +122,71 @@ test "the lawn marks what can be sold or bought in a deal, until that's done or 
   expect tab.count(css(".slip")) == 0
 }
 
+const warning =
+  "At 6:45, Mrs. Vance will fill her car with the three cheapest things that Amos hasn't sold."
+
+test "the notice of her round is up from 6:00 until 6:45, even after a reload" {
+  tab = open_tab("/")
+  expect tab.has_text(css(".welcome"), "At 6:45, Mrs. Vance makes a last round")
+  wait_turns(tab, 14)
+  expect tab.texts(css("#time, #notice")) == ["5:40 pm"]
+  wait_turns(tab, 1)
+  expect tab.texts(css("#time, #notice")) == ["6:00 pm", warning] and news(tab).has(warning)
+  wait_turns(tab, 2)
+  tab.reload()
+  expect tab.texts(css("#time, #notice")) == ["6:40 pm", warning]
+  wait_turns(tab, 1)
+  expect tab.texts(css("#time, #notice")) == ["7:00 pm"]
+}
+
+test "the notice can be read on any screen, and covers nothing" {
+  tab = open_day(Record { moves: waits(16) + [Move.bid(:trunk, 28)] })
+  for width in [320, 600, 1280] {
+    tab.resize(width, 720)
+    expect tab.texts(css("#lawn [role=note]")) == [warning]
+      and not tab.overflows_horizontally(css("#notice"))
+
+    (yard, notice) = (tab.bounding_box(css(".yard")), tab.bounding_box(css("#notice")))
+    expect notice.y + notice.height <= yard.y + yard.height
+    expect not tab.bounding_boxes(css(".stall, .tag, .slip")).any(box => box.overlaps(notice))
+  }
+}
+
+test "the card, the diary and the ending treat her round like her other purchases" {
+  tab = open_day(Record { moves: waits(17) })
+  for label in ["The camp cot", "Making do until I have a bed", "The percolator"] {
+    tab.click(label)
+  }
+
+  told = "Mrs. Vance made her last round at 6:45, and bought the percolator for $2.50, "
+    + "the step stool for $4.25 and the storm lantern for $4.25."
+  expect news(tab) == [told]
+  expect tab.texts(css("#time, #notice, #tag-percolator, #slip-percolator, #whereabouts"))
+    == ["6:45 pm", "Sold", "Buy $3.75", "Mrs. Vance bought it for $2.50 at 6:45."]
+
+  tab.click("Buy from Mrs. Vance for $3.75")
+  expect tab.texts(css("#time, #purse")) == ["6:55 pm", "$26.25"]
+
+  for label in [
+    "Wait 5 minutes",
+    "Say goodbye",
+    "Go home",
+    "All eighteen things, and what was paid",
+  ] {
+    tab.click(label)
+  }
+
+  expect tab.texts(css("tbody tr:nth-child(6) td"))
+    == ["The step stool", "Mrs. Vance", "6:45", "$4.25"]
+  expect tab.texts(css("tbody tr:nth-child(11) td"))
+    == ["The storm lantern", "Mrs. Vance", "6:45", "$4.25"]
+  expect tab.texts(css("tbody tr:nth-child(15) td"))
+    == ["The percolator", "Mrs. Vance → You", "6:45 6:45", "$2.50 $3.75"]
+
+  tab.click("Diary")
+  expect tab.texts(css(".diary .news li")).filter(item => item.contains("6:45")) == [told, warning]
+}
+
 // These days stop when the most things are held, since those have the largest tags.
 fn busiest_moment(seed: u32) -> Record {
   turns = random_day(seed).turns
