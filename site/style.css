@@ -24,7 +24,7 @@ html { scroll-padding-top: 3.9rem }
 .page {
   display: grid;
   gap: 0.75rem;
-  max-width: clamp(64rem, (100dvh - 16.5rem) / 0.64 + 26.5rem, 100rem);
+  max-width: clamp(64rem, (100dvh - 16.5rem) / 0.68 + 26.5rem, 100rem);
   margin: 0 auto;
   padding: 0.75rem 1.25rem 2rem;
   background: none;

@@ -1,4 +1,4 @@
-// What's written on a thing's tag, and on the slip above it.
+// What's written on a thing's tag, and on the slip below it.
 import ../rules/clock { Minute, time_of_day }
 import ../rules/money { dollars }
 import ../rules/moves { move_for }

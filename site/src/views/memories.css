@@ -9,6 +9,12 @@
 .threads path { fill: none; stroke: var(--thread); stroke-width: 2.5; stroke-linecap: round; vector-effect: non-scaling-stroke; animation: appear 0.8s }
 .threads ellipse { fill: color-mix(in oklab, var(--thread) 30%, #fff); opacity: 0.6 }
 
+/* A narrow lawn's rows are far apart, so a thing takes up less of its height. */
+@container (width < 560px) {
+  .threads { translate: 0 4.5% }
+  .threads ellipse { transform: scaleY(0.62); transform-box: fill-box; transform-origin: center }
+}
+
 .attachment { display: flex; flex-wrap: wrap; align-items: center; gap: 0.2rem 0.35rem }
 .hearts { margin-right: 0.15rem; color: #b8332a; font: 1rem / 1 "DejaVu Sans", var(--font-sans) }
 .memory { padding: 0 0.4rem; border-radius: 1rem; background: var(--thread); color: #fff; font-size: 0.72rem }

@@ -18,7 +18,7 @@ pub fn spot_of(thing: Thing) -> Spot {
   (row, column) = (index / per_row, index % per_row)
 
   // Every other thing is set back a little, so that the rows don't look ruled.
-  Spot { x: 8 + column * 16, y: 27 + row * 32 + (row + column) % 2 * 2 }
+  Spot { x: 8 + column * 16, y: 24 + row * 32 + (row + column) % 2 * 2 }
 }
 
 expect Set.of(Thing.all.map(spot_of)).size == things.thing_count

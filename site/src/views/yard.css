@@ -6,9 +6,10 @@
   transition: --dusk 1.2s;
 }
 
+/* Each row has room for a drawing, whose size follows the width, and for the text below it. */
 .lawn {
   position: relative;
-  aspect-ratio: 100 / 44;
+  height: max(48cqw, 34cqw + 6.25rem);
   margin-top: -1px;
   background:
     radial-gradient(ellipse 60% 90% at 92% 0, rgb(255 170 80 / calc(var(--dusk) * 0.5)), transparent),
@@ -30,10 +31,10 @@
 .stall:hover :global(svg) { scale: 1.06 }
 .stall[aria-pressed="true"] :global(svg) { scale: 1.1; filter: drop-shadow(0 0 2px #fff) drop-shadow(0 0 7px #fff8d0) }
 
+/* The tag is at a thing's foot, and a slip hangs below that, where it hides none of the drawing. */
+.labels { position: absolute; top: 90%; left: 50%; display: grid; justify-items: center; gap: 1px; translate: -50% 0 }
+
 .tag {
-  position: absolute;
-  top: 90%;
-  left: 50%;
   padding: 0.05em 0.5em;
   border: 1.5px solid var(--ink);
   border-radius: 3px 9px 9px 3px;
@@ -41,11 +42,11 @@
   color: var(--ink);
   font: 700 clamp(0.66rem, 1.55cqw, 1rem) / 1.35 var(--font-sans);
   white-space: nowrap;
-  translate: -50% 0;
   rotate: -3deg;
 }
 
 .stall:nth-of-type(odd) .tag { rotate: 2deg }
+.stall .tag:has(+ .slip) { rotate: none }
 .stall[aria-pressed="true"] .tag { box-shadow: 0 0 0 3px #fff }
 
 .tag small { color: inherit; font-size: 0.78em; font-weight: 400 }
@@ -55,22 +56,18 @@
 .is-gone .tag { border-color: transparent; background: rgb(255 250 238 / 0.6); font-weight: 400 }
 .is-gone :global(svg) { opacity: 0.2; filter: grayscale(1) }
 
-/* A slip is pinned to the top of a thing, where it's clear of the tags. */
 .slip {
-  position: absolute;
-  top: 10%;
-  left: 50%;
-  padding: 0.1em 0.4em;
+  padding: 0.1em 0.3em;
   border-radius: 0.5em;
   background: #5d3358;
   color: #fff;
   font: clamp(0.56rem, 1.3cqw, 0.85rem) / 1.1 var(--font-sans);
+  letter-spacing: -0.035em;
   text-align: center;
   white-space: nowrap;
-  translate: -50% 0;
 }
 
-.slip:not(.deal) b { display: block }
+.slip:not(.deal) b { font-weight: 400 }
 .slip.deal { background: #f7cf6b; color: var(--ink); box-shadow: 0 0 0 1px var(--ink) }
 .is-gone:has(.deal) :global(svg) { opacity: 0.55; filter: none }
 
@@ -88,7 +85,7 @@
 
 .thought {
   position: absolute;
-  top: 98%;
+  top: 88%;
   left: 50%;
   padding: 0 0.45em;
   border-radius: 1em;
@@ -103,20 +100,19 @@
 @keyframes sway { from { rotate: -1.5deg } to { rotate: 1.5deg } }
 
 @container (width < 560px) {
-  .lawn { aspect-ratio: 100 / 66 }
+  /* The border is more grass, for the last row's slips. */
+  .lawn { box-sizing: content-box; height: calc(38cqw + 13.25rem); border-bottom: 1.1rem solid transparent; background-origin: border-box }
   .stall { width: 15.4% }
-  .tag { top: 82%; padding-inline: 0.25em }
+  .labels { top: 86% }
+  .tag { padding-inline: 0.25em }
 
-  /* A held thing's tag takes a second line, and grows upward so that the last row stays in view. */
+  /* A held thing's tag takes a second line, and so does a slip. */
   .tag small { display: block; margin-top: -0.2em; font-size: 0.85em; line-height: 1.2 }
-  .is-held .tag { translate: -50% -0.9em }
-
-  .slip { top: -6%; padding-inline: 0.15em; letter-spacing: -0.035em }
+  .slip { padding-inline: 0.15em }
   .slip b { display: block }
-  .slip:not(.deal) b { font-weight: 400 }
 
   .visitor { width: 6.4% }
 
   /* It keeps to its own thing's side, and off the next thing's slip. */
-  .thought { top: auto; bottom: 100%; translate: -90% 0 }
+  .thought { top: auto; bottom: 93%; translate: -90% 0 }
 }

@@ -48,19 +48,21 @@ view Stall(thing: Thing) {
     on.click={game.choose(thing)}
   >
     <OnDisplay thing={thing}/>
-    <span class="tag" id="tag-{thing.name}">
-      {@label.text}
-      if @label.until is some(until) {
-        <small>" till {time_of_day(until)}"</small>
-      } else if @label.kind == :held {
-        <small>" held"</small>
+    <span class="labels">
+      <span class="tag" id="tag-{thing.name}">
+        {@label.text}
+        if @label.until is some(until) {
+          <small>" till {time_of_day(until)}"</small>
+        } else if @label.kind == :held {
+          <small>" held"</small>
+        }
+      </span>
+      if @slip is some(slip) {
+        <span class="slip" class.deal={slip.is_deal} id="slip-{thing.name}">
+          "{slip.title} " <b>{slip.detail}</b>
+        </span>
       }
     </span>
-    if @slip is some(slip) {
-      <span class="slip" class.deal={slip.is_deal} id="slip-{thing.name}">
-        "{slip.title} " <b>{slip.detail}</b>
-      </span>
-    }
   </button>
 }
 

@@ -195,7 +195,7 @@ fn busiest_moment(seed: u32) -> Record {
   Record { saturday: seed, moves: turns[..=last].map(turn => turn.move) }
 }
 
-test "every screen fits the page, and shows all of each tag and slip clear of the others" {
+test "every screen fits the page, and shows all of each tag and slip clear of the others, and no slip hides a thing" {
   set_time_limit(3m)
   neighbors: List<Move> = [
     :bid(:trunk, 65), :bid(:records, 105), :bid(:dinette, 109), :bid(:lemon, 33),
@@ -215,6 +215,9 @@ test "every screen fits the page, and shows all of each tag and slip clear of th
     Record { saturday: 223, moves: names },
     // On Saturday 261, Mr. Ortega stands between the bed and the name on the lamp.
     Record { saturday: 261, moves: waits(14) + [Move.bid(:lamp, 30), Move.wait] },
+    Record { moves: waits(5) + [Move.bid(:lemon, 20), Move.wait] },
+    // These leave a name in the last row, among the deals from Mrs. Vance's round.
+    Record { moves: waits(16) + [Move.bid(:trunk, 28), Move.wait] },
     busiest_moment(1),
     busiest_moment(12),
     busiest_moment(3),
@@ -237,9 +240,10 @@ test "every screen fits the page, and shows all of each tag and slip clear of th
       expect not tags[..i].any(other => other.overlaps(tag))
     }
 
-    if tab.count(css(".slip")) == 0 or tab.count(css(".thought")) == 0 { continue }
+    if tab.count(css(".slip")) == 0 { continue }
+    sights = tab.bounding_boxes(css(".stall .drawing, .thought"))
     for slip in tab.bounding_boxes(css(".slip")) {
-      expect not tab.bounding_boxes(css(".thought")).any(thought => thought.overlaps(slip))
+      expect sights.filter(sight => sight.overlaps(slip)) == []
     }
   }
 }
