@@ -114,3 +114,9 @@ test "an older save that bought a cheap thing at sundown loses that move to her"
   day = Record { moves: waits(18) + [Move.buy(:stool), Move.buy(:pot), Move.say_goodbye] }.replay()
   expect day.left_out == 1 and day.sale.is_over and day.sale.things_in(:home(:you)) == [:pot]
 }
+
+test "she buys nothing if all that's left is too dear" {
+  var sale = Sale([])
+  for thing in Thing.all { sale.play(:ask(thing)) }
+  expect sale.minute == 360 and haul(sale) == [] and sale.ledger.tin == 0
+}

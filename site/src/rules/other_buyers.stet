@@ -48,7 +48,8 @@ spec fn second_look(sale: Sale, thing: Thing) -> Int? {
 }
 
 // Another buyer pays the price for their own minute and the stories told, with no trust. They buy
-// only what they came for, and only at a time that the player was warned of.
+// only what they came for, apart from Mrs. Vance's round, and only at a time that the player was
+// warned of.
 pub proof fn others_pay_their_price(sale: Sale, move: Move) {
   spec next = played(sale, move)
   claim every payment in next.ledger.payments[sale.ledger.payments.size..] {
@@ -64,6 +65,7 @@ pub proof fn others_pay_their_price(sale: Sale, move: Move) {
         or (sale.minute < payment.minute <= next.minute
           and ((was_waiting(sale, next, payment.payer, payment.thing)
               and second_look(next, payment.thing) == payment.minute)
+            or next.round.has(payment)
             or any visit in sale.visits {
               visit.buyer == payment.payer
                 and visit.thing == payment.thing

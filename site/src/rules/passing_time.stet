@@ -70,8 +70,8 @@ pub spec fn is_in_line(before: Sale, end: Int, buyer: Person, thing: Thing) -> B
   }
 }
 
-// Each new payment was made at the end of a visit or when a name was called, for what it cost a
-// stranger then. A thing that's still held is never paid for.
+// Each new payment was made at the end of a visit, when a name was called or on Mrs. Vance's round,
+// for what it cost a stranger then. A thing that's still held is never paid for.
 pub spec fn paid_in_turn(before: Sale, now: Sale) -> Bool {
   every payment in new_payments(before, now) {
     before.minute < payment.minute <= now.minute
@@ -80,6 +80,7 @@ pub spec fn paid_in_turn(before: Sale, now: Sale) -> Bool {
       and payment.payer is :dealer | :nurse | :boy
       and payment.coins == stranger_pays(before, payment.thing, payment.minute)
       and (comes_at(before, payment.payer, payment.thing, payment.minute)
+        or now.round.has(payment)
         or (is_due_at(before, payment.thing, payment.minute)
           and is_in_line(before, now.minute, payment.payer, payment.thing)))
   }
@@ -186,6 +187,74 @@ pub spec fn has_decided(now: Sale, visit: Visit) -> Bool {
     }
 }
 
+// Whether Amos would sell this to a stranger at 6:45.
+pub spec fn is_open_to_her(sale: Sale, thing: Thing) -> Bool {
+  sale.place(thing) == :lawn and not sale.is_dear(thing) and not was_held_at(sale, thing, 345)
+}
+
+// Whether this payment was for less than those coins, or for as much and for an earlier thing.
+pub spec fn comes_before(payment: Payment, thing: Thing, coins: Int) -> Bool {
+  payment.coins < coins or (payment.coins == coins and Int(payment.thing) < Int(thing))
+}
+
+pub spec fn took_the_cheapest(now: Sale) -> Bool {
+  opaque
+  (every i in 1..now.round.size {
+    comes_before(now.round[i - 1], now.round[i].thing, now.round[i].coins)
+  })
+    and every payment in now.round {
+      every thing: Thing {
+        if is_open_to_her(now, thing) {
+          comes_before(payment, thing, stranger_pays(now, thing, 345))
+        }
+      }
+    }
+}
+
+pub spec fn took_all_she_could(now: Sale) -> Bool {
+  opaque
+  now.round.size == 3 or every thing: Thing {
+    if is_open_to_her(now, thing) { now.ledger.purse(:dealer) < stranger_pays(now, thing, 345) }
+  }
+}
+
+// Nothing has happened but her round, and she has had only what was open to her.
+pub spec fn only_she_acted(before: Sale, now: Sale) -> Bool {
+  now.ledger.payments == before.ledger.payments + now.round
+    and (every payment in now.round {
+      is_open_to_her(before, payment.thing)
+        and payment.coins == stranger_pays(before, payment.thing, 345)
+    })
+    and every thing: Thing {
+      now.lot(thing) == before.lot(thing)
+        or (is_open_to_her(before, thing) and now.place(thing) == :home(:dealer))
+    }
+}
+
+// Whoever was to decide on one of her things by 6:45 has had their chance.
+pub spec fn others_went_first(before: Sale, now: Sale) -> Bool {
+  opaque
+  every payment in now.round {
+    every visit in before.visits {
+      if visit.thing == payment.thing and before.minute < visit.decides <= 345 {
+        was_held_at(now, visit.thing, visit.decides)
+          or cannot_buy(now, visit.buyer, visit.thing, visit.decides)
+      }
+    }
+  }
+}
+
+pub spec fn round_is_settled(before: Sale, now: Sale) -> Bool {
+  opaque
+  if before.minute < 345 <= now.minute {
+    took_the_cheapest(now) and took_all_she_could(now) and every payment in now.round {
+      new_payments(before, now).has(payment) and now.place(payment.thing) == :home(:dealer)
+    }
+  } else {
+    now.round == before.round
+  }
+}
+
 // At the goodbye, only those who were waiting have paid, and each of them who could.
 pub spec fn names_had_their_turn(before: Sale, now: Sale) -> Bool {
   (earlier, payments) = (before.ledger.payments, now.ledger.payments)
@@ -215,6 +284,7 @@ pub proof fn time_passes(sale: Sale, move: Move) {
   claim only_others_acted(start, next) and paid_in_turn(start, next)
   claim names_are_earned(start, next) and names_are_settled(start, next)
   claim next.broken_word() == start.broken_word()
+  claim round_is_settled(start, next) and others_went_first(start, next)
 }
 
 // Starting a move leaves the other buyers' plans, names and payments alone, unless it's the

@@ -1,10 +1,12 @@
 // What the player can count on. Each of these is proved for every sale and every move.
 import ./haggling { Bid, offered }
 import ./moves { Move }
+import ./passing_time { time_passes }
 import ./people { Person }
 import ./price { full_trust, price }
-import ./sale { Sale }
+import ./sale { Sale, started }
 import ./stated_price { a_story_outweighs, never_rises_by_itself }
+import ./terms { time_is_as_stated }
 import ./things { Thing }
 
 // The sale after a move. One that's refused changes nothing.
@@ -21,6 +23,13 @@ pub proof fn a_bid_gets_an_offer(sale: Sale, thing: Thing, bid: Bid) {
   claim if offered(sale.reply(thing, bid)) is some(coins) {
     played(sale, :bid(thing, bid)).offer(thing)?.coins == coins
   }
+
+  spec (start, next) = (started(sale, :bid(thing, bid)), played(sale, :bid(thing, bid)))
+  time_passes(sale, :bid(thing, bid))
+  time_is_as_stated(sale, :bid(thing, bid))
+  prove if offered(sale.reply(thing, bid)) is some(coins) {
+    start.lot(thing).offer is some(offer) and offer.coins == coins and next.minute <= offer.until
+  }
 }
 
 // Offending him never gets the player an offer, a lower one or a longer one, on anything.
@@ -29,6 +38,11 @@ pub proof fn an_insult_earns_nothing(sale: Sale, thing: Thing, bid: Bid, any_thi
   claim if played(sale, :bid(thing, bid)).offer(any_thing) is some(offer) {
     sale.offer(any_thing) == offer
   }
+
+  spec next = played(sale, :bid(thing, bid))
+  prove next.lot(any_thing).offer == sale.lot(any_thing).offer
+  prove sale.minute <= next.minute
+  prove next.place(any_thing) != :lawn or sale.place(any_thing) == :lawn
 }
 
 // Until its deadline, an offer stands or is bettered, unless the player takes it or leaves.

@@ -7,9 +7,10 @@ import ./money { Coins }
 import ./moves { Move, Refusal, minutes_for, minutes_to_bid }
 import ./parting { could_be_present, is_cleared, is_given }
 import ./passing_time {
-  has_decided, names_are_earned, names_are_settled, names_had_their_turn, offers_are_kept,
-  only_others_acted, only_visitors_acted, paid_by_names, paid_in_turn, visits_are_settled,
-  was_called,
+  has_decided, is_open_to_her, names_are_earned, names_are_settled, names_had_their_turn,
+  offers_are_kept, only_others_acted, only_she_acted, only_visitors_acted, others_went_first,
+  paid_by_names, paid_in_turn, round_is_settled, stranger_pays, took_all_she_could,
+  took_the_cheapest, visits_are_settled, was_called,
 }
 import ./people { Person }
 import ./price { Price, Trust, full_trust, trust_for_asking }
@@ -86,6 +87,9 @@ pub type Sale {
   claim every later in 0..@ledger.deals.size {
     every earlier in 0..later { @ledger.deals[earlier].thing != @ledger.deals[later].thing }
   }
+  // Mrs. Vance's round is at 6:45, and takes three things at most.
+  claim @round.size <= if @minute < 345 { 0 } else { 3 }
+  claim every payment in @round { payment.payer == :dealer and payment.minute == 345 }
 
 spec fn is_with(lots: [Lot], thing: Thing, buyer: Person) -> Bool {
   lots[Int(thing)].place == :home(buyer)
@@ -403,7 +407,7 @@ pub fn started(sale: Sale, move: Move) -> Sale {
 }
 
 // The clock goes a minute at a time, so that a buyer spends their money in the order that they
-// decide. Those who have been waiting go first, and Mrs. Vance's round comes last.
+// decide.
 fn Sale.pass_time(edit self, end: Minute) {
   proved require @minute <= end
   claim @minute == end and only_others_acted(old self, self)
@@ -411,6 +415,7 @@ fn Sale.pass_time(edit self, end: Minute) {
   claim offers_are_kept(old self, self)
   claim paid_in_turn(old self, self) and visits_are_settled(old self, self)
   claim names_are_earned(old self, self) and names_are_settled(old self, self)
+  claim round_is_settled(old self, self) and others_went_first(old self, self)
   claim @broken_word() == old @broken_word()
 
   while @minute < end {
@@ -421,12 +426,28 @@ fn Sale.pass_time(edit self, end: Minute) {
     invariant visits_are_settled(old self, self)
     invariant names_are_earned(old self, self)
     invariant names_are_settled(old self, self)
+    invariant round_is_settled(old self, self)
+    invariant others_went_first(old self, self)
 
-    @call_names(@minute + 1)
-    @minute += 1
-    @end_visits()
-    if @minute == round_minute { @make_round() }
+    @pass_minute()
   }
+}
+
+// Those who have been waiting go first, and Mrs. Vance's round comes last.
+fn Sale.pass_minute(edit self) {
+  proved require @minute < sundown
+  claim @minute == old @minute + 1 and only_others_acted(old self, self)
+  claim offers_are_kept(old self, self)
+  claim paid_in_turn(old self, self)
+  claim visits_are_settled(old self, self)
+  claim names_are_earned(old self, self)
+  claim names_are_settled(old self, self)
+  claim round_is_settled(old self, self) and others_went_first(old self, self)
+
+  @call_names(@minute + 1)
+  @minute += 1
+  @end_visits()
+  if @minute == round_minute { @make_round() }
 }
 
 // Those who were to decide at this minute do so, or if it's none, those who waited for the goodbye.
@@ -476,7 +497,24 @@ fn Sale.end_visits(edit self) {
 }
 
 fn Sale.make_round(edit self) {
-  for _ in 0..things_per_round {
+  proved require @minute == round_minute and @round.is_empty()
+  claim @minute == old @minute and only_others_acted(old self, self)
+  claim only_she_acted(old self, self)
+  claim took_the_cheapest(self) and took_all_she_could(self)
+
+  // Just the prices go from her purse to the tin.
+  claim @ledger.tin == old @ledger.tin + @round.sum(payment => payment.coins)
+  claim @ledger.purse(:dealer) == old @ledger.purse(:dealer) - @round.sum(payment => payment.coins)
+  claim every other: Person {
+    other == :dealer or @ledger.purse(other) == old @ledger.purse(other)
+  }
+
+  for taken in 0..things_per_round {
+    invariant @round.size == taken
+    invariant @minute == old @minute and only_others_acted(old self, self)
+    invariant only_she_acted(old self, self)
+    invariant took_the_cheapest(self)
+
     thing = @cheapest_for_a_stranger() else return
     coins = @stranger_price(thing, @minute)
     if coins > @ledger.purse(:dealer) { return }
@@ -489,9 +527,19 @@ fn Sale.make_round(edit self) {
 
 // He honors his offers, so a stranger can't have what's held. A tie goes to the earlier thing.
 fn Sale.cheapest_for_a_stranger(self) -> Thing? {
+  proved require @minute == round_minute
+  claim if result is some(thing) { is_open_to_her(self, thing) }
+  claim every other: Thing {
+    if is_open_to_her(self, other) {
+      result is some(thing)
+        and (stranger_pays(self, thing, 345), Int(thing))
+          <= (stranger_pays(self, other, 345), Int(other))
+    }
+  }
+
   @things_in(:lawn)
     .filter(thing => not @is_dear(thing) and @offer(thing) is none)
-    .min_by(thing => @stranger_price(thing, @minute))
+    .min_by(thing => (@stranger_price(thing, @minute), Int(thing)))
 }
 
 fn Sale.try_to_buy(edit self, buyer: Person, thing: Thing, minute: Minute) {

@@ -11,7 +11,9 @@ pub view Welcome() {
     <p class="start">"Pick anything on the lawn."</p>
     <dl>
       <dt>"Wait, and prices fall"</dt>
-      <dd>"But other buyers are circling. The clock moves only when you do. At 6:45, Mrs. Vance makes a last round, and fills her car with the three cheapest things left."</dd>
+      <dd>
+        "But other buyers are circling. The clock moves only when you do. At 6:45, Mrs. Vance makes a last round, and fills her car with the three cheapest things left."
+      </dd>
       <dt>"Ask, and he'll trust you"</dt>
       <dd>
         "Trust brings every price down. But a story stirs a memory, and all that shares it costs more. Fill a thing's hearts, and it's too dear to sell."
