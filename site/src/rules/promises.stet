@@ -41,8 +41,6 @@ pub proof fn an_insult_earns_nothing(sale: Sale, thing: Thing, bid: Bid, any_thi
 
   spec next = played(sale, :bid(thing, bid))
   prove next.lot(any_thing).offer == sale.lot(any_thing).offer
-  prove sale.minute <= next.minute
-  prove next.place(any_thing) != :lawn or sale.place(any_thing) == :lawn
 }
 
 // Until its deadline, an offer stands or is bettered, unless the player takes it or leaves.

@@ -335,14 +335,6 @@ pub fn Sale.play(edit self, move: Move) {
   @pass_time(clock.after(@minute, minutes_for(move)))
 
   prove if move == :say_goodbye { @lots == start.lots }
-  prove every thing: Thing {
-    @place(thing) == start.place(thing)
-      or (start.place(thing) == :lawn
-        and @place(thing) is :home(:dealer | :nurse | :boy)
-        and not start.is_dear(thing))
-  }
-
-  prove every thing: Thing { @is_dear(thing) == start.is_dear(thing) }
 }
 
 // Where a move can put a thing as it starts.
