@@ -25,6 +25,9 @@ pub proof fn payments_are_only_added(sale: Sale, move: Move) {
   if sale.refusal(move) is none and move != :say_goodbye {
     starting_a_move(sale, move)
     time_passes(sale, move)
+    prove every payment in after[started(sale, move).ledger.payments.size..] {
+      payment.payer != :you
+    }
   }
 
   if move == :say_goodbye and sale.refusal(move) is none { saying_goodbye(sale) }
