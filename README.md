@@ -52,15 +52,16 @@ The keyboard keeps its place. A move on a thing leaves the focus on its card, or
 
 ## What's proved
 
-These hold for every sale and every move, whenever the other buyers come. The claims about whole moves are in site/src/rules: promises.stet, terms.stet, parting.stet, other_buyers.stet and dealing.stet. They write out this page's figures for themselves, so retuning one means changing its claim too.
+These hold for every sale and every move, whenever the other buyers come. The claims about whole moves are in site/src/rules: promises.stet, terms.stet, parting.stet, other_buyers.stet, last_round.stet and dealing.stet. They write out this page's figures for themselves, so retuning one means changing its claim too.
 
 - **Price.** His price is exactly the one given above. Every question raises it for each thing that shares the memory, even counting the time and trust that come with asking. No other move raises it, unless it costs you trust. It's never zero. You pay it or his offer, whichever is lower.
 - **Trust and time.** Each move changes them by just the amounts in the table, within their limits, and nothing else changes them. The one exception is that a bid which meets his standing offer never offends him.
 - **Memories.** Only a question stirs one, and it touches just the things that share it.
 - **Offers.** Any bid but an insult gets an offer, within the limits of haggling, for 40 minutes or until sundown. Nothing else makes one, and none outlasts its deadline. An insult leaves an earlier offer's amount and deadline as they were, and keeps no other buyer off. Until an offer's deadline, no move but buying or leaving withdraws it, raises it or shortens it, and nobody else buys the thing, whoever is waiting. If you have the money, you can take it. A tag's label has a deadline only with the offer's own amount.
 - **Too dear.** Without an offer, he sells such a thing just when its use moved him, his trust is 10 or more, and you can pay. Short of that use and trust, he makes no new offer on it. He never sells it to another buyer, or leaves it on the curb.
-- **Other buyers** buy from Amos only what they came for, at their stated minute or when their name is called, and pay the price for that minute and the stories told, with no trust. They leave it unsold only if it's held, too dear, or more than they have by the end of that move.
+- **Other buyers,** apart from Mrs. Vance's round, buy from Amos only what they came for, at their stated minute or when their name is called, and pay the price for that minute and the stories told, with no trust. They leave it unsold only if it's held, too dear, or more than they have by the end of that move.
 - **Names.** Only a buyer who found their thing held leaves one, and it's for five minutes after the latest offer's deadline, or for the goodbye. Once a buyer has found it held, it has a name on it until it's sold, or until that time has come and it's too dear or more than the name's owner has. No name outlasts its time or stays on what's sold.
+- **Her round** comes only in the move that reaches 6:45, and takes three things at most, none of them sold, held or too dear. She pays the price for 6:45 and the stories told, with no trust, and just that goes from her purse to the tin. She buys the cheapest first, and between equals, the earlier. If that move leaves a thing on the lawn that she could have had, all that she took came before it, and she has three or can't afford it by the end of the move. She takes nothing from under a buyer whose visit ends in that move by 6:45, unless it was held then or is more than they have by the end of the move.
 - **Deals** are allowed just as the rules above say, and at just those prices, which are the ones that the card and the lawn are given. A thing is only ever sold by whoever has it, and is in one deal at most. A deal moves the thing to its buyer, and just its price from one purse to the other.
 - **Your word** is broken just by selling a thing whose use moved him. Nothing mends it, and the thing that's remembered is the first.
 - **Money.** Each purse has changed by just what its owner paid and took in, the tin holds just what was paid to Amos, and together they make $184. No purse goes below zero, no payment or deal is undone, and Amos is paid for nothing twice. Your money goes only when you buy, and comes only when you sell.
@@ -74,9 +75,10 @@ The proofs stop at the values that the page is given, and say nothing of what it
 
 - Where a counteroffer falls within its limits, and which of two equal tags is his present.
 - When the other buyers come, what they want, and what each of them brings. So it's only tested that no two want one thing, which is why a name is always that of the buyer who found it held.
-- That a buyer who decides twice in one move spends in that order. A plain model checks this, with every name, deal, purse and owner, on whole random days.
+- That a buyer who decides twice in one move spends in that order. A plain model checks this, with every name, deal, round, purse and owner, on whole random days.
+- That a name which is called at 6:45 comes before her round.
 - Saving and reading a day, that loading it leaves out no move that's allowed, that the note on a damaged save comes and goes, and that no control changes a day which you hadn't seen. The compiler checks that every save goes through the one function that sees to that.
-- Everything that the page says and draws. On whole random days, tests compare the tags, the marks for deals, the amounts and deadlines that Amos and the buyers state, the news of buyers, names and lapsed offers, what his goodbye recalls, the rooms, the list of owners and the accounts with what really happened. Worked examples cover the card and its warnings, the names on the lawn, the threads, the needs that are met, each room's title and its histories. Page tests also try two tabs, a damaged save, the focus after every control, a held Enter, a double click, screens from 320 pixels wide and random clicking.
+- Everything that the page says and draws. On whole random days, tests compare the tags, the marks for deals, the amounts and deadlines that Amos and the buyers state, the news of buyers, names, her round and lapsed offers, what his goodbye recalls, the rooms, the list of owners and the accounts with what really happened. Worked examples cover the card and its warnings, the names on the lawn, that no slip covers a drawing, the notice, the threads, the needs that are met, each room's title and its histories. Page tests also try two tabs, a damaged save, the focus after every control, a held Enter, a double click, screens from 320 pixels wide and random clicking.
 
 Whether the pictures look right, and whether each story is a fair clue, were judged by eye.
 
