@@ -25,9 +25,13 @@ pub proof fn payments_are_only_added(sale: Sale, move: Move) {
   if sale.refusal(move) is none and move != :say_goodbye {
     starting_a_move(sale, move)
     time_passes(sale, move)
-    prove every payment in after[started(sale, move).ledger.payments.size..] {
-      payment.payer != :you
+    spec at_start = started(sale, move).ledger.payments
+    prove every payment in after[at_start.size..] { payment.payer != :you }
+    prove every payment in at_start[before.size..] {
+      move == :buy(payment.thing) and payment.minute == sale.minute
     }
+
+    prove after[before.size..] == at_start[before.size..] + after[at_start.size..]
   }
 
   if move == :say_goodbye and sale.refusal(move) is none { saying_goodbye(sale) }
