@@ -52,24 +52,33 @@ The keyboard keeps its place. A move on a thing leaves the focus on its card, or
 
 ## What's proved
 
-These hold for every sale and every move, whenever the other buyers come. The claims about whole moves are in site/src/rules: promises.stet, terms.stet, parting.stet, other_buyers.stet, last_round.stet and dealing.stet. They write out this page's figures for themselves, so retuning one means changing its claim too.
+These hold for every day and every move, whenever the other buyers come.
 
-- **Price.** His price is exactly the one given above. Every question raises it for each thing that shares the memory, even counting the time and trust that come with asking. No other move raises it, unless it costs you trust. It's never zero. You pay it or his offer, whichever is lower.
-- **Trust and time.** Each move changes them by just the amounts in the table, within their limits, and nothing else changes them. The one exception is that a bid which meets his standing offer never offends him.
+- **Price.** His price is exactly the one given above, and is never zero. Every question raises it for each thing that shares the memory, even counting the time and trust that come with asking. No other move raises it, unless it costs you trust. You pay it or his offer, whichever is lower.
+- **Trust and time.** Each move changes them by just the amounts in the table, within their limits, and nothing else changes them. A bid that meets his standing offer never offends him.
 - **Memories.** Only a question stirs one, and it touches just the things that share it.
-- **Offers.** Any bid but an insult gets an offer, within the limits of haggling, for 40 minutes or until sundown. Nothing else makes one, and none outlasts its deadline. An insult leaves an earlier offer's amount and deadline as they were, and keeps no other buyer off. Until an offer's deadline, no move but buying or leaving withdraws it, raises it or shortens it, and nobody else buys the thing, whoever is waiting. If you have the money, you can take it. A tag's label has a deadline only with the offer's own amount.
-- **Too dear.** Without an offer, he sells such a thing just when its use moved him, his trust is 10 or more, and you can pay. Short of that use and trust, he makes no new offer on it. He never sells it to another buyer, or leaves it on the curb.
-- **Other buyers,** apart from Mrs. Vance's round, buy from Amos only what they came for, at their stated minute or when their name is called, and pay the price for that minute and the stories told, with no trust. They leave it unsold only if it's held, too dear, or more than they have by the end of that move.
-- **Names.** Only a buyer who found their thing held leaves one, and it's for five minutes after the latest offer's deadline, or for the goodbye. Once a buyer has found it held, it has a name on it until it's sold, or until that time has come and it's too dear or more than the name's owner has. No name outlasts its time or stays on what's sold.
-- **Her round** comes only in the move that reaches 6:45, and takes three things at most, none of them sold, held or too dear. She pays the price for 6:45 and the stories told, with no trust, and just that goes from her purse to the tin. She buys the cheapest first, and between equals, the earlier. If that move leaves a thing on the lawn that she could have had, all that she took came before it, and she has three or can't afford it by the end of the move. She takes nothing from under a buyer whose visit ends in that move by 6:45, unless it was held then or is more than they have by the end of the move.
-- **Deals** are allowed just as the rules above say, and at just those prices, which are the ones that the card and the lawn are given. A thing is only ever sold by whoever has it, and is in one deal at most. A deal moves the thing to its buyer, and just its price from one purse to the other.
-- **Your word** is broken just by selling a thing whose use moved him. Nothing mends it, and the thing that's remembered is the first.
+- **Offers.** Any bid but an insult gets an offer, within the limits of haggling, for 40 minutes or until sundown. Nothing else makes one, and none outlasts its deadline. Until then, unless you buy the thing or say goodbye, the offer isn't withdrawn, raised or shortened, and nobody else buys the thing. If you have the money, you can take it. A tag gives a deadline only beside the offer's own amount.
+- **Insults.** An insult leaves an earlier offer as it was, and keeps no other buyer off.
+- **Too dear.** He never sells such a thing to another buyer, or leaves it on the curb. An earlier offer still stands. Otherwise he'll sell it to you, or haggle over it, only if its use moved him and his trust is 10 or more.
+- **Other buyers,** apart from Mrs. Vance's round, buy from Amos only what they came for, at their stated minute or when their name is called. They pay the price for that minute and the stories told, with no trust. They leave a thing unsold only if it's held, it's too dear, or they can't afford it.
+- **Names.** A buyer leaves a name only on a thing that they found held, and such a thing always gets one. The name is called five minutes after the latest offer's deadline, or at the goodbye. It stays until then, unless the thing is sold first. The thing is then left unsold only if it's too dear or they can't afford it.
+- **Her round** happens once, at 6:45, and takes three things at most, none of them sold, held or too dear. She pays the price for 6:45 and the stories told, with no trust, and just that goes from her purse to the tin. She takes the cheapest first, and between equals, the first in things.stet. She stops short of three only if she can't afford the next, or nothing is left for her. A buyer whose visit ends by 6:45 gets their chance before she does.
+- **Deals** are allowed just as the rules above say, and at just those prices. A thing is only ever sold by whoever has it, and is in one deal at most. A deal moves the thing to its buyer, and just its price from one purse to the other.
+- **Your word** is broken just by selling a thing whose use moved him. Nothing mends it, and he remembers the first such thing.
 - **Money.** Each purse has changed by just what its owner paid and took in, the tin holds just what was paid to Amos, and together they make $184. No purse goes below zero, no payment or deal is undone, and Amos is paid for nothing twice. Your money goes only when you buy, and comes only when you sell.
-- **Homes.** The day can always be brought nearer its end, and then each thing is in exactly one home or on the curb. What's been paid for is with its last buyer, unless you gave it back. Whatever a buyer has, they paid for, apart from your one present.
-- **Sundown.** Those who are waiting have their turn first. He then gives a present just when the rule above says, and no other candidate has a higher morning tag. Of the rest, he keeps just what's too dear.
-- **Moves** are refused only for the reasons on this page, or for want of money or time, and one that's refused changes nothing. A loaded day starts as its Saturday opens. Each turn is a move that was allowed, starts where the last one ended, and changes only what that move does. Every move of a save that's been read is either played or counted as left out.
+- **Homes.** You can always wait or say goodbye, until the day is over. Each thing is then in exactly one home or on the curb. What's been paid for is with its last buyer, unless you gave it back. Whatever a buyer has, they paid for, apart from your one present.
+- **The goodbye.** Those who are waiting have their turn first. He then gives a present just when the rule above says, and nothing else that he could have given has a higher morning tag. Of the rest, he keeps just what's too dear.
+- **Moves** are refused only for the reasons above, or for want of money or time. One that's refused changes nothing.
+- **A saved day** can't break a rule: loading it starts that Saturday afresh, and plays only moves that are allowed. If none is left out, those are just the saved moves, in order. If some are, only their count is proved.
 
-The proofs stop at the values that the page is given, and say nothing of what it draws. They cover calls that return: a price would overflow at about 10^16 stories, where a day has 18. They take each thing's tag, its two memories and its number of stories from the table in things.stet. Types keep a tag from $6 to $48, and that number from two to four, but the values within those are a matter of tuning.
+The proofs have these limits:
+
+- They say nothing of what the page draws or says, or of which move a button makes.
+- Where another buyer "can't afford" a thing, they go by that buyer's purse at the end of your move.
+- They take each thing's tag, its two memories and the number of stories that make it too dear from the table in things.stet. All that's proved of those is that a tag is from $6 to $48, and the number from two to four.
+- They don't rule out a crash. A price would overflow at about 10^16 stories, but a day has only 18.
+
+The claims about whole moves are in site/src/rules: promises.stet, terms.stet, parting.stet, other_buyers.stet, last_round.stet and dealing.stet. They write out the figures above for themselves, so retuning one means changing its claim too.
 
 ## What's only tested
 
@@ -77,7 +86,7 @@ The proofs stop at the values that the page is given, and say nothing of what it
 - When the other buyers come, what they want, and what each of them brings. So it's only tested that no two want one thing, which is why a name is always that of the buyer who found it held.
 - That a buyer who decides twice in one move spends in that order. A plain model checks this, with every name, deal, round, purse and owner, on whole random days.
 - That a name which is called at 6:45 comes before her round.
-- Saving and reading a day, that loading it leaves out no move that's allowed, that the note on a damaged save comes and goes, and that no control changes a day which you hadn't seen. The compiler checks that every save goes through the one function that sees to that.
+- Saving and reading a day, that the moves after a refused one are still played, that loading leaves out no move that's allowed, that the note on a damaged save comes and goes, and that no control changes a day which you hadn't seen. The compiler checks that every save goes through the one function that sees to that.
 - Everything that the page says and draws. On whole random days, tests compare the tags, the marks for deals, the amounts and deadlines that Amos and the buyers state, the news of buyers, names, her round and lapsed offers, what his goodbye recalls, the rooms, the list of owners and the accounts with what really happened. Worked examples cover the card and its warnings, the names on the lawn, that no slip covers a drawing, the notice, the threads, the needs that are met, each room's title and its histories. Page tests also try two tabs, a damaged save, the focus after every control, a held Enter, a double click, screens from 320 pixels wide and random clicking.
 
 Whether the pictures look right, and whether each story is a fair clue, were judged by eye.
