@@ -1,4 +1,4 @@
-import test_tabs { css, open_tab, role }
+import test_tabs { BrowserTab, css, open_tab, role, wait }
 import ../helpers { ask, bid, buy, news, open_day, random_day, wait_turns, waits }
 import ../rules/day { Record }
 import ../rules/moves { Move }
@@ -246,4 +246,37 @@ test "every screen fits the page, and shows all of each tag and slip clear of th
       expect sights.filter(sight => sight.overlaps(slip)) == []
     }
   }
+}
+
+// Presses a label in its middle, this far down it. The step fails if something else is on top
+// there.
+fn press_label(tab: BrowserTab, label: Str, down: F64) {
+  box = tab.bounding_box(label)
+  tab.point_at(label, box.width / 2.0, box.height * down)
+  tab.pointer_down()
+  tab.pointer_up()
+}
+
+test "a click on the lemon tree's slip picks it, though the trunk below is picked" {
+  set_time_limit(3m)
+  tab = open_day(Record { moves: waits(6) })
+  tab.resize(each(1280, 390, 600, 768, 1920), 720)
+  tab.click("The steamer trunk")
+  for down in [0.1, 0.5, 0.9] {
+    wait(1s)
+    press_label(tab, css("#slip-lemon"), down)
+    expect tab.texts(css("#time, #purse, #card-title, #deal"))
+      == ["3:00 pm", "$30", "The lemon tree", "Buy from Theo for $12"]
+    tab.click("The steamer trunk")
+    expect tab.texts(css("#card-title, #buy")) == ["The steamer trunk", "Buy for $13.50"]
+  }
+}
+
+test "a click on the lemon tree's slip picks it, when the mouse has come up from the trunk" {
+  tab = open_day(Record { moves: waits(6) })
+  tab.resize(1280, 720)
+  tab.hover("The steamer trunk")
+  wait(1s)
+  press_label(tab, css("#slip-lemon"), 0.75)
+  expect tab.texts(css("#card-title")) == ["The lemon tree"]
 }
