@@ -9,6 +9,7 @@
 /* Each row has room for a drawing, whose size follows the width, and for the text below it. */
 .lawn {
   position: relative;
+  isolation: isolate;
   height: max(48cqw, 34cqw + 6.25rem);
   margin-top: -1px;
   background:
@@ -17,13 +18,15 @@
     color-mix(in oklab, #b2c97e, #6d7b58 calc(var(--dusk) * 100%));
 }
 
+/* Margins put its foot on its spot. A translate would shut its labels into its own layer. */
 .stall {
+  --width: 12.6%;
   position: absolute;
-  width: 12.6%;
+  width: var(--width);
+  margin: calc(var(--width) * -0.82) 0 0 calc(var(--width) / -2);
   padding: 0;
   border-radius: 12px;
   background: none;
-  translate: -50% -94%;
   cursor: pointer;
 }
 
@@ -31,8 +34,9 @@
 .stall:hover :global(svg) { scale: 1.06 }
 .stall[aria-pressed="true"] :global(svg) { scale: 1.1; filter: drop-shadow(0 0 2px #fff) drop-shadow(0 0 7px #fff8d0) }
 
-/* The tag is at a thing's foot, and a slip hangs below that, where it hides none of the drawing. */
-.labels { position: absolute; top: 90%; left: 50%; display: grid; justify-items: center; gap: 1px; translate: -50% 0 }
+/* The tag is at a thing's foot, and a slip hangs below that, where it hides none of the drawing.
+   Both lie over every picture, so that none can cover them or take their press. */
+.labels { position: absolute; z-index: 1; top: 90%; left: 50%; display: grid; justify-items: center; gap: 1px; translate: -50% 0 }
 
 .tag {
   padding: 0.05em 0.5em;
@@ -102,7 +106,7 @@
 @container (width < 560px) {
   /* The border is more grass, for the last row's slips. */
   .lawn { box-sizing: content-box; height: calc(38cqw + 13.25rem); border-bottom: 1.1rem solid transparent; background-origin: border-box }
-  .stall { width: 15.4% }
+  .stall { --width: 15.4% }
   .labels { top: 86% }
   .tag { padding-inline: 0.25em }
 
