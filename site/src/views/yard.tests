@@ -1,4 +1,4 @@
-import test_tabs { BrowserTab, css, open_tab, role, wait }
+import test_tabs { BoundingBox, BrowserTab, css, open_tab, role, wait }
 import ../helpers { ask, bid, buy, news, open_day, random_day, wait_turns, waits }
 import ../rules/day { Record }
 import ../rules/moves { Move }
@@ -279,4 +279,24 @@ test "a click on the lemon tree's slip picks it, when the mouse has come up from
   wait(1s)
   press_label(tab, css("#slip-lemon"), 0.75)
   expect tab.texts(css("#card-title")) == ["The lemon tree"]
+}
+
+test "a buyer's time is just over their head, and they don't stand on it" {
+  set_time_limit(3m)
+  tab = open_tab("/")
+  tab.set_reduced_motion(each(false, true))
+  for time in ["‹ 1:50", "‹ 3:35"] {
+    wait(1s)
+    for width in [1280, 390, 768, 1440, 1920] {
+      tab.resize(width, 720)
+      expect tab.texts(css(".thought")) == [time]
+      thought = tab.bounding_box(css(".thought"))
+      expect tab.bounding_boxes(css(".visitor svg > *")).filter(part => part.overlaps(thought))
+        == []
+      expect tab.bounding_box(css(".visitor svg"))
+        .overlaps(BoundingBox { ..thought, height: thought.height + 4.0 })
+    }
+
+    wait_turns(tab, 6)
+  }
 }
