@@ -300,3 +300,18 @@ test "a buyer's time is just over their head, and they don't stand on it" {
     wait_turns(tab, 6)
   }
 }
+
+test "a buyer's time and an offer's deadline can both be read, and the time is by its own thing" {
+  set_time_limit(3m)
+  tab = open_day(Record { moves: [:wait, :bid(:lamp, 59)] })
+  wait(1s)
+  for (width, height) in [(1024, 768), (320, 568), (600, 800), (640, 800), (1280, 720)] {
+    tab.resize(width, height)
+    expect tab.texts(css("#time, #tag-lamp, .thought")) == ["1:30 pm", "$14.75 till 2:10", "‹ 1:50"]
+    thought = tab.bounding_box(css(".thought"))
+    expect tab.bounding_boxes(css(".tag")).filter(tag => tag.overlaps(thought)) == []
+
+    lamp = tab.bounding_box(css("#stall-lamp"))
+    expect lamp.x + lamp.width / 4.0 < thought.x < lamp.x + lamp.width
+  }
+}
