@@ -61,7 +61,7 @@
 .is-gone :global(svg) { opacity: 0.2; filter: grayscale(1) }
 
 .slip {
-  padding: 0.1em 0.3em;
+  padding: 0.1em 0.2em;
   border-radius: 0.5em;
   background: #5d3358;
   color: #fff;
@@ -84,12 +84,15 @@
   text-align: center;
 }
 
-.visitor { position: absolute; width: 5.2%; translate: -50% -96%; pointer-events: none; animation: arrive 0.9s }
+/* A buyer stands a step in front of the row, which leaves room for their time over their head. */
+.visitor { position: absolute; width: 4.8%; translate: -50% -75%; pointer-events: none; animation: arrive 0.9s }
 .visitor svg { display: block; width: 100%; overflow: visible; transform-origin: bottom; animation: sway 3s ease-in-out infinite alternate }
 
+/* It's between its own row's tags and the slips of the row above, however wide those are. */
 .thought {
   position: absolute;
-  top: 88%;
+  z-index: 1;
+  bottom: 100%;
   left: 50%;
   padding: 0 0.45em;
   border-radius: 1em;
@@ -115,8 +118,8 @@
   .slip { padding-inline: 0.15em }
   .slip b { display: block }
 
-  .visitor { width: 6.4% }
+  .visitor { width: 6.4%; translate: -50% -89% }
 
   /* It keeps to its own thing's side, and off the next thing's slip. */
-  .thought { top: auto; bottom: 93%; translate: -90% 0 }
+  .thought { translate: -90% 0 }
 }
