@@ -1,6 +1,6 @@
 import json
 import random
-import test_tabs { BrowserTab, css, open_blank_tab }
+import test_tabs { BoundingBox, BrowserTab, css, open_blank_tab }
 import ./rules/day { Day, Record }
 import ./rules/haggling { Bid }
 import ./rules/lot { Use }
@@ -67,10 +67,13 @@ pub fn random_day(seed: u32) -> Day {
 }
 
 // Opens the page on a day that has been played this far.
-pub fn open_day(record: Record) -> BrowserTab { open_save(json.encode(record)) }
+pub fn open_day(record: Record, is_touch: Bool = false) -> BrowserTab {
+  open_save(json.encode(record), is_touch: is_touch)
+}
 
-pub fn open_save(text: Str) -> BrowserTab {
+pub fn open_save(text: Str, is_touch: Bool = false) -> BrowserTab {
   tab = open_blank_tab()
+  if is_touch { tab.add_touch_screen() }
   tab.store(:local, "sundown", text)
   tab.visit("/")
   tab
@@ -97,3 +100,11 @@ pub fn wait_turns(tab: BrowserTab, turns: Int) {
 }
 
 pub fn news(tab: BrowserTab) -> List<Text> { tab.texts(css("#talk .news li")) }
+
+pub const top_bar = css("#top > header")
+
+// All of the box is below the top bar, in a window of this height. A page scrolls by whole pixels.
+pub fn is_in_view(tab: BrowserTab, box: BoundingBox, height: Int) -> Bool {
+  bar = tab.bounding_box(top_bar)
+  bar.y + bar.height <= box.y and box.y + box.height < F64(height) + 1.0
+}
