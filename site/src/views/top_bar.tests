@@ -1,6 +1,9 @@
+import json
 import test_tabs { css }
 import ../helpers { is_in_view, open_day }
 import ../rules/day { Record }
+import ../rules/moves { Move }
+import ../rules/things { Thing }
 
 with test_tabs
 
@@ -28,4 +31,37 @@ test "going up a card by Shift+Tab, each control is clear of the bar" {
   }
 
   expect tab.is_focused("Put it down")
+}
+
+test "at any width, all of the bar fits, and it's clear of an answer that the page scrolls up to" {
+  set_time_limit(3m)
+
+  // These make the bar's figures as long as they get, and a touch screen has larger buttons.
+  uses = [Thing.bed, Thing.cot, Thing.pot, Thing.moon].map(thing => Move.tell(thing, :fond))
+  record = Record { moves: uses + [Move.buy(:moon)] }
+  tab = open_day(record, is_touch: each(true, false))
+  for width in List.filled_by(36, i => 320 + i * 20) + [767, 768, 959, 1280, 1920] {
+    tab.store(:local, "sundown", json.encode(record))
+    tab.resize(width, 360)
+    tab.focus("Start the day over")
+    tab.click("Wait 20 minutes")
+    expect is_in_view(tab, tab.bounding_box(css(".deed")), 360)
+    expect not tab.overflows_horizontally(css("html, #top > header, h1"))
+  }
+}
+
+test "every control is in view while it has the focus, going down the page or up it" {
+  set_time_limit(3m)
+  tab = open_day(Record { moves: [:ask(:pot)] }, is_touch: true)
+  tab.resize(each(320, 560, 730, 970, 1920), 360)
+  tab.click("The soup pot")
+  tab.focus("The brass bed")
+  for (key, last) in [("tab", "Start the day over"), ("shift+tab", "The brass bed")] {
+    for _ in 0..26 {
+      tab.press(key)
+      expect is_in_view(tab, tab.bounding_box(css(":focus")), 360)
+    }
+
+    expect tab.is_focused(last)
+  }
 }
