@@ -1,5 +1,5 @@
 import test_tabs { css, open_tab }
-import ../helpers { ask, buy, news, open_day }
+import ../helpers { ask, buy, is_in_view, news, open_day }
 import ../rules/day { Record }
 import ../rules/moves { Move }
 
@@ -120,4 +120,31 @@ test "a card warns of another buyer only if they want that thing" {
   expect tab.count(css(".rival")) == 1
   tab.click("The quilt")
   expect tab.count(css(".rival")) == 0
+}
+
+test "on a short touch screen, each thing's card opens with its name in view" {
+  set_time_limit(3m)
+  (width, height) = each((375, 553), (320, 568), (667, 375), (844, 390))
+  tab = open_day(Record {}, is_touch: true)
+  tab.resize(width, height)
+  for thing in Thing.all {
+    tab.tap("The {thing.noun}")
+    expect is_in_view(tab, tab.bounding_box(css("#card-title", text: "The {thing.noun}")), height)
+  }
+
+  // The rest of the card is below, where scrolling reaches it.
+  tab.tap("The floor lamp")
+  buy_button = css("#buy", text: "Buy for $17.25")
+  tab.scroll_by(css("#card-title"), 0.0, tab.bounding_box(buy_button).y - 200.0)
+  expect is_in_view(tab, tab.bounding_box(buy_button), height)
+}
+
+test "on a short screen, Enter opens a card with its name in view, and gives it the focus" {
+  tab = open_tab("/")
+  tab.resize(844, 390)
+  for _ in 0..18 { tab.press("tab") }
+  expect tab.is_focused("The soup pot")
+  tab.press("enter")
+  expect is_in_view(tab, tab.bounding_box(css("#card-title", text: "The soup pot")), 390)
+  expect tab.is_focused(css("#card"))
 }
