@@ -1,7 +1,7 @@
 import json
 import random
-import test_tabs { BrowserTab, css, open_tab }
-import ./helpers { open_day, open_save, random_day, waits }
+import test_tabs { BoundingBox, BrowserTab, css, open_tab }
+import ./helpers { is_in_view, open_day, open_save, random_day, waits }
 
 with test_tabs
 
@@ -269,4 +269,47 @@ test "closing the diary leaves the focus on its button, even if the day has chan
   tab.store(:local, "sundown", json.encode(each(new_day, finished_day)))
   tab.press_in("Close", "enter")
   expect tab.is_focused("Diary")
+}
+
+// These have one column and two, and each layout of the top bar. Most are shorter than a card.
+const screens = [(320, 360), (667, 375), (844, 600), (960, 360), (1280, 480), (1920, 1080)]
+
+// The top of the target is clear of the bar, with room below it for a name or a first line.
+fn shows_start(tab: BrowserTab, target: Str, height: Int) -> Bool {
+  is_in_view(tab, BoundingBox { ..tab.bounding_box(target), height: 64.0 }, height)
+}
+
+test "on any screen, a card and an answer show from the start, and a thing that's put down shows" {
+  set_time_limit(5m)
+  (width, height) = each(screens)
+  tab = open_day(Record {})
+  tab.resize(width, height)
+  var rng = random.new(width)
+  for thing in rng.sample(Thing.all, 8) {
+    stall = css("#stall-{thing.name}")
+    if rng.below(2) == 0 { tab.click(stall) } else { tab.press_in(stall, "enter") }
+    expect shows_start(tab, card, height)
+
+    // A story is the longest answer.
+    tab.press_in(if tab.count(css("#ask")) == 1 { css("#ask") } else { "Wait 20 minutes" }, "enter")
+    expect shows_start(tab, talk, height)
+
+    tab.press_in("Put it down", "enter")
+    expect is_in_view(tab, tab.bounding_box(stall), height)
+  }
+}
+
+test "on a short screen, each control shows the start of its answer, or of the new day's lawn" {
+  set_time_limit(5m)
+  width = each(320, 960)
+  errand = errands()[each(0..errands().size)]
+  is_dropped = each(false, true)
+  tab = errand.set_out()
+  tab.resize(width, 360)
+  if is_dropped {
+    tab.store(:local, "sundown", json.encode(half_a_day(1)), is_heard: false)
+  }
+
+  tab.press_in(errand.last, "enter")
+  expect shows_start(tab, if errand.next == lawn and not is_dropped { lawn } else { talk }, 360)
 }
