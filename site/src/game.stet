@@ -32,7 +32,14 @@ pub var chosen: Thing? = none
 pub fn choose(thing: Thing) {
   @chosen = thing
   Window.focus("card")
-  Window.scroll_into_view("card")
+  show("card")
+}
+
+// Shows all of a panel, or as much as fits from its top. Moving the focus can scroll the page too,
+// so this has to come after that.
+fn show(panel: Str) {
+  Window.scroll_into_view(panel)
+  Window.scroll_into_view("{panel}-top")
 }
 
 pub fn put_down() {
@@ -73,6 +80,8 @@ fn play_on(seen: Record, move: Move) {
     :say_goodbye => {}  // The ending takes the focus itself.
     else => Window.focus(if is_one_column() { "talk" } else { "card" })
   }
+
+  show("talk")
 }
 
 // style.css then puts the card below what Amos says, where a long answer pushes it out of sight.
@@ -84,8 +93,8 @@ fn begin_after(seen: Record, number: u32) {
   save(seen, Record { saturday: number })
   @chosen = none
   if @was_press_dropped {
-    Window.scroll_into_view("talk")
     Window.focus("talk")
+    show("talk")
   } else {
     Window.scroll_to("top")
     Window.focus("lawn")
@@ -94,7 +103,9 @@ fn begin_after(seen: Record, number: u32) {
 
 // A dialog gives the focus back to its button, but another tab's move may have removed that.
 fn decline(seen: Record) {
-  if @saved.value != seen { Window.focus("talk") }
+  if @saved.value == seen { return }
+  Window.focus("talk")
+  show("talk")
 }
 
 pub action start_over() {

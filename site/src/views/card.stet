@@ -24,6 +24,7 @@ pub view Card(thing: Thing) {
     aria-labelledby="card-title"
     on.keydown.escape={game.put_down()}
   >
+    <span class="top-edge" id="card-top"></span>
     <header>
       <Thumbnail thing={thing}/>
       <hgroup>

@@ -1,4 +1,4 @@
-import test_tabs { css, open_tab }
+import test_tabs { css, open_tab, wait }
 import ../helpers { ask, buy, is_in_view, news, open_day }
 import ../rules/day { Record }
 import ../rules/moves { Move }
@@ -130,6 +130,7 @@ test "on a short touch screen, each thing's card opens with its name in view" {
   for thing in Thing.all {
     tab.tap("The {thing.noun}")
     expect is_in_view(tab, tab.bounding_box(css("#card-title", text: "The {thing.noun}")), height)
+    wait(1s)  // The next tap may be in the same place, and would otherwise count as a double one.
   }
 
   // The rest of the card is below, where scrolling reaches it.

@@ -11,6 +11,7 @@ pub view Talk() {
     aria-label="What {game.scene.speaker.title} says"
     on.keydown.escape={game.put_down()}
   >
+    <span class="top-edge" id="talk-top"></span>
     <Portrait person={game.scene.speaker} mood={game.scene.mood}/>
     <div aria-live="polite">
       if game.was_press_dropped {
