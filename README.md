@@ -4,10 +4,10 @@ A short game about a widower's moving sale. You have $30 and an empty first apar
 
 It's a web page of HTML and SVG, written in Stet. **Stet's pages are experimental,** and this one has been tried only in Chromium. It needs Node 22.15 or later.
 
-    stet run --watch    # serves it at http://127.0.0.1:8080
-    stet test           # runs the tests
-    stet prove          # proves the claims
-    stet release        # writes the site to site/dist
+    stet run --watch      # serves it at http://127.0.0.1:8080
+    stet test --scripts   # runs the tests, and the script in test/
+    stet prove            # proves the claims
+    stet release          # writes the site to site/dist
 
 ## How to play
 
@@ -27,6 +27,12 @@ Pick a thing on the lawn. The clock runs from one until seven, and moves only wh
 You can ask about a thing once, and talk of it only while it's on the lawn or yours. You can't bid more than you have, or say goodbye before sundown.
 
 The keyboard keeps its place. A move on a thing leaves the focus on its card, or on a narrow screen, on the answer just above. The last wait puts it on "Say goodbye", which a held Enter doesn't press. A new day puts it on the lawn, and a press that another tab has overtaken puts it beside what Amos says.
+
+These hold on any screen from 320 to 1920 pixels wide, and from 360 high:
+
+- **Nothing on the lawn covers a price or a time.** A buyer stands to the right of the thing that they want, with their time over their head.
+- **A press on a tag or a slip picks the thing that it belongs to.**
+- **What the page scrolls to shows from its start, clear of the top bar.** Picking a thing shows its card, and a move shows its answer, even if that scrolls the card's name away. One that's too tall shows from its top. Below 768 pixels wide, the title and "Diary" scroll away, so that the bar is one row.
 
 ## The rules that it keeps
 
@@ -88,6 +94,7 @@ The claims about whole moves are in site/src/rules: promises.stet, terms.stet, p
 - That a name which is called at 6:45 comes before her round.
 - Saving and reading a day, that the moves after a refused one are still played, that loading leaves out no move that's allowed, that the note on a damaged save comes and goes, and that no control changes a day which you hadn't seen. The compiler checks that every save goes through the one function that sees to that.
 - Everything that the page says and draws. On whole random days, tests compare the tags, the marks for deals, the amounts and deadlines that Amos and the buyers state, the news of buyers, names, her round and lapsed offers, what his goodbye recalls, the rooms, the list of owners and the accounts with what really happened. Worked examples cover the card and its warnings, the names on the lawn, that no slip covers a drawing, the notice, the threads, the needs that are met, each room's title and its histories. Page tests also try two tabs, a damaged save, the focus after every control, a held Enter, a double click, screens from 320 pixels wide and random clicking.
+- The three rules about screens. test/crowded_lawn.mjs gives every thing a buyer and the longest labels, and checks what's on top of each label at 85 widths. It's a script, since a page test can't see what's drawn over what. Page tests check where the page scrolls after every control, and the top bar at 41 widths. All of that is at the usual text size, and in the fonts of the machine that runs it.
 
 Whether the pictures look right, and whether each story is a fair clue, were judged by eye.
 
