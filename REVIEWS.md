@@ -1,5 +1,7 @@
 # Reviews
 
+The five bugs below have since been fixed, in the commits that follow d9252db.
+
 ## 2027-01-08, at a697cc2
 
 I found two small bugs on the lawn, and none in the rules, the money or the saves.
