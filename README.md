@@ -55,6 +55,7 @@ These hold on any screen from 320 to 1920 pixels wide, and from 360 high:
 - **The ending's list** gives each thing's owners in turn, with the time and the price, or "A gift". It sorts by where a thing ended up, or by its last sale.
 - **A saved day** is played again under today's rules, and no older ones are kept. So a change to the rules can change what was paid, or refuse a move, which is then left out. The page says how many were, beside what Amos says. If the save can't be read, or has a field that the page doesn't know, it says that it couldn't be read and that this is a fresh day. Either note goes for good at your next move or restart.
 - **What can be lost.** The ending's two buttons erase the finished day without asking. A browser that's killed can lose its last minute of moves, and two tabs that save at the same instant can lose one. These losses are accepted, and the page doesn't tell you of them.
+- **Two limits of small screens** are accepted too. The note on a damaged save may be off a short screen, and larger text may need a sideways scroll on a phone.
 
 ## What's proved
 
