@@ -1,7 +1,9 @@
 import test_tabs { css, open_tab, role, wait }
-import ./helpers { ask, buy, news, open_day, wait_turns }
+import ./tests/helpers/days { until_sundown, waits }
+import ./tests/helpers/tabs {
+  ask, buy, news_shown, open_day, save_in_another_tab, say_goodbye, wait_turns,
+}
 import ./rules/day { Record }
-import ./rules/moves { Move }
 
 with test_tabs
 
@@ -15,7 +17,7 @@ test "the day opens at one, with everything on the lawn" {
 test "the sun goes down as the player waits, and the tags with it" {
   tab = open_tab("/")
   expect tab.attribute(css(".sun"), "transform") == "translate(520 34)"
-  for _ in 0..9 { tab.click("Wait 20 minutes") }
+  wait_turns(tab, 9)
   expect tab.attribute(css(".sun"), "transform") == "translate(720 65)"
   expect tab.texts(css("#time, #tag-bed")) == ["4:00 pm", "$32"]
 }
@@ -83,7 +85,7 @@ test "at sundown the player can still buy, even after starting to leave" {
   tab.click("Having plates that match")
   wait_turns(tab, 17)
   tab.click("Wait 15 minutes")
-  expect news(tab).any(item => item.starts_with("It's sundown."))
+  expect news_shown(tab).any(item => item.starts_with("It's sundown."))
   tab.click("Say goodbye")
   tab.click("Look again")
   expect tab.is_disabled(css("#ask")) and tab.count(css("#bid")) == 0
@@ -118,7 +120,7 @@ test "giving a thing back leaves the keyboard on its card" {
 }
 
 test "holding Enter on the last wait doesn't begin to end the day" {
-  tab = open_day(Record { moves: List.filled(17, Move.wait) })
+  tab = open_day(Record { moves: waits(17) })
   tab.focus("Wait 20 minutes")
   tab.key_down("enter")
   for _ in 0..30 {
@@ -143,7 +145,7 @@ test "the day starts over only after a yes" {
 }
 
 test "before the player leaves, they're told what they still have to spend" {
-  tab = open_day(Record { moves: [Move.buy(:pot)] + List.filled(18, Move.wait) })
+  tab = open_day(Record { moves: until_sundown([:buy(:pot)]) })
   tab.click("Say goodbye")
   expect tab.has_text(css("dialog"), "You still have $18.50, and")
 }
@@ -151,16 +153,17 @@ test "before the player leaves, they're told what they still have to spend" {
 test "starting over, or living a day again, keeps to the same Saturday" {
   is_over = each(false, true)
   tab = open_day(Record { saturday: 7 })
-  opening = news(tab)
+  opening = news_shown(tab)
   expect opening != ["Mrs. Vance is eyeing the floor lamp, and will decide at 1:50."]
   wait_turns(tab, if is_over { 18 } else { 1 })
   if is_over {
-    for label in ["Say goodbye", "Go home", "Live this Saturday again"] { tab.click(label) }
+    say_goodbye(tab)
+    tab.click("Live this Saturday again")
   } else {
     for label in ["Start the day over", "Start over"] { tab.click(label) }
   }
 
-  expect news(tab) == opening
+  expect news_shown(tab) == opening
 }
 
 test "two tabs share one purse, and can't both give one thing back" {
@@ -177,15 +180,16 @@ test "two tabs share one purse, and can't both give one thing back" {
 test "a tab that has missed another's moves doesn't charge more than its button says" {
   tab = open_tab("/")
   tab.click("The soup pot")
-  tab.store(:local, "sundown", `{"moves":[{"ask":"pot"},{"ask":"bed"}]}`, is_heard: false)
+  save_in_another_tab(tab, Record { moves: [:ask(:pot), :ask(:bed)] }, is_heard: false)
   tab.click("Buy for $11.50")
   expect tab.texts(css("#time, #purse, #buy")) == ["1:40 pm", "$30", "Buy for $14.25"]
 }
 
 test "a yes to starting one day over doesn't erase the next, which another tab has begun" {
-  (first, second) = (open_day(Record { moves: List.filled(18, Move.wait) }), open_tab("/"))
+  (first, second) = (open_day(Record { moves: until_sundown([]) }), open_tab("/"))
   first.click("Start the day over")
-  for label in ["Say goodbye", "Go home", "Try another Saturday"] { second.click(label) }
+  say_goodbye(second)
+  second.click("Try another Saturday")
   buy(second, "The soup pot")
   first.click("Start over")
   expect second.texts(css("#purse, #tag-pot")) == ["$18.50", "Yours"]

@@ -1,7 +1,8 @@
 import json
 import random
 import test_tabs { BoundingBox, BrowserTab, css, open_tab }
-import ./helpers { is_in_view, open_day, open_save, random_day, waits }
+import ./tests/helpers/days { random_day, record_of, until_sundown, waits, whole_day }
+import ./tests/helpers/tabs { is_in_view, open_day, open_save, save_in_another_tab, wait_turns }
 
 with test_tabs
 
@@ -14,15 +15,14 @@ const talk = css("#talk")
 const lawn = css(".yard")
 
 const new_day = Record { saturday: 2 }
-const finished_day = Record { saturday: 2, moves: List.filled(18, Move.wait) + [Move.say_goodbye] }
+const finished_day = Record { saturday: 2, moves: whole_day([]) }
 
 // There's one for each control that changes the day.
 fn errands() -> List<Errand> {
-  sundown = List.filled(18, Move.wait)
-  ending = sundown + [Move.say_goodbye]
+  (sundown, ending) = (until_sundown([]), whole_day([]))
   [
     Errand { moves: [], last: "Wait 20 minutes", next: "Wait 20 minutes" },
-    Errand { moves: List.filled(17, Move.wait), last: "Wait 20 minutes", next: "Say goodbye" },
+    Errand { moves: waits(17), last: "Wait 20 minutes", next: "Say goodbye" },
     Errand { moves: [], presses: ["The soup pot"], last: css("#ask"), next: card },
     Errand { moves: [], presses: ["The soup pot"], last: "Boiling spaghetti", next: card },
     Errand { moves: [], presses: ["The soup pot"], last: css("#bid"), next: card },
@@ -49,8 +49,8 @@ fn Errand.set_out(self) -> BrowserTab {
 }
 
 fn half_a_day(seed: u32) -> Record {
-  moves = random_day(seed).turns.map(turn => turn.move)
-  Record { saturday: seed, moves: moves[..moves.size / 2] }
+  turns = random_day(seed).turns
+  record_of(seed, turns[..turns.size / 2])
 }
 
 fn saved_in(tab: BrowserTab) -> Record {
@@ -79,7 +79,7 @@ test "no control changes a day that the player hadn't seen, and the page then sh
 
   // A dialog stays open even if its tab hears of the other's move.
   is_heard = tab.count(css("dialog[open]")) > 0 and each(false, true)
-  tab.store(:local, "sundown", json.encode(other), is_heard: is_heard)
+  save_in_another_tab(tab, other, is_heard: is_heard)
   tab.click(errand.last)
   expect saved_in(tab) == other
   expect tab.texts(css("#purse")) == [dollars(other.replay().sale.purse())]
@@ -88,7 +88,7 @@ test "no control changes a day that the player hadn't seen, and the page then sh
 
 test "a press that was dropped works the second time, and the note goes" {
   tab = open_day(Record {})
-  tab.store(:local, "sundown", `{"moves":["wait"]}`, is_heard: false)
+  save_in_another_tab(tab, Record { moves: [:wait] }, is_heard: false)
   for (time, notes) in [("1:20 pm", 1), ("1:40 pm", 0)] {
     tab.click("Wait 20 minutes")
     expect tab.texts(css("#time")) == [time] and tab.count(css("#dropped")) == notes
@@ -98,7 +98,7 @@ test "a press that was dropped works the second time, and the note goes" {
 test "the day goes on when there's no room to save it, or the last save can't be read" {
   tab = open_day(Record {})
   if each(true, false) { tab.set_storage_full(true) } else { tab.store(:local, "sundown", "?") }
-  for _ in 0..3 { tab.click("Wait 20 minutes") }
+  wait_turns(tab, 3)
   expect tab.texts(css("#time")) == ["2:00 pm"]
 }
 
@@ -214,7 +214,7 @@ test "after any press, something in the window has the focus" {
   (width, height) = each((1280, 720), (320, 568))
   seed = each(1..=3)
   var rng = random.new(seed)
-  tab = open_day(Record { saturday: u32(seed), moves: List.filled(seed * 5, Move.wait) })
+  tab = open_day(Record { saturday: u32(seed), moves: waits(seed * 5) })
   tab.resize(width, height)
   for _ in 0..30 {
     is_asking = tab.count(css("dialog[open]")) > 0
@@ -247,7 +247,7 @@ test "a press that's dropped leaves the focus on the note that says so" {
   errand = errands()[each(0..errands().size)]
   tab = errand.set_out()
   is_heard = tab.count(css("dialog[open]")) > 0 and each(false, true)
-  tab.store(:local, "sundown", json.encode(each(new_day, finished_day)), is_heard: is_heard)
+  save_in_another_tab(tab, each(new_day, finished_day), is_heard: is_heard)
   tab.press_in(errand.last, "enter")
   expect tab.is_focused(talk)
 }
@@ -258,7 +258,7 @@ test "a no leaves the focus on the button that asked, or on what Amos says if th
     each(errands().filter(errand => errand.last is "Give it to him" | "Start over" | "Go home"))
   other = each(none, some(new_day), some(finished_day))
   tab = errand.set_out()
-  if other is some(record) { tab.store(:local, "sundown", json.encode(record)) }
+  if other is some(record) { save_in_another_tab(tab, record) }
   tab.press("escape")
   expect tab.is_focused(if other is none { errand.presses[errand.presses.size - 1] } else { talk })
 }
@@ -266,7 +266,7 @@ test "a no leaves the focus on the button that asked, or on what Amos says if th
 test "closing the diary leaves the focus on its button, even if the day has changed" {
   tab = open_day(Record { moves: [:wait] })
   tab.press_in("Diary", "enter")
-  tab.store(:local, "sundown", json.encode(each(new_day, finished_day)))
+  save_in_another_tab(tab, each(new_day, finished_day))
   tab.press_in("Close", "enter")
   expect tab.is_focused("Diary")
 }
@@ -306,9 +306,7 @@ test "on a short screen, each control shows the start of its answer, or of the n
   is_dropped = each(false, true)
   tab = errand.set_out()
   tab.resize(width, 360)
-  if is_dropped {
-    tab.store(:local, "sundown", json.encode(half_a_day(1)), is_heard: false)
-  }
+  if is_dropped { save_in_another_tab(tab, half_a_day(1), is_heard: false) }
 
   tab.press_in(errand.last, "enter")
   expect shows_start(tab, if errand.next == lawn and not is_dropped { lawn } else { talk }, 360)

@@ -1,5 +1,5 @@
 // These play whole days at random, and check them against the brief without using the rules' code.
-import ../helpers { random_day }
+import ../tests/helpers/days { random_day, record_of }
 import ../words/histories
 import ../words/scenes
 import ./people { Person }
@@ -103,13 +103,13 @@ test "a move that's added to a record leaves the same day before it, with nothin
 
 test "a save that has lost any one character, or its end, has all its moves or can't be read" {
   seed = u32(each(1, 2))
-  moves = random_day(seed).turns.map(turn => turn.move)
-  whole = json.encode(Record { saturday: seed, moves })
-  expect Record.read(whole) == Record { saturday: seed, moves }
+  record = record_of(seed, random_day(seed).turns)
+  whole = json.encode(record)
+  expect Record.read(whole) == record
   for at in 0..whole.size {
     expect Record.read(whole[..at]) is none
     if Record.read(whole[..at] + whole[at + 1..]) is some(read) {
-      expect read.moves.size == moves.size
+      expect read.moves.size == record.moves.size
     }
   }
 }

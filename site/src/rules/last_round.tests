@@ -1,4 +1,7 @@
-import ../helpers { first_saturday, waits }
+import ../tests/helpers/days {
+  after, first_saturday, no_visits, play, purchases, saturday, until_sundown, uses_for, waits,
+  whole_day,
+}
 import ./day { Record }
 import ./things { Thing }
 import ./visits { Visit }
@@ -15,23 +18,23 @@ fn haul(sale: Sale) -> List<(Thing, Int)> {
 const usual_haul: List<(Thing, Int)> = [(:percolator, 10), (:stool, 17), (:lantern, 17)]
 
 test "at 6:45 she buys the three cheapest things, and the tin gets their prices" {
-  before = first_saturday(waits(17))
+  before = after(first_saturday, waits(17))
   expect haul(before) == [] and before.ledger.purse(:dealer) == 157 and before.ledger.tin == 443
 
-  sale = first_saturday(waits(18) + [Move.say_goodbye])
+  sale = after(first_saturday, whole_day([]))
   expect haul(sale) == usual_haul and sale.things_in(:curb).size == 8
   expect sale.ledger.purse(:dealer) == 113 and sale.ledger.tin == 487
 }
 
 test "she leaves what's sold, and a tie goes to the earlier thing" {
-  sale = first_saturday(waits(17) + [Move.buy(:percolator), Move.buy(:stool), Move.wait])
+  sale = after(first_saturday, waits(17) + [Move.buy(:percolator), Move.buy(:stool), Move.wait])
   expect sale.purse() == 120 - 9 - 16
   expect haul(sale) == [(:lantern, 17), (:pot, 20), (:cot, 30)] and sale.ledger.purse(:dealer) == 90
   expect sale.refusal(:buy(:trunk)) is none
 }
 
 test "a question that's under way raises her price, and so changes her order" {
-  sale = first_saturday(waits(17) + [Move.ask(:lantern)])
+  sale = after(first_saturday, waits(17) + [Move.ask(:lantern)])
   expect haul(sale) == [(:percolator, 12), (:stool, 17), (:lantern, 20)]
   expect sale.ledger.purse(:dealer) == 108
 }
@@ -41,7 +44,7 @@ test "she passes over what's too dear, even by a question that's under way" {
 
   // If the pot's story comes early, it also adds 13 quarters to her lamp.
   (moves, left) = each((asks + waits(15), 65), (asks[..2] + waits(15) + asks[2..], 78))
-  sale = first_saturday(moves)
+  sale = after(first_saturday, moves)
   expect haul(sale) == [(:stool, 20), (:lantern, 23), (:pot, 24)]
     and sale.ledger.purse(:dealer) == left
   expect played(sale, :say_goodbye).place(:percolator) == :home(:amos)
@@ -49,16 +52,17 @@ test "she passes over what's too dear, even by a question that's under way" {
 
 test "what she took can be bought from her, and she doesn't fill its place" {
   until_then = waits(17) + [Move.tell(:cot, :plain)]
-  expect first_saturday(until_then).minute == 345 and haul(first_saturday(until_then)) == usual_haul
+  expect after(first_saturday, until_then).minute == 345
+    and haul(after(first_saturday, until_then)) == usual_haul
 
-  sale = first_saturday(until_then + [Move.buy_from_other(:percolator)])
+  sale = after(first_saturday, until_then + [Move.buy_from_other(:percolator)])
   expect sale.minute == 355 and sale.place(:percolator) == :home(:you)
   expect sale.purse() == 105 and sale.ledger.purse(:dealer) == 128 and sale.ledger.tin == 487
-  expect played(played(sale, :wait), :say_goodbye).ledger == sale.ledger
+  expect after(sale, [:wait, :say_goodbye]).ledger == sale.ledger
 }
 
 test "she stops when she can't afford the next" {
-  before = Record { saturday: 6, moves: waits(17) }.replay().sale
+  before = after(saturday(6), waits(17))
   sale = played(before, :wait)
   expect before.ledger.purse(:dealer) == 35 and sale.ledger.purse(:dealer) == 8
   expect haul(sale) == [(:percolator, 10), (:stool, 17)] and sale.place(:pot) == :lawn
@@ -67,26 +71,22 @@ test "she stops when she can't afford the next" {
 // The bed is 190 quarters at 1:06. The table is 120 at 1:36, which leaves her 10, and 121 at 1:35.
 test "she can spend her last coin, but can't be one short" {
   (decides, bought, left) = each((36, 1, 0), (35, 0, 9))
-  var sale = Sale([
+  start = Sale([
     Visit { buyer: :dealer, thing: :bed, arrives: 0, decides: 6 },
     Visit { buyer: :dealer, thing: :dinette, arrives: 0, decides },
   ])
-  for move in waits(18) { sale.play(move) }
+  sale = after(start, until_sundown([]))
   expect haul(sale) == usual_haul[..bought] and sale.ledger.purse(:dealer) == left
 }
 
 test "she passes over what's held at 6:45, leaves no name, and doesn't come back for it" {
-  five_to_six =
-    waits(14) + [Thing.cot, Thing.pot, Thing.china].map(thing => Move.tell(thing, :plain))
+  five_to_six = waits(14) + uses_for([:cot, :pot, :china], :plain)
   (moves, until) = each((five_to_six[..16], 340), (five_to_six, 345), (waits(17), 360))
-  var sale = first_saturday(moves + [Move.bid(:percolator, 10)])
-  expect sale.offer(:percolator)?.until == until
-  while sale.minute < 360 {
-    expect sale.name_on(:percolator) is none
-    sale.play(:wait)
-  }
+  day = play(first_saturday, whole_day(moves + [Move.bid(:percolator, 10)]))
+  expect day.turns[moves.size].after.offer(:percolator)?.until == until
+  expect day.turns.all(turn => turn.after.name_on(:percolator) is none)
 
-  sale.play(:say_goodbye)
+  sale = day.sale
   if until < 345 {
     expect haul(sale) == usual_haul
   } else {
@@ -96,27 +96,25 @@ test "she passes over what's held at 6:45, leaves no name, and doesn't come back
 }
 
 test "a visit that ends at 6:45, or a name that's called then, comes before her round" {
-  var sale =
-    Sale([Visit { buyer: :boy, thing: :percolator, arrives: 280, decides: each(330, 345) }])
+  start = Sale([Visit { buyer: :boy, thing: :percolator, arrives: 280, decides: each(330, 345) }])
   ten_to_six = waits(14) + [Move.tell(:bed, :plain), Move.tell(:cot, :plain)]
-  for move in ten_to_six + [Move.bid(:percolator, 10)] + waits(3) { sale.play(move) }
+  sale = after(start, until_sundown(ten_to_six + [Move.bid(:percolator, 10)]))
   expect sale.place(:percolator) == :home(:boy)
     and sale.ledger.payment_for(:percolator)?.minute == 345
   expect haul(sale) == [(:moon, 13), (:stool, 17), (:lantern, 17)]
 }
 
 test "her round lets the player sell her nothing new" {
-  sale = first_saturday(waits(17) + [Move.buy(:percolator), Move.tell(:cot, :plain)])
+  sale = after(first_saturday, waits(17) + [Move.buy(:percolator), Move.tell(:cot, :plain)])
   expect sale.refusal(:sell_to_other(:percolator)) == :unwanted
 }
 
 test "an older save that bought a cheap thing at sundown loses that move to her" {
-  day = Record { moves: waits(18) + [Move.buy(:stool), Move.buy(:pot), Move.say_goodbye] }.replay()
+  day = Record { moves: whole_day(until_sundown([]) + purchases([:stool, :pot])) }.replay()
   expect day.left_out == 1 and day.sale.is_over and day.sale.things_in(:home(:you)) == [:pot]
 }
 
 test "she buys nothing if all that's left is too dear" {
-  var sale = Sale([])
-  for thing in Thing.all { sale.play(:ask(thing)) }
+  sale = after(no_visits, Thing.all.map(thing => Move.ask(thing)))
   expect sale.minute == 360 and haul(sale) == [] and sale.ledger.tin == 0
 }

@@ -1,15 +1,7 @@
-fn after(moves: [Move], visits: List<Visit> = []) -> Sale {
-  var sale = Sale(visits)
-  for move in moves { sale.play(move) }
-  sale
-}
-
-fn Sale.wait_until(edit self, minute: Minute) {
-  while @minute < minute { @play(:wait) }
-}
+import ../tests/helpers/days { after, no_visits, until_sundown, uses_for, waits, whole_day }
 
 test "a story earns trust, and raises the price of just the things that share its memory" {
-  sale = after([:ask(:trunk)])
+  sale = after(no_visits, [:ask(:trunk)])
   expect sale.minute == 20 and sale.trust == 3
   raised = Thing.all.filter(thing => sale.price(thing).on_for_memories > 0)
   expect raised == [:bed, :stool, :trunk, :lamp, :pot, :percolator]
@@ -17,14 +9,14 @@ test "a story earns trust, and raises the price of just the things that share it
 }
 
 test "a use can be named once, and moves his trust" {
-  expect after([:tell(:bed, :fond)]).trust == 4
-  expect after([:tell(:bed, :plain)]).trust == 2
-  expect after([:tell(:bed, :sore)]).trust == 0
-  expect after([:tell(:bed, :sore)]).refusal(:tell(:bed, :fond)) == :already_done
+  expect after(no_visits, [:tell(:bed, :fond)]).trust == 4
+  expect after(no_visits, [:tell(:bed, :plain)]).trust == 2
+  expect after(no_visits, [:tell(:bed, :sore)]).trust == 0
+  expect after(no_visits, [:tell(:bed, :sore)]).refusal(:tell(:bed, :fond)) == :already_done
 }
 
 test "buying takes the price from the purse" {
-  sale = after([:buy(:lantern)])
+  sale = after(no_visits, [:buy(:lantern)])
   expect sale.purse() == 120 - 38 and sale.ledger.tin == 38
   expect sale.things_in(:home(:you)) == [:lantern]
   expect sale.refusal(:buy(:lantern)) == :gone
@@ -36,16 +28,15 @@ test "each thing goes off the market after two to four stories from its memories
   for thing in Thing.all {
     related = Thing.all.filter(other => other.memory == thing.memory or other.memory == thing.echo)
     asks = related.map(other => Move.ask(other))
-    expect after(asks[..1]).refusal(:buy(thing)) != :too_dear
-    expect after(asks[..4]).refusal(:buy(thing)) == :too_dear
+    expect after(no_visits, asks[..1]).refusal(:buy(thing)) != :too_dear
+    expect after(no_visits, asks[..4]).refusal(:buy(thing)) == :too_dear
   }
 }
 
 test "what is too dear takes both a fond use and enough trust" {
-  var sale = after([:ask(:rocker), :ask(:stool)])
+  var sale = after(no_visits, [:ask(:rocker), :ask(:stool)])
   expect sale.refusal(:buy(:moon)) == :too_dear
-  for thing in [Thing.moon, Thing.stool] { sale.play(:tell(thing, :fond)) }
-  sale.play(:ask(:lantern))
+  sale = after(sale, uses_for([:moon, :stool], :fond) + [Move.ask(:lantern)])
   expect sale.trust == 9 and sale.refusal(:buy(:moon)) == :too_dear
   sale.play(:ask(:trunk))
   expect sale.refusal(:buy(:moon)) is none
@@ -53,17 +44,14 @@ test "what is too dear takes both a fond use and enough trust" {
 }
 
 test "at sundown there is time to pay, but not to talk" {
-  var sale = after([:tell(:bed, :plain)])
-  expect sale.refusal(:say_goodbye) == :too_early
-  sale.wait_until(sundown)
+  expect after(no_visits, [:tell(:bed, :plain)]).refusal(:say_goodbye) == :too_early
+  sale = after(no_visits, until_sundown([:tell(:bed, :plain)]))
   expect sale.refusal(:ask(:pot)) == :too_late and sale.refusal(:wait) == :too_late
   expect sale.refusal(:buy(:pot)) is none
 }
 
 test "he keeps what is too dear, and the rest goes to the curb" {
-  var sale = after([:ask(:rocker), :ask(:stool), :buy(:pot)])
-  sale.wait_until(sundown)
-  sale.play(:say_goodbye)
+  sale = after(no_visits, whole_day([:ask(:rocker), :ask(:stool), :buy(:pot)]))
   expect sale.things_in(:home(:amos)) == [:quilt, :rocker, :moon]
   expect sale.things_in(:home(:you)) == [:pot]
   expect sale.things_in(:home(:dealer)) == [:lantern, :percolator, :lemon]
@@ -72,16 +60,16 @@ test "he keeps what is too dear, and the rest goes to the curb" {
 }
 
 test "an offer is good at its deadline, and not after it" {
-  var sale = after([:bid(:lamp, 60)])
+  var sale = after(no_visits, [:bid(:lamp, 60)])
   expect sale.offer(:lamp) == Offer { coins: 60, until: 50 }
-  sale.wait_until(50)
+  sale = after(sale, waits(2))
   expect sale.minute == 50 and sale.cost(:lamp) == 60
   sale.play(:tell(:bed, :plain))
   expect sale.offer(:lamp) is none and sale.cost(:lamp) == 62
 }
 
 test "he honors an offer on a thing that has since become too dear" {
-  var sale = after([:bid(:rocker, 80), :ask(:rocker), :ask(:stool)])
+  var sale = after(no_visits, [:bid(:rocker, 80), :ask(:rocker), :ask(:stool)])
   expect sale.is_dear(:rocker) and sale.price(:rocker).total > 100
   expect sale.refusal(:bid(:rocker, 70)) == :too_dear
   sale.play(:buy(:rocker))
@@ -89,18 +77,19 @@ test "he honors an offer on a thing that has since become too dear" {
 }
 
 test "a second bid can't spoil the first offer, and there is no third" {
-  sale = after([:bid(:lamp, 60), :bid(:lamp, 1)])
+  sale = after(no_visits, [:bid(:lamp, 60), :bid(:lamp, 1)])
   expect sale.trust == 0
   expect sale.offer(:lamp) == Offer { coins: 60, until: 50 }
   expect sale.refusal(:bid(:lamp, 55)) == :already_done
 }
 
 test "a second bid that he counters renews the first offer, and doesn't raise it" {
-  expect after([:bid(:lamp, 60), :bid(:lamp, 40)]).offer(:lamp) == Offer { coins: 60, until: 60 }
+  expect after(no_visits, [:bid(:lamp, 60), :bid(:lamp, 40)]).offer(:lamp)
+    == Offer { coins: 60, until: 60 }
 }
 
 test "an insult uses up a bid and gets no offer, but a fair bid after it does" {
-  var sale = after([:bid(:lamp, 34)])
+  var sale = after(no_visits, [:bid(:lamp, 34)])
   expect sale.minute == 10 and sale.trust == 0 and sale.offer(:lamp) is none
   sale.play(:bid(:lamp, 65))
   expect sale.offer(:lamp) == Offer { coins: 65, until: 60 }
@@ -108,21 +97,21 @@ test "an insult uses up a bid and gets no offer, but a fair bid after it does" {
 }
 
 test "the player pays the tag if that has fallen below the offer" {
-  var sale = after([:bid(:lamp, 69), :wait])
+  var sale = after(no_visits, [:bid(:lamp, 69), :wait])
   expect sale.offer(:lamp)?.coins == 69
   sale.play(:buy(:lamp))
   expect sale.purse() == 120 - 65
 }
 
 test "nobody can bid more than they have" {
-  expect Sale([]).refusal(:bid(:bed, 121)) == :too_poor
-  expect Sale([]).refusal(:bid(:bed, 120)) is none
+  expect no_visits.refusal(:bid(:bed, 121)) == :too_poor
+  expect no_visits.refusal(:bid(:bed, 120)) is none
 }
 
 const dealer_at_quilt = Visit { buyer: :dealer, thing: :quilt, arrives: 0, decides: 50 }
 
 test "another buyer pays the price at the minute that they decide, with nothing off for trust" {
-  var sale = after([:tell(:bed, :fond), :ask(:lamp), :wait], visits: [dealer_at_quilt])
+  var sale = after(Sale([dealer_at_quilt]), [:tell(:bed, :fond), :ask(:lamp), :wait])
   expect sale.place(:quilt) == :lawn
   sale.play(:wait)
   expect sale.place(:quilt) == :home(:dealer)
@@ -131,14 +120,14 @@ test "another buyer pays the price at the minute that they decide, with nothing 
 }
 
 test "another buyer can't have what is held for the player, even in the offer's last minute" {
-  sale = after([:bid(:quilt, 75), :wait, :wait], visits: [dealer_at_quilt])
+  sale = after(Sale([dealer_at_quilt]), [:bid(:quilt, 75), :wait, :wait])
   expect sale.minute == 50 and sale.place(:quilt) == :lawn
   expect sale.name_on(:quilt) == Name { buyer: :dealer, decides: 55 }
 }
 
 test "another buyer can have it once the offer has lapsed" {
   late = Visit { ..dealer_at_quilt, decides: 55 }
-  expect after([:bid(:quilt, 75), :wait, :wait, :wait], visits: [late]).place(:quilt)
+  expect after(Sale([late]), [:bid(:quilt, 75), :wait, :wait, :wait]).place(:quilt)
     == :home(:dealer)
 }
 
@@ -147,7 +136,7 @@ test "an offer that lapses during an insult keeps off only a buyer who decides b
   moves: List<Move> = [
     :bid(:quilt, 75), :wait, :tell(:bed, :plain), :bid(:cot, 60), :bid(:quilt, 1),
   ]
-  sale = after(moves, visits: [Visit { ..dealer_at_quilt, decides }])
+  sale = after(Sale([Visit { ..dealer_at_quilt, decides }]), moves)
   expect sale.minute == 55 and sale.offer(:quilt) is none
   expect sale.place(:quilt) == :home(:dealer)
     and sale.ledger.payment_for(:quilt)?.minute == bought_at
@@ -155,7 +144,7 @@ test "an offer that lapses during an insult keeps off only a buyer who decides b
 
 test "another buyer can't have what is too dear, or what they can't afford" {
   boy_at_bed = Visit { buyer: :boy, thing: :bed, arrives: 0, decides: 50 }
-  sale = after([:ask(:lamp), :ask(:records), :wait], visits: [dealer_at_quilt, boy_at_bed])
+  sale = after(Sale([dealer_at_quilt, boy_at_bed]), [:ask(:lamp), :ask(:records), :wait])
   expect sale.ledger.payments.is_empty()
   expect sale.is_dear(:quilt) and not sale.is_dear(:bed)
   expect sale.name_on(:quilt) is none and sale.name_on(:bed) is none
@@ -164,18 +153,17 @@ test "another buyer can't have what is too dear, or what they can't afford" {
 // Theo has 56 quarters. The cot is 57 until 3:05, and 56 from 3:06.
 test "another buyer can spend their last coin, but can't be one short" {
   (decides, place, left) = each((125, Place.lawn, 56), (126, Place.home(:boy), 0))
-  var sale = Sale([Visit { buyer: :boy, thing: :cot, arrives: 0, decides }])
-  sale.wait_until(140)
+  sale = after(Sale([Visit { buyer: :boy, thing: :cot, arrives: 0, decides }]), waits(7))
   expect sale.place(:cot) == place and sale.ledger.purse(:boy) == left
 }
 
 test "the player can spend their last coin too" {
-  sale = after([:tell(:bed, :sore), :buy(:records)])
+  sale = after(no_visits, [:tell(:bed, :sore), :buy(:records)])
   expect sale.place(:records) == :home(:you) and sale.purse() == 0
 }
 
 test "a thing can be given back once its story is known, and there is no refund" {
-  var sale = after([:buy(:moon)])
+  var sale = after(no_visits, [:buy(:moon)])
   expect sale.refusal(:give_back(:moon)) == :unheard
   sale.play(:ask(:moon))
   sale.play(:give_back(:moon))
@@ -184,40 +172,26 @@ test "a thing can be given back once its story is known, and there is no refund"
 }
 
 test "a friend gets the best unsold thing that they have a fond use for" (is_friend: Bool) {
-  var sale = after([:tell(:bed, :plain), :tell(:lamp, :fond), :buy(:lamp)])
-  for thing in [Thing.stool, Thing.trunk, Thing.pot, Thing.lantern, Thing.moon, Thing.lemon] {
-    sale.play(:tell(thing, :fond))
-  }
-
-  if is_friend { sale.play(:ask(:bed)) }
-  sale.wait_until(sundown)
-  sale.play(:say_goodbye)
+  var moves: List<Move> = [:tell(:bed, :plain), :tell(:lamp, :fond), :buy(:lamp)]
+  moves += uses_for([:stool, :trunk, :pot, :lantern, :moon, :lemon], :fond)
+  if is_friend { moves.push(:ask(:bed)) }
+  sale = after(no_visits, whole_day(moves))
   expect sale.things_in(:home(:you)) == if is_friend { [:trunk, :lamp] } else { [:lamp] }
 }
 
 // These earn 12 trust, and are all for things whose tags are $12 or less.
-const small_confidences: List<Move> = [
-  Thing.stool,
-  Thing.lantern,
-  Thing.moon,
-  Thing.pot,
-  Thing.percolator,
-  Thing.lemon,
-].map(thing => Move.tell(thing, :fond))
+const small_confidences = uses_for([:stool, :lantern, :moon, :pot, :percolator, :lemon], :fond)
 
 test "his present is the thing with the highest morning tag, whatever it costs by sundown" {
   stories: List<Move> = [:ask(:quilt), :ask(:records)]
-  var sale =
-    after(small_confidences + stories + [Move.tell(:painting, :fond), Move.tell(:trunk, :fond)])
-  sale.wait_until(sundown)
+  moves = small_confidences + stories + uses_for([:painting, :trunk], :fond)
+  var sale = after(no_visits, until_sundown(moves))
   expect sale.price(:painting).total > sale.price(:trunk).total
   sale.play(:say_goodbye)
   expect sale.things_in(:home(:you)) == [:trunk] and sale.present_given() == :trunk
 }
 
 test "between equal tags, his present is the one that's first in the list of things" {
-  var sale = after(small_confidences + [Move.tell(:lamp, :fond), Move.tell(:cot, :fond)])
-  sale.wait_until(sundown)
-  sale.play(:say_goodbye)
+  sale = after(no_visits, whole_day(small_confidences + uses_for([:lamp, :cot], :fond)))
   expect sale.things_in(:home(:you)) == [:cot]
 }

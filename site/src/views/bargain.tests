@@ -1,8 +1,8 @@
 import test_tabs { BrowserTab, css, open_tab }
-import ../helpers { ask, bid, buy, news, open_day, wait_turns }
+import ../tests/helpers/days { uses_for, waits }
+import ../tests/helpers/tabs { ask, bid, buy, news_shown, open_day, wait_turns }
 import ../rules/day { Record }
 import ../rules/lot { Use }
-import ../rules/moves { Move }
 import ../rules/things { Thing }
 import ../words/uses
 
@@ -16,9 +16,9 @@ test "a fair bid is held until the time that he states, and then lapses" {
   wait_turns(tab, 2)
   expect tab.texts(css("#time, #offer"))
     == ["1:50 pm", "He'll hold it for you at $10 until 1:50, whatever happens."]
-  expect tab.is_visible("Buy for $10") and not news(tab).any(item => item.contains("lapsed"))
+  expect tab.is_visible("Buy for $10") and not news_shown(tab).any(item => item.contains("lapsed"))
   tab.click("Boiling spaghetti")
-  expect news(tab).has("His offer on the soup pot lapsed at 1:50.")
+  expect news_shown(tab).has("His offer on the soup pot lapsed at 1:50.")
   expect tab.count(css("#offer")) == 0 and tab.is_visible("Buy for $10.25")
 }
 
@@ -30,7 +30,7 @@ test "an offer near sundown ends there, as he, the card and the tag all say" {
     :cot, :rocker, :stool, :dinette, :treadle, :trunk, :lantern, :percolator, :china, :pot,
     :records,
   ]
-  moves = List.filled(15, Move.wait) + unsold[..uses].map(thing => Move.tell(thing, :plain))
+  moves = waits(15) + uses_for(unsold[..uses], :plain)
   tab = open_day(Record { moves })
   expect tab.texts(css("#time")) == ["{now} pm"]
 
@@ -73,7 +73,7 @@ test "the player is warned before a bid offends him" {
   expect tab.texts(css(".caution"))
     == ["That's under half his price. It will offend him, and won't get a hold."]
   tab.click("Bid $5.50")
-  expect news(tab) == ["Trust −2."]
+  expect news_shown(tab) == ["Trust −2."]
 }
 
 // The floor lamp is 69 quarters at 1:00, and Mrs. Vance decides on it at 1:50.
@@ -85,7 +85,7 @@ test "an insult gets no hold, so another buyer takes the thing" {
     == ["“I'm moving, not dead. You'll get no promises from me for that.”"]
   expect tab.count(css("#offer")) == 0 and tab.has_text(css(".haggling h3"), "1 bid left")
   wait_turns(tab, 2)
-  expect news(tab).has("Mrs. Vance bought the floor lamp for $16.50.")
+  expect news_shown(tab).has("Mrs. Vance bought the floor lamp for $16.50.")
 }
 
 test "a quarter more is no insult, and its hold makes the other buyer wait" {
@@ -93,7 +93,7 @@ test "a quarter more is no insult, and its hold makes the other buyer wait" {
   bid(tab, "The floor lamp", 35)
   expect tab.texts(css("#trust, #tag-lamp")) == ["2 of 20", "$16 till 1:50"]
   wait_turns(tab, 2)
-  expect news(tab).has(
+  expect news_shown(tab).has(
     "Mrs. Vance found the floor lamp held for you, and left her name on it, to decide at 1:55."
   )
 }
@@ -113,7 +113,7 @@ test "an insult neither withdraws an offer nor renews it" {
   tab.click("The brass bed")
   tab.click(uses.wording(:bed, :plain).said)
   expect tab.texts(css("#time, #tag-lamp")) == ["1:55 pm", "Sold"]
-  expect news(tab) == [
+  expect news_shown(tab) == [
     "His offer on the floor lamp lapsed at 1:50.",
     "Mrs. Vance bought the floor lamp for $16.25.",
   ]
@@ -124,7 +124,7 @@ test "another buyer can take a thing in the middle of an insult" {
   wait_turns(tab, 2)
   bid(tab, "The floor lamp", 1)
   expect tab.texts(css("#time, #trust, #tag-lamp")) == ["1:50 pm", "0 of 20", "Sold"]
-  expect news(tab) == ["Trust −2.", "Mrs. Vance bought the floor lamp for $16.50."]
+  expect news_shown(tab) == ["Trust −2.", "Mrs. Vance bought the floor lamp for $16.50."]
 }
 
 test "the slider stops at what the player has" {
@@ -143,7 +143,7 @@ test "he keeps his word on a thing that has since become too dear" {
   expect tab.texts(css("#purse")) == ["$23.50"]
 
   // It was taken in its last minute, so it didn't lapse.
-  expect tab.texts(css("#time")) == ["1:50 pm"] and news(tab) == []
+  expect tab.texts(css("#time")) == ["1:50 pm"] and news_shown(tab) == []
 }
 
 test "a double click spends only one bid" {

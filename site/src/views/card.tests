@@ -1,5 +1,6 @@
 import test_tabs { css, open_tab, wait }
-import ../helpers { ask, buy, is_in_view, news, open_day }
+import ../tests/helpers/days { waits }
+import ../tests/helpers/tabs { ask, buy, is_in_view, news_shown, open_day }
 import ../rules/day { Record }
 import ../rules/moves { Move }
 
@@ -9,7 +10,7 @@ test "asking gets a story, and the card shows what that did to the price" {
   tab = open_tab("/")
   ask(tab, "The steamer trunk")
   expect tab.has_text(css("#talk .speech"), "Lisbon by Tuesday")
-  expect news(tab) == [
+  expect news_shown(tab) == [
     "Trust +1.",
     "You've stirred “Over the bakery”, which adds to the price of the brass bed, step stool, "
       + "steamer trunk, floor lamp, soup pot and percolator.",
@@ -23,10 +24,10 @@ test "asking gets a story, and the card shows what that did to the price" {
 
 test "a story raises a price even where its own time and trust take off more than a fifth" {
   uses: List<Move> = [:tell(:bed, :fond), :tell(:cot, :plain)]
-  tab = open_day(Record { moves: uses + List.filled(14, Move.wait) })
+  tab = open_day(Record { moves: uses + waits(14) })
   expect tab.texts(css("#time, #tag-percolator")) == ["5:50 pm", "$2.75"]
   ask(tab, "The percolator")
-  expect news(tab)
+  expect news_shown(tab)
     .any(item => item.contains("adds to the price of") and item.contains("percolator"))
   expect tab.texts(css("#tag-percolator")) == ["$3"]
   expect tab.texts(css(".working dd")) == ["$6", "−$3.25", "−$0.50", "+$0.75", "$3"]
@@ -47,7 +48,7 @@ test "a second story makes related things too dear, but not one that's already b
   buy(tab, "The moon lamp")
   ask(tab, "The step stool")
   ask(tab, "The rocking chair")
-  expect news(tab).has("Now too dear to part with: the quilt and rocking chair.")
+  expect news_shown(tab).has("Now too dear to part with: the quilt and rocking chair.")
   expect tab.is_disabled("He won't sell it")
 }
 
@@ -85,7 +86,7 @@ test "a use that stings costs trust, and shows in his face" {
   tab = open_tab("/")
   ask(tab, "The good china")
   tab.click("Special occasions")
-  expect news(tab) == ["Trust −3."]
+  expect news_shown(tab) == ["Trust −3."]
   expect tab.attribute(css("#talk .portrait"), "data-mood") == "hurt"
 }
 

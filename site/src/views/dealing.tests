@@ -1,5 +1,6 @@
 import test_tabs { BrowserTab, css, open_tab }
-import ../helpers { ask, bid, buy, news, open_day, wait_turns, waits }
+import ../tests/helpers/days { until_sundown, waits }
+import ../tests/helpers/tabs { ask, bid, buy, news_shown, open_day, wait_turns }
 import ../rules/day { Record }
 import ../rules/moves { Move }
 
@@ -26,7 +27,7 @@ test "the player sells to Mrs. Vance after a warning, and can't buy the thing ba
   ]
 
   tab.click("Sell to Mrs. Vance for $17.75")
-  expect figures(tab) == ["1:20 pm", "$32.75", "0 of 20"] and news(tab) == ["Trust −2."]
+  expect figures(tab) == ["1:20 pm", "$32.75", "0 of 20"] and news_shown(tab) == ["Trust −2."]
   expect faces(tab) == ["dealer", "amos"]
   expect tab.texts(css("#talk .speech")).map(speech => speech.cut(':').0) == ["Mrs. Vance", "Amos"]
   expect tab.texts(css("#whereabouts, #deal, #no-deal")) == [
@@ -53,7 +54,7 @@ test "the card warns of a broken word, and Amos is hurt by it" {
     "Amos will see, and it costs 6 trust. Its use moved him, so you'd be breaking your word, and he'll give you no present today.",
   ]
   tab.click("Sell to Mrs. Vance for $18")
-  expect news(tab) == ["Trust −4."]
+  expect news_shown(tab) == ["Trust −4."]
   expect tab.attribute(css("#talk .reaction .portrait"), "data-mood") == "hurt"
 }
 
@@ -113,7 +114,7 @@ test "the card gives the price, and says whose purse is short or that it's too l
 }
 
 test "no deal can start at sundown" {
-  tab = open_day(Record { moves: [Move.buy(:lemon)] + waits(18) })
+  tab = open_day(Record { moves: until_sundown([:buy(:lemon)]) })
   tab.click(each("The lemon tree", "The moon lamp"))
   expect tab.texts(css("#deal, #no-deal")) == ["It's sundown, so there's no time for a deal."]
 }

@@ -1,6 +1,8 @@
 import test_tabs { BrowserTab, css, role }
-import ../helpers { open_day, random_day, waits }
-import ../rules/day { Record }
+import ../tests/helpers/days {
+  first_saturday, play, purchases, random_day, record_of, until_sundown, uses_for, waits,
+}
+import ../tests/helpers/tabs { open_day, open_the_list, say_goodbye }
 import ../rules/clock { time_of_day }
 import ../rules/money { dollars }
 import ../rules/moves { Move }
@@ -11,14 +13,8 @@ with test_tabs
 
 // Plays these moves on the first Saturday, waits for sundown, buys `last`, and says goodbye.
 fn end_of_day(moves: [Move], last: [Thing] = []) -> BrowserTab {
-  var record = Record {}
-  for move in moves + List.filled(18, Move.wait) { record.add(move) }
-  record.moves += last.map(thing => Move.buy(thing))
-  expect record.replay().left_out == 0
-
-  tab = open_day(record)
-  tab.click("Say goodbye")
-  tab.click("Go home")
+  tab = open_day(record_of(1, play(first_saturday, until_sundown(moves) + purchases(last)).turns))
+  say_goodbye(tab)
   tab
 }
 
@@ -66,7 +62,7 @@ test "each room has its own things, and their histories" {
 
 test "a friend is given a present" {
   fond: List<Thing> = [:cot, :stool, :treadle, :china, :pot, :records, :lantern, :percolator]
-  tab = end_of_day(fond.map(thing => Move.tell(thing, :fond)))
+  tab = end_of_day(uses_for(fond, :fond))
   expect tab.has_text(css("#talk"), "Take the record player.")
   expect tab.texts(css("#room-you .arrival, #purse")) == ["$30", "His present to you, at sundown"]
 }
@@ -76,7 +72,7 @@ test "his warm goodbye recalls saying her name only if he did" {
     (Thing.percolator, "“It did me good to have somebody to tell. "),
     (Thing.trunk, "“I hadn't said her name out loud since Tuesday. "),
   )
-  fond = [Thing.percolator, Thing.pot, Thing.cot, Thing.lamp].map(thing => Move.tell(thing, :fond))
+  fond = uses_for([:percolator, :pot, :cot, :lamp], :fond)
   tab = end_of_day([Move.ask(asked)] + fond)
   expect tab.texts(css("#trust, #talk .speech"))
     == ["11 of 20", "{goodbye}It's been a better day than I'd planned on. Mind how you go.”"]
@@ -115,7 +111,7 @@ test "the accounts have every thing once, and the purses add up to the tin" {
     "His tree house now has the moon lamp and lemon tree.",
   ]
 
-  tab.click("All eighteen things, and what was paid")
+  open_the_list(tab)
   expect tab.count(css("tbody tr")) == 18
   expect tab.texts(css("tbody tr:nth-child(1) td"))
     == ["The brass bed", "Mr. Ortega", "4:10", "$33"]
@@ -128,7 +124,7 @@ test "the ending takes the focus, and fits a phone" {
   ])
   expect tab.is_focused(css(".ending"))
   tab.resize(360, 700)
-  tab.click("All eighteen things, and what was paid")
+  open_the_list(tab)
   expect not tab.overflows_horizontally(css("html"))
   expect tab.bounding_box(css("table")).width <= tab.bounding_box(css(".purses")).width + 24.0
 }
@@ -140,7 +136,7 @@ test "the purse can stretch to a whole home, and each room is summed up by what'
   }
 
   bargains: List<Thing> = [:cot, :stool, :trunk, :lantern, :pot]
-  tab = end_of_day(moves + waits(9) + bargains.map(thing => Move.buy(thing)))
+  tab = end_of_day(moves + waits(9) + purchases(bargains))
   expect drawn_in(tab, "#room-you .room") == [:cot, :stool, :trunk, :lantern, :pot, :records]
   expect drawn_in(tab, "#room-amos .room") == [:quilt, :rocker, :moon]
   expect tab.has_text(css("#room-you h2"), "A home")
@@ -151,7 +147,7 @@ test "after a busy day, the rooms, the curb and the accounts show each thing whe
   seed = u32(each(1..=8))
   day = random_day(seed)
   sale = day.sale
-  tab = open_day(Record { saturday: seed, moves: day.turns.map(turn => turn.move) })
+  tab = open_day(record_of(seed, day.turns))
   expect drawn_in(tab, "#room-you .room") == sale.things_in(:home(:you))
   expect drawn_in(tab, "#room-amos .room") == sale.things_in(:home(:amos))
   expect drawn_in(tab, ".curb") == sale.things_in(:curb)
@@ -175,7 +171,7 @@ test "after a busy day, the rooms, the curb and the accounts show each thing whe
   expect tab.texts(css(".purses span"))
     == purses + ["holds {dollars(payments.sum(payment => payment.coins))}"]
 
-  tab.click("All eighteen things, and what was paid")
+  open_the_list(tab)
 
   // Each owner is found by watching the thing move, and each price by watching the buyer's books.
   var cells = List<Text>()
@@ -206,7 +202,7 @@ test "after a busy day, the rooms, the curb and the accounts show each thing whe
 }
 
 fn lamp_row(tab: BrowserTab) -> List<Text> {
-  tab.click("All eighteen things, and what was paid")
+  open_the_list(tab)
   tab.texts(css("tbody tr:nth-child(10) td"))
 }
 
@@ -233,7 +229,7 @@ test "a broken word gets no present, and the accounts have both sides of the dea
     :cot, :stool, :pot, :percolator, :lantern, :rocker, :treadle, :china, :records,
   ]
   sold: List<Move> = [:tell(:lamp, :fond), :buy(:lamp), :sell_to_other(:lamp)]
-  tab = end_of_day(sold + fond.map(thing => Move.tell(thing, :fond)))
+  tab = end_of_day(sold + uses_for(fond, :fond))
   expect tab.texts(css("#trust")) == ["18 of 20"] and drawn_in(tab, "#room-you .room") == []
   expect tab.has_text(css("#talk .speech"), "You told me what the floor lamp was for")
   expect tab.texts(css(".purses span"))[..4] == [

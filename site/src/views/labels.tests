@@ -1,4 +1,4 @@
-import ../helpers { random_day }
+import ../tests/helpers/days { random_day }
 import ../rules/promises { played }
 
 // This tries to buy each thing, so it doesn't share the label's way of working out a price.

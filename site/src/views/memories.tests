@@ -1,5 +1,5 @@
 import test_tabs { BrowserTab, css, open_tab, role }
-import ../helpers { ask, buy }
+import ../tests/helpers/tabs { ask, buy }
 
 with test_tabs
 

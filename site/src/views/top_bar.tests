@@ -1,9 +1,7 @@
-import json
 import test_tabs { css }
-import ../helpers { is_in_view, open_day }
+import ../tests/helpers/days { longest_figures }
+import ../tests/helpers/tabs { is_in_view, open_day, save_in_another_tab }
 import ../rules/day { Record }
-import ../rules/moves { Move }
-import ../rules/things { Thing }
 
 with test_tabs
 
@@ -36,12 +34,11 @@ test "going up a card by Shift+Tab, each control is clear of the bar" {
 test "at any width, all of the bar fits, and it's clear of an answer that the page scrolls up to" {
   set_time_limit(3m)
 
-  // These make the bar's figures as long as they get, and a touch screen has larger buttons.
-  uses = [Thing.bed, Thing.cot, Thing.pot, Thing.moon].map(thing => Move.tell(thing, :fond))
-  record = Record { moves: uses + [Move.buy(:moon)] }
+  // A touch screen has larger buttons.
+  record = Record { moves: longest_figures }
   tab = open_day(record, is_touch: each(true, false))
   for width in List.filled_by(36, i => 320 + i * 20) + [767, 768, 959, 1280, 1920] {
-    tab.store(:local, "sundown", json.encode(record))
+    save_in_another_tab(tab, record)
     tab.resize(width, 360)
     tab.focus("Start the day over")
     tab.click("Wait 20 minutes")

@@ -1,24 +1,25 @@
 import test_tabs { BoundingBox, BrowserTab, css, open_tab, role, wait }
-import ../helpers { ask, bid, buy, news, open_day, random_day, wait_turns, waits }
+import ../tests/helpers/days { longest_figures, random_day, record_of, waits }
+import ../tests/helpers/tabs {
+  ask, bid, buy, news_shown, open_day, open_the_list, say_goodbye, wait_turns,
+}
 import ../rules/day { Record }
 import ../rules/moves { Move }
 
 with test_tabs
 
-// On the first Saturday, Mrs. Vance is at the floor lamp until 1:50, and Mr. Ortega is at the
-// armchair from 1:35 to 2:25.
 const dealer = "Mrs. Vance will decide on the floor lamp at 1:50"
 
 test "another buyer gives warning, and then buys" {
   tab = open_tab("/")
   expect tab.is_visible(role(:img, dealer))
-  expect news(tab) == ["Mrs. Vance is eyeing the floor lamp, and will decide at 1:50."]
+  expect news_shown(tab) == ["Mrs. Vance is eyeing the floor lamp, and will decide at 1:50."]
   tab.click("The floor lamp")
   expect tab.is_visible("Mrs. Vance will try to buy it at 1:50.")
   wait_turns(tab, 2)
-  expect news(tab) == ["Mr. Ortega is eyeing the armchair, and will decide at 2:25."]
+  expect news_shown(tab) == ["Mr. Ortega is eyeing the armchair, and will decide at 2:25."]
   wait_turns(tab, 1)
-  expect news(tab) == ["Mrs. Vance bought the floor lamp for $16.50."]
+  expect news_shown(tab) == ["Mrs. Vance bought the floor lamp for $16.50."]
   expect tab.texts(css("#tag-lamp, #whereabouts"))
     == ["Sold", "Mrs. Vance bought it for $16.50 at 1:50."]
   expect not tab.is_visible(role(:img, dealer)) and tab.count(css("#ask, #buy, #bid")) == 0
@@ -29,7 +30,7 @@ test "an offer keeps another buyer off" {
   bid(tab, "The floor lamp", 60)
   expect tab.texts(css("#tag-lamp")) == ["$15 till 1:50"]
   wait_turns(tab, 2)
-  expect news(tab).has(
+  expect news_shown(tab).has(
     "Mrs. Vance found the floor lamp held for you, and left her name on it, to decide at 1:55."
   )
   expect tab.is_visible("Buy for $15") and not tab.is_visible(role(:img, dealer))
@@ -69,14 +70,14 @@ test "a name on what's held until sundown says so, and its buyer takes the thing
   expect tab.texts(css(".slip, .rival"))
     == ["Theo at goodbye", "Theo's name is on it, to decide when you say goodbye."]
   expect not tab.is_disabled(css("#buy"))
-  for label in ["Say goodbye", "Go home"] { tab.click(label) }
-  expect news(tab) == ["Theo bought the steamer trunk for $7."]
+  say_goodbye(tab)
+  expect news_shown(tab) == ["Theo bought the steamer trunk for $7."]
 }
 
 test "making a thing too dear keeps another buyer off" {
   tab = open_tab("/")
   for name in ["The floor lamp", "The quilt", "The soup pot"] { ask(tab, name) }
-  expect news(tab).has("Mrs. Vance wanted the floor lamp, but Amos wouldn't part with it.")
+  expect news_shown(tab).has("Mrs. Vance wanted the floor lamp, but Amos wouldn't part with it.")
   expect tab.texts(css("#tag-lamp")) == ["Too dear"]
 }
 
@@ -85,7 +86,7 @@ test "a buyer leaves when the player gets there first" {
   buy(tab, "The floor lamp")
   expect tab.texts(css("#tag-lamp")) == ["Yours"] and tab.count(css(".visitor")) == 0
   wait_turns(tab, 3)
-  expect news(tab) == []
+  expect news_shown(tab) == []
 }
 
 test "a tag puts a deadline only on an amount that he has promised" {
@@ -131,7 +132,7 @@ test "the notice of her round is up from 6:00 until 6:45, even after a reload" {
   wait_turns(tab, 14)
   expect tab.texts(css("#time, #notice")) == ["5:40 pm"]
   wait_turns(tab, 1)
-  expect tab.texts(css("#time, #notice")) == ["6:00 pm", warning] and news(tab).has(warning)
+  expect tab.texts(css("#time, #notice")) == ["6:00 pm", warning] and news_shown(tab).has(warning)
   wait_turns(tab, 2)
   tab.reload()
   expect tab.texts(css("#time, #notice")) == ["6:40 pm", warning]
@@ -160,22 +161,16 @@ test "the card, the diary and the ending treat her round like her other purchase
 
   told = "Mrs. Vance made her last round at 6:45, and bought the percolator for $2.50, "
     + "the step stool for $4.25 and the storm lantern for $4.25."
-  expect news(tab) == [told]
+  expect news_shown(tab) == [told]
   expect tab.texts(css("#time, #notice, #tag-percolator, #slip-percolator, #whereabouts"))
     == ["6:45 pm", "Sold", "Buy $3.75", "Mrs. Vance bought it for $2.50 at 6:45."]
 
   tab.click("Buy from Mrs. Vance for $3.75")
   expect tab.texts(css("#time, #purse")) == ["6:55 pm", "$26.25"]
 
-  for label in [
-    "Wait 5 minutes",
-    "Say goodbye",
-    "Go home",
-    "All eighteen things, and what was paid",
-  ] {
-    tab.click(label)
-  }
-
+  tab.click("Wait 5 minutes")
+  say_goodbye(tab)
+  open_the_list(tab)
   expect tab.texts(css("tbody tr:nth-child(6) td"))
     == ["The step stool", "Mrs. Vance", "6:45", "$4.25"]
   expect tab.texts(css("tbody tr:nth-child(11) td"))
@@ -192,7 +187,7 @@ fn busiest_moment(seed: u32) -> Record {
   turns = random_day(seed).turns
   held = turns.map(turn => Thing.all.count(thing => turn.after.offer(thing) is not none))
   last = held.find(held.max() else 0) else panic("a day has turns")
-  Record { saturday: seed, moves: turns[..=last].map(turn => turn.move) }
+  record_of(seed, turns[..=last])
 }
 
 test "every screen fits the page, and shows all of each tag and slip clear of the others, and no slip hides a thing" {
@@ -201,17 +196,13 @@ test "every screen fits the page, and shows all of each tag and slip clear of th
     :bid(:trunk, 65), :bid(:records, 105), :bid(:dinette, 109), :bid(:lemon, 33),
   ]
 
-  // These make the figures in the top bar as long as they get.
-  long_figures = [Thing.bed, Thing.cot, Thing.pot, Thing.moon].map(thing => Move.tell(thing, :fond))
-    + [Move.buy(:moon), Move.bid(:bed, 80)]
-
   // On Saturday 223, these put the two longest names side by side, among things that can be dealt
   // in.
   names = waits(14)
     + [Move.bid(:cot, 20), Move.bid(:bed, 80), Move.wait, Move.bid(:lamp, 27), Move.bid(:bed, 75)]
   record = each(
     Record { moves: neighbors },
-    Record { moves: long_figures },
+    Record { moves: longest_figures + [Move.bid(:bed, 80)] },
     Record { saturday: 223, moves: names },
     // On Saturday 261, Mr. Ortega stands between the bed and the name on the lamp.
     Record { saturday: 261, moves: waits(14) + [Move.bid(:lamp, 30), Move.wait] },

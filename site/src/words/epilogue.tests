@@ -1,4 +1,4 @@
-import ../helpers { quiet_day }
+import ../tests/helpers/days { quiet_day }
 import ../rules/moves { Move }
 import ../rules/things { Thing }
 
@@ -6,10 +6,11 @@ import ../rules/things { Thing }
 const bargains: List<Thing> = [:cot, :stool, :trunk, :moon, :percolator, :lemon]
 
 test "your room is a home only once all six of its needs are met" {
-  titles = [0, 1, 2, 3, 4, 5, 6].map(met => your_room(quiet_day([], last: bargains[..met])).title)
+  titles =
+    [0, 1, 2, 3, 4, 5, 6].map(met => your_room(quiet_day([], last: bargains[..met]).sale).title)
   expect titles
     == ["Four walls", "A start", "A start", "A start", "Nearly a home", "Nearly a home", "A home"]
-  expect your_room(quiet_day([], last: bargains)).text == "It has everything that it needs."
+  expect your_room(quiet_day([], last: bargains).sale).text == "It has everything that it needs."
 }
 
 test "a room that lacks one thing says which" {
@@ -21,17 +22,17 @@ test "a room that lacks one thing says which" {
     (Thing.percolator, "You live on things that come in their own bag."),
     (Thing.lemon, "There's nothing here that you'd run back in for."),
   )
-  expect your_room(quiet_day([], last: bargains.filter(thing => thing != missing)))
+  expect your_room(quiet_day([], last: bargains.filter(thing => thing != missing)).sale)
     == Summary { title: "Nearly a home", text }
 }
 
 test "six things don't make a home if two of them meet one need" {
-  sale = quiet_day([], last: [:cot, :stool, :moon, :lantern, :percolator, :lemon])
+  sale = quiet_day([], last: [:cot, :stool, :moon, :lantern, :percolator, :lemon]).sale
   expect your_room(sale) == Summary { title: "Nearly a home", text: "You eat over the sink." }
 }
 
 test "what was given back meets no need of yours, and furnishes his room" {
-  sale = quiet_day([:buy(:moon), :ask(:moon), :give_back(:moon)])
+  sale = quiet_day([:buy(:moon), :ask(:moon), :give_back(:moon)]).sale
   expect your_room(sale).title == "Four walls" and his_room(sale).title == "Something to look at"
 }
 
@@ -46,6 +47,6 @@ test "his room is named for how much he kept" {
     (winter, 5, "A room that knows him"),
     (winter + [Move.ask(:lamp), Move.ask(:quilt)], 6, "The whole house, in one room"),
   )
-  sale = quiet_day(moves)
+  sale = quiet_day(moves).sale
   expect sale.things_in(:home(:amos)).size == kept and his_room(sale).title == title
 }

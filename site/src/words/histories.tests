@@ -1,4 +1,4 @@
-import ../helpers { quiet_day }
+import ../tests/helpers/days { quiet_day }
 import ../rules/lot { Use }
 
 test "the ending tells what came of the use that the player named" {
@@ -7,7 +7,7 @@ test "the ending tells what came of the use that the player named" {
     (Use.plain, "It keeps you two feet off the floor, as promised."),
     (Use.sore, "You set the alarm for six, and feel faintly judged."),
   )
-  sale = quiet_day([:tell(:bed, use)], last: [:bed])
+  sale = quiet_day([:tell(:bed, use)], last: [:bed]).sale
   expect in_your_room(sale).map(history => history.future) == [sequel]
 }
 
@@ -15,7 +15,7 @@ test "each thing has its own use's sequel, and its past only if it was asked abo
   sale = quiet_day(
     [:tell(:cot, :sore), :ask(:pot), :tell(:lemon, :fond), :tell(:quilt, :plain)],
     last: [:lemon, :pot, :cot],
-  )
+  ).sale
   expect in_your_room(sale).map(history => "{history.past} {history.future}") == [
     "You never asked about it. It waits, folded, for bad news. You don't like to look at it.",
     "It went to and from the bakery for thirty years, never empty. You never told him what it was for.",
@@ -24,7 +24,7 @@ test "each thing has its own use's sequel, and its past only if it was asked abo
 }
 
 test "his room blames only the questions that touched each thing" {
-  sale = quiet_day([:ask(:lemon), :ask(:armchair), :ask(:lantern)])
+  sale = quiet_day([:ask(:lemon), :ask(:armchair), :ask(:lantern)]).sale
   expect in_his_room(sale) == [
     History {
       thing: :lemon,
@@ -36,6 +36,6 @@ test "his room blames only the questions that touched each thing" {
 }
 
 test "his room doesn't give away a story that was never asked for" {
-  sale = quiet_day([:ask(:lantern), :ask(:painting)])
+  sale = quiet_day([:ask(:lantern), :ask(:painting)]).sale
   expect in_his_room(sale).map(history => history.past) == ["You never heard its story."]
 }

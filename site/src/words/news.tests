@@ -1,13 +1,8 @@
-import ../helpers { random_day, waits }
-import ../rules/day { Record }
-import ../rules/moves { Move }
-
-// The news of the last of these moves.
-fn news_after(moves: List<Move>, saturday: u32 = 1) -> List<Text> {
-  turns = Record { saturday, moves }.replay().turns
-  expect turns.size == moves.size
-  of(turns[turns.size - 1])
+import ../tests/helpers/days {
+  after, first_saturday, last_turn, purchases, random_day, saturday, until_sundown, waits,
+  whole_day,
 }
+import ../rules/moves { Move }
 
 const warning =
   "At 6:45, Mrs. Vance will fill her car with the three cheapest things that Amos hasn't sold."
@@ -19,34 +14,34 @@ const usual_round =
 
 // Mr. Ortega has $3 left when he decides on the table at 5:55, and Theo has $1 at 6:30.
 test "a buyer who is short is said to be, and the thing stays for sale" {
-  expect news_after(List.filled(15, Move.wait))
+  expect of(last_turn(first_saturday, waits(15)))
     == ["Mr. Ortega couldn't afford the kitchen table.", warning]
-  expect news_after(List.filled(17, Move.wait)) == ["Theo couldn't afford the steamer trunk."]
-  expect Record { moves: List.filled(17, Move.wait) }.replay().sale.place(:dinette) == :lawn
+  expect of(last_turn(first_saturday, waits(17))) == ["Theo couldn't afford the steamer trunk."]
+  expect after(first_saturday, waits(17)).place(:dinette) == :lawn
 }
 
 // On the third Saturday, the last of these waits takes in both Theo's 6:30 and her 6:45.
 test "a buyer who is short isn't said to have bought what Mrs. Vance then takes" {
   moves = [Move.buy(:percolator), Move.buy(:lantern), Move.tell(:bed, :plain)] + waits(17)
-  expect Record { saturday: 3, moves }.replay().sale.place(:pot) == :home(:dealer)
-  expect news_after(moves, saturday: 3)[0] == "Theo couldn't afford the soup pot."
+  expect after(saturday(3), moves).place(:pot) == :home(:dealer)
+  expect of(last_turn(saturday(3), moves))[0] == "Theo couldn't afford the soup pot."
 }
 
 test "a buyer's news comes in the turn that reaches their minute, and only then" {
   to_ten_to_two: List<Move> = [:wait, :wait, :tell(:bed, :plain), :tell(:cot, :plain)]
-  expect news_after(to_ten_to_two[..3]) == []
-  expect news_after(to_ten_to_two) == ["Mrs. Vance bought the floor lamp for $16.50."]
-  expect news_after(to_ten_to_two + [Move.tell(:pot, :plain)]) == []
+  expect of(last_turn(first_saturday, to_ten_to_two[..3])) == []
+  expect of(last_turn(first_saturday, to_ten_to_two))
+    == ["Mrs. Vance bought the floor lamp for $16.50."]
+  expect of(last_turn(first_saturday, to_ten_to_two + [Move.tell(:pot, :plain)])) == []
 }
 
 test "the news gives the trust that was really won or lost, where that stops at nothing" {
-  expect news_after([:tell(:bed, :sore)]) == ["Trust −2."]
-  expect news_after([:tell(:bed, :sore), :tell(:cot, :sore)]) == []
+  expect of(last_turn(first_saturday, [:tell(:bed, :sore)])) == ["Trust −2."]
+  expect of(last_turn(first_saturday, [:tell(:bed, :sore), :tell(:cot, :sore)])) == []
 }
 
 test "an offer that a second bid renews isn't said to have lapsed" {
-  news = news_after([:bid(:pot, 30), :wait, :wait, :bid(:pot, 30)])
-  expect news == []
+  expect of(last_turn(first_saturday, [:bid(:pot, 30), :wait, :wait, :bid(:pot, 30)])) == []
 }
 
 test "the news tells of a name that's left, put off, taken off or acted on" {
@@ -54,12 +49,15 @@ test "the news tells of a name that's left, put off, taken off or acted on" {
   (lapsed, bought) =
     ("His offer on the floor lamp lapsed at 1:50.", "Mrs. Vance bought the floor lamp for $16.25.")
   held: List<Move> = [:bid(:lamp, 35), :wait, :wait]
-  expect news_after(held) == [left, "Mr. Ortega is eyeing the armchair, and will decide at 2:25."]
-  expect news_after(held + [Move.tell(:bed, :plain)]) == [lapsed, bought]
-  expect news_after(held + [Move.buy(:lamp)]) == ["Mrs. Vance's name comes off the floor lamp."]
-  expect news_after(held + [Move.bid(:lamp, 35)])
+  expect of(last_turn(first_saturday, held))
+    == [left, "Mr. Ortega is eyeing the armchair, and will decide at 2:25."]
+  expect of(last_turn(first_saturday, held + [Move.tell(:bed, :plain)])) == [lapsed, bought]
+  expect of(last_turn(first_saturday, held + [Move.buy(:lamp)]))
+    == ["Mrs. Vance's name comes off the floor lamp."]
+  expect of(last_turn(first_saturday, held + [Move.bid(:lamp, 35)]))
     == ["Mrs. Vance will now decide on the floor lamp at 2:45."]
-  expect news_after([:bid(:lamp, 35), :wait, :bid(:pot, 40), :wait]) == [lapsed, left, bought]
+  expect of(last_turn(first_saturday, [:bid(:lamp, 35), :wait, :bid(:pot, 40), :wait]))
+    == [lapsed, left, bought]
 }
 
 test "the news at goodbye tells what those who were waiting did" {
@@ -68,10 +66,10 @@ test "the news at goodbye tells what those who were waiting did" {
     (Move.buy(:pot), "Theo couldn't afford the steamer trunk."),
   )
   held = [first] + waits(16) + [Move.bid(:trunk, 28)]
-  expect news_after(held) == [
+  expect of(last_turn(first_saturday, held)) == [
     "Theo found the steamer trunk held for you, and left his name on it, to decide when you say goodbye.",
   ]
-  expect news_after(held + waits(2) + [Move.say_goodbye]) == [told]
+  expect of(last_turn(first_saturday, whole_day(held))) == [told]
 }
 
 test "the news of other buyers is all true, and misses nothing" (seed: u32) {
@@ -140,12 +138,15 @@ test "the news names each offer that lapses, and no other" (seed: u32) {
 }
 
 test "a story's news leaves out what's sold, and what was too dear already" {
-  expect news_after([:buy(:stool), :ask(:rocker), :ask(:stool), :ask(:moon)])[..3] == [
-    "Trust +1.",
-    "You've stirred “When Josie was small”, which adds to the price of the quilt, armchair, "
-      + "rocking chair, kitchen table and moon lamp.",
-    "Now too dear to part with: the armchair.",
-  ]
+  expect of(last_turn(first_saturday, [
+    :buy(:stool), :ask(:rocker), :ask(:stool), :ask(:moon),
+  ]))[..3]
+    == [
+      "Trust +1.",
+      "You've stirred “When Josie was small”, which adds to the price of the quilt, armchair, "
+        + "rocking chair, kitchen table and moon lamp.",
+      "Now too dear to part with: the armchair.",
+    ]
 }
 
 test "each buyer is announced once, on arriving, unless their thing has gone" (seed: u32) {
@@ -159,33 +160,33 @@ test "each buyer is announced once, on arriving, unless their thing has gone" (s
 }
 
 test "the last call is made at sundown, and not once the player has left" {
-  waits = List.filled(18, Move.wait)
-  expect news_after(waits) == [
+  expect of(last_turn(first_saturday, until_sundown([]))) == [
     usual_round,
     "It's sundown. There's no more time to talk, but you can still buy before you say goodbye.",
   ]
-  expect news_after(waits + [Move.say_goodbye]) == []
+  expect of(last_turn(first_saturday, whole_day([]))) == []
 }
 
 test "a buyer who comes for what's already the player's is announced, once" {
   until_two = [Move.buy(:lemon)] + waits(3)
   told = "Theo has come for the lemon tree, and finds that it's yours."
-  expect not news_after(until_two).has(told) and news_after(until_two + waits(1)) == [told]
-  expect not news_after(until_two + waits(2)).has(told)
+  expect not of(last_turn(first_saturday, until_two)).has(told)
+    and of(last_turn(first_saturday, until_two + waits(1))) == [told]
+  expect not of(last_turn(first_saturday, until_two + waits(2))).has(told)
 }
 
 test "her round is told as the clock reaches 6:45, and only then" {
   until_then = waits(17) + [Move.tell(:cot, :plain)]
-  expect news_after(until_then) == [usual_round]
-  expect news_after(until_then + [Move.buy_from_other(:percolator)]) == []
+  expect of(last_turn(first_saturday, until_then)) == [usual_round]
+  expect of(last_turn(first_saturday, until_then + [Move.buy_from_other(:percolator)])) == []
 }
 
 test "the news says so if she bought fewer than three things, or nothing" {
-  expect news_after(waits(18), saturday: 6)[0]
+  expect of(last_turn(saturday(6), until_sundown([])))[0]
     == "{she_bought} the percolator for $2.50 and the step stool for $4.25."
 
   // These leave nothing within her $8.75.
-  sale = Record { saturday: 6, moves: waits(17) }.replay().sale
-  cheap = sale.things_in(:lawn).filter(thing => thing.tag <= 18).map(thing => Move.buy(thing))
-  expect news_after(waits(17) + cheap + waits(1), saturday: 6)[0] == "{she_bought} nothing."
+  sale = after(saturday(6), waits(17))
+  cheap = purchases(sale.things_in(:lawn).filter(thing => thing.tag <= 18))
+  expect of(last_turn(saturday(6), waits(17) + cheap + waits(1)))[0] == "{she_bought} nothing."
 }

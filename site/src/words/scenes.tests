@@ -1,13 +1,8 @@
-import ../helpers { quiet_day, random_day, waits }
+import ../tests/helpers/days {
+  first_saturday, last_turn, no_visits, random_day, uses_for, waits, whole_day,
+}
 import ../rules/day { Record }
 import ../rules/moves { Move }
-
-// The scene for the last of these moves, on the first Saturday.
-fn scene_after(moves: List<Move>) -> Scene {
-  turns = Record { moves }.replay().turns
-  expect turns.size == moves.size
-  scene(turns[turns.size - 1])
-}
 
 // The rules are proved to honor an offer, so this ties his words to the offer that's honored.
 test "he states the amount and the deadline of the offer that he makes" (seed: u32) {
@@ -45,10 +40,12 @@ test "after an insult he repeats an offer that still stands, and otherwise names
 
 test "he repeats an offer if the insult ends in its last minute, and not if it ends later" {
   to_twenty_to_two: List<Move> = [:bid(:pot, 40), :wait, :bid(:cot, 60)]
-  in_time = scene_after(to_twenty_to_two + [Move.bid(:pot, 1)])
+  in_time = scene(last_turn(first_saturday, to_twenty_to_two + [Move.bid(:pot, 1)]))
   expect in_time.speech == "I'm moving, not dead. I said $10 until 1:50, and that stands."
 
-  too_late = scene_after(to_twenty_to_two + [Move.tell(:bed, :plain), Move.bid(:pot, 1)])
+  too_late = scene(
+    last_turn(first_saturday, to_twenty_to_two + [Move.tell(:bed, :plain), Move.bid(:pot, 1)])
+  )
   expect not names_a_figure(too_late.speech)
   expect too_late.news.has("His offer on the soup pot lapsed at 1:50.")
 }
@@ -67,18 +64,21 @@ test "he answers the use that was named, and his face shows how he took it" {
     (Use.plain, "Well, it'll do that", Mood.guarded),
     (Use.sore, "Up and out", Mood.hurt),
   )
-  said = scene_after([:tell(:bed, use)])
+  said = scene(last_turn(first_saturday, [:tell(:bed, use)]))
   expect said.speech.starts_with(reply) and said.mood == mood
 }
 
 test "his goodbye is warm only once he has told a story, and his trust is 10" {
-  fond: List<Move> = [:tell(:bed, :fond), :tell(:cot, :fond), :tell(:pot, :fond)]
-  expect farewell(quiet_day(fond + [Move.tell(:lamp, :fond)])).speech.starts_with("That's that")
-  expect farewell(quiet_day(fond + [Move.ask(:lamp)])).speech.starts_with("I went on a bit")
-  expect farewell(quiet_day(fond + [Move.ask(:lamp), Move.ask(:pot)])).speech
-    .starts_with("It did me good")
-  expect farewell(quiet_day(fond + [Move.ask(:lamp), Move.ask(:trunk)])).speech
-    .starts_with("I hadn't said her name")
+  cases: List<(List<Move>, Text)> = [
+    ([:tell(:lamp, :fond)], "That's that"),
+    ([:ask(:lamp)], "I went on a bit"),
+    ([:ask(:lamp), :ask(:pot)], "It did me good"),
+    ([:ask(:lamp), :ask(:trunk)], "I hadn't said her name"),
+  ]
+  for (talk, first_words) in cases {
+    moves = whole_day(uses_for([:bed, :cot, :pot], :fond) + talk)
+    expect scene(last_turn(no_visits, moves)).speech.starts_with(first_words)
+  }
 }
 
 // This goes by the words that the player was shown, and not by what the sale has recorded.
@@ -109,9 +109,11 @@ fn expect_true_goodbye(turns: [Turn]) {
 }
 
 test "his goodbye recalls only what happened, whichever one or two stories he told" {
-  fond = [Thing.stool, Thing.pot, Thing.cot, Thing.lamp].map(thing => Move.tell(thing, :fond))
+  fond = uses_for([:stool, :pot, :cot, :lamp], :fond)
   asks = [Move.ask(each(Thing.all)), Move.ask(each(Thing.all))]
-  moves = asks + fond + List.filled(18, Move.wait) + [Move.say_goodbye]
+
+  // The rules leave out a question that's repeated, and any waits that there is no time for.
+  moves = asks + fond + whole_day([])
   expect_true_goodbye(Record { moves }.replay().turns)
 }
 
@@ -121,7 +123,7 @@ test "his goodbye recalls only what happened, on any day" (seed: u32) {
 
 // The pot is 46 quarters, and he'll come down to 40.
 test "he takes, counters or resents a bid" {
-  said = [40, 39, 23, 22].map(bid => scene_after([:bid(:pot, Bid(bid))]))
+  said = [40, 39, 23, 22].map(bid => scene(last_turn(first_saturday, [:bid(:pot, Bid(bid))])))
   expect said.map(it => (it.speech.cut_text(" I'll hold").0, it.mood)) == [
     ("Oh, go on, then. $10.", Mood.easy),
     ("I can't go that low. Call it $10.75.", Mood.guarded),
@@ -133,14 +135,16 @@ test "he takes, counters or resents a bid" {
 test "what he says on selling depends on what the thing has come to mean" {
   friendship: List<Move> = [:tell(:moon, :fond), :tell(:pot, :fond), :tell(:cot, :fond)]
   stirring: List<Move> = [:ask(:moon), :ask(:stool), :buy(:moon)]
-  expect scene_after([:buy(:moon)]).speech.starts_with("Sold.")
-  expect scene_after([:ask(:moon), :buy(:moon)]).speech.starts_with("Well, you know what it is")
-  expect scene_after(friendship + stirring).speech.starts_with("I didn't think I could.")
+  expect scene(last_turn(first_saturday, [:buy(:moon)])).speech.starts_with("Sold.")
+  expect scene(last_turn(first_saturday, [:ask(:moon), :buy(:moon)])).speech
+    .starts_with("Well, you know what it is")
+  expect scene(last_turn(first_saturday, friendship + stirring)).speech
+    .starts_with("I didn't think I could.")
 }
 
 test "each question gets that thing's own story" {
   for thing in Thing.all {
-    expect scene_after([:ask(thing)]).speech == stories.story(thing)
+    expect scene(last_turn(first_saturday, [:ask(thing)])).speech == stories.story(thing)
   }
 }
 
@@ -167,7 +171,7 @@ test "his goodbye names the first thing that was sold against the player's word"
   (first, second) = each((Thing.lamp, Thing.lemon), (Thing.lemon, Thing.lamp))
   bought: List<Move> = [:buy(:lamp), :buy(:lemon), :tell(:lamp, :fond), :tell(:lemon, :fond)]
   sales: List<Move> = [:sell_to_other(first), :sell_to_other(second)]
-  goodbye = scene_after(bought + waits(3) + sales + waits(14) + [Move.say_goodbye])
+  goodbye = scene(last_turn(first_saturday, whole_day(bought + waits(3) + sales)))
   expect goodbye.speech.contains(first.noun) and not goodbye.speech.contains(second.noun)
 }
 
