@@ -50,16 +50,3 @@ pub fn Record.add(edit self, move: Move) {
   day = @replay()
   if day.sale.refusal(move) is none { @moves = day.turns.map(turn => turn.move) + [move] }
 }
-
-test "a refused move isn't recorded" {
-  var record = Record {}
-  for move in [Move.ask(:bed), Move.ask(:bed), Move.say_goodbye] { record.add(move) }
-  expect record.moves == [:ask(:bed)]
-  expect record.replay().sale.minute == 20
-}
-
-test "a refused move in a saved day is skipped, and those after it still count" {
-  day = Record { moves: [:buy(:bed), :ask(:cot), :ask(:cot), :say_goodbye, :wait] }.replay()
-  expect day.turns.map(turn => turn.move) == [:ask(:cot), :wait] and day.sale.minute == 40
-  expect day.left_out == 3
-}

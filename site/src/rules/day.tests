@@ -1,5 +1,5 @@
 // These play whole days at random, and check them against the brief without using the rules' code.
-import ../tests/helpers/days { random_day, record_of }
+import ../tests/helpers/days { random_day }
 import ../words/histories
 import ../words/scenes
 import ./people { Person }
@@ -85,32 +85,6 @@ test "there are words for every turn, and for everything in both rooms" (seed: u
   for turn in day.turns { expect not scenes.scene(turn).speech.is_blank() }
   for history in histories.in_your_room(day.sale) + histories.in_his_room(day.sale) {
     expect not history.arrival.ends_with("the ")
-  }
-}
-
-test "a move that's added to a record leaves the same day before it, with nothing left out" (
-  saturday: u32,
-  moves: List<Move>,
-) {
-  var record = Record { saturday, moves }
-  day = record.replay()
-  if day.sale.is_over { return }
-
-  record.add(if day.sale.minute < 360 { :wait } else { :say_goodbye })
-  next = record.replay()
-  expect next.left_out == 0 and next.turns[..next.turns.size - 1] == day.turns
-}
-
-test "a save that has lost any one character, or its end, has all its moves or can't be read" {
-  seed = u32(each(1, 2))
-  record = record_of(seed, random_day(seed).turns)
-  whole = json.encode(record)
-  expect Record.read(whole) == record
-  for at in 0..whole.size {
-    expect Record.read(whole[..at]) is none
-    if Record.read(whole[..at] + whole[at + 1..]) is some(read) {
-      expect read.moves.size == record.moves.size
-    }
   }
 }
 

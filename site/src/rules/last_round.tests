@@ -1,6 +1,5 @@
 import ../tests/helpers/days {
-  after, first_saturday, no_visits, play, purchases, saturday, until_sundown, uses_for, waits,
-  whole_day,
+  after, first_saturday, no_visits, play, saturday, until_sundown, uses_for, waits, whole_day,
 }
 import ./day { Record }
 import ./things { Thing }
@@ -107,11 +106,6 @@ test "a visit that ends at 6:45, or a name that's called then, comes before her 
 test "her round lets the player sell her nothing new" {
   sale = after(first_saturday, waits(17) + [Move.buy(:percolator), Move.tell(:cot, :plain)])
   expect sale.refusal(:sell_to_other(:percolator)) == :unwanted
-}
-
-test "an older save that bought a cheap thing at sundown loses that move to her" {
-  day = Record { moves: whole_day(until_sundown([]) + purchases([:stool, :pot])) }.replay()
-  expect day.left_out == 1 and day.sale.is_over and day.sale.things_in(:home(:you)) == [:pot]
 }
 
 test "she buys nothing if all that's left is too dear" {

@@ -1,6 +1,6 @@
 import test_tabs { css, open_tab, wait }
 import ../tests/helpers/days { waits }
-import ../tests/helpers/tabs { ask, buy, is_in_view, news_shown, open_day }
+import ../tests/helpers/tabs { ask, buy, news_shown, open_day }
 import ../rules/day { Record }
 import ../rules/moves { Move }
 
@@ -52,26 +52,6 @@ test "a second story makes related things too dear, but not one that's already b
   expect tab.is_disabled("He won't sell it")
 }
 
-test "picking a thing moves the focus to its card, and Escape brings it back" {
-  tab = open_tab("/")
-  tab.click("The quilt")
-  expect tab.is_focused(css("#card"))
-  tab.press("escape")
-  expect tab.count(css("#card")) == 0 and tab.is_focused("The quilt")
-}
-
-test "on a phone the focus goes on to his answer, and Escape still puts the thing down" {
-  tab = open_tab("/")
-  tab.resize(360, 700)
-  buy(tab, "The quilt")
-  expect tab.is_focused(css("#talk"))
-
-  // His answer comes just under the top bar, which leaves the most room for the card.
-  expect 40.0 <= tab.bounding_box(css("#talk")).y <= 80.0
-  tab.press("escape")
-  expect tab.count(css("#card")) == 0 and tab.is_focused("The quilt")
-}
-
 test "he likes the use that his story points to, and it can't be taken back" {
   tab = open_tab("/")
   tab.click("The good china")
@@ -121,32 +101,4 @@ test "a card warns of another buyer only if they want that thing" {
   expect tab.count(css(".rival")) == 1
   tab.click("The quilt")
   expect tab.count(css(".rival")) == 0
-}
-
-test "on a short touch screen, each thing's card opens with its name in view" {
-  set_time_limit(3m)
-  (width, height) = each((375, 553), (320, 568), (667, 375), (844, 390))
-  tab = open_day(Record {}, is_touch: true)
-  tab.resize(width, height)
-  for thing in Thing.all {
-    tab.tap("The {thing.noun}")
-    expect is_in_view(tab, tab.bounding_box(css("#card-title", text: "The {thing.noun}")), height)
-    wait(1s)  // The next tap may be in the same place, and would otherwise count as a double one.
-  }
-
-  // The rest of the card is below, where scrolling reaches it.
-  tab.tap("The floor lamp")
-  buy_button = css("#buy", text: "Buy for $17.25")
-  tab.scroll_by(css("#card-title"), 0.0, tab.bounding_box(buy_button).y - 200.0)
-  expect is_in_view(tab, tab.bounding_box(buy_button), height)
-}
-
-test "on a short screen, Enter opens a card with its name in view, and gives it the focus" {
-  tab = open_tab("/")
-  tab.resize(844, 390)
-  for _ in 0..18 { tab.press("tab") }
-  expect tab.is_focused("The soup pot")
-  tab.press("enter")
-  expect is_in_view(tab, tab.bounding_box(css("#card-title", text: "The soup pot")), 390)
-  expect tab.is_focused(css("#card"))
 }

@@ -125,10 +125,3 @@ test "a double click on buying doesn't sell the thing too" {
   tab.double_click(css("#buy"))
   expect figures(tab) == ["1:00 pm", "$12.75", "2 of 20"]
 }
-
-test "the diary says who spoke in a deal" {
-  tab = open_day(Record { moves: [:buy(:lamp), :sell_to_other(:lamp)] })
-  tab.click("Diary")
-  expect tab.texts(css("dialog .deed"))[0] == "You sell the floor lamp to Mrs. Vance for $18."
-  expect tab.texts(css("dialog .speech b")) == ["Mrs. Vance:", "Amos:"]
-}

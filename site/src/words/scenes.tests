@@ -75,8 +75,8 @@ test "his goodbye is warm only once he has told a story, and his trust is 10" {
     ([:ask(:lamp), :ask(:pot)], "It did me good"),
     ([:ask(:lamp), :ask(:trunk)], "I hadn't said her name"),
   ]
-  for (talk, first_words) in cases {
-    moves = whole_day(uses_for([:bed, :cot, :pot], :fond) + talk)
+  for (last, first_words) in cases {
+    moves = whole_day(uses_for([:bed, :cot, :pot], :fond) + last)
     expect scene(last_turn(no_visits, moves)).speech.starts_with(first_words)
   }
 }

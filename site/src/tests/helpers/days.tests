@@ -102,3 +102,8 @@ pub fn random_day(seed: u32) -> Day {
 pub fn record_of(saturday: u32, turns: [Turn]) -> Record {
   Record { saturday, moves: turns.map(turn => turn.move) }
 }
+
+pub fn half_a_day(seed: u32) -> Record {
+  turns = random_day(seed).turns
+  record_of(seed, turns[..turns.size / 2])
+}

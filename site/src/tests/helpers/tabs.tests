@@ -57,3 +57,7 @@ pub fn is_in_view(tab: BrowserTab, box: BoundingBox, height: Int) -> Bool {
   bar = tab.bounding_box(top_bar)
   bar.y + bar.height <= box.y and box.y + box.height < F64(height) + 1.0
 }
+
+pub const card = css("#card")
+pub const talk = css("#talk")
+pub const lawn = css(".yard")
