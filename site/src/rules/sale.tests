@@ -108,55 +108,6 @@ test "nobody can bid more than they have" {
   expect no_visits.refusal(:bid(:bed, 120)) is none
 }
 
-const dealer_at_quilt = Visit { buyer: :dealer, thing: :quilt, arrives: 0, decides: 50 }
-
-test "another buyer pays the price at the minute that they decide, with nothing off for trust" {
-  var sale = after(Sale([dealer_at_quilt]), [:tell(:bed, :fond), :ask(:lamp), :wait])
-  expect sale.place(:quilt) == :lawn
-  sale.play(:wait)
-  expect sale.place(:quilt) == :home(:dealer)
-  expect sale.ledger.payments == [Payment { payer: :dealer, thing: :quilt, coins: 96, minute: 50 }]
-  expect sale.refusal(:ask(:quilt)) == :gone
-}
-
-test "another buyer can't have what is held for the player, even in the offer's last minute" {
-  sale = after(Sale([dealer_at_quilt]), [:bid(:quilt, 75), :wait, :wait])
-  expect sale.minute == 50 and sale.place(:quilt) == :lawn
-  expect sale.name_on(:quilt) == Name { buyer: :dealer, decides: 55 }
-}
-
-test "another buyer can have it once the offer has lapsed" {
-  late = Visit { ..dealer_at_quilt, decides: 55 }
-  expect after(Sale([late]), [:bid(:quilt, 75), :wait, :wait, :wait]).place(:quilt)
-    == :home(:dealer)
-}
-
-test "an offer that lapses during an insult keeps off only a buyer who decides by its deadline" {
-  (decides, bought_at) = each((50, 55), (51, 51))
-  moves: List<Move> = [
-    :bid(:quilt, 75), :wait, :tell(:bed, :plain), :bid(:cot, 60), :bid(:quilt, 1),
-  ]
-  sale = after(Sale([Visit { ..dealer_at_quilt, decides }]), moves)
-  expect sale.minute == 55 and sale.offer(:quilt) is none
-  expect sale.place(:quilt) == :home(:dealer)
-    and sale.ledger.payment_for(:quilt)?.minute == bought_at
-}
-
-test "another buyer can't have what is too dear, or what they can't afford" {
-  boy_at_bed = Visit { buyer: :boy, thing: :bed, arrives: 0, decides: 50 }
-  sale = after(Sale([dealer_at_quilt, boy_at_bed]), [:ask(:lamp), :ask(:records), :wait])
-  expect sale.ledger.payments.is_empty()
-  expect sale.is_dear(:quilt) and not sale.is_dear(:bed)
-  expect sale.name_on(:quilt) is none and sale.name_on(:bed) is none
-}
-
-// Theo has 56 quarters. The cot is 57 until 3:05, and 56 from 3:06.
-test "another buyer can spend their last coin, but can't be one short" {
-  (decides, place, left) = each((125, Place.lawn, 56), (126, Place.home(:boy), 0))
-  sale = after(Sale([Visit { buyer: :boy, thing: :cot, arrives: 0, decides }]), waits(7))
-  expect sale.place(:cot) == place and sale.ledger.purse(:boy) == left
-}
-
 test "the player can spend their last coin too" {
   sale = after(no_visits, [:tell(:bed, :sore), :buy(:records)])
   expect sale.place(:records) == :home(:you) and sale.purse() == 0

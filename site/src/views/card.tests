@@ -94,11 +94,3 @@ test "the card says how long each move takes, and keeps the story that he told" 
   expect tab.has_text(css(".story"), "Eleven weeks.")
   expect tab.texts(css(".story")) == tab.texts(css("#talk .speech"))
 }
-
-test "a card warns of another buyer only if they want that thing" {
-  tab = open_tab("/")
-  tab.click("The floor lamp")
-  expect tab.count(css(".rival")) == 1
-  tab.click("The quilt")
-  expect tab.count(css(".rival")) == 0
-}

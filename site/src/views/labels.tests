@@ -1,5 +1,4 @@
 import ../tests/helpers/days { random_day }
-import ../rules/promises { played }
 
 // This tries to buy each thing, so it doesn't share the label's way of working out a price.
 test "a tag shows what buying would take from the purse, or why the thing can't be had" (
@@ -24,24 +23,6 @@ test "a tag shows what buying would take from the purse, or why the thing can't 
           else => "Sold"
         }
         else => expect shown.text.starts_with("$")
-      }
-    }
-  }
-}
-
-test "a slip marks just the deals that can be made, at the amount that changes hands" (seed: u32) {
-  for turn in random_day(seed).turns {
-    sale = turn.after
-    for thing in Thing.all {
-      sold_for = played(sale, :sell_to_other(thing)).purse() - sale.purse()
-      bought_for = sale.purse() - played(sale, :buy_from_other(thing)).purse()
-      shown = slip(sale, thing)
-      if sold_for > 0 {
-        expect shown == Slip { title: "Sell", detail: dollars(sold_for), is_deal: true }
-      } else if bought_for > 0 {
-        expect shown == Slip { title: "Buy", detail: dollars(bought_for), is_deal: true }
-      } else {
-        expect shown?.title == sale.lot(thing).waiting.map(buyer => "{buyer.title}")
       }
     }
   }

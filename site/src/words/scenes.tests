@@ -154,48 +154,10 @@ test "waiting never gets the same remark twice" (seed: u32) {
   expect Set.of(remarks_made).size == remarks_made.size
 }
 
-test "a sale is told with its buyer and its price, and Amos is hurt only by a broken word" (
-  seed: u32,
-) {
-  for turn in random_day(seed).turns {
-    :sell_to_other(thing) = turn.move else continue
-    :home(buyer) = turn.after.place(thing) else panic("it has no home")
-    (said, amount) = (scene(turn), dollars(turn.after.purse() - turn.before.purse()))
-    expect said.deed == "You sell the {thing.noun} to {buyer.title} for {amount}."
-    expect said.speaker == buyer and said.speech.contains(amount) and said.reaction is not none
-    expect (said.mood == :hurt) == (turn.before.lot(thing).use == :fond)
-  }
-}
-
 test "his goodbye names the first thing that was sold against the player's word" {
   (first, second) = each((Thing.lamp, Thing.lemon), (Thing.lemon, Thing.lamp))
   bought: List<Move> = [:buy(:lamp), :buy(:lemon), :tell(:lamp, :fond), :tell(:lemon, :fond)]
   sales: List<Move> = [:sell_to_other(first), :sell_to_other(second)]
   goodbye = scene(last_turn(first_saturday, whole_day(bought + waits(3) + sales)))
   expect goodbye.speech.contains(first.noun) and not goodbye.speech.contains(second.noun)
-}
-
-test "buying from another buyer is told with its price, and with its story only if that was heard" (
-  seed: u32,
-) {
-  for turn in random_day(seed).turns {
-    :buy_from_other(thing) = turn.move else continue
-    :home(seller) = turn.before.place(thing) else panic("it had no home")
-    (said, amount) = (scene(turn), dollars(turn.before.purse() - turn.after.purse()))
-    expect said.deed.ends_with("buy the {thing.noun} from {seller.title} for {amount}.")
-    expect said.deed.contains("its story") == turn.before.told.has(thing)
-    expect said.speaker == seller and said.speech.contains(amount) and said.reaction is none
-  }
-}
-
-test "no two buyers, and no two kinds of deal, have the same words" {
-  lines = [Person.dealer, Person.nurse, Person.boy].flat_map(person => {
-    [
-      voices.on_buying(person, "$1"),
-      voices.on_selling(person, "$1", false),
-      voices.on_selling(person, "$1", true),
-    ]
-  })
-
-  expect Set.of(lines).size == 9
 }

@@ -1,9 +1,17 @@
-import ../tests/helpers/days {
-  after, first_saturday, no_visits, play, saturday, until_sundown, uses_for, waits, whole_day,
+// Mrs. Vance's last round: what she buys, the news of it, and then what the page shows.
+import test_tabs { css, open_tab }
+import ../rules/day { Record }
+import ../rules/moves { Move }
+import ../rules/promises { played }
+import ../rules/sale { Sale }
+import ../rules/things { Thing }
+import ../rules/visits { Visit }
+import ../words/news
+import ./helpers/days {
+  after, first_saturday, last_turn, no_visits, play, purchases, saturday, until_sundown, uses_for,
+  waits, whole_day,
 }
-import ./day { Record }
-import ./things { Thing }
-import ./visits { Visit }
+import ./helpers/tabs { news_shown, open_day, open_the_list, say_goodbye, wait_turns }
 
 // What she bought on her round, in order, and for how many quarters.
 fn haul(sale: Sale) -> List<(Thing, Int)> {
@@ -111,4 +119,84 @@ test "her round lets the player sell her nothing new" {
 test "she buys nothing if all that's left is too dear" {
   sale = after(no_visits, Thing.all.map(thing => Move.ask(thing)))
   expect sale.minute == 360 and haul(sale) == [] and sale.ledger.tin == 0
+}
+
+pub const warning =
+  "At 6:45, Mrs. Vance will fill her car with the three cheapest things that Amos hasn't sold."
+
+pub const she_bought = "Mrs. Vance made her last round at 6:45, and bought"
+
+pub const usual_round =
+  "{she_bought} the percolator for $2.50, the step stool for $4.25 and the storm lantern for $4.25."
+
+test "her round is told as the clock reaches 6:45, and only then" {
+  until_then = waits(17) + [Move.tell(:cot, :plain)]
+  expect news.of(last_turn(first_saturday, until_then)) == [usual_round]
+  expect news.of(last_turn(first_saturday, until_then + [Move.buy_from_other(:percolator)])) == []
+}
+
+test "the news says so if she bought fewer than three things, or nothing" {
+  expect news.of(last_turn(saturday(6), until_sundown([])))[0]
+    == "{she_bought} the percolator for $2.50 and the step stool for $4.25."
+
+  // These leave nothing within her $8.75.
+  sale = after(saturday(6), waits(17))
+  cheap = purchases(sale.things_in(:lawn).filter(thing => thing.tag <= 18))
+  expect news.of(last_turn(saturday(6), waits(17) + cheap + waits(1)))[0] == "{she_bought} nothing."
+}
+
+test "the notice of her round is up from 6:00 until 6:45, even after a reload" with test_tabs {
+  tab = open_tab("/")
+  expect tab.has_text(css(".welcome"), "At 6:45, Mrs. Vance makes a last round")
+  wait_turns(tab, 14)
+  expect tab.texts(css("#time, #notice")) == ["5:40 pm"]
+  wait_turns(tab, 1)
+  expect tab.texts(css("#time, #notice")) == ["6:00 pm", warning] and news_shown(tab).has(warning)
+  wait_turns(tab, 2)
+  tab.reload()
+  expect tab.texts(css("#time, #notice")) == ["6:40 pm", warning]
+  wait_turns(tab, 1)
+  expect tab.texts(css("#time, #notice")) == ["7:00 pm"]
+}
+
+test "the notice can be read on any screen, and covers nothing" with test_tabs {
+  tab = open_day(Record { moves: waits(16) + [Move.bid(:trunk, 28)] })
+  for width in [320, 600, 1280] {
+    tab.resize(width, 720)
+    expect tab.texts(css("#lawn [role=note]")) == [warning]
+      and not tab.overflows_horizontally(css("#notice"))
+
+    (yard, notice) = (tab.bounding_box(css(".yard")), tab.bounding_box(css("#notice")))
+    expect notice.y + notice.height <= yard.y + yard.height
+    expect not tab.bounding_boxes(css(".stall, .tag, .slip")).any(box => box.overlaps(notice))
+  }
+}
+
+test "the card, the diary and the ending treat her round like her other purchases" with test_tabs {
+  tab = open_day(Record { moves: waits(17) })
+  for label in ["The camp cot", "Making do until I have a bed", "The percolator"] {
+    tab.click(label)
+  }
+
+  told = "Mrs. Vance made her last round at 6:45, and bought the percolator for $2.50, "
+    + "the step stool for $4.25 and the storm lantern for $4.25."
+  expect news_shown(tab) == [told]
+  expect tab.texts(css("#time, #notice, #tag-percolator, #slip-percolator, #whereabouts"))
+    == ["6:45 pm", "Sold", "Buy $3.75", "Mrs. Vance bought it for $2.50 at 6:45."]
+
+  tab.click("Buy from Mrs. Vance for $3.75")
+  expect tab.texts(css("#time, #purse")) == ["6:55 pm", "$26.25"]
+
+  tab.click("Wait 5 minutes")
+  say_goodbye(tab)
+  open_the_list(tab)
+  expect tab.texts(css("tbody tr:nth-child(6) td"))
+    == ["The step stool", "Mrs. Vance", "6:45", "$4.25"]
+  expect tab.texts(css("tbody tr:nth-child(11) td"))
+    == ["The storm lantern", "Mrs. Vance", "6:45", "$4.25"]
+  expect tab.texts(css("tbody tr:nth-child(15) td"))
+    == ["The percolator", "Mrs. Vance → You", "6:45 6:45", "$2.50 $3.75"]
+
+  tab.click("Diary")
+  expect tab.texts(css(".diary .news li")).filter(item => item.contains("6:45")) == [told, warning]
 }

@@ -1,6 +1,17 @@
-import ../tests/helpers/days { after, first_saturday, until_sundown, uses_for, waits }
-import ./ledger { Payment }
-import ./visits { Name }
+// A buyer who finds their thing held leaves a name on it, and decides again later.
+import test_tabs { css, open_tab }
+import ../rules/day { Record }
+import ../rules/ledger { Payment }
+import ../rules/moves { Move }
+import ../rules/promises { played }
+import ../rules/sale { Sale }
+import ../rules/things { Thing }
+import ../rules/visits { Name, Visit }
+import ../words/news
+import ./helpers/days {
+  after, first_saturday, last_turn, until_sundown, uses_for, waits, whole_day,
+}
+import ./helpers/tabs { bid, news_shown, open_day, say_goodbye, wait_turns }
 
 // It's 1:50, when Mrs. Vance decides on the lamp, and the last minute of his offer on it.
 const lamp_held: List<Move> = [:bid(:lamp, 35), :wait, :wait]
@@ -80,4 +91,71 @@ test "those who are waiting decide before he chooses his present" {
 
   next = played(sale, :say_goodbye)
   expect next.place(:trunk) == :home(:boy) and next.present_given() == :painting
+}
+
+test "the news tells of a name that's left, put off, taken off or acted on" {
+  left = "Mrs. Vance found the floor lamp held for you, and left her name on it, to decide at 1:55."
+  (lapsed, bought) =
+    ("His offer on the floor lamp lapsed at 1:50.", "Mrs. Vance bought the floor lamp for $16.25.")
+  held: List<Move> = [:bid(:lamp, 35), :wait, :wait]
+  expect news.of(last_turn(first_saturday, held))
+    == [left, "Mr. Ortega is eyeing the armchair, and will decide at 2:25."]
+  expect news.of(last_turn(first_saturday, held + [Move.tell(:bed, :plain)])) == [lapsed, bought]
+  expect news.of(last_turn(first_saturday, held + [Move.buy(:lamp)]))
+    == ["Mrs. Vance's name comes off the floor lamp."]
+  expect news.of(last_turn(first_saturday, held + [Move.bid(:lamp, 35)]))
+    == ["Mrs. Vance will now decide on the floor lamp at 2:45."]
+  expect news.of(last_turn(first_saturday, [:bid(:lamp, 35), :wait, :bid(:pot, 40), :wait]))
+    == [lapsed, left, bought]
+}
+
+test "the news at goodbye tells what those who were waiting did" {
+  (first, told) = each(
+    (Move.buy(:lemon), "Theo bought the steamer trunk for $7."),
+    (Move.buy(:pot), "Theo couldn't afford the steamer trunk."),
+  )
+  held = [first] + waits(16) + [Move.bid(:trunk, 28)]
+  expect news.of(last_turn(first_saturday, held)) == [
+    "Theo found the steamer trunk held for you, and left his name on it, to decide when you say goodbye.",
+  ]
+  expect news.of(last_turn(first_saturday, whole_day(held))) == [told]
+}
+
+test "the lawn and the card show a name until its buyer has decided" with test_tabs {
+  tab = open_tab("/")
+  bid(tab, "The floor lamp", 35)
+  expect tab.count(css(".slip")) == 0
+  wait_turns(tab, 2)
+  expect tab.texts(css("#time, #tag-lamp, #slip-lamp, .rival")) == [
+    "1:50 pm",
+    "$15.75 held",  // His price has fallen below his offer of $16.
+    "Mrs. Vance at 1:55",
+    "Mrs. Vance's name is on it, to decide at 1:55.",
+  ]
+
+  is_renewed = each(false, true)
+  if is_renewed {
+    bid(tab, "The floor lamp", 35)
+    expect tab.texts(css("#slip-lamp, .rival"))
+      == ["Mrs. Vance at 2:45", "Mrs. Vance's name is on it, to decide at 2:45."]
+    wait_turns(tab, 2)
+  }
+
+  wait_turns(tab, 1)
+  expect not tab.has_text(css(".yard"), "Mrs. Vance") and tab.count(css(".rival")) == 0
+  expect tab.texts(css("#whereabouts"))
+    == ["Mrs. Vance bought it for {if is_renewed { "$14.75 at 2:45" } else { "$16.25 at 1:55" }}."]
+}
+
+test "a name on what's held until sundown says so, and its buyer takes the thing at goodbye"
+    with test_tabs {
+  tab = open_day(Record { moves: [Move.buy(:lemon)] + waits(16) })
+  bid(tab, "The steamer trunk", 28)
+  wait_turns(tab, 1)
+  tab.click("Wait 10 minutes")
+  expect tab.texts(css(".slip, .rival"))
+    == ["Theo at goodbye", "Theo's name is on it, to decide when you say goodbye."]
+  expect not tab.is_disabled(css("#buy"))
+  say_goodbye(tab)
+  expect news_shown(tab) == ["Theo bought the steamer trunk for $7."]
 }
