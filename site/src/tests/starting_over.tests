@@ -1,7 +1,7 @@
 // Starting the day over, and going on to another Saturday.
-import test_tabs { css, open_tab }
+import test_tabs { css, open_tab, role }
 import ../rules/day { Record }
-import ./helpers/tabs { buy, news_shown, open_day, say_goodbye, wait_turns }
+import ./helpers/tabs { buy, end_of_day, news_shown, open_day, say_goodbye, wait_turns }
 
 with test_tabs
 
@@ -30,4 +30,12 @@ test "starting over, or living a day again, keeps to the same Saturday" {
   }
 
   expect news_shown(tab) == opening
+}
+
+test "the same Saturday has the same buyers, and another has others" {
+  is_same = each(true, false)
+  tab = end_of_day([:buy(:pot)])
+  tab.click(if is_same { "Live this Saturday again" } else { "Try another Saturday" })
+  expect tab.texts(css("#time, #purse, #tag-pot")) == ["1:00 pm", "$30", "$11.50"]
+  expect tab.is_visible(role(:img, "Mrs. Vance will decide on the floor lamp at 1:50")) == is_same
 }

@@ -2,6 +2,9 @@
 import json
 import test_tabs { BoundingBox, BrowserTab, css, open_blank_tab }
 import ../../rules/day { Record }
+import ../../rules/moves { Move }
+import ../../rules/things { Thing }
+import ./days { first_saturday, play, purchases, record_of, until_sundown }
 
 // Opens the page on a day that has been played this far.
 pub fn open_day(record: Record, is_touch: Bool = false) -> BrowserTab {
@@ -61,3 +64,14 @@ pub fn is_in_view(tab: BrowserTab, box: BoundingBox, height: Int) -> Bool {
 pub const card = css("#card")
 pub const talk = css("#talk")
 pub const lawn = css(".yard")
+
+// Plays these moves on the first Saturday, waits for sundown, buys `last`, and says goodbye.
+pub fn end_of_day(moves: [Move], last: [Thing] = []) -> BrowserTab {
+  tab = open_day(record_of(1, play(first_saturday, until_sundown(moves) + purchases(last)).turns))
+  say_goodbye(tab)
+  tab
+}
+
+pub fn drawn_in(tab: BrowserTab, picture: Str) -> List<Thing> {
+  Thing.all.filter(thing => tab.count(css("{picture} [data-thing={thing.name}]")) == 1)
+}

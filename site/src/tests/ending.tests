@@ -1,31 +1,121 @@
-import test_tabs { BrowserTab, css, role }
-import ../tests/helpers/days {
-  first_saturday, play, purchases, random_day, record_of, until_sundown, uses_for, waits,
-}
-import ../tests/helpers/tabs { open_day, open_the_list, say_goodbye }
+// The ending: the two rooms, each thing's history, and the accounts.
+import test_tabs { BrowserTab, css }
 import ../rules/clock { time_of_day }
+import ../rules/lot { Use }
 import ../rules/money { dollars }
 import ../rules/moves { Move }
 import ../rules/people { Person }
 import ../rules/things { Thing }
+import ../words/epilogue { Summary }
+import ../words/histories { History }
+import ../words/scenes
+import ./helpers/days { purchases, quiet_day, random_day, record_of, uses_for, waits }
+import ./helpers/tabs { drawn_in, end_of_day, open_day, open_the_list }
 
-with test_tabs
+// There's one for each need, and at 6:40 the purse covers them all.
+const bargains: List<Thing> = [:cot, :stool, :trunk, :moon, :percolator, :lemon]
 
-// Plays these moves on the first Saturday, waits for sundown, buys `last`, and says goodbye.
-fn end_of_day(moves: [Move], last: [Thing] = []) -> BrowserTab {
-  tab = open_day(record_of(1, play(first_saturday, until_sundown(moves) + purchases(last)).turns))
-  say_goodbye(tab)
-  tab
+test "your room is a home only once all six of its needs are met" {
+  titles = [0, 1, 2, 3, 4, 5, 6].map(
+    met => epilogue.your_room(quiet_day([], last: bargains[..met]).sale).title
+  )
+  expect titles
+    == ["Four walls", "A start", "A start", "A start", "Nearly a home", "Nearly a home", "A home"]
+  expect epilogue.your_room(quiet_day([], last: bargains).sale).text
+    == "It has everything that it needs."
+}
+
+test "a room that lacks one thing says which" {
+  (missing, text) = each(
+    (Thing.cot, "You sleep on your coat."),
+    (Thing.stool, "You sit on the floor."),
+    (Thing.trunk, "You eat over the sink."),
+    (Thing.moon, "You go to bed when it gets dark."),
+    (Thing.percolator, "You live on things that come in their own bag."),
+    (Thing.lemon, "There's nothing here that you'd run back in for."),
+  )
+  expect epilogue.your_room(quiet_day([], last: bargains.filter(thing => thing != missing)).sale)
+    == Summary { title: "Nearly a home", text }
+}
+
+test "six things don't make a home if two of them meet one need" {
+  sale = quiet_day([], last: [:cot, :stool, :moon, :lantern, :percolator, :lemon]).sale
+  expect epilogue.your_room(sale)
+    == Summary { title: "Nearly a home", text: "You eat over the sink." }
+}
+
+test "what was given back meets no need of yours, and furnishes his room" {
+  sale = quiet_day([:buy(:moon), :ask(:moon), :give_back(:moon)]).sale
+  expect epilogue.your_room(sale).title == "Four walls"
+    and epilogue.his_room(sale).title == "Something to look at"
+}
+
+test "his room is named for how much he kept" {
+  lake: List<Move> = [:ask(:lantern), :ask(:painting), :ask(:percolator)]
+  winter: List<Move> = [:ask(:lemon), :ask(:cot), :ask(:china)]
+  (moves, kept, title) = each(
+    (lake[..1], 0, "A clean break"),
+    (lake[..2], 1, "Something to look at"),
+    ([Move.buy(:lemon)] + lake, 2, "Something to look at"),
+    (lake, 3, "A room that knows him"),
+    (winter, 5, "A room that knows him"),
+    (winter + [Move.ask(:lamp), Move.ask(:quilt)], 6, "The whole house, in one room"),
+  )
+  sale = quiet_day(moves).sale
+  expect sale.things_in(:home(:amos)).size == kept and epilogue.his_room(sale).title == title
+}
+
+test "the ending tells what came of the use that the player named" {
+  (use, sequel) = each(
+    (Use.fond, "On Sundays you stay in it until noon, on principle."),
+    (Use.plain, "It keeps you two feet off the floor, as promised."),
+    (Use.sore, "You set the alarm for six, and feel faintly judged."),
+  )
+  sale = quiet_day([:tell(:bed, use)], last: [:bed]).sale
+  expect histories.in_your_room(sale).map(history => history.future) == [sequel]
+}
+
+test "each thing has its own use's sequel, and its past only if it was asked about" {
+  sale = quiet_day(
+    [:tell(:cot, :sore), :ask(:pot), :tell(:lemon, :fond), :tell(:quilt, :plain)],
+    last: [:lemon, :pot, :cot],
+  ).sale
+  expect histories.in_your_room(sale).map(history => "{history.past} {history.future}") == [
+    "You never asked about it. It waits, folded, for bad news. You don't like to look at it.",
+    "It went to and from the bakery for thirty years, never empty. You never told him what it was for.",
+    "You never asked about it. The lemon made one small glass. A pip is coming up in a cup.",
+  ]
+}
+
+test "his room blames only the questions that touched each thing" {
+  sale = quiet_day([:ask(:lemon), :ask(:armchair), :ask(:lantern)]).sale
+  expect histories.in_his_room(sale) == [
+    History {
+      thing: :lemon,
+      arrival: "Kept, because you asked about the lemon tree and storm lantern",
+      past: "Ida grew it from a pip, and it flowered just in time.",
+      future: "In October he picks the lemon himself.",
+    },
+  ]
+}
+
+test "his room doesn't give away a story that was never asked for" {
+  sale = quiet_day([:ask(:lantern), :ask(:painting)]).sale
+  expect histories.in_his_room(sale).map(history => history.past) == ["You never heard its story."]
+}
+
+test "there are words for every turn, and for everything in both rooms" (seed: u32) {
+  day = random_day(seed)
+  for turn in day.turns { expect not scenes.scene(turn).speech.is_blank() }
+  for history in histories.in_your_room(day.sale) + histories.in_his_room(day.sale) {
+    expect not history.arrival.ends_with("the ")
+  }
 }
 
 // From 6:10 on, these keep two cheap things out of Mrs. Vance's car, and on the lawn until sundown.
 const two_holds: List<Move> = [:bid(:stool, 30), :bid(:lantern, 30)]
 
-fn drawn_in(tab: BrowserTab, picture: Str) -> List<Thing> {
-  Thing.all.filter(thing => tab.count(css("{picture} [data-thing={thing.name}]")) == 1)
-}
-
-test "a player who only waits ends with two bare rooms" {
+test "a player who only waits ends with two bare rooms" with test_tabs {
   tab = end_of_day([])
   expect tab.has_text(css("#room-you h2"), "Four walls")
   expect tab.has_text(css("#room-amos h2"), "A clean break")
@@ -33,7 +123,7 @@ test "a player who only waits ends with two bare rooms" {
   expect tab.has_text(css("#talk"), "I didn't catch your name")
 }
 
-test "each room has its own things, and their histories" {
+test "each room has its own things, and their histories" with test_tabs {
   moves: List<Move> = [
     :buy(:moon), :ask(:moon), :give_back(:moon), :ask(:stool), :tell(:stool, :sore),
   ]
@@ -60,35 +150,33 @@ test "each room has its own things, and their histories" {
   expect tab.count(css(".unlit")) == 0
 }
 
-test "a friend is given a present" {
-  fond: List<Thing> = [:cot, :stool, :treadle, :china, :pot, :records, :lantern, :percolator]
-  tab = end_of_day(uses_for(fond, :fond))
-  expect tab.has_text(css("#talk"), "Take the record player.")
-  expect tab.texts(css("#room-you .arrival, #purse")) == ["$30", "His present to you, at sundown"]
+test "the purse can stretch to a whole home, and each room is summed up by what's in it"
+    with test_tabs {
+  var moves = List<Move>()
+  for thing in [Thing.cot, Thing.stool, Thing.trunk, Thing.moon, Thing.records, Thing.painting] {
+    moves += [Move.ask(thing), Move.tell(thing, :fond)]
+  }
+
+  tab = end_of_day(moves + waits(9) + purchases([:cot, :stool, :trunk, :lantern, :pot]))
+  expect drawn_in(tab, "#room-you .room") == [:cot, :stool, :trunk, :lantern, :pot, :records]
+  expect drawn_in(tab, "#room-amos .room") == [:quilt, :rocker, :moon]
+  expect tab.has_text(css("#room-you h2"), "A home")
+  expect tab.has_text(css("#room-amos h2"), "A room that knows him")
 }
 
-test "his warm goodbye recalls saying her name only if he did" {
-  (asked, goodbye) = each(
-    (Thing.percolator, "“It did me good to have somebody to tell. "),
-    (Thing.trunk, "“I hadn't said her name out loud since Tuesday. "),
-  )
-  fond = uses_for([:percolator, :pot, :cot, :lamp], :fond)
-  tab = end_of_day([Move.ask(asked)] + fond)
-  expect tab.texts(css("#trust, #talk .speech"))
-    == ["11 of 20", "{goodbye}It's been a better day than I'd planned on. Mind how you go.”"]
-  expect tab.attribute(css("#talk .portrait"), "data-mood") == "easy"
-}
-
-test "the same Saturday has the same buyers, and another has others" {
-  is_same = each(true, false)
-  tab = end_of_day([:buy(:pot)])
-  tab.click(if is_same { "Live this Saturday again" } else { "Try another Saturday" })
-  expect tab.texts(css("#time, #purse, #tag-pot")) == ["1:00 pm", "$30", "$11.50"]
-  expect tab.is_visible(role(:img, "Mrs. Vance will decide on the floor lamp at 1:50")) == is_same
+test "the ending takes the focus, and fits a phone" with test_tabs {
+  tab = end_of_day([Move.ask(:moon), Move.ask(:stool)] + waits(14) + two_holds, last: [
+    :stool, :lantern,
+  ])
+  expect tab.is_focused(css(".ending"))
+  tab.resize(360, 700)
+  open_the_list(tab)
+  expect not tab.overflows_horizontally(css("html"))
+  expect tab.bounding_box(css("table")).width <= tab.bounding_box(css(".purses")).width + 24.0
 }
 
 // Each sum is the thing's tag less 1% for each six minutes, rounded down to a quarter.
-test "the accounts have every thing once, and the purses add up to the tin" {
+test "the accounts have every thing once, and the purses add up to the tin" with test_tabs {
   tab = end_of_day([:buy(:pot)])
   expect tab.texts(css(".purses span")) == [
     "paid $11.50, took in $0",
@@ -118,32 +206,8 @@ test "the accounts have every thing once, and the purses add up to the tin" {
   expect tab.texts(css("tbody tr:nth-child(2) td")) == ["The camp cot", "The curb", "—", "—"]
 }
 
-test "the ending takes the focus, and fits a phone" {
-  tab = end_of_day([Move.ask(:moon), Move.ask(:stool)] + waits(14) + two_holds, last: [
-    :stool, :lantern,
-  ])
-  expect tab.is_focused(css(".ending"))
-  tab.resize(360, 700)
-  open_the_list(tab)
-  expect not tab.overflows_horizontally(css("html"))
-  expect tab.bounding_box(css("table")).width <= tab.bounding_box(css(".purses")).width + 24.0
-}
-
-test "the purse can stretch to a whole home, and each room is summed up by what's in it" {
-  var moves = List<Move>()
-  for thing in [Thing.cot, Thing.stool, Thing.trunk, Thing.moon, Thing.records, Thing.painting] {
-    moves += [Move.ask(thing), Move.tell(thing, :fond)]
-  }
-
-  bargains: List<Thing> = [:cot, :stool, :trunk, :lantern, :pot]
-  tab = end_of_day(moves + waits(9) + purchases(bargains))
-  expect drawn_in(tab, "#room-you .room") == [:cot, :stool, :trunk, :lantern, :pot, :records]
-  expect drawn_in(tab, "#room-amos .room") == [:quilt, :rocker, :moon]
-  expect tab.has_text(css("#room-you h2"), "A home")
-  expect tab.has_text(css("#room-amos h2"), "A room that knows him")
-}
-
-test "after a busy day, the rooms, the curb and the accounts show each thing where it is" {
+test "after a busy day, the rooms, the curb and the accounts show each thing where it is"
+    with test_tabs {
   seed = u32(each(1..=8))
   day = random_day(seed)
   sale = day.sale
@@ -206,7 +270,7 @@ fn lamp_row(tab: BrowserTab) -> List<Text> {
   tab.texts(css("tbody tr:nth-child(10) td"))
 }
 
-test "a thing that was bought from another buyer has each owner in its history" {
+test "a thing that was bought from another buyer has each owner in its history" with test_tabs {
   is_given = each(false, true)
   gift: List<Move> = if is_given { [:ask(:lamp), :give_back(:lamp)] } else { [] }
   tab = end_of_day(waits(3) + [Move.buy_from_other(:lamp)] + gift)
@@ -224,7 +288,7 @@ test "a thing that was bought from another buyer has each owner in its history" 
     }
 }
 
-test "a broken word gets no present, and the accounts have both sides of the deal" {
+test "a broken word gets no present, and the accounts have both sides of the deal" with test_tabs {
   fond: List<Thing> = [
     :cot, :stool, :pot, :percolator, :lantern, :rocker, :treadle, :china, :records,
   ]

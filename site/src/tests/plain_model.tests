@@ -1,9 +1,11 @@
-// These play whole days at random, and check them against the brief without using the rules' code.
-import ../tests/helpers/days { random_day }
-import ../words/histories
-import ../words/scenes
-import ./people { Person }
-import ./things { Thing }
+// Whole random days, checked against plain models of the rules in README.md. The models stay
+// apart from the code that they check, so that one slip can't change both.
+import ../rules/day { Turn }
+import ../rules/people { Person }
+import ../rules/sale { Sale }
+import ../rules/things { Thing }
+import ./helpers/days { random_day }
+import ./helpers/tabs { buy }
 
 fn plain_price(thing: Thing, minute: Int, trust: Int, asked: [Thing]) -> Int {
   stories = asked.count(other => other.memory == thing.memory)
@@ -80,16 +82,8 @@ test "the day ends, and the other buyers paid for all that they took" (seed: u32
   expect sale.things_in(:home(:you)).count(thing => sale.ledger.payment_for(thing) is none) <= 1
 }
 
-test "there are words for every turn, and for everything in both rooms" (seed: u32) {
-  day = random_day(seed)
-  for turn in day.turns { expect not scenes.scene(turn).speech.is_blank() }
-  for history in histories.in_your_room(day.sale) + histories.in_his_room(day.sale) {
-    expect not history.arrival.ends_with("the ")
-  }
-}
-
-// The other buyers and the money, written from the ticket's words. It takes only Amos's own offers
-// and prices to the player from the rules, which the tests above check.
+// The other buyers and the money, as README.md's rules give them. It takes only Amos's own offers
+// and prices to the player from the code, which the tests above check.
 type Model {
   purses: List<Int> = [120, 0, 320, 240, 56],
   tin: Int = 0,
