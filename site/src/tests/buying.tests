@@ -108,3 +108,15 @@ test "a thing can be given back once its story is known, and only after a yes" w
   expect tab.texts(css("#purse, #trust, #tag-moon")) == ["$22.50", "6 of 20", "His"]
   expect tab.is_visible("You bought it for $7.50 at 1:00, and gave it back.")
 }
+
+test "just the picked thing's need is highlighted, and a slot has the first thing that meets it"
+    with test_tabs {
+  tab = open_tab("/")
+  tab.click("The moon lamp")
+  expect tab.texts(css(".needs .wanted")) == ["Light"]
+  tab.click(css("#buy"))
+  buy(tab, "The storm lantern")
+  tab.click("Put it down")
+  expect tab.texts(css("#purse")) == ["$13"] and tab.count(css(".needs .wanted")) == 0
+  expect tab.is_visible(role(:img, "A light: storm lantern"))
+}

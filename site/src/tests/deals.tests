@@ -336,3 +336,25 @@ test "the lawn marks what can be sold or bought in a deal, until that's done or 
   tab.click("Wait 10 minutes")
   expect tab.count(css(".slip")) == 0
 }
+
+test "the player sells to Mr. Ortega, who speaks before Amos does" with test_tabs {
+  tab = open_tab("/")
+  buy(tab, "The armchair")
+  wait_turns(tab, 2)
+  expect tab.texts(css("#slip-armchair")) == ["Sell $26.25"]
+  tab.click("Sell to Mr. Ortega for $26.25")
+  expect figures(tab) == ["1:50 pm", "$29.50", "0 of 20"]
+  expect tab.texts(css("#tag-armchair")) == ["Sold"]
+  expect tab.texts(css("#talk .speech b")) == ["Mr. Ortega:", "Amos:"]
+}
+
+test "Mr. Ortega asks half for a thing whose story is passed on" with test_tabs {
+  tab = open_tab("/")
+  ask(tab, "The armchair")
+  wait_turns(tab, 4)
+  expect tab.texts(css("#whereabouts")) == ["Mr. Ortega bought it for $28.75 at 2:25."]
+  tab.click("Buy from Mr. Ortega for $14.25")
+  expect figures(tab) == ["2:50 pm", "$15.75", "3 of 20"]
+  expect tab.texts(css("#talk .exchange > *")).first()
+    == "You pass on its story, and buy the armchair from Mr. Ortega for $14.25."
+}

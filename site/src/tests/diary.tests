@@ -1,7 +1,7 @@
 // The diary, which keeps all that was said.
 import test_tabs { css, open_tab }
 import ../rules/day { Record }
-import ./helpers/tabs { ask, buy, open_day }
+import ./helpers/tabs { ask, buy, open_day, say_goodbye, wait_turns }
 
 with test_tabs
 
@@ -23,4 +23,15 @@ test "the diary says who spoke in a deal" {
   tab.click("Diary")
   expect tab.texts(css("dialog .deed"))[0] == "You sell the floor lamp to Mrs. Vance for $18."
   expect tab.texts(css("dialog .speech b")) == ["Mrs. Vance:", "Amos:"]
+}
+
+test "once the day is over, the diary has all of it, from the goodbye back" {
+  tab = open_tab("/")
+  wait_turns(tab, 18)
+  say_goodbye(tab)
+  tab.click("Diary")
+  times = tab.texts(css(".diary ol > li > b"))
+  expect times.size == 19 and times.first() == "7:00" and times.last() == "1:00"
+  expect tab.texts(css(".diary .exchange > *")).first()
+    == "You say goodbye, as Josie's van turns into the street."
 }

@@ -10,7 +10,7 @@ import ../words/epilogue { Summary }
 import ../words/histories { History }
 import ../words/scenes
 import ./helpers/days { purchases, quiet_day, random_day, record_of, uses_for, waits }
-import ./helpers/tabs { drawn_in, end_of_day, open_day, open_the_list }
+import ./helpers/tabs { column, drawn_in, end_of_day, open_day, open_the_list, row }
 
 // There's one for each need, and at 6:40 the purse covers them all.
 const bargains: List<Thing> = [:cot, :stool, :trunk, :moon, :percolator, :lemon]
@@ -201,9 +201,8 @@ test "the accounts have every thing once, and the purses add up to the tin" with
 
   open_the_list(tab)
   expect tab.count(css("tbody tr")) == 18
-  expect tab.texts(css("tbody tr:nth-child(1) td"))
-    == ["The brass bed", "Mr. Ortega", "4:10", "$33"]
-  expect tab.texts(css("tbody tr:nth-child(2) td")) == ["The camp cot", "The curb", "—", "—"]
+  expect row(tab, 1) == ["The brass bed", "Mr. Ortega", "4:10", "$33"]
+  expect row(tab, 2) == ["The camp cot", "The curb", "—", "—"]
 }
 
 test "after a busy day, the rooms, the curb and the accounts show each thing where it is"
@@ -267,7 +266,7 @@ test "after a busy day, the rooms, the curb and the accounts show each thing whe
 
 fn lamp_row(tab: BrowserTab) -> List<Text> {
   open_the_list(tab)
-  tab.texts(css("tbody tr:nth-child(10) td"))
+  row(tab, 10)
 }
 
 test "a thing that was bought from another buyer has each owner in its history" with test_tabs {
@@ -307,4 +306,29 @@ test "a broken word gets no present, and the accounts have both sides of the dea
   tab.resize(320, 568)
   expect not tab.overflows_horizontally(css("html"))
   expect tab.bounding_box(css("table")).width <= tab.bounding_box(css(".purses")).width + 24.0
+}
+
+test "the list sorts by a thing's last sale, or by where it ended up" with test_tabs {
+  lamp: List<Move> = [:buy(:lamp), :sell_to_other(:lamp)]
+  pot: List<Move> = [:ask(:pot), :buy(:pot), :give_back(:pot)]
+  tab = end_of_day(lamp + waits(3) + pot)
+  open_the_list(tab)
+  curb_is_last = List.filled(7, Text("The curb"))
+
+  tab.click("Paid")
+  expect [1, 7, 10, 11].map(number => (row(tab, number)[0], row(tab, number)[3])) == [
+    ("The percolator", "$3"),
+    ("The soup pot", "$11.50 A gift"),
+    ("The floor lamp", "$17.25 $18"),
+    ("The armchair", "$24"),
+  ]
+  expect column(tab, 2)[11..] == curb_is_last
+
+  tab.click("Paid")
+  expect column(tab, 1)[..2] == ["The armchair", "The floor lamp"]
+  expect column(tab, 2)[11..] == curb_is_last
+
+  tab.click("Went to")
+  expect row(tab, 1)[..2] == ["The soup pot", "You → Amos"]
+  expect column(tab, 2)[16..] == ["Theo", "Theo"]
 }

@@ -11,7 +11,7 @@ import ../words/news
 import ../words/scenes
 import ../words/uses
 import ./helpers/days { after, first_saturday, last_turn, no_visits, random_day, uses_for, waits }
-import ./helpers/tabs { ask, bid, buy, news_shown, open_day, wait_turns }
+import ./helpers/tabs { ask, bid, buy, card, news_shown, open_day, wait_turns }
 
 test "an offer is good at its deadline, and not after it" {
   var sale = after(no_visits, [:bid(:lamp, 60)])
@@ -314,4 +314,25 @@ test "a tag says on a phone too how long its offer lasts, or that the thing is h
   expect tab.is_visible(css("#tag-lamp small", text: "till 1:50"))
   wait_turns(tab, 1)
   expect tab.is_visible(css("#tag-lamp small", text: "held"))
+}
+
+test "the slider starts at three quarters of the price, and starts over after a move"
+    with test_tabs {
+  tab = open_tab("/")
+  tab.click("The floor lamp")
+  expect tab.texts(css("#bid")) == ["Bid $12.75"]
+  tab.click(css("#ask"))
+  expect tab.texts(css("#bid, #buy")) == ["Bid $14.25", "Buy for $19"]
+}
+
+test "with an empty purse there's no slider, and no word of bids that are used up" with test_tabs {
+  tab = open_tab("/")
+  for label in ["The brass bed", "Resting up for an early start"] { tab.click(label) }
+  buy(tab, "The record player")
+  tab.click("The percolator")
+  expect tab.texts(css("#time, #purse")) == ["1:05 pm", "$0"]
+  expect tab.has_text(css("#ask"), "Ask about it")
+  expect tab.count(css("#card input, .haggling")) == 0 and not tab.has_text(card, "bids")
+  expect tab.texts(css("#card button")).last() == "You're $6 short"
+  expect tab.is_disabled("You're $6 short")
 }

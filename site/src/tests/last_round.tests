@@ -11,7 +11,7 @@ import ./helpers/days {
   after, first_saturday, last_turn, no_visits, play, purchases, saturday, until_sundown, uses_for,
   waits, whole_day,
 }
-import ./helpers/tabs { news_shown, open_day, open_the_list, say_goodbye, wait_turns }
+import ./helpers/tabs { news_shown, open_day, open_the_list, row, say_goodbye, wait_turns }
 
 // What she bought on her round, in order, and for how many quarters.
 fn haul(sale: Sale) -> List<(Thing, Int)> {
@@ -190,12 +190,9 @@ test "the card, the diary and the ending treat her round like her other purchase
   tab.click("Wait 5 minutes")
   say_goodbye(tab)
   open_the_list(tab)
-  expect tab.texts(css("tbody tr:nth-child(6) td"))
-    == ["The step stool", "Mrs. Vance", "6:45", "$4.25"]
-  expect tab.texts(css("tbody tr:nth-child(11) td"))
-    == ["The storm lantern", "Mrs. Vance", "6:45", "$4.25"]
-  expect tab.texts(css("tbody tr:nth-child(15) td"))
-    == ["The percolator", "Mrs. Vance → You", "6:45 6:45", "$2.50 $3.75"]
+  expect row(tab, 6) == ["The step stool", "Mrs. Vance", "6:45", "$4.25"]
+  expect row(tab, 11) == ["The storm lantern", "Mrs. Vance", "6:45", "$4.25"]
+  expect row(tab, 15) == ["The percolator", "Mrs. Vance → You", "6:45 6:45", "$2.50 $3.75"]
 
   tab.click("Diary")
   expect tab.texts(css(".diary .news li")).filter(item => item.contains("6:45")) == [told, warning]

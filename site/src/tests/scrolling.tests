@@ -135,3 +135,16 @@ test "every control is in view while it has the focus, going down the page or up
     expect tab.is_focused(last)
   }
 }
+
+test "the diary's button comes back on the screen when the keyboard reaches it" {
+  tab = open_tab("/")
+  tab.resize(375, 553)
+  tab.click("The soup pot")
+  hidden = tab.bounding_box("Diary")
+  expect hidden.y + hidden.height <= 0.0
+
+  tab.focus("Wait 20 minutes")
+  tab.press("shift+tab")
+  shown = tab.bounding_box("Diary")
+  expect tab.is_focused("Diary") and 0.0 <= shown.y and shown.y + shown.height <= 553.0
+}

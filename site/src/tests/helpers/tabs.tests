@@ -51,6 +51,15 @@ pub fn say_goodbye(tab: BrowserTab) {
 
 pub fn open_the_list(tab: BrowserTab) { tab.click("All eighteen things, and what was paid") }
 
+// These read the ending's list, and count from 1.
+pub fn row(tab: BrowserTab, number: Int) -> List<Text> {
+  tab.texts(css("tbody tr:nth-child({number}) td"))
+}
+
+pub fn column(tab: BrowserTab, number: Int) -> List<Text> {
+  tab.texts(css("tbody td:nth-child({number})"))
+}
+
 pub fn news_shown(tab: BrowserTab) -> List<Text> { tab.texts(css("#talk .news li")) }
 
 pub const top_bar = css("#top > header")
