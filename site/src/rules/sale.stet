@@ -19,7 +19,7 @@ import ./visits { Name, Visit, name_behind, round_minute, things_per_round }
 
 const first_trust = 2
 const trust_for_giving_back = 3
-const trust_for_selling = -2
+const trust_for_selling_to_other = -2
 const trust_for_a_broken_word = -6
 
 // With this much trust, he sells even what is too dear, if he likes what it will be used for.
@@ -221,8 +221,8 @@ fn Sale.deal_refusal(self, thing: Thing) -> Refusal? {
 // The player gave their word on a thing if the use that they named for it moved him.
 pub fn Sale.has_word_on(self, thing: Thing) -> Bool { @lot(thing).use == :fond }
 
-pub fn Sale.trust_for_selling(self, thing: Thing) -> Int {
-  if @has_word_on(thing) { trust_for_a_broken_word } else { trust_for_selling }
+pub fn Sale.trust_for_selling_to_other(self, thing: Thing) -> Int {
+  if @has_word_on(thing) { trust_for_a_broken_word } else { trust_for_selling_to_other }
 }
 
 // The first thing that the player sold in spite of their word.
@@ -330,7 +330,7 @@ pub fn Sale.play(edit self, move: Move) {
   }
 
   if @refusal(move) is some(refusal) { fail refusal }
-  @act(move)
+  @player_acts(move)
   spec start = self
   @pass_time(clock.after(@minute, minutes_for(move)))
 
@@ -354,7 +354,7 @@ spec fn is_moved_by(move: Move, before: Sale, now: Sale, thing: Thing) -> Bool {
 }
 
 // This is all that the player does, which takes effect as the move starts.
-fn Sale.act(edit self, move: Move) {
+fn Sale.player_acts(edit self, move: Move) {
   proved require @refusal(move) is none
   claim every thing: Thing { offer_is_no_worse(old self, self, thing) }
   claim move is :buy(_) | :buy_from_other(_) or @purse() >= old @purse()
@@ -380,21 +380,21 @@ fn Sale.act(edit self, move: Move) {
     }
 
   match move {
-    :ask(thing) => @hear_story(thing)
-    :tell(thing, use) => @name_use(thing, use)
-    :bid(thing, bid) => @haggle(thing, bid)
-    :buy(thing) => @sell(Payment { payer: :you, thing, coins: @cost(thing), minute: @minute })
-    :give_back(thing) => @take_back(thing)
-    :sell_to_other(thing) | :buy_from_other(thing) => @make_deal(thing)
+    :ask(thing) => @player_asks(thing)
+    :tell(thing, use) => @player_names_use(thing, use)
+    :bid(thing, bid) => @player_bids(thing, bid)
+    :buy(thing) => @amos_sells(Payment { payer: :you, thing, coins: @cost(thing), minute: @minute })
+    :give_back(thing) => @player_gives_back(thing)
+    :sell_to_other(thing) | :buy_from_other(thing) => @player_deals(thing)
     :wait => {}
-    :say_goodbye => @take_leave()
+    :say_goodbye => @player_says_goodbye()
   }
 }
 
 // The sale once a move has started, and before any of its time has passed. Only proofs use this.
 pub fn started(sale: Sale, move: Move) -> Sale {
   var start = sale
-  if start.refusal(move) is none { start.act(move) }
+  if start.refusal(move) is none { start.player_acts(move) }
   start
 }
 
@@ -436,14 +436,14 @@ fn Sale.pass_minute(edit self) {
   claim names_are_settled(old self, self)
   claim round_is_settled(old self, self) and others_went_first(old self, self)
 
-  @call_names(@minute + 1)
+  @named_buyers_decide(@minute + 1)
   @minute += 1
-  @end_visits()
-  if @minute == round_minute { @make_round() }
+  @visitors_decide()
+  if @minute == round_minute { @dealer_makes_round() }
 }
 
 // Those who were to decide at this minute do so, or if it's none, those who waited for the goodbye.
-fn Sale.call_names(edit self, minute: Minute?) {
+fn Sale.named_buyers_decide(edit self, minute: Minute?) {
   claim @minute == old @minute and only_others_acted(old self, self)
   claim paid_by_names(old self, self, minute)
   claim every thing: Thing { was_called(old self, self, thing, minute) }
@@ -462,13 +462,13 @@ fn Sale.call_names(edit self, minute: Minute?) {
 
     if @name_on(thing) is some(name) and name.decides == minute {
       @lots[Int(thing)].waiting = none
-      @try_to_buy(name.buyer, thing, minute else sundown)
+      @buyer_tries_to_buy(name.buyer, thing, minute else sundown)
     }
   }
 }
 
 // If two buyers came for one thing, which no Saturday's plan has, the first name would stay on it.
-fn Sale.end_visits(edit self) {
+fn Sale.visitors_decide(edit self) {
   claim @minute == old @minute and only_others_acted(old self, self)
   claim only_visitors_acted(old self, self)
   claim every visit in @visits { has_decided(self, visit) }
@@ -481,14 +481,14 @@ fn Sale.end_visits(edit self) {
 
     if visit.decides != @minute { continue }
     if @offer(visit.thing) is none {
-      @try_to_buy(visit.buyer, visit.thing, @minute)
+      @buyer_tries_to_buy(visit.buyer, visit.thing, @minute)
     } else if @lot(visit.thing).waiting is none {
       @lots[Int(visit.thing)].waiting = visit.buyer
     }
   }
 }
 
-fn Sale.make_round(edit self) {
+fn Sale.dealer_makes_round(edit self) {
   proved require @minute == round_minute and @round.is_empty()
   claim @minute == old @minute and only_others_acted(old self, self)
   claim only_she_acted(old self, self)
@@ -512,7 +512,7 @@ fn Sale.make_round(edit self) {
     if coins > @ledger.purse(:dealer) { return }
 
     payment = Payment { payer: :dealer, thing, coins, minute: @minute }
-    @sell(payment)
+    @amos_sells(payment)
     @round.push(payment)
   }
 }
@@ -534,23 +534,23 @@ fn Sale.cheapest_for_a_stranger(self) -> Thing? {
     .min_by(thing => (@stranger_price(thing, @minute), Int(thing)))
 }
 
-fn Sale.try_to_buy(edit self, buyer: Person, thing: Thing, minute: Minute) {
+fn Sale.buyer_tries_to_buy(edit self, buyer: Person, thing: Thing, minute: Minute) {
   if @place(thing) != :lawn or @is_dear(thing) { return }
 
   coins = @stranger_price(thing, minute)
-  if coins <= @ledger.purse(buyer) { @sell(Payment { payer: buyer, thing, coins, minute }) }
+  if coins <= @ledger.purse(buyer) { @amos_sells(Payment { payer: buyer, thing, coins, minute }) }
 }
 
 fn Sale.change_trust(edit self, change: Int) { @trust = (@trust + change).clamp(0, full_trust) }
 
-fn Sale.hear_story(edit self, thing: Thing) {
+fn Sale.player_asks(edit self, thing: Thing) {
   claim every other: Thing { other.feeling(@told) >= other.feeling(old @told) }
 
   @told.push(thing)
   @change_trust(trust_for_asking)
 }
 
-fn Sale.name_use(edit self, thing: Thing, use: Use) {
+fn Sale.player_names_use(edit self, thing: Thing, use: Use) {
   proved require @lot(thing).is_at_hand()
   claim @broken_word() == old @broken_word()
 
@@ -559,7 +559,7 @@ fn Sale.name_use(edit self, thing: Thing, use: Use) {
 }
 
 // An insult gets no offer, and leaves an earlier one as it was.
-fn Sale.haggle(edit self, thing: Thing, bid: Bid) {
+fn Sale.player_bids(edit self, thing: Thing, bid: Bid) {
   if offered(@reply(thing, bid)) is some(coins) {
     @lots[Int(thing)].offer = Offer { coins, until: deadline(@minute) }
   } else {
@@ -572,7 +572,7 @@ fn Sale.haggle(edit self, thing: Thing, bid: Bid) {
 // The time that he holds a thing for is counted from the end of the haggling.
 fn deadline(bid_at: Minute) -> Minute { clock.after(bid_at, minutes_to_bid + minutes_held) }
 
-fn Sale.sell(edit self, payment: Payment) {
+fn Sale.amos_sells(edit self, payment: Payment) {
   proved require @place(payment.thing) == :lawn and payment.coins <= @ledger.purse(payment.payer)
 
   @lots[Int(payment.thing)].place = :home(payment.payer)
@@ -580,7 +580,7 @@ fn Sale.sell(edit self, payment: Payment) {
   @ledger.pay(payment)
 }
 
-fn Sale.make_deal(edit self, thing: Thing) {
+fn Sale.player_deals(edit self, thing: Thing) {
   proved require @deal_refusal(thing) is none and not @is_over
   claim every other: Thing {
     @lot(other)
@@ -602,11 +602,11 @@ fn Sale.make_deal(edit self, thing: Thing) {
   deal = @deal_on_offer(thing) else panic("a deal that isn't on offer is refused")
   @lots[Int(thing)].place = :home(deal.buyer)
   @ledger.settle(deal)
-  if deal.seller == :you { @change_trust(@trust_for_selling(thing)) }
+  if deal.seller == :you { @change_trust(@trust_for_selling_to_other(thing)) }
 }
 
 // It's a gift, so the player's money stays in the tin.
-fn Sale.take_back(edit self, thing: Thing) {
+fn Sale.player_gives_back(edit self, thing: Thing) {
   proved require @place(thing) == :home(:you)
 
   @lots[Int(thing)].place = :home(:amos)
@@ -642,7 +642,7 @@ fn Sale.last_place(self, thing: Thing, present: Thing?) -> Place {
 }
 
 // Those who are waiting decide first, so he chooses his present from what they leave.
-fn Sale.take_leave(edit self) {
+fn Sale.player_says_goodbye(edit self) {
   proved require @minute == sundown and not @is_over
   claim @told == old @told and @minute == old @minute
   claim names_had_their_turn(old self, self)
@@ -672,9 +672,9 @@ fn Sale.take_leave(edit self) {
 
   claim if @present_given() is some(given) { could_be_present(old self, self, given) }
 
-  @call_names(none)
+  @named_buyers_decide(none)
   spec called = self
-  @clear_lawn()
+  @amos_clears_lawn()
 
   prove every thing: Thing {
     could_be_present(old self, self, thing)
@@ -685,7 +685,7 @@ fn Sale.take_leave(edit self) {
   }
 }
 
-fn Sale.clear_lawn(edit self) {
+fn Sale.amos_clears_lawn(edit self) {
   proved require every thing: Thing { @lot(thing).waiting is none }
   proved require not @is_over
   claim @present_given() == old @present()

@@ -174,9 +174,9 @@ test "buying from another buyer is told with its price, and with its story only 
 test "no two buyers, and no two kinds of deal, have the same words" {
   lines = [Person.dealer, Person.nurse, Person.boy].flat_map(person => {
     [
-      voices.on_buying(person, "$1"),
-      voices.on_selling(person, "$1", false),
-      voices.on_selling(person, "$1", true),
+      voices.on_buying_from_player(person, "$1"),
+      voices.on_selling_to_player(person, "$1", false),
+      voices.on_selling_to_player(person, "$1", true),
     ]
   })
 

@@ -27,8 +27,8 @@ pub view Dealing(thing: Thing) {
 }
 
 view Terms(deal: Deal) {
-  live is_selling = deal.seller == :you
-  live other = if @is_selling { deal.buyer } else { deal.seller }
+  live is_player_selling = deal.seller == :you
+  live other = if @is_player_selling { deal.buyer } else { deal.seller }
   live lacking = deal.coins - game.sale.ledger.purse(deal.buyer)
 
   <div class="dealing" role="group" aria-labelledby="deal-title">
@@ -39,13 +39,13 @@ view Terms(deal: Deal) {
       </h3>
       <p id="terms">{terms(deal)}</p>
     </div>
-    if @is_selling {
+    if @is_player_selling {
       <p class="note dear" id="warning">{warning(deal.thing)}</p>
     }
     <MoveButton move={move_for(deal)} id="deal" aria-describedby="terms warning">
       if @lacking > 0 {
-        "{if @is_selling { "{@other.title} is" } else { "You're" }} {dollars(@lacking)} short"
-      } else if @is_selling {
+        "{if @is_player_selling { "{@other.title} is" } else { "You're" }} {dollars(@lacking)} short"
+      } else if @is_player_selling {
         "Sell to {@other.title} for {dollars(deal.coins)}"
       } else {
         "Buy from {@other.title} for {dollars(deal.coins)}"
@@ -71,7 +71,7 @@ fn terms(deal: Deal) -> Text {
 }
 
 fn warning(thing: Thing) -> Text {
-  cost = "Amos will see, and it costs {-game.sale.trust_for_selling(thing)} trust."
+  cost = "Amos will see, and it costs {-game.sale.trust_for_selling_to_other(thing)} trust."
   if not game.sale.has_word_on(thing) { return cost }
   "{cost} Its use moved him, so you'd be breaking your word, and he'll give you no present today."
 }

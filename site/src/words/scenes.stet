@@ -45,13 +45,13 @@ pub fn scene(turn: Turn) -> Scene {
     }
     :tell(thing, use) => confiding(thing, use)
     :bid(thing, bid) => haggle(turn, thing, bid)
-    :buy(thing) => purchase(turn.before, thing)
+    :buy(thing) => buying_from_amos(turn.before, thing)
     :give_back(thing) => Scene {
       deed: "You carry {the(thing)} over to his side of the lawn.",
       speech: "But you paid for that. You've nothing to spare, I've seen your purse. Well. Well, now. Put it with my coat.",
       mood: :wistful,
     }
-    :sell_to_other(thing) => selling(turn.after, thing)
+    :sell_to_other(thing) => selling_to_other(turn.after, thing)
     :buy_from_other(thing) => buying_from_other(turn.after, thing)
     :wait => small_talk(turn.after)
     :say_goodbye => farewell(turn.after)
@@ -95,7 +95,7 @@ fn promise(offer: Offer) -> Text {
   "{dollars(offer.coins)}. I'll hold it for you until {time_of_day(offer.until)}."
 }
 
-fn purchase(sale: Sale, thing: Thing) -> Scene {
+fn buying_from_amos(sale: Sale, thing: Thing) -> Scene {
   amount = dollars(sale.cost(thing))
   deed = "You pay {amount} for {the(thing)}."
   (speech, mood): (Text, Mood) = if not sale.will_part_with(thing) {
@@ -114,7 +114,7 @@ fn purchase(sale: Sale, thing: Thing) -> Scene {
   Scene { deed, speech, mood }
 }
 
-fn selling(sale: Sale, thing: Thing) -> Scene {
+fn selling_to_other(sale: Sale, thing: Thing) -> Scene {
   deal = sale.ledger.deal_in(thing) else panic("the turn made this deal")
   amount = dollars(deal.coins)
   (reaction, mood): (Text, Mood) = if sale.has_word_on(thing) {
@@ -126,7 +126,7 @@ fn selling(sale: Sale, thing: Thing) -> Scene {
   Scene {
     deed: "You sell {the(thing)} to {deal.buyer.title} for {amount}.",
     speaker: deal.buyer,
-    speech: voices.on_buying(deal.buyer, amount),
+    speech: voices.on_buying_from_player(deal.buyer, amount),
     reaction,
     mood,
   }
@@ -139,7 +139,7 @@ fn buying_from_other(sale: Sale, thing: Thing) -> Scene {
   Scene {
     deed: "{opening_words} {the(thing)} from {deal.seller.title} for {amount}.",
     speaker: deal.seller,
-    speech: voices.on_selling(deal.seller, amount, has_story),
+    speech: voices.on_selling_to_player(deal.seller, amount, has_story),
     mood: :easy,
   }
 }

@@ -1,7 +1,7 @@
 // What the other buyers say in a deal.
 import ../rules/people { Person }
 
-pub fn on_buying(buyer: Person, amount: Str) -> Text {
+pub fn on_buying_from_player(buyer: Person, amount: Str) -> Text {
   match buyer {
     :dealer => "{amount}, and no need to wrap it. You have an eye, dear. Do come and see me if you ever want a job."
     :nurse => "{amount}? You're sure? Thank you. I've been on nights for a month, and there's nothing at home but the kettle."
@@ -11,7 +11,7 @@ pub fn on_buying(buyer: Person, amount: Str) -> Text {
 }
 
 // `has_story` is whether the player has passed on what Amos told them about the thing.
-pub fn on_selling(seller: Person, amount: Str, has_story: Bool) -> Text {
+pub fn on_selling_to_player(seller: Person, amount: Str, has_story: Bool) -> Text {
   match (seller, has_story) {
     (:dealer, false) => "{amount}. It would be double that in my window, dear, so you may thank me."
     (:dealer, true) =>
