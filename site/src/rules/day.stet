@@ -1,8 +1,8 @@
 // A day is saved as its moves, and everything else is worked out by playing them again. So nothing
 // that's loaded can break a rule of the sale.
 import json { Json }
+import ./claims/vocabulary { played }
 import ./moves { Move }
-import ./promises { played }
 import ./sale { Sale }
 import ./visits
 

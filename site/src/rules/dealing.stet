@@ -1,15 +1,15 @@
 // Deals with the other buyers, proved for every sale, every move and any plan of visits.
+import ./claims/vocabulary { new_payments, played, stated_sundown, stranger_pays }
 import ./moves { Move }
 import ./passing_time { saying_goodbye, starting_a_move, time_passes }
 import ./people { Person }
-import ./promises { played }
 import ./sale { Sale }
-import ./terms { price_at, their_price, who_came_for }
+import ./terms { their_price, who_came_for }
 import ./things { Thing }
 
 // Nobody has time for a deal at sundown.
 pub proof fn no_deal_at_sundown(sale: Sale, move: Move) {
-  require sale.minute == 6 * 60
+  require sale.minute == stated_sundown
   claim played(sale, move).ledger.deals == sale.ledger.deals
 }
 
@@ -44,7 +44,7 @@ spec fn is_made(
 pub proof fn selling_is_as_stated(sale: Sale, thing: Thing) {
   require sale.refusal(:sell_to_other(thing)) is none
 
-  spec coins = price_at(thing, sale.minute, 0, sale.told)
+  spec coins = stranger_pays(sale, thing, sale.minute)
   claim who_came_for(sale, thing) is some(buyer)
     and is_made(sale, played(sale, :sell_to_other(thing)), :you, buyer, thing, coins)
 }
@@ -74,9 +74,7 @@ pub proof fn deals_are_only_added(sale: Sale, move: Move) {
 // Nobody sells what they don't have: Amos only what's on his lawn, and anyone else what's theirs.
 pub proof fn only_its_owner_sells(sale: Sale, move: Move) {
   spec next = played(sale, move)
-  claim every payment in next.ledger.payments[sale.ledger.payments.size..] {
-    sale.place(payment.thing) == :lawn
-  }
+  claim every payment in new_payments(sale, next) { sale.place(payment.thing) == :lawn }
 
   claim every deal in next.ledger.deals[sale.ledger.deals.size..] {
     sale.place(deal.thing) == :home(deal.seller)

@@ -1,11 +1,13 @@
 // What the other buyers do, proved for every sale, every move and any plan of visits.
+import ./claims/vocabulary {
+  cannot_buy, comes_at, is_in_line, is_insult, new_payments, payments_are_kept, played, second_look,
+  stated_sundown, stranger_pays, was_held_at,
+}
 import ./haggling { Bid }
 import ./moves { Move }
-import ./passing_time { is_in_line, saying_goodbye, starting_a_move, time_passes }
+import ./passing_time { saying_goodbye, starting_a_move, time_passes }
 import ./people { Person }
-import ./promises { played }
 import ./sale { Sale, started }
-import ./terms { is_insult, price_at }
 import ./things { Thing }
 import ./visits { Name, Visit }
 
@@ -16,42 +18,25 @@ pub proof fn the_plan_is_fixed(sale: Sale, move: Move) {
 
 // A payment stays on the books for good, and the player makes one only by buying.
 pub proof fn payments_are_only_added(sale: Sale, move: Move) {
-  spec (before, after) = (sale.ledger.payments, played(sale, move).ledger.payments)
-  claim before.size <= after.size and after[..before.size] == before
-  claim every payment in after[before.size..] {
+  spec next = played(sale, move)
+  claim payments_are_kept(sale, next)
+  claim every payment in new_payments(sale, next) {
     payment.payer != :you or (move == :buy(payment.thing) and payment.minute == sale.minute)
   }
 
   if sale.refusal(move) is none and move != :say_goodbye {
     starting_a_move(sale, move)
     time_passes(sale, move)
-    spec at_start = started(sale, move).ledger.payments
-    prove every payment in after[at_start.size..] { payment.payer != :you }
-    prove every payment in at_start[before.size..] {
+    spec start = started(sale, move)
+    prove every payment in new_payments(start, next) { payment.payer != :you }
+    prove every payment in new_payments(sale, start) {
       move == :buy(payment.thing) and payment.minute == sale.minute
     }
 
-    prove after[before.size..] == at_start[before.size..] + after[at_start.size..]
+    prove new_payments(sale, next) == new_payments(sale, start) + new_payments(start, next)
   }
 
   if move == :say_goodbye and sale.refusal(move) is none { saying_goodbye(sale) }
-}
-
-// Whether this buyer's name was on the thing before the move, or they found it held during it.
-spec fn was_waiting(sale: Sale, next: Sale, buyer: Person, thing: Thing) -> Bool {
-  sale.name_on(thing)?.buyer == buyer or any visit in sale.visits {
-    visit.buyer == buyer
-      and visit.thing == thing
-      and sale.minute < visit.decides <= next.minute
-      and next.lot(thing).offer is some(offer)
-      and visit.decides <= offer.until
-  }
-}
-
-// Five minutes after the deadline of his latest offer, unless that's sundown.
-spec fn second_look(sale: Sale, thing: Thing) -> Int? {
-  offer = try sale.lot(thing).offer
-  if offer.until == 6 * 60 { none } else { min(offer.until + 5, 6 * 60) }
 }
 
 // Another buyer pays the price for their own minute and the stories told, with no trust. They buy
@@ -59,25 +44,21 @@ spec fn second_look(sale: Sale, thing: Thing) -> Int? {
 // warned of.
 pub proof fn others_pay_their_price(sale: Sale, move: Move) {
   spec next = played(sale, move)
-  claim every payment in next.ledger.payments[sale.ledger.payments.size..] {
-    payment.payer == :you or payment.coins == price_at(payment.thing, payment.minute, 0, next.told)
+  claim every payment in new_payments(sale, next) {
+    payment.payer == :you or payment.coins == stranger_pays(next, payment.thing, payment.minute)
   }
 
-  claim every payment in next.ledger.payments[sale.ledger.payments.size..] {
+  claim every payment in new_payments(sale, next) {
     if move == :say_goodbye {
-      payment.minute == 6 * 60
+      payment.minute == stated_sundown
         and sale.name_on(payment.thing) == Name { buyer: payment.payer, decides: none }
     } else {
       payment.payer == :you
         or (sale.minute < payment.minute <= next.minute
-          and ((was_waiting(sale, next, payment.payer, payment.thing)
-              and second_look(next, payment.thing) == payment.minute)
+          and ((is_in_line(sale, next, payment.payer, payment.thing)
+              and second_look(next.lot(payment.thing)) == payment.minute)
             or next.round.has(payment)
-            or any visit in sale.visits {
-              visit.buyer == payment.payer
-                and visit.thing == payment.thing
-                and visit.decides == payment.minute
-            }))
+            or comes_at(sale, payment.payer, payment.thing, payment.minute)))
     }
   }
 
@@ -86,8 +67,8 @@ pub proof fn others_pay_their_price(sale: Sale, move: Move) {
     time_passes(sale, move)
     prove every thing: Thing {
       every person: Person {
-        if is_in_line(started(sale, move), next.minute, person, thing) {
-          was_waiting(sale, next, person, thing)
+        if is_in_line(started(sale, move), next, person, thing) {
+          is_in_line(sale, next, person, thing)
         }
       }
     }
@@ -100,7 +81,7 @@ pub proof fn others_pay_their_price(sale: Sale, move: Move) {
 // whoever is waiting. Only the goodbye gives an offer up, and that's in its last minute.
 pub proof fn others_wait_out_an_offer(sale: Sale, move: Move) {
   spec next = played(sale, move)
-  claim every payment in next.ledger.payments[sale.ledger.payments.size..] {
+  claim every payment in new_payments(sale, next) {
     if payment.payer != :you and sale.offer(payment.thing) is some(offer) {
       offer.until < payment.minute or (move == :say_goodbye and offer.until == payment.minute)
     }
@@ -119,9 +100,7 @@ pub proof fn others_buy_if_they_can(sale: Sale, move: Move, visit: Visit) {
   spec next = played(sale, move)
   spec thing = visit.thing
   claim if sale.minute < visit.decides <= next.minute and next.place(thing) == :lawn {
-    (next.lot(thing).offer is some(offer) and visit.decides <= offer.until)
-      or next.is_dear(thing)
-      or next.ledger.purse(visit.buyer) < price_at(thing, visit.decides, 0, next.told)
+    was_held_at(next, thing, visit.decides) or cannot_buy(next, visit.buyer, thing, visit.decides)
   }
 }
 
@@ -133,9 +112,7 @@ pub proof fn an_insult_keeps_nobody_off(sale: Sale, bid: Bid, visit: Visit) {
   spec thing = visit.thing
   spec next = played(sale, :bid(thing, bid))
   claim if sale.minute < visit.decides <= next.minute and next.place(thing) == :lawn {
-    (sale.offer(thing) is some(offer) and visit.decides <= offer.until)
-      or sale.is_dear(thing)
-      or next.ledger.purse(visit.buyer) < price_at(thing, visit.decides, 0, sale.told)
+    was_held_at(sale, thing, visit.decides) or cannot_buy(next, visit.buyer, thing, visit.decides)
   }
 
   others_buy_if_they_can(sale, :bid(thing, bid), visit)
@@ -149,9 +126,9 @@ pub proof fn a_name_is_as_stated(sale: Sale, thing: Thing) {
     sale.place(thing) == :lawn
       and not sale.is_over
       and if name.decides is some(minute) {
-        second_look(sale, thing) == minute and sale.minute < minute
+        second_look(sale.lot(thing)) == minute and sale.minute < minute
       } else {
-        sale.offer(thing)?.until == 6 * 60
+        sale.offer(thing)?.until == stated_sundown
       }
   }
 }
@@ -160,7 +137,7 @@ pub proof fn a_name_is_as_stated(sale: Sale, thing: Thing) {
 pub proof fn a_name_is_earned(sale: Sale, move: Move, thing: Thing) {
   spec next = played(sale, move)
   claim if next.name_on(thing) is some(name) {
-    was_waiting(sale, next, name.buyer, thing)
+    is_in_line(sale, next, name.buyer, thing)
       and (sale.name_on(thing) is none or sale.name_on(thing)?.buyer == name.buyer)
   }
 
@@ -169,8 +146,8 @@ pub proof fn a_name_is_earned(sale: Sale, move: Move, thing: Thing) {
     time_passes(sale, move)
     prove every person: Person {
       move == :buy(thing)
-        or was_waiting(sale, next, person, thing)
-          == is_in_line(started(sale, move), next.minute, person, thing)
+        or is_in_line(sale, next, person, thing)
+          == is_in_line(started(sale, move), next, person, thing)
     }
   }
 }
@@ -179,13 +156,11 @@ pub proof fn a_name_is_earned(sale: Sale, move: Move, thing: Thing) {
 // second look has come and has found it too dear or more than they have.
 pub proof fn a_name_gets_its_turn(sale: Sale, move: Move, buyer: Person, thing: Thing) {
   spec next = played(sale, move)
-  claim if was_waiting(sale, next, buyer, thing)
+  claim if is_in_line(sale, next, buyer, thing)
       and next.place(thing) == :lawn
       and next.name_on(thing) is none {
-    second_look(next, thing) is some(minute) and minute <= next.minute and any first: Person {
-      was_waiting(sale, next, first, thing)
-        and (next.is_dear(thing)
-          or next.ledger.purse(first) < price_at(thing, minute, 0, next.told))
+    second_look(next.lot(thing)) is some(minute) and minute <= next.minute and any first: Person {
+      is_in_line(sale, next, first, thing) and cannot_buy(next, first, thing, minute)
     }
   }
 
@@ -194,8 +169,8 @@ pub proof fn a_name_gets_its_turn(sale: Sale, move: Move, buyer: Person, thing: 
     time_passes(sale, move)
     prove every person: Person {
       move == :buy(thing)
-        or was_waiting(sale, next, person, thing)
-          == is_in_line(started(sale, move), next.minute, person, thing)
+        or is_in_line(sale, next, person, thing)
+          == is_in_line(started(sale, move), next, person, thing)
     }
   }
 }
@@ -206,7 +181,7 @@ pub proof fn a_name_comes_before_the_goodbye(sale: Sale, thing: Thing) {
 
   spec next = played(sale, :say_goodbye)
   claim if sale.name_on(thing) is some(name) and next.place(thing) != :home(name.buyer) {
-    sale.is_dear(thing) or next.ledger.purse(name.buyer) < price_at(thing, 6 * 60, 0, sale.told)
+    cannot_buy(next, name.buyer, thing, stated_sundown)
   }
 
   saying_goodbye(sale)

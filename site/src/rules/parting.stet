@@ -1,9 +1,8 @@
 // When he parts with a thing, and where the rest go, proved for every sale and every move.
+import ./claims/vocabulary { his_price, lets_go, played, stories_about }
 import ./lot { Place }
 import ./moves { Move }
-import ./promises { played }
 import ./sale { Sale }
-import ./terms { his_price, stories_about }
 import ./things { Thing }
 
 // The other claims say `is_dear`, and this is what they mean by it.
@@ -19,10 +18,6 @@ pub proof fn a_use_is_named_once(sale: Sale, move: Move, thing: Thing) {
   } else {
     after == before
   }
-}
-
-spec fn lets_go(sale: Sale, thing: Thing) -> Bool {
-  sale.lot(thing).use == :fond and sale.trust >= 10
 }
 
 // Without an offer, he sells what's too dear just when its use moved him and his trust is 10.

@@ -1,27 +1,28 @@
 // What the other buyers can do while the clock runs. These are the terms of the claims on
 // `Sale.pass_time` and its helpers, from which the claims about whole moves follow.
+import ./claims/vocabulary {
+  cannot_buy, comes_at, is_in_line, new_payments, payments_are_kept, played, second_look,
+  stated_round_minute, stated_sundown, stranger_pays, was_held_at,
+}
 import ./clock { Minute }
+import ./last_round { reaches_the_round }
 import ./ledger { Payment }
 import ./lot { Lot }
 import ./moves { Move }
 import ./people { Person }
-import ./promises { played }
 import ./sale { Sale, started }
-import ./stated_price { stated_price }
 import ./things { Thing }
 import ./visits { Visit }
 
 // They take things from the lawn that aren't too dear, and pay for them, and leave their names.
 pub spec fn only_others_acted(before: Sale, now: Sale) -> Bool {
-  (earlier, payments) = (before.ledger.payments, now.ledger.payments)
   now.trust == before.trust
     and now.told == before.told
     and now.visits == before.visits
     and now.is_over == before.is_over
     and now.purse() == before.purse()
     and now.ledger.deals == before.ledger.deals
-    and earlier.size <= payments.size
-    and payments[..earlier.size] == earlier
+    and payments_are_kept(before, now)
     and (every person: Person { now.ledger.purse(person) <= before.ledger.purse(person) })
     and every thing: Thing {
       now.lot(thing)
@@ -31,43 +32,6 @@ pub spec fn only_others_acted(before: Sale, now: Sale) -> Bool {
             and not before.is_dear(thing)
             and now.place(thing) is :home(:dealer | :nurse | :boy)))
     }
-}
-
-pub spec fn new_payments(before: Sale, now: Sale) -> [Payment] {
-  now.ledger.payments[before.ledger.payments.size..]
-}
-
-pub spec fn stranger_pays(sale: Sale, thing: Thing, minute: Int) -> Int {
-  stated_price(thing.tag, minute, 0, thing.feeling(sale.told))
-}
-
-pub spec fn was_held_at(sale: Sale, thing: Thing, minute: Int) -> Bool {
-  sale.lot(thing).offer is some(offer) and minute <= offer.until
-}
-
-// Whether a name on this thing would be called at this minute.
-pub spec fn is_due_at(sale: Sale, thing: Thing, minute: Int) -> Bool {
-  sale.lot(thing).offer is some(offer) and offer.until < 360 and minute == min(offer.until + 5, 360)
-}
-
-pub spec fn cannot_buy(sale: Sale, buyer: Person, thing: Thing, minute: Int) -> Bool {
-  sale.is_dear(thing) or sale.ledger.purse(buyer) < stranger_pays(sale, thing, minute)
-}
-
-pub spec fn comes_at(sale: Sale, buyer: Person, thing: Thing, minute: Int) -> Bool {
-  any visit in sale.visits {
-    visit.buyer == buyer and visit.thing == thing and visit.decides == minute
-  }
-}
-
-// Whether this buyer's name was on the thing, or they found it held by `end`.
-pub spec fn is_in_line(before: Sale, end: Int, buyer: Person, thing: Thing) -> Bool {
-  before.lot(thing).waiting == buyer or any visit in before.visits {
-    visit.buyer == buyer
-      and visit.thing == thing
-      and before.minute < visit.decides <= end
-      and was_held_at(before, thing, visit.decides)
-  }
 }
 
 // Each new payment was made at the end of a visit, when a name was called or on Mrs. Vance's round,
@@ -81,8 +45,8 @@ pub spec fn paid_in_turn(before: Sale, now: Sale) -> Bool {
       and payment.coins == stranger_pays(before, payment.thing, payment.minute)
       and (comes_at(before, payment.payer, payment.thing, payment.minute)
         or now.round.has(payment)
-        or (is_due_at(before, payment.thing, payment.minute)
-          and is_in_line(before, now.minute, payment.payer, payment.thing)))
+        or (second_look(before.lot(payment.thing)) == payment.minute
+          and is_in_line(before, now, payment.payer, payment.thing)))
   }
 }
 
@@ -106,7 +70,7 @@ pub spec fn visits_are_settled(before: Sale, now: Sale) -> Bool {
 pub spec fn names_are_earned(before: Sale, now: Sale) -> Bool {
   every thing: Thing {
     if now.lot(thing).waiting is some(buyer) {
-      is_in_line(before, now.minute, buyer, thing)
+      is_in_line(before, now, buyer, thing)
         and (before.lot(thing).waiting is none or before.lot(thing).waiting == buyer)
     }
   }
@@ -117,15 +81,13 @@ pub spec fn names_are_earned(before: Sale, now: Sale) -> Bool {
 pub spec fn names_are_settled(before: Sale, now: Sale) -> Bool {
   every thing: Thing {
     every buyer: Person {
-      if is_in_line(before, now.minute, buyer, thing)
+      if is_in_line(before, now, buyer, thing)
           and now.place(thing) == :lawn
           and now.lot(thing).waiting is none {
-        before.lot(thing).offer is some(offer)
-          and offer.until < 360
-          and min(offer.until + 5, 360) <= now.minute
+        second_look(before.lot(thing)) is some(minute)
+          and minute <= now.minute
           and any first: Person {
-            is_in_line(before, now.minute, first, thing)
-              and cannot_buy(now, first, thing, min(offer.until + 5, 360))
+            is_in_line(before, now, first, thing) and cannot_buy(now, first, thing, minute)
           }
       }
     }
@@ -138,7 +100,8 @@ pub spec fn was_called(before: Sale, now: Sale, thing: Thing, minute: Minute?) -
   if before.name_on(thing) is some(name) and name.decides == minute {
     now.lot(thing).waiting is none
       and (now.place(thing) == :home(name.buyer)
-        or (now.place(thing) == :lawn and cannot_buy(now, name.buyer, thing, minute else 360)))
+        or (now.place(thing) == :lawn
+          and cannot_buy(now, name.buyer, thing, minute else stated_sundown)))
   } else {
     now.lot(thing) == before.lot(thing)
   }
@@ -149,7 +112,7 @@ pub spec fn paid_by_names(before: Sale, now: Sale, minute: Minute?) -> Bool {
     before.name_on(payment.thing) is some(name)
       and name.buyer == payment.payer
       and name.decides == minute
-      and payment.minute == (minute else 360)
+      and payment.minute == (minute else stated_sundown)
       and payment.coins == stranger_pays(before, payment.thing, payment.minute)
   }
 }
@@ -189,7 +152,9 @@ pub spec fn has_decided(now: Sale, visit: Visit) -> Bool {
 
 // Whether Amos would sell this to a stranger at 6:45.
 pub spec fn is_open_to_her(sale: Sale, thing: Thing) -> Bool {
-  sale.place(thing) == :lawn and not sale.is_dear(thing) and not was_held_at(sale, thing, 345)
+  sale.place(thing) == :lawn
+    and not sale.is_dear(thing)
+    and not was_held_at(sale, thing, stated_round_minute)
 }
 
 // Whether this payment was for less than those coins, or for as much and for an earlier thing.
@@ -205,7 +170,7 @@ pub spec fn took_the_cheapest(now: Sale) -> Bool {
     and every payment in now.round {
       every thing: Thing {
         if is_open_to_her(now, thing) {
-          comes_before(payment, thing, stranger_pays(now, thing, 345))
+          comes_before(payment, thing, stranger_pays(now, thing, stated_round_minute))
         }
       }
     }
@@ -214,7 +179,9 @@ pub spec fn took_the_cheapest(now: Sale) -> Bool {
 pub spec fn took_all_she_could(now: Sale) -> Bool {
   opaque
   now.round.size == 3 or every thing: Thing {
-    if is_open_to_her(now, thing) { now.ledger.purse(:dealer) < stranger_pays(now, thing, 345) }
+    if is_open_to_her(now, thing) {
+      now.ledger.purse(:dealer) < stranger_pays(now, thing, stated_round_minute)
+    }
   }
 }
 
@@ -223,7 +190,7 @@ pub spec fn only_she_acted(before: Sale, now: Sale) -> Bool {
   now.ledger.payments == before.ledger.payments + now.round
     and (every payment in now.round {
       is_open_to_her(before, payment.thing)
-        and payment.coins == stranger_pays(before, payment.thing, 345)
+        and payment.coins == stranger_pays(before, payment.thing, stated_round_minute)
     })
     and every thing: Thing {
       now.lot(thing) == before.lot(thing)
@@ -236,7 +203,7 @@ pub spec fn others_went_first(before: Sale, now: Sale) -> Bool {
   opaque
   every payment in now.round {
     every visit in before.visits {
-      if visit.thing == payment.thing and before.minute < visit.decides <= 345 {
+      if visit.thing == payment.thing and before.minute < visit.decides <= stated_round_minute {
         was_held_at(now, visit.thing, visit.decides)
           or cannot_buy(now, visit.buyer, visit.thing, visit.decides)
       }
@@ -246,7 +213,7 @@ pub spec fn others_went_first(before: Sale, now: Sale) -> Bool {
 
 pub spec fn round_is_settled(before: Sale, now: Sale) -> Bool {
   opaque
-  if before.minute < 345 <= now.minute {
+  if reaches_the_round(before, now) {
     took_the_cheapest(now) and took_all_she_could(now) and every payment in now.round {
       new_payments(before, now).has(payment) and now.place(payment.thing) == :home(:dealer)
     }
@@ -257,14 +224,12 @@ pub spec fn round_is_settled(before: Sale, now: Sale) -> Bool {
 
 // At the goodbye, only those who were waiting have paid, and each of them who could.
 pub spec fn names_had_their_turn(before: Sale, now: Sale) -> Bool {
-  (earlier, payments) = (before.ledger.payments, now.ledger.payments)
   now.ledger.deals == before.ledger.deals
-    and earlier.size <= payments.size
-    and payments[..earlier.size] == earlier
+    and payments_are_kept(before, now)
     and paid_by_names(before, now, none)
     and every thing: Thing {
       if before.name_on(thing) is some(name) {
-        now.place(thing) == :home(name.buyer) or cannot_buy(now, name.buyer, thing, 360)
+        now.place(thing) == :home(name.buyer) or cannot_buy(now, name.buyer, thing, stated_sundown)
       }
     }
 }

@@ -1,9 +1,9 @@
 // What Amos asks for a thing. It depends on the hour, his trust and the memories that were stirred,
 // and on nothing else.
+import ./claims/stated_price { more_stories_cost_more, never_rises_by_itself, stated_price }
 import ./clock { Minute }
 import ./money { Coins, coins_per_dollar }
 import ./moves { minutes_to_ask }
-import ./stated_price { more_stories_cost_more, never_rises_by_itself, stated_price }
 import ./things { Tag }
 
 pub const full_trust = 20

@@ -1,20 +1,14 @@
 // What the player can count on. Each of these is proved for every sale and every move.
+import ./claims/stated_price { a_story_outweighs, never_rises_by_itself }
+import ./claims/vocabulary { played }
 import ./haggling { Bid, offered }
 import ./moves { Move }
 import ./passing_time { time_passes }
 import ./people { Person }
 import ./price { full_trust, price }
 import ./sale { Sale, started }
-import ./stated_price { a_story_outweighs, never_rises_by_itself }
 import ./terms { time_is_as_stated }
 import ./things { Thing }
-
-// The sale after a move. One that's refused changes nothing.
-pub fn played(sale: Sale, move: Move) -> Sale {
-  var next = sale
-  _ = next.play(move) catch _ {}
-  next
-}
 
 // A bid that doesn't offend him gets an offer, at the price that he named, which is still open when
 // the haggling ends.

@@ -1,4 +1,5 @@
 // One afternoon's sale. `play` is the only way to change it.
+import ./claims/vocabulary { second_look, stated_round_minute, stranger_pays, was_held_at }
 import ./clock { Minute, sundown }
 import ./haggling { Bid, Offer, Reply, bids_per_thing, minutes_held, offered, trust_for_an_insult }
 import ./ledger { Deal, Ledger, Payment }
@@ -9,8 +10,8 @@ import ./parting { could_be_present, is_cleared, is_given }
 import ./passing_time {
   has_decided, is_open_to_her, names_are_earned, names_are_settled, names_had_their_turn,
   offers_are_kept, only_others_acted, only_she_acted, only_visitors_acted, others_went_first,
-  paid_by_names, paid_in_turn, round_is_settled, stranger_pays, took_all_she_could,
-  took_the_cheapest, visits_are_settled, was_called,
+  paid_by_names, paid_in_turn, round_is_settled, took_all_she_could, took_the_cheapest,
+  visits_are_settled, was_called,
 }
 import ./people { Person }
 import ./price { Price, Trust, full_trust, trust_for_asking }
@@ -52,8 +53,8 @@ pub type Sale {
     if @lots[Int(thing)].waiting is some(buyer) {
       buyer is :dealer | :nurse | :boy
         and @lots[Int(thing)].place == :lawn
-        and @lots[Int(thing)].offer is some(offer)
-        and (offer.until == 360 or @minute < min(offer.until + 5, 360))
+        and @lots[Int(thing)].offer is not none
+        and if second_look(@lots[Int(thing)]) is some(minute) { @minute < minute }
     }
   }
   // Whatever has been paid for is with its last buyer, unless the player gave it back.
@@ -88,8 +89,10 @@ pub type Sale {
     every earlier in 0..later { @ledger.deals[earlier].thing != @ledger.deals[later].thing }
   }
   // Mrs. Vance's round is at 6:45, and takes three things at most.
-  claim @round.size <= if @minute < 345 { 0 } else { 3 }
-  claim every payment in @round { payment.payer == :dealer and payment.minute == 345 }
+  claim @round.size <= if @minute < stated_round_minute { 0 } else { 3 }
+  claim every payment in @round {
+    payment.payer == :dealer and payment.minute == stated_round_minute
+  }
 
 spec fn is_with(lots: [Lot], thing: Thing, buyer: Person) -> Bool {
   lots[Int(thing)].place == :home(buyer)
@@ -296,7 +299,7 @@ pub fn Sale.play(edit self, move: Move) {
       or move == :buy(thing)
       or is_handover(move, thing)
       or @place(thing) == old @place(thing)
-      or not (@lot(thing).offer is some(offer) and @minute <= offer.until)
+      or not was_held_at(self, thing, @minute)
   }
 
   // A thing that's given back goes to Amos, and one that's in a deal never does.
@@ -438,7 +441,12 @@ fn Sale.pass_minute(edit self) {
 
   @named_buyers_decide(@minute + 1)
   @minute += 1
+  prove paid_in_turn(old self, self)
   @visitors_decide()
+  prove only_others_acted(old self, self)
+  prove paid_in_turn(old self, self)
+  prove visits_are_settled(old self, self)
+  prove names_are_earned(old self, self)
   if @minute == round_minute { @dealer_makes_round() }
 }
 
@@ -524,8 +532,8 @@ fn Sale.cheapest_for_a_stranger(self) -> Thing? {
   claim every other: Thing {
     if is_open_to_her(self, other) {
       result is some(thing)
-        and (stranger_pays(self, thing, 345), Int(thing))
-          <= (stranger_pays(self, other, 345), Int(other))
+        and (stranger_pays(self, thing, stated_round_minute), Int(thing))
+          <= (stranger_pays(self, other, stated_round_minute), Int(other))
     }
   }
 

@@ -1,28 +1,16 @@
 // The figures that README.md gives, proved for every sale and every move. They're written out here,
 // and not imported, so that a slip in one of the code's constants can't change both.
+import ./claims/vocabulary {
+  his_price, is_insult, lets_go, owed, played, stated_sundown, stories_about, stranger_pays,
+}
 import ./haggling { Bid }
 import ./ledger { Payment }
 import ./lot { Lot }
 import ./moves { Move }
 import ./people { Person }
-import ./promises { played }
 import ./sale { Sale }
-import ./stated_price { stated_price }
 import ./things { Thing }
 import ./visits { Visit }
-
-// How many of these stories come from the thing's two memories.
-pub spec fn stories_about(thing: Thing, told: [Thing]) -> Int {
-  told.count(other => other.memory == thing.memory or other.memory == thing.echo)
-}
-
-pub spec fn price_at(thing: Thing, minute: Int, trust: Int, told: [Thing]) -> Int {
-  stated_price(thing.tag, minute, trust, stories_about(thing, told))
-}
-
-pub spec fn his_price(sale: Sale, thing: Thing) -> Int {
-  price_at(thing, sale.minute, sale.trust, sale.told)
-}
 
 pub proof fn the_price_is_as_stated(sale: Sale, thing: Thing) {
   claim sale.price(thing).total == his_price(sale, thing)
@@ -37,11 +25,6 @@ pub proof fn the_day_opens(visits: List<Visit>) {
   claim every thing: Thing {
     sale.lot(thing) == Lot { place: :lawn, use: none, bids: 0, offer: none, waiting: none }
   }
-}
-
-// A bid that meets an offer of his gives no offense, however far his price has risen since.
-pub spec fn is_insult(sale: Sale, thing: Thing, bid: Int) -> Bool {
-  bid * 2 < his_price(sale, thing) and not (sale.offer(thing) is some(offer) and offer.coins <= bid)
 }
 
 // His trust changes only by what the player does, and stays between 0 and 20.
@@ -73,7 +56,7 @@ pub proof fn time_is_as_stated(sale: Sale, move: Move) {
     :buy(_) | :give_back(_) | :say_goodbye => 0
   }
 
-  claim played(sale, move).minute == min(sale.minute + minutes, 6 * 60)
+  claim played(sale, move).minute == min(sale.minute + minutes, stated_sundown)
   claim played(sale, move).is_over == (move == :say_goodbye)
 }
 
@@ -94,12 +77,6 @@ spec fn lowest_price(sale: Sale, thing: Thing) -> Int {
   his_price(sale, thing) - his_price(sale, thing) * percent / 100
 }
 
-// What the player owes for a thing, which is his price or his offer, whichever is lower.
-spec fn owed(sale: Sale, thing: Thing) -> Int {
-  asking = his_price(sale, thing)
-  if sale.offer(thing) is some(offer) { min(offer.coins, asking) } else { asking }
-}
-
 // Short of an insult, he takes any bid that's high enough, and otherwise names more, but never more
 // than was owed. He holds that for 40 minutes after the 10 that haggling takes.
 pub proof fn haggling_is_as_stated(sale: Sale, thing: Thing, bid: Bid) {
@@ -108,7 +85,7 @@ pub proof fn haggling_is_as_stated(sale: Sale, thing: Thing, bid: Bid) {
   spec made = played(sale, :bid(thing, bid)).offer(thing)
   spec least = min(lowest_price(sale, thing), owed(sale, thing))
   claim made is some(offer)
-    and offer.until == min(sale.minute + 10 + 40, 6 * 60)
+    and offer.until == min(sale.minute + 10 + 40, stated_sundown)
     and least <= offer.coins <= owed(sale, thing)
     and (bid < least or offer.coins == min(bid, owed(sale, thing)))
 }
@@ -148,7 +125,7 @@ pub proof fn buying_is_as_stated(sale: Sale, thing: Thing) {
 
 // This says just which moves are allowed, so the other claims can't be met by refusing too much.
 pub proof fn moves_are_as_stated(sale: Sale, move: Move) {
-  spec has_time = sale.minute < 6 * 60
+  spec has_time = sale.minute < stated_sundown
   spec is_allowed = match move {
     :ask(thing) => has_time and is_at_hand(sale, thing) and not sale.told.has(thing)
     :tell(thing, _) => has_time and is_at_hand(sale, thing) and sale.lot(thing).use is none
@@ -161,7 +138,7 @@ pub proof fn moves_are_as_stated(sale: Sale, move: Move) {
       and sale.place(thing) == :home(:you)
       and is_undealt(sale, thing)
       and who_came_for(sale, thing) is some(buyer)
-      and price_at(thing, sale.minute, 0, sale.told) <= sale.ledger.purse(buyer)
+      and stranger_pays(sale, thing, sale.minute) <= sale.ledger.purse(buyer)
     :buy_from_other(thing) => has_time
       and sale.place(thing) is :home(:dealer | :nurse | :boy)
       and is_undealt(sale, thing)
@@ -192,6 +169,5 @@ spec fn is_at_hand(sale: Sale, thing: Thing) -> Bool { sale.place(thing) is :law
 
 spec fn is_for_sale(sale: Sale, thing: Thing) -> Bool {
   sale.place(thing) == :lawn
-    and (stories_about(thing, sale.told) < thing.dear_at
-      or (sale.lot(thing).use == :fond and sale.trust >= 10))
+    and (stories_about(thing, sale.told) < thing.dear_at or lets_go(sale, thing))
 }

@@ -1,11 +1,11 @@
 // Deals with the other buyers: their rules, their words, and then what the page shows.
 import test_tabs { BrowserTab, css, open_tab }
+import ../rules/claims/vocabulary { played, stated_sundown }
 import ../rules/day { Record }
 import ../rules/lot { Use }
 import ../rules/money { dollars }
 import ../rules/moves { Move }
 import ../rules/people { Person }
-import ../rules/promises { played }
 import ../rules/sale { Sale }
 import ../rules/things { Thing }
 import ../rules/visits { Visit }
@@ -39,7 +39,7 @@ test "a buyer will have a thing from the minute that they come for it, and until
 
   late = [Move.buy(:lamp), Move.tell(:bed, :plain), Move.bid(:cot, 40)] + waits(17)
   expect after(first_saturday, late).minute == 355
-  expect after(first_saturday, late + [Move.sell_to_other(:lamp)]).minute == 360
+  expect after(first_saturday, late + [Move.sell_to_other(:lamp)]).minute == stated_sundown
   expect after(first_saturday, late + waits(1)).refusal(:sell_to_other(:lamp)) == :too_late
 }
 

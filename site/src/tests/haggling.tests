@@ -1,6 +1,7 @@
 // Bids, offers and insults: their rules, his words, and then what the page shows.
 import test_tabs { css, open_tab }
 import ../art/figures { Mood }
+import ../rules/claims/vocabulary { stated_sundown }
 import ../rules/clock { time_of_day }
 import ../rules/day { Record }
 import ../rules/haggling { Bid, Offer }
@@ -83,7 +84,7 @@ test "he states the amount and the deadline of the offer that he makes" (seed: u
     if turn.before.reply(thing, bid) == :insulted { continue }
 
     offer = turn.after.offer(thing) else panic("no offer")
-    deadline = time_of_day(min(turn.before.minute + 50, 360))
+    deadline = time_of_day(min(turn.before.minute + 50, stated_sundown))
     expect said.speech.ends_with(" {dollars(offer.coins)}. I'll hold it for you until {deadline}.")
     expect said.speech.starts_with("Oh, go on") == (offer.coins <= bid)
   }

@@ -1,8 +1,8 @@
 // Mrs. Vance's last round: what she buys, the news of it, and then what the page shows.
 import test_tabs { css, open_tab }
+import ../rules/claims/vocabulary { played, stated_round_minute, stated_sundown }
 import ../rules/day { Record }
 import ../rules/moves { Move }
-import ../rules/promises { played }
 import ../rules/sale { Sale }
 import ../rules/things { Thing }
 import ../rules/visits { Visit }
@@ -16,7 +16,9 @@ import ./helpers/tabs { news_shown, open_day, open_the_list, row, say_goodbye, w
 // What she bought on her round, in order, and for how many quarters.
 fn haul(sale: Sale) -> List<(Thing, Int)> {
   for payment in sale.round {
-    expect payment.payer == :dealer and payment.minute == 345 and sale.ledger.payments.has(payment)
+    expect payment.payer == :dealer
+      and payment.minute == stated_round_minute
+      and sale.ledger.payments.has(payment)
   }
 
   sale.round.map(payment => (payment.thing, Int(payment.coins)))
@@ -59,7 +61,7 @@ test "she passes over what's too dear, even by a question that's under way" {
 
 test "what she took can be bought from her, and she doesn't fill its place" {
   until_then = waits(17) + [Move.tell(:cot, :plain)]
-  expect after(first_saturday, until_then).minute == 345
+  expect after(first_saturday, until_then).minute == stated_round_minute
     and haul(after(first_saturday, until_then)) == usual_haul
 
   sale = after(first_saturday, until_then + [Move.buy_from_other(:percolator)])
@@ -88,13 +90,14 @@ test "she can spend her last coin, but can't be one short" {
 
 test "she passes over what's held at 6:45, leaves no name, and doesn't come back for it" {
   five_to_six = waits(14) + uses_for([:cot, :pot, :china], :plain)
-  (moves, until) = each((five_to_six[..16], 340), (five_to_six, 345), (waits(17), 360))
+  (moves, until) =
+    each((five_to_six[..16], 340), (five_to_six, stated_round_minute), (waits(17), stated_sundown))
   day = play(first_saturday, whole_day(moves + [Move.bid(:percolator, 10)]))
   expect day.turns[moves.size].after.offer(:percolator)?.until == until
   expect day.turns.all(turn => turn.after.name_on(:percolator) is none)
 
   sale = day.sale
-  if until < 345 {
+  if until < stated_round_minute {
     expect haul(sale) == usual_haul
   } else {
     expect haul(sale) == [(:stool, 17), (:lantern, 17), (:pot, 20)]
@@ -103,11 +106,18 @@ test "she passes over what's held at 6:45, leaves no name, and doesn't come back
 }
 
 test "a visit that ends at 6:45, or a name that's called then, comes before her round" {
-  start = Sale([Visit { buyer: :boy, thing: :percolator, arrives: 280, decides: each(330, 345) }])
+  start = Sale([
+    Visit {
+      buyer: :boy,
+      thing: :percolator,
+      arrives: 280,
+      decides: each(330, stated_round_minute),
+    },
+  ])
   ten_to_six = waits(14) + [Move.tell(:bed, :plain), Move.tell(:cot, :plain)]
   sale = after(start, until_sundown(ten_to_six + [Move.bid(:percolator, 10)]))
   expect sale.place(:percolator) == :home(:boy)
-    and sale.ledger.payment_for(:percolator)?.minute == 345
+    and sale.ledger.payment_for(:percolator)?.minute == stated_round_minute
   expect haul(sale) == [(:moon, 13), (:stool, 17), (:lantern, 17)]
 }
 
@@ -118,7 +128,7 @@ test "her round lets the player sell her nothing new" {
 
 test "she buys nothing if all that's left is too dear" {
   sale = after(no_visits, Thing.all.map(thing => Move.ask(thing)))
-  expect sale.minute == 360 and haul(sale) == [] and sale.ledger.tin == 0
+  expect sale.minute == stated_sundown and haul(sale) == [] and sale.ledger.tin == 0
 }
 
 pub const warning =

@@ -1,9 +1,9 @@
 // A buyer who finds their thing held leaves a name on it, and decides again later.
 import test_tabs { css, open_tab }
+import ../rules/claims/vocabulary { played, stated_sundown }
 import ../rules/day { Record }
 import ../rules/ledger { Payment }
 import ../rules/moves { Move }
-import ../rules/promises { played }
 import ../rules/sale { Sale }
 import ../rules/things { Thing }
 import ../rules/visits { Name, Visit }
@@ -47,7 +47,7 @@ test "the name goes when the player buys the thing" {
 test "a buyer who has decided against it doesn't come back for a later offer" {
   start = Sale([Visit { buyer: :boy, thing: :cot, arrives: 0, decides: 50 }])
   sale = after(start, until_sundown([Move.bid(:cot, 60)] + waits(3) + [Move.bid(:cot, 50)]))
-  expect sale.minute == 360 and sale.place(:cot) == :lawn and sale.name_on(:cot) is none
+  expect sale.minute == stated_sundown and sale.place(:cot) == :lawn and sale.name_on(:cot) is none
 }
 
 test "a thing that has become too dear meanwhile stays his" {
@@ -71,15 +71,15 @@ test "a name on what's held until sundown waits for the goodbye" {
   expect after(first_saturday, held).name_on(:trunk) == Name { buyer: :boy, decides: none }
 
   sale = after(first_saturday, until_sundown(held))
-  expect sale.minute == 360 and played(sale, :buy(:trunk)).place(:trunk) == :home(:you)
+  expect sale.minute == stated_sundown and played(sale, :buy(:trunk)).place(:trunk) == :home(:you)
   expect played(sale, :say_goodbye).ledger.payment_for(:trunk)
-    == Payment { payer: :boy, thing: :trunk, coins: 28, minute: 360 }
+    == Payment { payer: :boy, thing: :trunk, coins: 28, minute: stated_sundown }
 }
 
 test "a name on what's held until 6:55 is called as the sun sets" {
   moves = [Move.buy(:lemon), Move.tell(:cot, :plain)] + waits(15) + [Move.bid(:trunk, 28)]
   expect after(first_saturday, moves + waits(2)).name_on(:trunk)
-    == Name { buyer: :boy, decides: 360 }
+    == Name { buyer: :boy, decides: stated_sundown }
   expect after(first_saturday, until_sundown(moves)).place(:trunk) == :home(:boy)
 }
 

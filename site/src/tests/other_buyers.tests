@@ -1,5 +1,6 @@
 // The other buyers' visits: what they buy, the news of them, and then what the page shows.
 import test_tabs { css, open_tab, role }
+import ../rules/claims/vocabulary { stated_round_minute, stated_sundown }
 import ../rules/clock { time_of_day }
 import ../rules/ledger { Payment }
 import ../rules/lot { Place }
@@ -95,7 +96,12 @@ test "the news of other buyers is all true, and misses nothing" (seed: u32) {
       if not is_due and before.lot(thing).waiting is none { continue }
 
       until = after.lot(thing).offer?.until else -1
-      then = if until == 360 { "when you say goodbye" } else { "at {time_of_day(until + 5)}" }
+      then = if until == stated_sundown {
+        "when you say goodbye"
+      } else {
+        "at {time_of_day(until + 5)}"
+      }
+
       if is_due and visit.decides <= until {
         whose = if visit.buyer == :dealer { "her" } else { "his" }
         expected.push(
@@ -122,7 +128,7 @@ test "the news of other buyers is all true, and misses nothing" (seed: u32) {
     }
 
     if before.minute < 300 and after.minute >= 300 { expected.push(warning) }
-    if before.minute < 345 and after.minute >= 345 {
+    if before.minute < stated_round_minute and after.minute >= stated_round_minute {
       expected.push(match after.round.map(it => "the {it.thing.noun} for {dollars(it.coins)}") {
         [] => "{she_bought} nothing."
         [only] => "{she_bought} {only}."

@@ -1,5 +1,6 @@
 // Whole random days, checked against plain models of the rules in README.md. The models stay
 // apart from the code that they check, so that one slip can't change both.
+import ../rules/claims/vocabulary { stated_round_minute, stated_sundown }
 import ../rules/day { Turn }
 import ../rules/people { Person }
 import ../rules/sale { Sale }
@@ -51,7 +52,7 @@ test "every bid but an insult gets an offer that's good until its deadline, and 
       meets_offer = offers.any(it => it.0 == thing and it.1 <= bid and before.minute <= it.2)
       if meets_offer or bid * 2 >= plain_price(thing, before.minute, before.trust, before.told) {
         offer = sale.offer(thing) else panic("no offer")
-        expect offer.until == min(before.minute + 50, 360)
+        expect offer.until == min(before.minute + 50, stated_sundown)
         offers.push((thing, offer.coins, offer.until))
       }
     }
@@ -99,6 +100,9 @@ type Model {
 
 data Look { buyer: Person, thing: Thing, minute: Int, is_named: Bool = false }
 
+// 7:05 stands for the goodbye.
+const goodbye_minute = stated_sundown + 5
+
 fn Model.buy(edit self, buyer: Person, thing: Thing, coins: Int) {
   @purses[Int(buyer)] -= coins
   @tin += coins
@@ -107,12 +111,12 @@ fn Model.buy(edit self, buyer: Person, thing: Thing, coins: Int) {
   @looks.retain(look => look.thing != thing)
 }
 
-// Takes each look that's due by `end`, with the earliest first. 7:05 stands for the goodbye.
+// Takes each look that's due by `end`, with the earliest first.
 fn Model.run_until(edit self, end: Int) {
   while @looks.filter(look => look.minute <= end).min_by(look => look.minute) is some(look) {
     (buyer, thing) = (look.buyer, look.thing)
     @looks.retain(other => other.thing != thing)
-    coins = plain_price(thing, min(look.minute, 360), 0, @asked)
+    coins = plain_price(thing, min(look.minute, stated_sundown), 0, @asked)
     stories = @asked.count(other => other.memory == thing.memory or other.memory == thing.echo)
     if @held_until.get(thing) is some(until) and look.minute <= until {
       @looks.push(Look { buyer, thing, minute: until + 5, is_named: true })
@@ -125,11 +129,11 @@ fn Model.run_until(edit self, end: Int) {
 fn Model.last_round(edit self) {
   left = Thing.all.filter(thing => {
     stories = @asked.count(other => other.memory == thing.memory or other.memory == thing.echo)
-    is_held = @held_until.get(thing) is some(until) and until >= 345
+    is_held = @held_until.get(thing) is some(until) and until >= stated_round_minute
     not @owners.has(thing) and stories < thing.dear_at and not is_held
   })
 
-  priced = left.map(thing => (thing, plain_price(thing, 345, 0, @asked)))
+  priced = left.map(thing => (thing, plain_price(thing, stated_round_minute, 0, @asked)))
   for taken, (thing, coins) in priced.sorted_by(it => (it.1, Int(it.0))) {
     if taken == 3 or coins > @purses[Int(Person.dealer)] { return }
     @buy(:dealer, thing, coins)
@@ -140,7 +144,7 @@ fn Model.last_round(edit self) {
 // The seller, the buyer and the price, if a deal can be made in this thing now.
 fn Model.deal(self, sale: Sale, thing: Thing) -> (Person, Person, Int)? {
   owner = try @owners.get(thing)
-  if owner == :amos or @dealt.has(thing) or sale.minute == 360 { return none }
+  if owner == :amos or @dealt.has(thing) or sale.minute == stated_sundown { return none }
 
   halves = if @asked.has(thing) and owner != :dealer { 1 } else { 3 }
   (buyer, coins) = if owner == :you {
@@ -159,7 +163,7 @@ fn Model.follow(edit self, turn: Turn) {
     :buy(thing) => @buy(:you, thing, turn.before.cost(thing))
     :give_back(thing) => @owners[thing] = :amos
     :bid(thing, bid) if turn.before.reply(thing, bid) != :insulted => {
-      until = min(turn.before.minute + 50, 360)
+      until = min(turn.before.minute + 50, stated_sundown)
       @held_until[thing] = until
       for edit look in @looks {
         if look.thing == thing and look.is_named { look.minute = until + 5 }
@@ -175,12 +179,12 @@ fn Model.follow(edit self, turn: Turn) {
     else => {}
   }
 
-  if turn.before.minute < 345 <= turn.after.minute {
-    @run_until(345)
+  if turn.before.minute < stated_round_minute <= turn.after.minute {
+    @run_until(stated_round_minute)
     @last_round()
   }
 
-  @run_until(if turn.move == :say_goodbye { 365 } else { turn.after.minute })
+  @run_until(if turn.move == :say_goodbye { goodbye_minute } else { turn.after.minute })
 }
 
 test "the names, the deals, her round, the purses and the owners all follow a plain model" (
@@ -206,7 +210,8 @@ test "the names, the deals, her round, the purses and the owners all follow a pl
       }
 
       named = model.looks.first_where(look => look.thing == thing and look.is_named)
-      expect sale.name_on(thing).map(name => (name.buyer, name.decides.map(it => Int(it)) else 365))
+      expect sale.name_on(thing)
+          .map(name => (name.buyer, name.decides.map(it => Int(it)) else goodbye_minute))
         == named.map(look => (look.buyer, look.minute))
 
       deal = model.deal(sale, thing)
@@ -222,7 +227,7 @@ test "random days often have names, both kinds of deal and a broken word" {
     day => day.turns.any(turn => Thing.all.any(thing => turn.after.name_on(thing) is not none))
   ) >= 10
   expect days.count(
-    day => day.sale.ledger.payments.any(it => it.payer != :you and it.minute == 360)
+    day => day.sale.ledger.payments.any(it => it.payer != :you and it.minute == stated_sundown)
   ) >= 1
   expect days.count(day => day.sale.ledger.deals.any(deal => deal.seller == :you)) >= 10
   expect days.count(day => day.sale.ledger.deals.any(deal => deal.buyer == :you)) >= 10

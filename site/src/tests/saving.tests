@@ -1,6 +1,7 @@
 // The saved day: playing it again, and what the page says of one that is damaged.
 import json
 import test_tabs { BrowserTab, css, open_tab }
+import ../rules/claims/vocabulary { stated_sundown }
 import ../rules/day { Record }
 import ../rules/moves { Move }
 import ./helpers/days { half_a_day, purchases, random_day, record_of, until_sundown, whole_day }
@@ -33,7 +34,7 @@ test "a move that's added to a record leaves the same day before it, with nothin
   day = record.replay()
   if day.sale.is_over { return }
 
-  record.add(if day.sale.minute < 360 { :wait } else { :say_goodbye })
+  record.add(if day.sale.minute < stated_sundown { :wait } else { :say_goodbye })
   next = record.replay()
   expect next.left_out == 0 and next.turns[..next.turns.size - 1] == day.turns
 }

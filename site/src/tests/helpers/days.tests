@@ -1,14 +1,14 @@
 // Builds lists of moves, and plays them without a page.
 import random
-import ../../rules/clock { Minute, sundown }
+import ../../rules/claims/vocabulary { played, stated_round_minute, stated_sundown }
+import ../../rules/clock { Minute }
 import ../../rules/day { Day, Record, Turn }
 import ../../rules/haggling { Bid }
 import ../../rules/lot { Use }
 import ../../rules/moves { Move, minutes_for, minutes_to_wait }
-import ../../rules/promises { played }
 import ../../rules/sale { Sale }
 import ../../rules/things { Thing }
-import ../../rules/visits { plan, round_minute }
+import ../../rules/visits { plan }
 
 // Mrs. Vance is at the floor lamp until 1:50, and Mr. Ortega is at the armchair from 1:35 to 2:25.
 // Theo is at the lemon tree from 2:10 to 3:00.
@@ -43,7 +43,7 @@ fn until(minute: Minute, moves: [Move]) -> List<Move> {
   moves + waits(left.ceil_div(minutes_to_wait))
 }
 
-pub fn until_sundown(moves: [Move]) -> List<Move> { until(sundown, moves) }
+pub fn until_sundown(moves: [Move]) -> List<Move> { until(stated_sundown, moves) }
 
 pub fn whole_day(moves: [Move]) -> List<Move> { until_sundown(moves) + [Move.say_goodbye] }
 
@@ -55,7 +55,7 @@ pub fn purchases(things: [Thing]) -> List<Move> { things.map(thing => Move.buy(t
 
 // A whole day with no visits. It plays these moves, and buys `last` just before Mrs. Vance's round.
 pub fn quiet_day(moves: [Move], last: [Thing] = []) -> Day {
-  play(no_visits, whole_day(until(round_minute - minutes_to_wait, moves) + purchases(last)))
+  play(no_visits, whole_day(until(stated_round_minute - minutes_to_wait, moves) + purchases(last)))
 }
 
 // These make the purse and the trust in the top bar as long as they get.

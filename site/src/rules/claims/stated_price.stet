@@ -1,5 +1,6 @@
 // The price as README.md gives it, which the code is proved to match. Its figures are written out
 // here, and not imported, so that a slip in one of the code's constants can't change both.
+import ./vocabulary { stated_sundown }
 
 // The price in quarters. Each step rounds down, and it's at least a quarter above the price with
 // one story, 20 minutes and 1 trust fewer.
@@ -21,7 +22,10 @@ pub proof fn never_rises_by_itself(
   high: Int,
   stories: Int,
 ) {
-  require tag >= 0 and 0 <= early <= late <= 360 and 0 <= low <= high <= 20 and stories >= 0
+  require tag >= 0
+    and 0 <= early <= late <= stated_sundown
+    and 0 <= low <= high <= 20
+    and stories >= 0
   claim stated_price(tag, late, high, stories) <= stated_price(tag, early, low, stories)
 
   if stories > 0 {
@@ -45,7 +49,7 @@ pub proof fn a_story_outweighs(
   more: Int,
   stories: Int,
 ) {
-  require tag >= 0 and 0 <= minute <= 360 and 0 <= trust <= 20 and stories >= 0
+  require tag >= 0 and 0 <= minute <= stated_sundown and 0 <= trust <= 20 and stories >= 0
   require later <= minute + 20 and more <= trust + 1
   claim stated_price(tag, later, more, stories + 1) > stated_price(tag, minute, trust, stories)
 
@@ -53,7 +57,7 @@ pub proof fn a_story_outweighs(
 }
 
 pub proof fn more_stories_cost_more(tag: Int, minute: Int, trust: Int, few: Int, many: Int) {
-  require tag >= 0 and 0 <= minute <= 360 and 0 <= trust <= 20 and 0 <= few < many
+  require tag >= 0 and 0 <= minute <= stated_sundown and 0 <= trust <= 20 and 0 <= few < many
   claim stated_price(tag, minute, trust, few) < stated_price(tag, minute, trust, many)
 
   a_story_outweighs(tag, minute, minute, trust, trust, many - 1)
