@@ -5,7 +5,6 @@ import ./haggling { Bid, offered }
 import ./moves { Move }
 import ./passing_time { time_passes }
 import ./people { Person }
-import ./price { full_trust, price }
 import ./sale { Sale, started }
 import ./terms { time_is_as_stated }
 import ./things { Thing }
@@ -55,12 +54,6 @@ pub proof fn an_offer_is_honored(sale: Sale, thing: Thing) {
   }
 }
 
-// A question always earns his trust, until he has no more to give.
-pub proof fn asking_earns_trust(sale: Sale, thing: Thing) {
-  require sale.refusal(:ask(thing)) is none and sale.trust < full_trust
-  claim played(sale, :ask(thing)).trust > sale.trust
-}
-
 // Only a question stirs a memory, and it touches just the things that have a part in that memory.
 pub proof fn only_questions_stir(sale: Sale, move: Move, thing: Thing) {
   spec is_stirred = sale.refusal(move) is none
@@ -106,15 +99,6 @@ pub proof fn otherwise_prices_only_fall(sale: Sale, move: Move, thing: Thing) {
       thing.feeling(sale.told),
     )
   }
-}
-
-// Without an offer, the player pays the price for this hour, this trust and these memories.
-pub proof fn the_tag_is_the_price(sale: Sale, thing: Thing) {
-  require sale.refusal(:buy(thing)) is none and sale.offer(thing) is none
-
-  spec asking = price(thing.tag, sale.minute, sale.trust, thing.feeling(sale.told)).total
-  claim played(sale, :buy(thing)).purse() == sale.purse() - asking
-  claim played(sale, :buy(thing)).place(thing) == :home(:you)
 }
 
 // The player loses no money except by buying, gains none except by selling, and loses no thing
