@@ -1,4 +1,14 @@
 // One afternoon's sale. `play` is the only way to change it.
+import ./claims/goodbye { could_be_present, is_cleared, is_given, names_had_their_turn }
+import ./claims/last_round {
+  is_open_to_her, only_she_acted, others_went_first, round_is_settled, took_all_she_could,
+  took_the_cheapest,
+}
+import ./claims/names { names_are_earned, names_are_settled, paid_by_names, was_called }
+import ./claims/other_buyers {
+  has_decided, offers_are_kept, only_others_acted, only_visitors_acted, paid_in_turn,
+  visits_are_settled,
+}
 import ./claims/vocabulary { second_look, stated_round_minute, stranger_pays, was_held_at }
 import ./clock { Minute, sundown }
 import ./haggling { Bid, Offer, Reply, bids_per_thing, minutes_held, offered, trust_for_an_insult }
@@ -6,13 +16,6 @@ import ./ledger { Deal, Ledger, Payment }
 import ./lot { Lot, Place, Use }
 import ./money { Coins }
 import ./moves { Move, Refusal, minutes_for, minutes_to_bid }
-import ./parting { could_be_present, is_cleared, is_given }
-import ./passing_time {
-  has_decided, is_open_to_her, names_are_earned, names_are_settled, names_had_their_turn,
-  offers_are_kept, only_others_acted, only_she_acted, only_visitors_acted, others_went_first,
-  paid_by_names, paid_in_turn, round_is_settled, took_all_she_could, took_the_cheapest,
-  visits_are_settled, was_called,
-}
 import ./people { Person }
 import ./price { Price, Trust, full_trust, trust_for_asking }
 import ./things { Need, Thing, thing_count }

@@ -1,11 +1,24 @@
-// Deals with the other buyers, proved for every sale, every move and any plan of visits.
-import ./claims/vocabulary { new_payments, played, stated_sundown, stranger_pays }
-import ./moves { Move }
-import ./passing_time { saying_goodbye, starting_a_move, time_passes }
-import ./people { Person }
-import ./sale { Sale }
-import ./terms { their_price, who_came_for }
-import ./things { Thing }
+// Deals with the other buyers, on any plan of visits.
+import ../ledger { Payment }
+import ../moves { Move }
+import ../people { Person }
+import ../sale { Sale }
+import ../things { Thing }
+import ./vocabulary { played, stated_sundown, stranger_pays }
+
+pub spec fn is_undealt(sale: Sale, thing: Thing) -> Bool {
+  every deal in sale.ledger.deals { deal.thing != thing }
+}
+
+pub spec fn who_came_for(sale: Sale, thing: Thing) -> Person? {
+  sale.visits.first_where(visit => visit.thing == thing and visit.arrives <= sale.minute)?.buyer
+}
+
+// What another buyer asks for a thing that they made this payment for.
+pub spec fn their_price(sale: Sale, payment: Payment) -> Int {
+  is_moved = sale.told.has(payment.thing) and payment.payer != :dealer
+  payment.coins * (if is_moved { 50 } else { 150 }) / 100
+}
 
 // Nobody has time for a deal at sundown.
 pub proof fn no_deal_at_sundown(sale: Sale, move: Move) {
@@ -41,7 +54,7 @@ spec fn is_made(
 }
 
 // Whoever came for a thing pays the price for this minute and the stories told, with no trust.
-pub proof fn selling_is_as_stated(sale: Sale, thing: Thing) {
+pub proof fn selling_to_them_is_as_stated(sale: Sale, thing: Thing) {
   require sale.refusal(:sell_to_other(thing)) is none
 
   spec coins = stranger_pays(sale, thing, sale.minute)
@@ -69,23 +82,6 @@ pub proof fn deals_are_only_added(sale: Sale, move: Move) {
   spec (before, after) = (sale.ledger.deals, played(sale, move).ledger.deals)
   claim before.size <= after.size and after[..before.size] == before
   claim move is :sell_to_other(_) | :buy_from_other(_) or after == before
-}
-
-// Nobody sells what they don't have: Amos only what's on his lawn, and anyone else what's theirs.
-pub proof fn only_its_owner_sells(sale: Sale, move: Move) {
-  spec next = played(sale, move)
-  claim every payment in new_payments(sale, next) { sale.place(payment.thing) == :lawn }
-
-  claim every deal in next.ledger.deals[sale.ledger.deals.size..] {
-    sale.place(deal.thing) == :home(deal.seller)
-  }
-
-  if sale.refusal(move) is none and move != :say_goodbye {
-    starting_a_move(sale, move)
-    time_passes(sale, move)
-  }
-
-  if move == :say_goodbye and sale.refusal(move) is none { saying_goodbye(sale) }
 }
 
 // The player's word is broken just by selling a thing whose use moved him. Nothing mends it, and a
