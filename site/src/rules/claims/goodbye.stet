@@ -60,7 +60,7 @@ pub proof fn the_rest_is_kept_or_left(sale: Sale, thing: Thing) {
   claim is_cleared(sale, played(sale, :say_goodbye), thing)
 }
 
-// The rest is what the steps of sale.stet claim, from which the claims above follow.
+// The rest is what the steps of sale/goodbye.stet claim, from which the claims above follow.
 
 // At the goodbye, only those who were waiting have paid, and each of them who could.
 pub spec fn names_had_their_turn(before: Sale, now: Sale) -> Bool {

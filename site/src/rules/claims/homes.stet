@@ -1,4 +1,6 @@
 // How things and money change hands, and where each thing ends up.
+import ../ledger { Ledger }
+import ../lot { Lot }
 import ../moves { Move }
 import ../people { Person }
 import ../sale { Sale, started }
@@ -80,4 +82,39 @@ pub proof fn everything_goes(sale: Sale, thing: Thing) {
 
   spec homes = Person.all.count(person => sale.things_in(:home(person)).has(thing))
   claim homes == if sale.things_in(:curb).has(thing) { 0 } else { 1 }
+}
+
+// The rest is what the type in sale.stet and the steps of sale/playing.stet claim.
+
+pub spec fn is_with(lots: [Lot], thing: Thing, buyer: Person) -> Bool {
+  lots[Int(thing)].place == :home(buyer)
+    or (buyer == :you and lots[Int(thing)].place == :home(:amos))
+}
+
+// Whether a buyer has this thing without having paid for it.
+pub spec fn is_unpaid(lots: [Lot], ledger: Ledger, thing: Thing) -> Bool {
+  lots[Int(thing)].place is :home(person)
+    and person != :amos
+    and not ledger.payments.any(payment => payment.thing == thing and payment.payer == person)
+    and not ledger.deals.any(deal => deal.thing == thing and deal.buyer == person)
+}
+
+pub spec fn is_handover(move: Move, thing: Thing) -> Bool {
+  move == :give_back(thing) or move == :sell_to_other(thing) or move == :buy_from_other(thing)
+}
+
+// Where a move can put a thing as it starts.
+pub spec fn is_moved_by(move: Move, before: Sale, now: Sale, thing: Thing) -> Bool {
+  (from, to) = (before.place(thing), now.place(thing))
+  if move == :buy(thing) {
+    from == :lawn and to == :home(:you)
+  } else if move == :give_back(thing) {
+    from == :home(:you) and to == :home(:amos)
+  } else if is_handover(move, thing) {
+    from is :home(:you | :dealer | :nurse | :boy) and to is :home(:you | :dealer | :nurse | :boy)
+  } else if move == :say_goodbye and from == :lawn {
+    to != :lawn and (not now.is_dear(thing) or to is :home(:amos | :you))
+  } else {
+    to == from
+  }
 }

@@ -91,7 +91,7 @@ pub proof fn she_waits_her_turn(sale: Sale, move: Move, payment: Payment, visit:
     or cannot_buy(next, visit.buyer, visit.thing, visit.decides)
 }
 
-// The rest is what the steps of sale.stet claim, from which the claims above follow.
+// The rest is what the steps of sale/last_round.stet claim, from which the claims above follow.
 
 pub spec fn took_the_cheapest(now: Sale) -> Bool {
   opaque

@@ -79,7 +79,7 @@ pub proof fn a_name_comes_before_the_goodbye(sale: Sale, thing: Thing) {
   saying_goodbye(sale)
 }
 
-// The rest is what the steps of sale.stet claim, from which the claims above follow.
+// The rest is what the steps of sale/other_buyers.stet claim, from which the claims above follow.
 
 // A name is that of someone in line, and is never replaced by another.
 pub spec fn names_are_earned(before: Sale, now: Sale) -> Bool {

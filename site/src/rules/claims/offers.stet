@@ -131,3 +131,11 @@ pub proof fn an_insult_keeps_nobody_off(sale: Sale, bid: Bid, visit: Visit) {
   others_buy_if_they_can(sale, :bid(thing, bid), visit)
   prove next.told == sale.told and next.lot(thing).offer == sale.lot(thing).offer
 }
+
+// The rest is what the steps of sale/playing.stet claim, from which the claims above follow.
+
+pub spec fn offer_is_no_worse(before: Sale, now: Sale, thing: Thing) -> Bool {
+  if before.offer(thing) is some(offer) {
+    now.lot(thing).offer is some(kept) and kept.coins <= offer.coins and kept.until >= offer.until
+  }
+}

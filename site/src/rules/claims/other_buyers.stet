@@ -69,7 +69,7 @@ pub proof fn others_buy_if_they_can(sale: Sale, move: Move, visit: Visit) {
   }
 }
 
-// The rest is what the steps of sale.stet claim, from which the claims above follow.
+// The rest is what the steps of sale/other_buyers.stet claim, from which the claims above follow.
 
 // After a move has started, the rest of it is the other buyers' doing.
 pub proof fn time_passes(sale: Sale, move: Move) {

@@ -111,7 +111,7 @@ pub proof fn the_day_can_end(sale: Sale) {
   claim played(sale, :wait).minute > sale.minute or played(sale, :say_goodbye).is_over
 }
 
-// The rest is about the steps of sale.stet, and is there for the other proofs to use.
+// The rest is about the steps of sale/playing.stet, and is there for the other proofs to use.
 
 // Starting a move leaves the other buyers' plans, names and payments alone, unless it's the
 // goodbye.

@@ -1,0 +1,150 @@
+// Playing a move: whether it's allowed, what the player does, and then the time that it takes.
+part of sale
+
+import ../claims/goodbye { is_cleared }
+import ../claims/homes { is_handover, is_moved_by }
+import ../claims/offers { offer_is_no_worse }
+import ../claims/other_buyers { visits_are_settled }
+import ../claims/vocabulary { was_held_at }
+
+pub fn Sale.play(edit self, move: Move) {
+  claim fails == (old @refusal(move) is not none)
+  claim if fails { identical(self, old self) }
+
+  // Once a thing has left the lawn it stays where it is, unless the player gives it back or deals
+  // in it.
+  claim every thing: Thing {
+    old @place(thing) == :lawn or is_handover(move, thing) or @place(thing) == old @place(thing)
+  }
+
+  // If the player doesn't move a thing, only another buyer can, and only if it isn't too dear.
+  claim every thing: Thing {
+    move == :say_goodbye
+      or move == :buy(thing)
+      or is_handover(move, thing)
+      or @place(thing) == old @place(thing)
+      or (@place(thing) is :home(:dealer | :nurse | :boy) and not @is_dear(thing))
+  }
+
+  // Even at the goodbye, what's too dear goes only to Amos or the player.
+  claim every thing: Thing {
+    if old @place(thing) == :lawn and (old @is_dear(thing) or @is_dear(thing)) {
+      @place(thing) is :lawn | :home(:amos | :you)
+    }
+  }
+
+  // Nobody else takes a thing while it's held.
+  claim every thing: Thing {
+    move == :say_goodbye
+      or move == :buy(thing)
+      or is_handover(move, thing)
+      or @place(thing) == old @place(thing)
+      or not was_held_at(self, thing, @minute)
+  }
+
+  // A thing that's given back goes to Amos, and one that's in a deal never does.
+  claim every thing: Thing {
+    if succeeds and (is_handover(move, thing) or move == :buy(thing)) {
+      (@place(thing) == :home(:amos)) == (move == :give_back(thing))
+        and old @place(thing) != :home(:amos)
+    }
+  }
+
+  // Only naming a thing's use sets it.
+  claim every thing: Thing {
+    @lot(thing).use
+      == if succeeds and move is :tell(named, use) and named == thing {
+        some(use)
+      } else {
+        old @lot(thing).use
+      }
+  }
+
+  // Only a bid on a thing touches its offer, or its count of bids.
+  claim every thing: Thing {
+    (move is :bid(wanted, _) and wanted == thing)
+      or (@lot(thing).offer == old @lot(thing).offer and @lot(thing).bids == old @lot(thing).bids)
+  }
+
+  claim every thing: Thing { offer_is_no_worse(old self, self, thing) }
+  claim visits_are_settled(old self, self)
+  claim if succeeds and move == :say_goodbye {
+    every thing: Thing { is_cleared(old self, self, thing) }
+  }
+
+  if @refusal(move) is some(refusal) { fail refusal }
+  @player_acts(move)
+  spec start = self
+  @pass_time(clock.after(@minute, minutes_for(move)))
+
+  prove if move == :say_goodbye { @lots == start.lots }
+}
+
+// Why this move can't be made, or none if it can.
+pub fn Sale.refusal(self, move: Move) -> Refusal? {
+  if @is_over { return :closed }
+  if @minute == sundown and minutes_for(move) > 0 { return :too_late }
+
+  match move {
+    :ask(thing) | :tell(thing, _) if not @lot(thing).is_at_hand() => :gone
+    :ask(thing) if @told.has(thing) => :already_done
+    :tell(thing, _) if @lot(thing).use is not none => :already_done
+    :bid(thing, _) | :buy(thing) if @place(thing) != :lawn => :gone
+    :bid(thing, _) if not @will_part_with(thing) => :too_dear
+    :bid(thing, _) if @lot(thing).bids >= bids_per_thing => :already_done
+    :bid(_, bid) if bid > @purse() => :too_poor
+    :buy(thing) if @offer(thing) is none and not @will_part_with(thing) => :too_dear
+    :buy(thing) if @cost(thing) > @purse() => :too_poor
+    :give_back(thing) | :sell_to_other(thing) if @place(thing) != :home(:you) => :gone
+    :give_back(thing) if not @told.has(thing) => :unheard
+    :buy_from_other(thing) if @place(thing) is not :home(:dealer | :nurse | :boy) => :gone
+    :sell_to_other(thing) | :buy_from_other(thing) => @deal_refusal(thing)
+    :say_goodbye if @minute < sundown => :too_early
+    else => none
+  }
+}
+
+// This is all that the player does, which takes effect as the move starts.
+fn Sale.player_acts(edit self, move: Move) {
+  proved require @refusal(move) is none
+  claim every thing: Thing { offer_is_no_worse(old self, self, thing) }
+  claim move is :buy(_) | :buy_from_other(_) or @purse() >= old @purse()
+  claim move is :sell_to_other(_) or @purse() <= old @purse()
+  claim @minute == old @minute and @visits == old @visits
+  claim every thing: Thing { is_moved_by(move, old self, self, thing) }
+  claim every thing: Thing { not old @is_dear(thing) or @is_dear(thing) }
+  claim every thing: Thing {
+    @lot(thing).use
+      == if move is :tell(named, use) and named == thing { some(use) } else { old @lot(thing).use }
+  }
+
+  claim every thing: Thing {
+    (move is :bid(wanted, _) and wanted == thing)
+      or (@lot(thing).offer == old @lot(thing).offer and @lot(thing).bids == old @lot(thing).bids)
+  }
+
+  claim @broken_word()
+    == if old @broken_word() is none and move is :sell_to_other(thing) and old @has_word_on(thing) {
+      some(thing)
+    } else {
+      old @broken_word()
+    }
+
+  match move {
+    :ask(thing) => @player_asks(thing)
+    :tell(thing, use) => @player_names_use(thing, use)
+    :bid(thing, bid) => @player_bids(thing, bid)
+    :buy(thing) => @amos_sells(Payment { payer: :you, thing, coins: @cost(thing), minute: @minute })
+    :give_back(thing) => @player_gives_back(thing)
+    :sell_to_other(thing) | :buy_from_other(thing) => @player_deals(thing)
+    :wait => {}
+    :say_goodbye => @player_says_goodbye()
+  }
+}
+
+// The sale once a move has started, and before any of its time has passed. Only proofs use this.
+pub fn started(sale: Sale, move: Move) -> Sale {
+  var start = sale
+  if start.refusal(move) is none { start.player_acts(move) }
+  start
+}
