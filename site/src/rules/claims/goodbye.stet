@@ -47,17 +47,19 @@ pub proof fn the_present_is_named(sale: Sale, thing: Thing) {
   claim (next.present_given() == thing) == is_given(sale, next, thing)
 }
 
-pub spec fn is_cleared(before: Sale, after: Sale, thing: Thing) -> Bool {
-  before.place(thing) != :lawn
-    or is_given(before, after, thing)
-    or is_claimed(before, after, thing)
-    or after.place(thing) == if before.is_dear(thing) { Place.home(:amos) } else { Place.curb }
+pub spec fn lawn_is_cleared(before: Sale, after: Sale) -> Bool {
+  every thing: Thing {
+    before.place(thing) != :lawn
+      or is_given(before, after, thing)
+      or is_claimed(before, after, thing)
+      or after.place(thing) == if before.is_dear(thing) { Place.home(:amos) } else { Place.curb }
+  }
 }
 
 // Of the rest, he keeps just what's too dear.
-pub proof fn the_rest_is_kept_or_left(sale: Sale, thing: Thing) {
+pub proof fn the_rest_is_kept_or_left(sale: Sale) {
   require sale.refusal(:say_goodbye) is none
-  claim is_cleared(sale, played(sale, :say_goodbye), thing)
+  claim lawn_is_cleared(sale, played(sale, :say_goodbye))
 }
 
 // The rest is what the steps of sale/goodbye.stet claim, from which the claims above follow.

@@ -99,8 +99,14 @@ pub spec fn is_unpaid(lots: [Lot], ledger: Ledger, thing: Thing) -> Bool {
     and not ledger.deals.any(deal => deal.thing == thing and deal.buyer == person)
 }
 
-pub spec fn is_handover(move: Move, thing: Thing) -> Bool {
+spec fn is_handover(move: Move, thing: Thing) -> Bool {
   move == :give_back(thing) or move == :sell_to_other(thing) or move == :buy_from_other(thing)
+}
+
+// Whether this thing has moved, though the move itself does nothing to it.
+pub spec fn is_taken(before: Sale, now: Sale, move: Move, thing: Thing) -> Bool {
+  now.place(thing) != before.place(thing)
+    and not (move == :say_goodbye or move == :buy(thing) or is_handover(move, thing))
 }
 
 // Where a move can put a thing as it starts.
@@ -116,5 +122,34 @@ pub spec fn is_moved_by(move: Move, before: Sale, now: Sale, thing: Thing) -> Bo
     to != :lawn and (not now.is_dear(thing) or to is :home(:amos | :you))
   } else {
     to == from
+  }
+}
+
+// Once a thing has left the lawn it stays where it is, unless the player gives it back or deals in
+// it.
+pub spec fn homes_are_kept(before: Sale, now: Sale, move: Move) -> Bool {
+  every thing: Thing {
+    before.place(thing) == :lawn
+      or is_handover(move, thing)
+      or now.place(thing) == before.place(thing)
+  }
+}
+
+// If the player doesn't move a thing, only another buyer can, and only if it isn't too dear.
+pub spec fn only_buyers_take(before: Sale, now: Sale, move: Move) -> Bool {
+  every thing: Thing {
+    if is_taken(before, now, move, thing) {
+      now.place(thing) is :home(:dealer | :nurse | :boy) and not now.is_dear(thing)
+    }
+  }
+}
+
+// A thing that's given back goes to Amos, and one that's in a deal never does.
+pub spec fn only_gifts_go_to_amos(before: Sale, now: Sale, move: Move) -> Bool {
+  every thing: Thing {
+    if is_handover(move, thing) or move == :buy(thing) {
+      (now.place(thing) == :home(:amos)) == (move == :give_back(thing))
+        and before.place(thing) != :home(:amos)
+    }
   }
 }

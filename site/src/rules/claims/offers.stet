@@ -5,6 +5,7 @@ import ../sale { Sale, started }
 import ../things { Thing }
 import ../visits { Visit }
 import ./goodbye { saying_goodbye }
+import ./homes { is_taken }
 import ./other_buyers { others_buy_if_they_can, time_passes }
 import ./playing { starting_a_move, time_is_as_stated }
 import ./vocabulary {
@@ -33,6 +34,10 @@ pub proof fn haggling_is_as_stated(sale: Sale, thing: Thing, bid: Bid) {
     and offer.until == min(sale.minute + 10 + 40, stated_sundown)
     and least <= offer.coins <= owed(sale, thing)
     and (bid < least or offer.coins == min(bid, owed(sale, thing)))
+
+  a_bid_gets_an_offer(sale, thing, bid)
+  time_passes(sale, :bid(thing, bid))
+  prove made == started(sale, :bid(thing, bid)).lot(thing).offer
 }
 
 // A bid that doesn't offend him gets an offer, at the price that he named, which is still open when
@@ -134,8 +139,26 @@ pub proof fn an_insult_keeps_nobody_off(sale: Sale, bid: Bid, visit: Visit) {
 
 // The rest is what the steps of sale/playing.stet claim, from which the claims above follow.
 
-pub spec fn offer_is_no_worse(before: Sale, now: Sale, thing: Thing) -> Bool {
-  if before.offer(thing) is some(offer) {
-    now.lot(thing).offer is some(kept) and kept.coins <= offer.coins and kept.until >= offer.until
+pub spec fn offers_are_no_worse(before: Sale, now: Sale) -> Bool {
+  every thing: Thing {
+    if before.offer(thing) is some(offer) {
+      now.lot(thing).offer is some(kept) and kept.coins <= offer.coins and kept.until >= offer.until
+    }
+  }
+}
+
+// Only a bid on a thing touches its offer, or its count of bids.
+pub spec fn only_bids_touch_offers(before: Sale, now: Sale, move: Move) -> Bool {
+  every thing: Thing {
+    (move is :bid(wanted, _) and wanted == thing)
+      or (now.lot(thing).offer == before.lot(thing).offer
+        and now.lot(thing).bids == before.lot(thing).bids)
+  }
+}
+
+// Nobody else takes a thing while it's held.
+pub spec fn holds_are_honored(before: Sale, now: Sale, move: Move) -> Bool {
+  every thing: Thing {
+    if is_taken(before, now, move, thing) { not was_held_at(now, thing, now.minute) }
   }
 }

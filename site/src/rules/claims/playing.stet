@@ -111,7 +111,18 @@ pub proof fn the_day_can_end(sale: Sale) {
   claim played(sale, :wait).minute > sale.minute or played(sale, :say_goodbye).is_over
 }
 
-// The rest is about the steps of sale/playing.stet, and is there for the other proofs to use.
+// The rest is what the steps of sale/playing.stet claim, from which the claims above follow.
+
+pub spec fn only_naming_sets_a_use(before: Sale, now: Sale, move: Move) -> Bool {
+  every thing: Thing {
+    now.lot(thing).use
+      == if move is :tell(named, use) and named == thing {
+        some(use)
+      } else {
+        before.lot(thing).use
+      }
+  }
+}
 
 // Starting a move leaves the other buyers' plans, names and payments alone, unless it's the
 // goodbye.

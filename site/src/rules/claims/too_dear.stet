@@ -38,3 +38,14 @@ pub proof fn no_stranger_takes_what_is_dear(sale: Sale, move: Move, thing: Thing
     next.place(thing) is :lawn | :home(:amos | :you)
   }
 }
+
+// The rest is what the steps of sale/playing.stet claim, from which the claims above follow.
+
+// Even at the goodbye, what's too dear goes only to Amos or the player.
+pub spec fn dear_goes_to_no_stranger(before: Sale, now: Sale) -> Bool {
+  every thing: Thing {
+    if before.place(thing) == :lawn and (before.is_dear(thing) or now.is_dear(thing)) {
+      now.place(thing) is :lawn | :home(:amos | :you)
+    }
+  }
+}

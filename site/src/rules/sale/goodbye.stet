@@ -1,7 +1,7 @@
 // The goodbye, which ends the sale and finds a place for all that's still on the lawn.
 part of sale
 
-import ../claims/goodbye { could_be_present, is_cleared, is_given, names_had_their_turn }
+import ../claims/goodbye { could_be_present, is_given, lawn_is_cleared, names_had_their_turn }
 import ../claims/homes { is_unpaid }
 
 // With this much, he makes the player a present of something when they say goodbye.
@@ -17,7 +17,7 @@ fn Sale.player_says_goodbye(edit self) {
     if old @place(thing) == :lawn and old @is_dear(thing) { @place(thing) is :home(:amos | :you) }
   }
 
-  claim every thing: Thing { is_cleared(old self, self, thing) }
+  claim lawn_is_cleared(old self, self)
 
   claim every thing: Thing {
     @lot(thing) == Lot { ..old @lot(thing), place: @place(thing), waiting: none }

@@ -1,76 +1,28 @@
 // Playing a move: whether it's allowed, what the player does, and then the time that it takes.
 part of sale
 
-import ../claims/goodbye { is_cleared }
-import ../claims/homes { is_handover, is_moved_by }
-import ../claims/offers { offer_is_no_worse }
+import ../claims/goodbye { lawn_is_cleared }
+import ../claims/homes { homes_are_kept, is_moved_by, only_buyers_take, only_gifts_go_to_amos }
+import ../claims/offers { holds_are_honored, offers_are_no_worse, only_bids_touch_offers }
 import ../claims/other_buyers { visits_are_settled }
-import ../claims/vocabulary { was_held_at }
+import ../claims/playing { only_naming_sets_a_use }
+import ../claims/too_dear { dear_goes_to_no_stranger }
 
 pub fn Sale.play(edit self, move: Move) {
   claim fails == (old @refusal(move) is not none)
   claim if fails { identical(self, old self) }
 
-  // Once a thing has left the lawn it stays where it is, unless the player gives it back or deals
-  // in it.
-  claim every thing: Thing {
-    old @place(thing) == :lawn or is_handover(move, thing) or @place(thing) == old @place(thing)
-  }
-
-  // If the player doesn't move a thing, only another buyer can, and only if it isn't too dear.
-  claim every thing: Thing {
-    move == :say_goodbye
-      or move == :buy(thing)
-      or is_handover(move, thing)
-      or @place(thing) == old @place(thing)
-      or (@place(thing) is :home(:dealer | :nurse | :boy) and not @is_dear(thing))
-  }
-
-  // Even at the goodbye, what's too dear goes only to Amos or the player.
-  claim every thing: Thing {
-    if old @place(thing) == :lawn and (old @is_dear(thing) or @is_dear(thing)) {
-      @place(thing) is :lawn | :home(:amos | :you)
-    }
-  }
-
-  // Nobody else takes a thing while it's held.
-  claim every thing: Thing {
-    move == :say_goodbye
-      or move == :buy(thing)
-      or is_handover(move, thing)
-      or @place(thing) == old @place(thing)
-      or not was_held_at(self, thing, @minute)
-  }
-
-  // A thing that's given back goes to Amos, and one that's in a deal never does.
-  claim every thing: Thing {
-    if succeeds and (is_handover(move, thing) or move == :buy(thing)) {
-      (@place(thing) == :home(:amos)) == (move == :give_back(thing))
-        and old @place(thing) != :home(:amos)
-    }
-  }
-
-  // Only naming a thing's use sets it.
-  claim every thing: Thing {
-    @lot(thing).use
-      == if succeeds and move is :tell(named, use) and named == thing {
-        some(use)
-      } else {
-        old @lot(thing).use
-      }
-  }
-
-  // Only a bid on a thing touches its offer, or its count of bids.
-  claim every thing: Thing {
-    (move is :bid(wanted, _) and wanted == thing)
-      or (@lot(thing).offer == old @lot(thing).offer and @lot(thing).bids == old @lot(thing).bids)
-  }
-
-  claim every thing: Thing { offer_is_no_worse(old self, self, thing) }
+  // The proofs in ../claims start from these.
+  claim homes_are_kept(old self, self, move)
+  claim only_buyers_take(old self, self, move)
+  claim dear_goes_to_no_stranger(old self, self)
+  claim holds_are_honored(old self, self, move)
+  claim only_bids_touch_offers(old self, self, move)
+  claim offers_are_no_worse(old self, self)
   claim visits_are_settled(old self, self)
-  claim if succeeds and move == :say_goodbye {
-    every thing: Thing { is_cleared(old self, self, thing) }
-  }
+  claim if succeeds { only_gifts_go_to_amos(old self, self, move) }
+  claim if succeeds { only_naming_sets_a_use(old self, self, move) }
+  claim if succeeds and move == :say_goodbye { lawn_is_cleared(old self, self) }
 
   if @refusal(move) is some(refusal) { fail refusal }
   @player_acts(move)
@@ -107,22 +59,14 @@ pub fn Sale.refusal(self, move: Move) -> Refusal? {
 // This is all that the player does, which takes effect as the move starts.
 fn Sale.player_acts(edit self, move: Move) {
   proved require @refusal(move) is none
-  claim every thing: Thing { offer_is_no_worse(old self, self, thing) }
+  claim only_bids_touch_offers(old self, self, move)
+  claim offers_are_no_worse(old self, self)
   claim move is :buy(_) | :buy_from_other(_) or @purse() >= old @purse()
   claim move is :sell_to_other(_) or @purse() <= old @purse()
   claim @minute == old @minute and @visits == old @visits
   claim every thing: Thing { is_moved_by(move, old self, self, thing) }
   claim every thing: Thing { not old @is_dear(thing) or @is_dear(thing) }
-  claim every thing: Thing {
-    @lot(thing).use
-      == if move is :tell(named, use) and named == thing { some(use) } else { old @lot(thing).use }
-  }
-
-  claim every thing: Thing {
-    (move is :bid(wanted, _) and wanted == thing)
-      or (@lot(thing).offer == old @lot(thing).offer and @lot(thing).bids == old @lot(thing).bids)
-  }
-
+  claim only_naming_sets_a_use(old self, self, move)
   claim @broken_word()
     == if old @broken_word() is none and move is :sell_to_other(thing) and old @has_word_on(thing) {
       some(thing)
