@@ -37,9 +37,6 @@ html { scroll-padding-top: 3.9rem }
 .beside { grid-row: span 2 }
 .panel { padding: 0.75rem 1rem; border: 2px solid var(--ink); border-radius: 14px; background: var(--paper) }
 
-/* game.stet scrolls to this, for a panel that's too tall for the screen. It's on the border. */
-.top-edge { position: absolute; top: -2px; scroll-margin: 0.5rem }
-
 h2, p { margin: 0 }
 h2 { font-family: var(--font-heading); font-size: 1.35rem; line-height: 1.15 }
 

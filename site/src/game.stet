@@ -1,6 +1,8 @@
 // The page's state: the day that's being played, and what the player is looking at.
+// Each press changes that here, and leaves the keyboard and the scrolling to focus.stet.
 import storage
 import widgets/dialog
+import ./focus
 import ./rules/day { Record }
 import ./rules/money { dollars }
 import ./rules/moves { Move }
@@ -31,19 +33,11 @@ pub var chosen: Thing? = none
 
 pub fn choose(thing: Thing) {
   @chosen = thing
-  Window.focus("card")
-  show("card")
-}
-
-// Shows all of a panel, or as much as fits from its top. Moving the focus can scroll the page too,
-// so this has to come after that.
-fn show(panel: Str) {
-  Window.scroll_into_view(panel)
-  Window.scroll_into_view("{panel}-top")
+  focus.go_to(:card)
 }
 
 pub fn put_down() {
-  if @chosen is some(thing) { Window.focus("stall-{thing.name}") }
+  if @chosen is some(thing) { focus.go_to_stall(thing) }
   @chosen = none
 }
 
@@ -66,90 +60,65 @@ pub fn save(seen: Record, next: Record) {
 
 pub fn play(move: Move) { play_on(@saved.value, move) }
 
-// Nearly every move removes the button that made it, so the focus has to go somewhere else.
 fn play_on(seen: Record, move: Move) {
   var next = copy seen
   next.add(move)
   save(seen, next)
-
-  // This comes first, since the browser would center whatever took the focus from out of sight.
-  Window.scroll_into_view("talk")
-  match move {
-    _ if @was_press_dropped => Window.focus("talk")
-    :wait => if can(:say_goodbye) { Window.focus("goodbye") }
-    :say_goodbye => {}  // The ending takes the focus itself.
-    else => Window.focus(if is_one_column() { "talk" } else { "card" })
-  }
-
-  show("talk")
+  focus.show_answer(move, @was_press_dropped, can(:say_goodbye))
 }
-
-// style.css then puts the card below what Amos says, where a long answer pushes it out of sight.
-fn is_one_column() -> Bool { Window.matches_media("(width < 960px)") }
 
 pub fn begin(number: u32) { begin_after(@saved.value, number) }
 
 fn begin_after(seen: Record, number: u32) {
   save(seen, Record { saturday: number })
   @chosen = none
-  if @was_press_dropped {
-    Window.focus("talk")
-    show("talk")
-  } else {
-    Window.scroll_to("top")
-    Window.focus("lawn")
-  }
+  if @was_press_dropped { focus.go_to(:talk) } else { focus.go_to_new_day() }
 }
 
-// A dialog gives the focus back to its button, but another tab's move may have removed that.
-fn decline(seen: Record) {
-  if @saved.value == seen { return }
-  Window.focus("talk")
-  show("talk")
+// Asks for a yes, and returns the day that the player saw as they were asked. A no returns none.
+fn ask_for_a_yes(
+  question: Str,
+  detail: Str,
+  accept: Str,
+  decline: Str? = none,
+  is_destructive: Bool = false,
+) -> Record? {
+  seen = @saved.value
+  is_yes = await dialog.confirm(
+    question,
+    detail: detail,
+    accept: accept,
+    decline: decline,
+    is_destructive: is_destructive,
+  )
+  if is_yes { return seen }
+
+  // A dialog gives the focus back to its button, but another tab's move may have removed that.
+  if @saved.value != seen { focus.go_to(:talk) }
+  none
 }
 
 pub action start_over() {
   skip if running
 
-  seen = @saved.value
   detail = "It will be one o'clock again, and Amos won't remember you."
-  if await dialog.confirm(
-    "Start the day over?",
-    detail: detail,
-    accept: "Start over",
-    is_destructive: true,
-  ) {
-    begin_after(seen, seen.saturday)
-  } else {
-    decline(seen)
-  }
+  seen = await ask_for_a_yes("Start the day over?", detail, "Start over", is_destructive: true)
+    else return
+  begin_after(seen, seen.saturday)
 }
 
 pub action give_back(thing: Thing) {
   skip if running
 
-  seen = @saved.value
   detail = "It will go to his room in place of yours, and you won't get your money back."
-  if await dialog.confirm("Give {the(thing)} back?", detail: detail, accept: "Give it to him") {
-    play_on(seen, :give_back(thing))
-  } else {
-    decline(seen)
-  }
+  seen = await ask_for_a_yes("Give {the(thing)} back?", detail, "Give it to him") else return
+  play_on(seen, :give_back(thing))
 }
 
 pub action say_goodbye() {
   skip if running
 
-  seen = @saved.value
   detail = "You still have {dollars(@sale.purse())}, and this is the last chance to spend it."
-  if await dialog.confirm(
-    "Ready to go?",
-    detail: detail,
-    accept: "Go home",
-    decline: "Look again",
-  ) {
-    play_on(seen, :say_goodbye)
-  } else {
-    decline(seen)
-  }
+  seen = await ask_for_a_yes("Ready to go?", detail, "Go home", decline: "Look again") else return
+  play_on(seen, :say_goodbye)
 }

@@ -1,4 +1,4 @@
-.card-of-thing { position: relative; display: grid; gap: 0.6rem; outline: none; scroll-margin: 0.5rem }
+.card-of-thing { display: grid; gap: 0.6rem; outline: none }
 
 header { display: flex; align-items: center; gap: 0.75rem }
 header :global(.thumbnail) { width: 3.75rem; flex: none }

@@ -1,6 +1,7 @@
 // Everything about the thing that the player has picked, and what they can do about it.
 import icons { Icon }
 import ../art/pictures { Thumbnail }
+import ../focus { Panel }
 import ../game
 import ../rules/clock { time_of_day }
 import ../rules/lot { Use }
@@ -17,14 +18,12 @@ import ./memories { Attachment }
 import ./move_button { MoveButton }
 
 pub view Card(thing: Thing) {
-  <section
-    class="panel card-of-thing"
-    id="card"
-    tabindex="-1"
+  <Panel
+    name={:card}
+    class="card-of-thing"
     aria-labelledby="card-title"
     on.keydown.escape={game.put_down()}
   >
-    <span class="top-edge" id="card-top"></span>
     <header>
       <Thumbnail thing={thing}/>
       <hgroup>
@@ -60,7 +59,7 @@ pub view Card(thing: Thing) {
       <button on.click={game.give_back(thing)}>"Give it back to him"</button>
     }
     <Dealing thing={thing}/>
-  </section>
+  </Panel>
 }
 
 view Working(thing: Thing) {

@@ -1,4 +1,4 @@
-.talk { position: relative; display: grid; grid-template-columns: 5.25rem minmax(0, 1fr); gap: 1rem; align-items: start; min-height: 9.5rem; scroll-margin: 0.5rem }
+.talk { display: grid; grid-template-columns: 5.25rem minmax(0, 1fr); gap: 1rem; align-items: start; min-height: 9.5rem }
 
 .exchange { display: grid; gap: 0.2rem; animation: appear 0.5s }
 .deed { color: var(--faded); font-size: 0.85rem }

@@ -1,17 +1,16 @@
 // What was last said.
 import ../art/figures { Portrait }
+import ../focus { Panel }
 import ../game
 import ../words/scenes { Scene }
 
 pub view Talk() {
-  <section
-    class="panel talk"
-    id="talk"
-    tabindex="-1"
+  <Panel
+    name={:talk}
+    class="talk"
     aria-label="What {game.scene.speaker.title} says"
     on.keydown.escape={game.put_down()}
   >
-    <span class="top-edge" id="talk-top"></span>
     <Portrait person={game.scene.speaker} mood={game.scene.mood}/>
     <div aria-live="polite">
       if game.was_press_dropped {
@@ -26,7 +25,7 @@ pub view Talk() {
       }
       <Exchange scene={game.scene} key={game.day.turns.size}/>
     </div>
-  </section>
+  </Panel>
 }
 
 table left_out(moves: Size) -> Text {
