@@ -71,16 +71,16 @@ test "the ending tells what came of the use that the player named" {
     (Use.plain, "It keeps you two feet off the floor, as promised."),
     (Use.sore, "You set the alarm for six, and feel faintly judged."),
   )
-  sale = quiet_day([:tell(:bed, use)], last: [:bed]).sale
-  expect histories.in_your_room(sale).map(history => history.future) == [sequel]
+  day = quiet_day([:tell(:bed, use)], last: [:bed])
+  expect histories.in_your_room(day).map(history => history.future) == [sequel]
 }
 
 test "each thing has its own use's sequel, and its past only if it was asked about" {
-  sale = quiet_day(
+  day = quiet_day(
     [:tell(:cot, :sore), :ask(:pot), :tell(:lemon, :fond), :tell(:quilt, :plain)],
     last: [:lemon, :pot, :cot],
-  ).sale
-  expect histories.in_your_room(sale).map(history => "{history.past} {history.future}") == [
+  )
+  expect histories.in_your_room(day).map(history => "{history.past} {history.future}") == [
     "You never asked about it. It waits, folded, for bad news. You don't like to look at it.",
     "It went to and from the bakery for thirty years, never empty. You never told him what it was for.",
     "You never asked about it. The lemon made one small glass. A pip is coming up in a cup.",
@@ -88,8 +88,8 @@ test "each thing has its own use's sequel, and its past only if it was asked abo
 }
 
 test "his room blames only the questions that touched each thing" {
-  sale = quiet_day([:ask(:lemon), :ask(:armchair), :ask(:lantern)]).sale
-  expect histories.in_his_room(sale) == [
+  day = quiet_day([:ask(:lemon), :ask(:armchair), :ask(:lantern)])
+  expect histories.in_his_room(day) == [
     History {
       thing: :lemon,
       arrival: "Kept, because you asked about the lemon tree and storm lantern",
@@ -100,14 +100,14 @@ test "his room blames only the questions that touched each thing" {
 }
 
 test "his room doesn't give away a story that was never asked for" {
-  sale = quiet_day([:ask(:lantern), :ask(:painting)]).sale
-  expect histories.in_his_room(sale).map(history => history.past) == ["You never heard its story."]
+  day = quiet_day([:ask(:lantern), :ask(:painting)])
+  expect histories.in_his_room(day).map(history => history.past) == ["You never heard its story."]
 }
 
 test "there are words for every turn, and for everything in both rooms" (seed: u32) {
   day = random_day(seed)
   for turn in day.turns { expect not scenes.scene(turn).speech.is_blank() }
-  for history in histories.in_your_room(day.sale) + histories.in_his_room(day.sale) {
+  for history in histories.in_your_room(day) + histories.in_his_room(day) {
     expect not history.arrival.ends_with("the ")
   }
 }

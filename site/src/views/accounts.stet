@@ -8,28 +8,33 @@ import ../rules/ledger { brought_by }
 import ../rules/lot { Place }
 import ../rules/money { Coins, dollars }
 import ../rules/people { Person }
+import ../rules/route { Handover, route }
 import ../rules/things { Thing }
 import ../words/phrases { the_list }
 
 // A thing's coming to one place. It has no price if it was a gift, and no time if it was left over.
 data Stop { place: Place, minute: Minute? = none, coins: Coins? = none }
 
+fn stop_for(handover: Handover) -> Stop {
+  match handover {
+    :sold_by_amos(payment) => Stop {
+      place: :home(payment.payer),
+      minute: payment.minute,
+      coins: payment.coins,
+    }
+    :dealt(deal) => Stop { place: :home(deal.buyer), minute: deal.minute, coins: deal.coins }
+    :given_back(minute) => Stop { place: :home(:amos), minute }
+    :given_as_present => Stop { place: :home(:you), minute: sundown }
+  }
+}
+
 fn stops(thing: Thing) -> List<Stop> {
-  var route = List<Stop>()
-  if game.sale.ledger.payment_for(thing) is some(payment) {
-    route.push(Stop { place: :home(payment.payer), minute: payment.minute, coins: payment.coins })
+  handovers = route(game.day, thing)
+  if handovers.is_empty() {
+    [Stop { place: game.sale.place(thing) }]
+  } else {
+    handovers.map(stop_for)
   }
-
-  if game.sale.ledger.deal_in(thing) is some(deal) {
-    route.push(Stop { place: :home(deal.buyer), minute: deal.minute, coins: deal.coins })
-  }
-
-  if game.day.turns.first_where(turn => turn.move == :give_back(thing)) is some(turn) {
-    route.push(Stop { place: :home(:amos), minute: turn.before.minute })
-  }
-
-  if game.sale.present_given() == thing { route.push(Stop { place: :home(:you), minute: sundown }) }
-  if route.is_empty() { [Stop { place: game.sale.place(thing) }] } else { route }
 }
 
 // The table sorts by where a thing ended up, and by the time and the price of its last sale.
@@ -47,13 +52,23 @@ fn entry(thing: Thing) -> Entry {
   }
 }
 
-fn line(stop: Stop, field: Str, is_first: Bool) -> Text {
-  match field {
-    "home" => if is_first { name_of(stop.place) } else { "→ {name_of(stop.place)}" }
-    "minute" => stop.minute.map(minute => time_of_day(minute)) else "—"
-    _ if stop.coins is some(coins) => dollars(coins)
-    else => if stop.minute is none { "—" } else { "A gift" }
-  }
+// Each column is named for the field of Entry that it sorts by.
+table Column | heading: Str | is_numeric: Bool {
+  thing      | "Thing"      | false
+  home       | "Went to"    | false
+  minute     | "When"       | true
+  coins      | "Paid"       | true
+}
+
+fn owner_lines(all: [Stop]) -> List<Text> {
+  List.filled_by(all.size, i => "{if i == 0 { "" } else { "→ " }}{name_of(all[i].place)}")
+}
+
+fn time_line(stop: Stop) -> Text { stop.minute.map(minute => time_of_day(minute)) else "—" }
+
+fn price_line(stop: Stop) -> Text {
+  if stop.coins is some(coins) { return dollars(coins) }
+  if stop.minute is none { "—" } else { "A gift" }
 }
 
 table name_of(place: Place) -> Str {
@@ -113,23 +128,25 @@ fn what_became_of(person: Person, things: [Thing]) -> Text {
 }
 
 view Entries() {
-  live columns = [
-    data_table.column("thing", "Thing"),
-    data_table.column("home", "Went to"),
-    data_table.column("minute", "When", numeric: true),
-    data_table.column("coins", "Paid", numeric: true),
-  ]
+  live columns = Column.all.map(
+    column => data_table.column(column.name, column.heading, numeric: column.is_numeric)
+  )
   live table = data_table.table(Thing.all.map(entry), row => row.thing, @columns)
 
   <data_table.Table table={@table} label="Where everything went" cards={false}>
     view cell(row, field) {
-      if field == "thing" {
-        <div class="name">{row.thing}</div>
-      } else {
-        for i, stop in stops(row.id) key i {
-          <div class="stop">{line(stop, field, i == 0)}</div>
-        }
+      match Column.from_name(field) else panic("the table has only these columns") {
+        :thing => <div class="name">{row.thing}</div>
+        :home => <Lines lines={owner_lines(stops(row.id))}/>
+        :minute => <Lines lines={stops(row.id).map(time_line)}/>
+        :coins => <Lines lines={stops(row.id).map(price_line)}/>
       }
     }
   </data_table.Table>
+}
+
+view Lines(lines: List<Text>) {
+  for i, line in lines key i {
+    <div class="stop">{line}</div>
+  }
 }

@@ -7,6 +7,7 @@ import ../rules/clock { time_of_day }
 import ../rules/lot { Use }
 import ../rules/money { dollars }
 import ../rules/moves { minutes_to_ask, minutes_to_tell }
+import ../rules/route { route }
 import ../rules/things { Thing }
 import ../words/histories
 import ../words/phrases { when }
@@ -39,7 +40,7 @@ pub view Card(thing: Thing) {
       <Attachment thing={thing}/>
       <Working thing={thing}/>
     } else {
-      <p class="note" id="whereabouts">{histories.provenance(game.sale, thing)}</p>
+      <p class="note" id="whereabouts">{histories.provenance(route(game.day, thing))}</p>
     }
     for visit in game.visitors.filter(visit => visit.thing == thing) key visit.arrives {
       <p class="note rival">

@@ -17,13 +17,13 @@ pub view Ending() {
         owner={:you}
         name="Your room"
         summary={epilogue.your_room(game.sale)}
-        histories={histories.in_your_room(game.sale)}
+        histories={histories.in_your_room(game.day)}
       />
       <RoomAndHistory
         owner={:amos}
         name="His room"
         summary={epilogue.his_room(game.sale)}
-        histories={histories.in_his_room(game.sale)}
+        histories={histories.in_his_room(game.day)}
       />
     </div>
     <Accounts/>

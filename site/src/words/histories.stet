@@ -1,7 +1,8 @@
 // The history of each thing in the two rooms, as the ending tells it.
 import ../rules/clock { Minute, time_of_day }
+import ../rules/day { Day }
 import ../rules/money { Coins, dollars }
-import ../rules/sale { Sale }
+import ../rules/route { Handover, route }
 import ../rules/things { Thing }
 import ./phrases { the_list, them }
 import ./uses
@@ -10,10 +11,11 @@ import ./uses
 // now.
 pub data History { key thing: Thing, arrival: Text, past: Text, future: Text }
 
-pub fn in_your_room(sale: Sale) -> List<History> {
+pub fn in_your_room(day: Day) -> List<History> {
+  sale = day.sale
   sale.things_in(:home(:you)).map(thing => History {
     thing,
-    arrival: why_you_have(sale, thing),
+    arrival: arrival(day, thing),
     past: if sale.told.has(thing) { gist(thing) } else { "You never asked about it." },
     future: match sale.lot(thing).use {
       some(use) => uses.wording(thing, use).sequel
@@ -22,50 +24,48 @@ pub fn in_your_room(sale: Sale) -> List<History> {
   })
 }
 
-pub fn in_his_room(sale: Sale) -> List<History> {
+pub fn in_his_room(day: Day) -> List<History> {
+  sale = day.sale
   sale.things_in(:home(:amos)).map(thing => History {
     thing,
-    arrival: why_he_has(sale, thing),
+    arrival: arrival(day, thing),
     past: if sale.told.has(thing) { gist(thing) } else { "You never heard its story." },
     future: with_amos(thing),
   })
 }
 
-// Who has bought this thing, in turn. It's empty if nobody has.
-pub fn provenance(sale: Sale, thing: Thing) -> Text {
-  payment = sale.ledger.payment_for(thing) else return ""
-  var told = "{payment.payer.title} bought it {sum_and_time(payment.coins, payment.minute)}"
-  if sale.ledger.deal_in(thing) is some(deal) {
-    act = if deal.seller == :you {
-      "sold it to {deal.buyer.title}"
-    } else {
-      "bought it from {them(deal.seller)}"
-    }
+// Who has had this thing from Amos, in turn.
+pub fn provenance(handovers: [Handover]) -> Text { "{handovers.map(clause).join("")}." }
 
-    told.add(". You {act} {sum_and_time(deal.coins, deal.minute)}")
+// Each of these follows on from the one before it.
+fn clause(handover: Handover) -> Text {
+  match handover {
+    :sold_by_amos(payment) =>
+      "{payment.payer.title} bought it {sum_and_time(payment.coins, payment.minute)}"
+    :dealt(deal) if deal.seller == :you =>
+      ". You sold it to {deal.buyer.title} {sum_and_time(deal.coins, deal.minute)}"
+    :dealt(deal) =>
+      ". You bought it from {them(deal.seller)} {sum_and_time(deal.coins, deal.minute)}"
+    :given_back(_) => ", and gave it back"
+    :given_as_present => "His present to you, at sundown"
   }
-
-  if sale.place(thing) == :home(:amos) { "{told}, and gave it back." } else { "{told}." }
 }
 
 fn sum_and_time(coins: Coins, minute: Minute) -> Text {
   "for {dollars(coins)} at {time_of_day(minute)}"
 }
 
-fn purchase(sale: Sale, thing: Thing) -> Text? {
-  payment = try sale.ledger.payment_for(thing)
-  "Bought {sum_and_time(payment.coins, payment.minute)}"
-}
-
-fn why_you_have(sale: Sale, thing: Thing) -> Text {
-  if sale.ledger.deal_in(thing) is not none { return provenance(sale, thing) }
-  purchase(sale, thing) else "His present to you, at sundown"
-}
-
-fn why_he_has(sale: Sale, thing: Thing) -> Text {
-  if sale.ledger.deal_in(thing) is not none { return provenance(sale, thing) }
-  if purchase(sale, thing) is some(bought) { return "{bought}, and given back" }
-  "Kept, because you asked about {the_list(sale.told.filter(asked => thing.holds(asked.memory)))}"
+// How a thing came to either room. It names the owners only if there was one besides those two.
+fn arrival(day: Day, thing: Thing) -> Text {
+  handovers = route(day, thing)
+  match handovers {
+    [] => "Kept, because you asked about {the_list(day.sale.told.filter(asked => thing.holds(asked.memory)))}"
+    [:given_as_present] => clause(:given_as_present)
+    [:sold_by_amos(payment)] => "Bought {sum_and_time(payment.coins, payment.minute)}"
+    [:sold_by_amos(payment), :given_back(_)] =>
+      "Bought {sum_and_time(payment.coins, payment.minute)}, and given back"
+    else => provenance(handovers)
+  }
 }
 
 table gist(thing: Thing) -> Str {
