@@ -41,7 +41,7 @@ function findFaults() {
   const overlaps = (a, b) => a.left < b.right && b.left < a.right && a.top < b.bottom && b.top < a.bottom;
   const holds = (a, b) => a.left <= b.left && b.right <= a.right && a.top <= b.top && b.bottom <= a.bottom;
   const name = element => {
-    const part = element.closest(".tag, .slip, .thought")?.classList[0] ?? "picture";
+    const part = element.closest(".tag, .slip, .buyer-time")?.classList[0] ?? "picture";
     return `the ${part} of "${element.closest("[aria-label]").ariaLabel}"`;
   };
 
@@ -60,7 +60,7 @@ function findFaults() {
   const faults = all(".tag, .slip").flatMap(whatCovers);
 
   // Once everything takes a press, what a press would hit is what's drawn on top.
-  const labels = all(".tag, .slip, .thought");
+  const labels = all(".tag, .slip, .buyer-time");
   document.adoptedStyleSheets = [new CSSStyleSheet()];
   document.adoptedStyleSheets[0].insertRule(".lawn * { pointer-events: auto !important }");
   faults.push(...labels.flatMap(whatCovers));
@@ -76,15 +76,26 @@ function findFaults() {
   return [...new Set(faults)];
 }
 
-// The layout changes just after 579, 959 and 987, and the lawn is at its widest in a tall window.
-const widths = [579, 959, 987, 988];
-for (let width = 320; width <= 1920; width += 20) widths.push(width);
+// yard.css has a compact layout for a lawn that's under 560 pixels wide. style.css puts the card
+// beside the lawn in a window of 960 or more, which makes the lawn compact again for a while.
+const roomyLawn = 560;
+const twoColumns = 960;
+
+// These are the rest of the window's width, from style.css: the page's padding and the yard's
+// border, and then with two columns, the gap and the card too.
+const aroundOneColumn = 2 * 8 + 2 * 2;
+const aroundTwoColumns = 2 * 20 + 2 * 2 + 16 + 368;
+
+// The layout is tried on each side of each change, and at every 20 pixels.
+const changes = [roomyLawn + aroundOneColumn, twoColumns, roomyLawn + aroundTwoColumns];
+const widths = new Set(changes.flatMap(width => [width - 1, width]));
+for (let width = 320; width <= 1920; width += 20) widths.add(width);
 
 const faults = new Map();
 await withDay(day, async tab => {
   await tab.run(crowd);
-  for (const width of widths.sort((a, b) => a - b)) {
-    await tab.resize(width, 1200);
+  for (const width of [...widths].sort((a, b) => a - b)) {
+    await tab.resize(width, 1200);  // The lawn is at its widest in a tall window.
     for (const fault of await tab.run(findFaults)) faults.set(fault, [...(faults.get(fault) ?? []), width]);
   }
 });

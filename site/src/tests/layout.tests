@@ -73,7 +73,7 @@ test "every screen fits the page, and shows all of each tag and slip clear of th
     }
 
     if tab.count(css(".slip")) == 0 { continue }
-    sights = tab.bounding_boxes(css(".stall .drawing, .thought"))
+    sights = tab.bounding_boxes(css(".stall .drawing, .buyer-time"))
     for slip in tab.bounding_boxes(css(".slip")) {
       expect sights.filter(sight => sight.overlaps(slip)) == []
     }
@@ -121,12 +121,12 @@ test "a buyer's time is just over their head, and they don't stand on it" {
     wait(1s)
     for width in [1280, 390, 768, 1440, 1920] {
       tab.resize(width, 720)
-      expect tab.texts(css(".thought")) == [time]
-      thought = tab.bounding_box(css(".thought"))
-      expect tab.bounding_boxes(css(".visitor svg > *")).filter(part => part.overlaps(thought))
+      expect tab.texts(css(".buyer-time")) == [time]
+      buyer_time = tab.bounding_box(css(".buyer-time"))
+      expect tab.bounding_boxes(css(".visitor svg > *")).filter(part => part.overlaps(buyer_time))
         == []
       expect tab.bounding_box(css(".visitor svg"))
-        .overlaps(BoundingBox { ..thought, height: thought.height + 4.0 })
+        .overlaps(BoundingBox { ..buyer_time, height: buyer_time.height + 4.0 })
     }
 
     wait_turns(tab, 6)
@@ -139,11 +139,12 @@ test "a buyer's time and an offer's deadline can both be read, and the time is b
   wait(1s)
   for (width, height) in [(1024, 768), (320, 568), (600, 800), (640, 800), (1280, 720)] {
     tab.resize(width, height)
-    expect tab.texts(css("#time, #tag-lamp, .thought")) == ["1:30 pm", "$14.75 till 2:10", "‹ 1:50"]
-    thought = tab.bounding_box(css(".thought"))
-    expect tab.bounding_boxes(css(".tag")).filter(tag => tag.overlaps(thought)) == []
+    expect tab.texts(css("#time, #tag-lamp, .buyer-time"))
+      == ["1:30 pm", "$14.75 till 2:10", "‹ 1:50"]
+    buyer_time = tab.bounding_box(css(".buyer-time"))
+    expect tab.bounding_boxes(css(".tag")).filter(tag => tag.overlaps(buyer_time)) == []
 
     lamp = tab.bounding_box(css("#stall-lamp"))
-    expect lamp.x + lamp.width / 4.0 < thought.x < lamp.x + lamp.width
+    expect lamp.x + lamp.width / 4.0 < buyer_time.x < lamp.x + lamp.width
   }
 }

@@ -6,9 +6,15 @@ import ../rules/sale { Sale }
 import ../rules/things { Thing }
 
 // This is also the tag's class.
-pub type Kind = priced | held | dear | yours | gone
+pub type Kind = priced | held | dear | yours | his | gone
 
 pub data Label { kind: Kind, text: Text, until: Minute? = none }
+
+// This follows the price, while there's an offer.
+pub fn Label.small_print(self) -> Text? {
+  if @until is some(until) { return "till {time_of_day(until)}" }
+  if @kind == :held { "held" } else { none }
+}
 
 pub fn label(sale: Sale, thing: Thing) -> Label {
   // A tag that has a deadline is a promise, so it gives the offer's own amount and deadline.
@@ -24,7 +30,7 @@ pub fn label(sale: Sale, thing: Thing) -> Label {
 
   match sale.place(thing) {
     :home(:you) => Label { kind: :yours, text: "Yours" }
-    :home(:amos) => Label { kind: :dear, text: "His" }
+    :home(:amos) => Label { kind: :his, text: "His" }
     :home(_) | :curb => Label { kind: :gone, text: "Sold" }
     :lawn if sale.offer(thing) is some(offer) => Label {
       kind: :held,

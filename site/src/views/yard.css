@@ -55,7 +55,7 @@
 
 .tag small { color: inherit; font-size: 0.78em; font-weight: 400 }
 .is-held .tag { background: #bfe6d6 }
-.is-dear .tag { background: #f6c4bd }
+.is-dear .tag, .is-his .tag { background: #f6c4bd }
 .is-yours .tag { background: #3c5578; color: #fff }
 .is-gone .tag { border-color: transparent; background: rgb(255 250 238 / 0.6); font-weight: 400 }
 .is-gone :global(svg) { opacity: 0.2; filter: grayscale(1) }
@@ -89,7 +89,7 @@
 .visitor svg { display: block; width: 100%; overflow: visible; transform-origin: bottom; animation: sway 3s ease-in-out infinite alternate }
 
 /* It's between its own row's tags and the slips of the row above, however wide those are. */
-.thought {
+.buyer-time {
   position: absolute;
   z-index: 1;
   bottom: 100%;
@@ -121,5 +121,5 @@
   .visitor { width: 6.4%; translate: -50% -89% }
 
   /* It keeps to its own thing's side, and off the next thing's slip. */
-  .thought { translate: -90% 0 }
+  .buyer-time { translate: -90% 0 }
 }

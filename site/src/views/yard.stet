@@ -51,11 +51,7 @@ view Stall(thing: Thing) {
     <span class="labels">
       <span class="tag" id="tag-{thing.name}">
         {@label.text}
-        if @label.until is some(until) {
-          <small>" till {time_of_day(until)}"</small>
-        } else if @label.kind == :held {
-          <small>" held"</small>
-        }
+        if @label.small_print() is some(words) { <small>" {words}"</small> }
       </span>
       if @slip is some(slip) {
         <span class="slip" class.deal={slip.is_deal} id="slip-{thing.name}">
@@ -78,7 +74,7 @@ view Visitor(visit: Visit) {
     role="img"
     aria-label="{visit.buyer.title} will decide on the {visit.thing.noun} at {@deadline}"
   >
-    <span class="thought">"‹ {@deadline}"</span>
+    <span class="buyer-time">"‹ {@deadline}"</span>
     <svg viewBox="-28 -116 56 120"><Figure person={visit.buyer}/></svg>
   </div>
 }
