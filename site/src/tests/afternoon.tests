@@ -5,7 +5,7 @@ import ../words/scenes
 import ./helpers/days {
   after, first_saturday, last_turn, no_visits, random_day, until_sundown, whole_day,
 }
-import ./helpers/tabs { news_shown, wait_turns }
+import ./helpers/tabs { figures, news_shown, wait_turns }
 import ./last_round { usual_round }
 
 test "at sundown there is time to pay, but not to talk" {
@@ -31,7 +31,7 @@ test "the last call is made at sundown, and not once the player has left" {
 
 test "the day opens at one, with everything on the lawn" with test_tabs {
   tab = open_tab("/")
-  expect tab.texts(css("#time, #purse, #trust")) == ["1:00 pm", "$30", "2 of 20"]
+  expect figures(tab) == ["1:00 pm", "$30", "2 of 20"]
   expect tab.count(css(".stall .drawing:has(.shape)")) == 18
   expect tab.texts(css("#tag-bed, #tag-percolator")) == ["$46", "$5.75"]
 }

@@ -15,7 +15,7 @@ import ../words/voices
 import ./helpers/days {
   after, first_saturday, random_day, until_sundown, uses_for, waits, whole_day,
 }
-import ./helpers/tabs { ask, bid, buy, news_shown, open_day, wait_turns }
+import ./helpers/tabs { ask, bid, buy, figures, news_shown, open_day, wait_turns }
 
 test "a buyer pays the player what Amos would charge them, and the tin gets none of it" {
   sale = after(first_saturday, [:bid(:lamp, 60), :buy(:lamp), :sell_to_other(:lamp)])
@@ -202,8 +202,6 @@ test "a slip marks just the deals that can be made, at the amount that changes h
 }
 
 const had_its_deal = "It has had its one deal for the day, so it can't be in another."
-
-fn figures(tab: BrowserTab) -> List<Text> { tab.texts(css("#time, #purse, #trust")) }
 
 fn faces(tab: BrowserTab) -> List<Text> {
   ["dealer", "nurse", "boy", "amos"]

@@ -60,6 +60,9 @@ pub fn column(tab: BrowserTab, number: Int) -> List<Text> {
   tab.texts(css("tbody td:nth-child({number})"))
 }
 
+// These are the time, the purse and his trust, from the top bar.
+pub fn figures(tab: BrowserTab) -> List<Text> { tab.texts(css("#time, #purse, #trust")) }
+
 pub fn news_shown(tab: BrowserTab) -> List<Text> { tab.texts(css("#talk .news li")) }
 
 pub const top_bar = css("#top > header")
