@@ -21,13 +21,6 @@ pub proof fn payments_are_only_added(sale: Sale, move: Move) {
   if sale.refusal(move) is none and move != :say_goodbye {
     starting_a_move(sale, move)
     time_passes(sale, move)
-    spec start = started(sale, move)
-    prove every payment in new_payments(start, next) { payment.payer != :you }
-    prove every payment in new_payments(sale, start) {
-      move == :buy(payment.thing) and payment.minute == sale.minute
-    }
-
-    prove new_payments(sale, next) == new_payments(sale, start) + new_payments(start, next)
   }
 
   if move == :say_goodbye and sale.refusal(move) is none { saying_goodbye(sale) }

@@ -69,10 +69,7 @@ pub proof fn she_takes_the_cheapest(sale: Sale, move: Move, left: Thing) {
       and every payment in next.round { comes_before(payment, left, coins) }
   }
 
-  if sale.refusal(move) is none and move != :say_goodbye {
-    starting_a_move(sale, move)
-    time_passes(sale, move)
-  }
+  if sale.refusal(move) is none and move != :say_goodbye { time_passes(sale, move) }
 }
 
 // She takes nothing from under a buyer whose visit ends by 6:45, and who could have bought it then.

@@ -95,8 +95,6 @@ pub proof fn others_wait_out_an_offer(sale: Sale, move: Move) {
   }
 
   if sale.refusal(move) is none and move != :say_goodbye { starting_a_move(sale, move) }
-
-  if move == :say_goodbye and sale.refusal(move) is none { saying_goodbye(sale) }
 }
 
 // An insult makes no offer. An earlier one keeps its amount and its deadline, and lapses on time.

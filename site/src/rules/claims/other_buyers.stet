@@ -45,13 +45,6 @@ pub proof fn others_pay_their_price(sale: Sale, move: Move) {
   if sale.refusal(move) is none and move != :say_goodbye {
     starting_a_move(sale, move)
     time_passes(sale, move)
-    prove every thing: Thing {
-      every person: Person {
-        if is_in_line(started(sale, move), next, person, thing) {
-          is_in_line(sale, next, person, thing)
-        }
-      }
-    }
   }
 
   if move == :say_goodbye and sale.refusal(move) is none { saying_goodbye(sale) }

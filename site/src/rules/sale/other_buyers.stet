@@ -31,6 +31,7 @@ fn Sale.pass_time(edit self, end: Minute) {
   claim @broken_word() == old @broken_word()
 
   while @minute < end {
+    // These are the claims above, which hold after every minute.
     invariant old @minute <= @minute <= end and only_others_acted(old self, self)
     invariant if @minute == old @minute { @lots == old @lots and @ledger == old @ledger }
     invariant offers_are_kept(old self, self)
@@ -62,7 +63,6 @@ fn Sale.pass_minute(edit self) {
   @visitors_decide()
   prove only_others_acted(old self, self)
   prove paid_in_turn(old self, self)
-  prove visits_are_settled(old self, self)
   prove names_are_earned(old self, self)
   if @minute == round_minute { @dealer_makes_round() }
 }
