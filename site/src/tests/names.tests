@@ -97,13 +97,13 @@ test "the news tells of a name that's left, put off, taken off or acted on" {
   left = "Mrs. Vance found the floor lamp held for you, and left her name on it, to decide at 1:55."
   (lapsed, bought) =
     ("His offer on the floor lamp lapsed at 1:50.", "Mrs. Vance bought the floor lamp for $16.25.")
-  held: List<Move> = [:bid(:lamp, 35), :wait, :wait]
-  expect news.of(last_turn(first_saturday, held))
+  expect news.of(last_turn(first_saturday, lamp_held))
     == [left, "Mr. Ortega is eyeing the armchair, and will decide at 2:25."]
-  expect news.of(last_turn(first_saturday, held + [Move.tell(:bed, :plain)])) == [lapsed, bought]
-  expect news.of(last_turn(first_saturday, held + [Move.buy(:lamp)]))
+  expect news.of(last_turn(first_saturday, lamp_held + [Move.tell(:bed, :plain)]))
+    == [lapsed, bought]
+  expect news.of(last_turn(first_saturday, lamp_held + [Move.buy(:lamp)]))
     == ["Mrs. Vance's name comes off the floor lamp."]
-  expect news.of(last_turn(first_saturday, held + [Move.bid(:lamp, 35)]))
+  expect news.of(last_turn(first_saturday, lamp_held + [Move.bid(:lamp, 35)]))
     == ["Mrs. Vance will now decide on the floor lamp at 2:45."]
   expect news.of(last_turn(first_saturday, [:bid(:lamp, 35), :wait, :bid(:pot, 40), :wait]))
     == [lapsed, left, bought]

@@ -6,7 +6,6 @@ import ../rules/people { Person }
 import ../rules/sale { Sale }
 import ../rules/things { Thing }
 import ./helpers/days { random_day }
-import ./helpers/tabs { buy }
 
 fn plain_price(thing: Thing, minute: Int, trust: Int, asked: [Thing]) -> Int {
   stories = asked.count(other => other.memory == thing.memory)

@@ -3,7 +3,7 @@ import ../ledger { Ledger }
 import ../lot { Lot }
 import ../moves { Move }
 import ../people { Person }
-import ../sale { Sale, started }
+import ../sale { Sale }
 import ../things { Thing }
 import ./goodbye { saying_goodbye }
 import ./other_buyers { time_passes }
@@ -69,7 +69,7 @@ pub proof fn things_come_home_by_choice(sale: Sale, move: Move, thing: Thing) {
     == (before == :home(:amos) or (move == :give_back(thing) and sale.refusal(move) is none))
 }
 
-// Once it is, each thing is in one home or on the curb, and nowhere else.
+// Once the day is over, each thing is in one home or on the curb, and nowhere else.
 pub proof fn everything_goes(sale: Sale, thing: Thing) {
   require sale.is_over
 

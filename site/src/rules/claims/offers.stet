@@ -4,7 +4,6 @@ import ../moves { Move }
 import ../sale { Sale, started }
 import ../things { Thing }
 import ../visits { Visit }
-import ./goodbye { saying_goodbye }
 import ./homes { is_taken }
 import ./other_buyers { others_buy_if_they_can, time_passes }
 import ./playing { starting_a_move, time_is_as_stated }

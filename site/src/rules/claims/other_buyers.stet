@@ -111,6 +111,7 @@ pub spec fn paid_in_turn(before: Sale, now: Sale) -> Bool {
   }
 }
 
+// Nothing has left the lawn that's still held.
 pub spec fn offers_are_kept(before: Sale, now: Sale) -> Bool {
   every thing: Thing {
     now.place(thing) == before.place(thing) or not was_held_at(before, thing, now.minute)

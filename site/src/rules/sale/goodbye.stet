@@ -4,7 +4,7 @@ part of sale
 import ../claims/goodbye { could_be_present, is_given, lawn_is_cleared, names_had_their_turn }
 import ../claims/homes { is_unpaid }
 
-// With this much, he makes the player a present of something when they say goodbye.
+// With this much trust, he makes the player a present of something when they say goodbye.
 pub const trust_for_a_present = 17
 
 // Those who are waiting decide first, so he chooses his present from what they leave.
