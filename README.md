@@ -2,7 +2,7 @@
 
 This is a short game about a widower's moving sale. Amos Tolliver has eighteen things on his lawn, tied together by six memories, and he leaves tonight. You have $30 and an empty first apartment. His prices fall with the sun, and rise again when your questions remind him what something meant. Three other buyers are circling: Mrs. Vance, Mr. Ortega and a boy named Theo.
 
-There's no score. At the end, the page draws your room and his, each with its history. On a good day you go home with the six things that your apartment needs: somewhere to sleep, somewhere to sit, a table, a light, something for the kitchen and something to love. He keeps the things that you reminded him of, and he may trust you enough to give you a present. Your $30 won't go far at the morning's prices, so you have to choose when to wait, what to ask, and what to buy before someone else does.
+There's no score. At the end, the page draws your room and his, each with its history. On a good day you go home with the six things that your apartment needs: somewhere to sleep, somewhere to sit, a table, a light, something for the kitchen and something to love. He keeps the things that your questions made too dear to sell, and he may trust you enough to give you a present. Your $30 won't go far at the morning's prices, so you have to choose when to wait, what to ask, and what to buy before someone else does.
 
 ## Starting it
 
@@ -64,7 +64,7 @@ They can act in the middle of your move. A question that you're asking already c
 
 - **A buyer looks at a thing for 50 minutes,** and then buys it unless it's sold, held for you, too dear, or more than they have.
 - **If they find it held, they leave their name on it,** and go on with their other visits. They decide again, by the same rules, five minutes after the offer's deadline, so a renewed offer puts them off. If it's held until 6:55, they decide as the clock reaches seven. If it's held until sundown, they decide when you say goodbye, at the 7:00 price. The name goes when you buy the thing or they decide, and a later offer doesn't bring it back.
-- **Mrs. Vance makes one last round at 6:45,** after any other decision at that minute. She buys the cheapest thing that Amos hasn't sold, and then the next, until she has three, can't afford the next, or finds nothing left. Between equals, she takes the first in things.stet. She passes over what's too dear or held for you, and leaves no name. Her round doesn't count as coming for a thing, so it lets you sell her nothing new.
+- **Mrs. Vance makes one last round at 6:45,** after any other decision at that minute. She buys the cheapest thing that Amos hasn't sold, and then the next, until she has three, can't afford the next, or finds nothing left. Between equals, she takes the first in things.stet. She passes over what's too dear or held for you at that minute, and leaves no name. Her round doesn't count as coming for a thing, so it lets you sell her nothing new.
 - **You're warned of her round** in the news as the clock reaches 6:00, and by a notice on the lawn from then until 6:45. Neither names a thing. The news then tells what she bought and each price, or that she bought nothing.
 
 ### Deals with them
@@ -107,7 +107,7 @@ Stet's prover has shown that these hold for every day and every move, whenever t
 
 - **His price is exactly the one given above,** and is never zero. Every question raises it for each thing that shares the memory, even counting the time and trust that come with asking. No other move raises it, unless it costs you trust. You pay it or his offer, whichever is lower.
 - **Each move changes his trust and the time by just the amounts in the table,** within their limits, and nothing else changes them. Only a question stirs a memory, and it touches just the things that share it.
-- **He honors his offers.** Any bid but an insult gets one, within the limits of haggling, for 40 minutes or until sundown. Nothing else makes one, and none outlasts its deadline. Until then, unless you buy the thing or say goodbye, the offer isn't withdrawn, raised or shortened, and nobody else buys the thing. If you have the money, you can take it. A tag gives a deadline only beside the offer's own amount.
+- **He honors his offers.** Any bid but an insult gets one, within the limits of haggling, for 40 minutes or until sundown. Nothing else makes one, and none outlasts its deadline. Until then, unless you buy the thing or say goodbye, the offer isn't withdrawn, raised or shortened, and nobody else buys the thing. If you have the money, you can take it. A tag is given a deadline only beside the offer's own amount, though writing that out is only tested.
 - **An insult leaves an earlier offer as it was,** and keeps no other buyer off. A bid that meets his standing offer is never one.
 - **He never sells what's too dear to another buyer,** or leaves it on the curb. An earlier offer still stands. Otherwise he'll sell it to you, or haggle over it, only if its use moved him and his trust is 10 or more.
 - **The other buyers pay a stranger's price.** Apart from Mrs. Vance's round, they buy from Amos only what they came for, at their stated minute or when their name is called. They leave a thing unsold only if it's held, it's too dear, or they can't afford it.
@@ -123,7 +123,7 @@ Stet's prover has shown that these hold for every day and every move, whenever t
 
 The proofs have four limits.
 
-- Apart from the amount beside a tag's deadline, they say nothing of what the page draws or says, or of which move a button makes.
+- They say nothing of what the page draws or says, or of which move a button makes.
 - Where another buyer "can't afford" a thing, they go by that buyer's purse at the end of your move.
 - They take each thing's tag, its two memories and the number of stories that make it too dear from the table in things.stet. All that's proved of those is that a tag is from $6 to $48, and the number from two to four.
 - They don't rule out a crash. A price would overflow at about 10^16 stories, but a day has only 18.
